@@ -1,0 +1,45 @@
+// The properties of moist air.
+
+// The formulas below are fitted to about this range, which takes in any airport's weather.
+pub type Celsius = F64 where -70.0 <= it <= 70.0
+pub type Percent = F64 where 0.0 <= it <= 100.0
+
+// From an unpressurized hold at cruising height to below sea level.
+pub type Hectopascals = F64 where 100.0 <= it <= 1200.0
+
+// The air in a room, in a vehicle or outdoors.
+pub data Climate {
+  celsius: Celsius,
+  // Relative humidity. Below freezing too it's relative to liquid water, as in weather reports.
+  humidity_percent: Percent,
+  pressure_hpa: Hectopascals,
+}
+
+// The constants of the Magnus formula, as Alduchov and Eskridge fitted them in 1996.
+type Magnus { pascals: F64, slope: F64, celsius: F64 }
+
+const over_water = Magnus { pascals: 610.94, slope: 17.625, celsius: 243.04 }
+const over_ice = Magnus { pascals: 611.21, slope: 22.587, celsius: 273.86 }
+
+// Returns the most vapor pressure that air can have at this temperature.
+pub fn saturation_pascals(celsius: F64) -> F64 {
+  over_water.pascals * (over_water.slope * celsius / (celsius + over_water.celsius)).exp()
+}
+
+// This is arranged so that perfectly dry air, whose logarithm is infinite, gives a number.
+fn Magnus.saturating_celsius(self, vapor_pascals: F64) -> F64 {
+  @celsius * (@slope / (@slope - (vapor_pascals / @pascals).ln()) - 1.0)
+}
+
+// Returns the temperature below which this vapor condenses. Below freezing that's the frost point,
+// which is the warmer of the two.
+pub fn dew_point(vapor_pascals: F64) -> F64 {
+  dew = over_water.saturating_celsius(vapor_pascals)
+  if dew >= 0.0 { dew } else { max(dew, over_ice.saturating_celsius(vapor_pascals)) }
+}
+
+pub fn Climate.vapor_pascals(self) -> F64 {
+  @humidity_percent / 100.0 * saturation_pascals(@celsius)
+}
+
+pub fn Climate.dew_point(self) -> F64 { dew_point(@vapor_pascals()) }
