@@ -1,0 +1,103 @@
+// What the shipper says about a crate and the panel in it. The ranges take in any real material,
+// and keep out NaN, negative sizes and most slips of units.
+
+pub type Length = F64 where 10.0 <= it <= 20_000.0
+pub type Thickness = F64 where 0.001 <= it <= 1000.0
+pub type Density = F64 where 1.0 <= it <= 25_000.0
+pub type Conductivity = F64 where 0.001 <= it <= 500.0
+pub type SpecificHeat = F64 where 100.0 <= it <= 10_000.0
+
+pub data Material {
+  // In kg/m³.
+  density: Density,
+  // In W/(m·K).
+  conductivity: Conductivity,
+  // In J/(kg·K).
+  specific_heat: SpecificHeat,
+}
+
+pub data Layer { material: Material, thickness_mm: Thickness }
+
+// A closed container, such as the crate itself, an inner case or a sealed wrapping.
+pub data Case {
+  // The size of the space inside the innermost layer.
+  width_mm: Length,
+  height_mm: Length,
+  depth_mm: Length,
+  // The layers of every side, from the outside in.
+  layers: List<Layer>,
+} where not layers.is_empty(), "a case needs at least one layer"
+
+// A wooden panel that's painted on its front. Air reaches both of its faces.
+pub data Panel {
+  // Across the grain, which is the way that wood swells.
+  width_mm: Length,
+  height_mm: Length,
+  thickness_mm: Thickness,
+  wood: Material,
+}
+
+pub data Packing {
+  // From the outside in. Each holds the next, and the last holds the panel.
+  cases: List<Case>,
+  panel: Panel,
+} where not cases.is_empty(), "the panel needs at least one case"
+
+// The size of a rectangular block, in meters.
+pub data Block { width: F64, height: F64, depth: F64 }
+
+pub fn Block.volume(self) -> F64 { @width * @height * @depth }
+
+pub fn Block.area(self) -> F64 {
+  2.0 * (@width * @height + @height * @depth + @depth * @width)
+}
+
+// Returns the block with a wall of this thickness on every side.
+pub fn Block.padded(self, wall: F64) -> Block {
+  Block { width: @width + 2.0 * wall, height: @height + 2.0 * wall, depth: @depth + 2.0 * wall }
+}
+
+fn block_of_mm(width: F64, height: F64, depth: F64) -> Block {
+  Block { width: width / 1000.0, height: height / 1000.0, depth: depth / 1000.0 }
+}
+
+pub fn Case.inside(self) -> Block { block_of_mm(@width_mm, @height_mm, @depth_mm) }
+
+pub fn Case.wall_meters(self) -> F64 { @layers.sum(layer => layer.thickness_mm) / 1000.0 }
+
+pub fn Case.outside(self) -> Block { @inside().padded(@wall_meters()) }
+
+pub fn Panel.block(self) -> Block { block_of_mm(@width_mm, @height_mm, @thickness_mm) }
+
+// Returns the size of what a case holds.
+fn Packing.contents(self, index: Size) -> Block {
+  if @cases.get(index + 1) is some(inner) { inner.outside() } else { @panel.block() }
+}
+
+// Returns the cubic meters of air between a case and what it holds.
+pub fn Packing.air_volume(self, index: Size) -> F64 {
+  require index < @cases.size
+
+  @cases[index].inside().volume() - @contents(index).volume()
+}
+
+// The model passes heat and vapor inward through the air in each case, so there has to be some.
+const min_air_volume = 1e-6
+
+// Sizes that match in millimeters may differ by rounding once they're added up in meters.
+const rounding_meters = 1e-9
+
+// Returns the first case that's too small for its contents and a milliliter of air.
+pub fn Packing.find_overfull(self) -> Size? {
+  for index, case in @cases {
+    space = case.inside().padded(rounding_meters)
+    contents = @contents(index)
+    fits = contents.width <= space.width
+      and contents.height <= space.height
+      and contents.depth <= space.depth
+
+    if not fits or @air_volume(index) < min_air_volume { return index }
+  }
+
+  none
+}

@@ -1,0 +1,24 @@
+import ./samples
+
+test "a case's air is what its contents leave" {
+  packing = samples.double_crate()
+  expect (packing.air_volume(0) - (0.66 * 0.86 * 0.16 - 0.618 * 0.818 * 0.118)).abs() < 1e-12
+  expect (packing.air_volume(1) - (0.048 - 0.0035)).abs() < 1e-12
+  expect packing.find_overfull() is none
+}
+
+test "the case that's too small is named" {
+  var packing = samples.double_crate()
+  packing.panel.height_mm = 801.0
+  expect packing.find_overfull() == 1
+  packing.cases[0].depth_mm = 117.0
+  expect packing.find_overfull() == 0
+}
+
+test "contents may touch the sides, as long as some air is left" {
+  var packing = samples.double_crate()
+  (packing.cases[0].width_mm, packing.cases[0].height_mm) = (618.0, 818.0)
+  expect packing.find_overfull() is none
+  packing.cases[0].depth_mm = 118.0
+  expect packing.find_overfull() == 0
+}

@@ -1,0 +1,31 @@
+// Materials and crates that the tests share.
+
+import ./packing { Case, Layer, Material, Packing, Panel }
+
+pub const oak = Material { density: 650.0, conductivity: 0.17, specific_heat: 1700.0 }
+pub const plywood = Material { density: 550.0, conductivity: 0.13, specific_heat: 1600.0 }
+pub const foam = Material { density: 30.0, conductivity: 0.035, specific_heat: 1400.0 }
+pub const foil = Material { density: 2700.0, conductivity: 200.0, specific_heat: 900.0 }
+
+pub const panel = Panel { width_mm: 500.0, height_mm: 700.0, thickness_mm: 10.0, wood: oak }
+
+// A case that leaves the panel 50 mm of air at each edge, and 45 mm at each face.
+pub fn case_of(take layers: List<Layer>) -> Case {
+  Case { width_mm: 600.0, height_mm: 800.0, depth_mm: 100.0, layers }
+}
+
+pub fn foil_bag() -> Packing {
+  Packing { cases: [case_of([Layer { material: foil, thickness_mm: 0.01 }])], panel }
+}
+
+pub fn insulated_crate() -> Packing {
+  shell = Layer { material: plywood, thickness_mm: 12.0 }
+  Packing { cases: [case_of([shell, Layer { material: foam, thickness_mm: 100.0 }])], panel }
+}
+
+// A plywood case inside an insulated crate.
+pub fn double_crate() -> Packing {
+  var outer = insulated_crate().cases[0]
+  (outer.width_mm, outer.height_mm, outer.depth_mm) = (660.0, 860.0, 160.0)
+  Packing { cases: [outer, case_of([Layer { material: plywood, thickness_mm: 9.0 }])], panel }
+}
