@@ -1,6 +1,29 @@
 // Forecasts the weather inside a painting's crate, for a caller in C.
 
 import ./src/air { Climate }
+import ./src/journey { Leg, Reading }
+import ./src/packing { Packing }
+import ./src/weather
+
+pub data Forecast {
+  // The reading at index n is from n minutes after packing.
+  readings: List<Reading>,
+}
+
+pub type Problem =
+  // There has to be at least one leg.
+  | no_legs
+  // The case at this index is too small for its contents and a milliliter of air.
+  | overfull(Size)
+
+// Follows a crate through the legs of a journey. The crate and all that's in it start settled in
+// the climate `packed_in`.
+export fn forecast(packing: Packing, packed_in: Climate, legs: [Leg]) -> Forecast fails Problem {
+  if legs.is_empty() { fail :no_legs }
+  if packing.find_overfull() is some(index) { fail :overfull(index) }
+
+  Forecast { readings: weather.travel(packing, packed_in, legs) }
+}
 
 // Returns the temperature in °C below which a surface gathers dew or frost in this climate.
 export fn dew_point(climate: Climate) -> F64 { climate.dew_point() }

@@ -1,5 +1,7 @@
 // Materials and crates that the tests share.
 
+import ./air { Celsius, Climate, Percent }
+import ./journey { Leg }
 import ./packing { Case, Layer, Material, Packing, Panel }
 
 pub const oak = Material { density: 650.0, conductivity: 0.17, specific_heat: 1700.0 }
@@ -29,3 +31,12 @@ pub fn double_crate() -> Packing {
   (outer.width_mm, outer.height_mm, outer.depth_mm) = (660.0, 860.0, 160.0)
   Packing { cases: [outer, case_of([Layer { material: plywood, thickness_mm: 9.0 }])], panel }
 }
+
+pub fn climate(celsius: Celsius, humidity_percent: Percent) -> Climate {
+  Climate { celsius, humidity_percent, pressure_hpa: 1000.0 }
+}
+
+pub const gallery = climate(20.0, 50.0)
+pub const apron = climate(-10.0, 80.0)
+
+pub fn stay(hours: u16, climate: Climate) -> Leg { Leg { minutes: 60 * u32(hours), climate } }

@@ -1,0 +1,20 @@
+// The legs of a journey, and what's recorded at each minute of it.
+
+import ./air { Climate }
+
+pub type Minutes = u32 where it >= 1
+pub type WindSpeed = F64 where 0.0 <= it <= 100.0
+
+// A stretch of the journey in one steady climate.
+pub data Leg { minutes: Minutes, climate: Climate, wind_m_per_s: WindSpeed = 0.0 }
+
+// The state of the crate at the end of a minute.
+pub data Reading {
+  // The index of the leg that this minute was spent in.
+  leg: Size,
+  // The air around the panel.
+  air_celsius: F64,
+  // The coldest and the warmest parts of the panel.
+  coldest_celsius: F64,
+  warmest_celsius: F64,
+}
