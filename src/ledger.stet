@@ -1,0 +1,53 @@
+// Counts a crate's water in whole nanograms. The physics proposes how much should move, in floats,
+// and only this module moves it, so rounding can neither make water nor lose it.
+
+pub type Nanograms = Int where it >= 0
+
+// The only ways in or out of a crate.
+pub type Route = leak | opening
+
+pub type Ledger {
+  // The water in each cell.
+  pub readonly held: List<Nanograms>,
+  pub readonly packed: Int,
+  // What has come in by each route, less what has gone out by it.
+  pub readonly through_leaks: Int = 0,
+  pub readonly through_opening: Int = 0,
+}
+  claim @held.sum() == @packed + @through_leaks + @through_opening
+
+pub fn Ledger.new(take held: List<Nanograms>) -> Ledger {
+  claim result.held == old held
+  claim result.through_leaks == 0 and result.through_opening == 0
+
+  Ledger { packed: held.sum(), held }
+}
+
+// Moves water between two cells. A cell that has less than is wanted gives all that it has.
+pub fn Ledger.move(edit self, from: Size, to: Size, wanted: Nanograms) {
+  require from < @held.size, to < @held.size, from != to
+  claim @held[from] == max(old @held[from] - wanted, 0)
+  claim @held[from] + @held[to] == old (@held[from] + @held[to])
+  claim identical(self, Ledger { ..old self, held: @held })
+
+  amount = min(wanted, @held[from])
+  @held[from] -= amount
+  @held[to] += amount
+}
+
+// Lets water into a cell from outside, or out of it if `wanted` is negative. A cell that has less
+// than is wanted gives all that it has.
+pub fn Ledger.admit(edit self, route: Route, cell: Size, wanted: Int) {
+  require cell < @held.size
+  claim @held[cell] == max(old @held[cell] + wanted, 0)
+  claim @packed == old @packed
+  claim route == :leak or @through_leaks == old @through_leaks
+  claim route == :opening or @through_opening == old @through_opening
+
+  amount = max(wanted, -@held[cell])
+  @held[cell] += amount
+  match route {
+    :leak => @through_leaks += amount
+    :opening => @through_opening += amount
+  }
+}
