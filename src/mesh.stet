@@ -18,14 +18,29 @@ const still_air_watts = 8.0
 // What each m/s of wind adds to that, as in ISO 6946.
 const wind_watts = 4.0
 
+// The vapor that crosses still air, in kg/(m·s·Pa).
+const air_permeability = 2e-10
+
+// The air that clings to a surface holds vapor back as well as this many meters of still air.
+const film_meters = 0.01
+
+pub const nanograms_per_kg = 1e12
+
 pub type Part = wall | panel | air
 
 pub data Cell {
   part: Part,
   hub: Size,
   joules_per_degree: F64,
+  // The water that the cell's material holds at 20 °C and 100% humidity.
+  absorbs_nanograms: F64 = 0.0,
+  humidity_drift: F64 = 0.0,
+  // The cubic meters that vapor can fill, which in a solid stands for its pores.
+  volume: F64,
   // In joules for each degree.
   heat: Links = Links {},
+  // In nanograms for each pascal.
+  vapor: Links = Links {},
 }
 
 pub data Mesh {
@@ -67,33 +82,73 @@ fn slice_panel(panel: Panel) -> List<Slice> {
 }
 
 // What lies between the middles of two cells.
-type Barrier { degrees_per_watt: F64 }
+// Its resistance to vapor is the thickness of still air that would match it, divided by its area.
+type Barrier { degrees_per_watt: F64, air_per_area: F64 }
 
 fn Barrier.then(self, other: Barrier) -> Barrier {
-  Barrier { degrees_per_watt: @degrees_per_watt + other.degrees_per_watt }
+  Barrier {
+    degrees_per_watt: @degrees_per_watt + other.degrees_per_watt,
+    air_per_area: @air_per_area + other.air_per_area,
+  }
 }
 
 fn Barrier.heat_conductance(self) -> F64 { step_seconds / @degrees_per_watt }
 
+fn Barrier.vapor_conductance(self) -> F64 {
+  step_seconds * nanograms_per_kg * air_permeability / @air_per_area
+}
+
 fn Slice.half(self) -> Barrier {
-  Barrier { degrees_per_watt: @thickness / 2.0 / (@material.conductivity * @area) }
+  length_per_area = @thickness / 2.0 / @area
+  Barrier {
+    degrees_per_watt: length_per_area / @material.conductivity,
+    air_per_area: length_per_area * @material.vapor_resistance,
+  }
 }
 
 // Returns the barrier of the still air that clings to a surface.
-fn film(area: F64) -> Barrier { Barrier { degrees_per_watt: 1.0 / (still_air_watts * area) } }
+fn film(area: F64) -> Barrier {
+  Barrier { degrees_per_watt: 1.0 / (still_air_watts * area), air_per_area: film_meters / area }
+}
 
-fn Slice.to_air(self) -> Barrier { @half().then(film(@area)) }
+// A coating is too thin to hold back heat.
+fn Slice.to_air(self, coating_air_meters: F64 = 0.0) -> Barrier {
+  coating = Barrier { degrees_per_watt: 0.0, air_per_area: coating_air_meters / @area }
+  @half().then(coating).then(film(@area))
+}
 
-fn Cell.link_to_next(edit self, barrier: Barrier) { @heat.to_next = barrier.heat_conductance() }
+fn Cell.link_to_next(edit self, barrier: Barrier) {
+  @heat.to_next = barrier.heat_conductance()
+  @vapor.to_next = barrier.vapor_conductance()
+}
 
-fn Cell.link_to_hub(edit self, barrier: Barrier) { @heat.to_hub = barrier.heat_conductance() }
+fn Cell.link_to_hub(edit self, barrier: Barrier) {
+  @heat.to_hub = barrier.heat_conductance()
+  @vapor.to_hub = barrier.vapor_conductance()
+}
+
+fn absorbed_nanograms(kilograms: F64, buffering: F64) -> F64 {
+  kilograms * buffering * 100.0 / 1000.0 * nanograms_per_kg
+}
+
+fn Slice.cell(self, part: Part, hub: Size) -> Cell {
+  volume = @thickness * @area
+  kilograms = @material.density * volume
+  Cell {
+    part,
+    hub,
+    joules_per_degree: kilograms * @material.specific_heat,
+    absorbs_nanograms: absorbed_nanograms(kilograms, @material.buffering),
+    humidity_drift: @material.humidity_drift,
+    volume,
+  }
+}
 
 // Returns a cell for each slice, linked in a row whose last face is open to the hub's air.
 fn stack(slices: [Slice], part: Part, hub: Size) -> List<Cell> {
   List.filled_by(slices.size, at => {
     slice = slices[at]
-    kilograms = slice.material.density * slice.thickness * slice.area
-    var cell = Cell { part, hub, joules_per_degree: kilograms * slice.material.specific_heat }
+    var cell = slice.cell(part, hub)
     if slices.get(at + 1) is some(next) {
       cell.link_to_next(slice.half().then(next.half()))
     } else {
@@ -107,14 +162,16 @@ fn stack(slices: [Slice], part: Part, hub: Size) -> List<Cell> {
 fn panel_cells(panel: Panel, hub: Size) -> List<Cell> {
   slices = slice_panel(panel)
   var cells = stack(slices, :panel, hub)
-  cells[0].link_to_hub(slices[0].to_air())
+  back = panel_slices - 1
+  cells[0].link_to_hub(slices[0].to_air(panel.paint_air_meters))
+  cells[back].link_to_hub(slices[back].to_air(panel.backing_air_meters))
   cells
 }
 
 const air_joules_per_degree_m3 = 1200.0
 
 fn air_cell(volume: F64, at: Size) -> Cell {
-  Cell { part: :air, hub: at, joules_per_degree: air_joules_per_degree_m3 * volume }
+  Cell { part: :air, hub: at, joules_per_degree: air_joules_per_degree_m3 * volume, volume }
 }
 
 pub fn Mesh.new(packing: Packing) -> Mesh {
@@ -141,7 +198,7 @@ pub fn Mesh.new(packing: Packing) -> Mesh {
 // Returns the conductance for heat between the outside air and the first cell.
 pub fn Mesh.skin_conductance(self, wind_m_per_s: F64) -> F64 {
   watts_per_degree = (still_air_watts + wind_watts * wind_m_per_s) * @skin.area
-  @skin.half().then(Barrier { degrees_per_watt: 1.0 / watts_per_degree }).heat_conductance()
+  step_seconds / (@skin.half().degrees_per_watt + 1.0 / watts_per_degree)
 }
 
 // Returns the cell of the air around the panel.

@@ -31,3 +31,13 @@ test "the panel touches only the air, and on both of its faces" {
   expect to_air[0] > 0.0 and is_close(to_air[15], to_air[0])
   expect to_air[1..15].all(conductance => conductance == 0.0)
 }
+
+test "the panel absorbs its share of water, and paint slows only its front" {
+  mesh = Mesh(samples.foil_bag())
+  absorbed = mesh.panel_part(mesh.cells.map(cell => cell.absorbs_nanograms)).sum()
+  expect is_close(absorbed, 0.0035 * 650.0 * 0.18 * 1e12)
+
+  to_air = mesh.panel_part(mesh.cells.map(cell => cell.vapor.to_hub))
+  expect (to_air[0] / (60.0 * 2e-10 * 0.35 / 2.0 * 1e12) - 1.0).abs() < 0.01
+  expect to_air[15] > 100.0 * to_air[0]
+}

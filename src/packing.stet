@@ -6,6 +6,10 @@ pub type Thickness = F64 where 0.001 <= it <= 1000.0
 pub type Density = F64 where 1.0 <= it <= 25_000.0
 pub type Conductivity = F64 where 0.001 <= it <= 500.0
 pub type SpecificHeat = F64 where 100.0 <= it <= 10_000.0
+pub type VaporResistance = F64 where 1.0 <= it <= 1e9
+pub type Buffering = F64 where 0.0 <= it <= 30.0
+pub type Drift = F64 where 0.0 <= it <= 1.0
+pub type AirMeters = F64 where 0.0 <= it <= 1e6
 
 pub data Material {
   // In kg/m³.
@@ -14,6 +18,14 @@ pub data Material {
   conductivity: Conductivity,
   // In J/(kg·K).
   specific_heat: SpecificHeat,
+  // How many times harder it is for vapor to cross than still air is, which data sheets call μ.
+  vapor_resistance: VaporResistance,
+  // The grams of water that a kilogram takes up for each point of relative humidity, at 20 °C.
+  // It's about 1.8 for wood, and 0 for metals and most foams.
+  buffering: Buffering,
+  // The points by which one degree of warming raises a humidity of 50% in a sealed box that's full
+  // of this material. It's about 0.35 for wood.
+  humidity_drift: Drift,
 }
 
 pub data Layer { material: Material, thickness_mm: Thickness }
@@ -35,6 +47,10 @@ pub data Panel {
   height_mm: Length,
   thickness_mm: Thickness,
   wood: Material,
+  // The meters of still air that would hold vapor back as well as each face's coating does, which
+  // data sheets call Sd. It's 0 for bare wood.
+  paint_air_meters: AirMeters,
+  backing_air_meters: AirMeters,
 }
 
 pub data Packing {

@@ -4,12 +4,48 @@ import ./air { Celsius, Climate, Percent }
 import ./journey { Leg }
 import ./packing { Case, Layer, Material, Packing, Panel }
 
-pub const oak = Material { density: 650.0, conductivity: 0.17, specific_heat: 1700.0 }
-pub const plywood = Material { density: 550.0, conductivity: 0.13, specific_heat: 1600.0 }
-pub const foam = Material { density: 30.0, conductivity: 0.035, specific_heat: 1400.0 }
-pub const foil = Material { density: 2700.0, conductivity: 200.0, specific_heat: 900.0 }
+pub const oak = Material {
+  density: 650.0,
+  conductivity: 0.17,
+  specific_heat: 1700.0,
+  vapor_resistance: 50.0,
+  buffering: 1.8,
+  humidity_drift: 0.35,
+}
 
-pub const panel = Panel { width_mm: 500.0, height_mm: 700.0, thickness_mm: 10.0, wood: oak }
+pub const plywood = Material {
+  ..oak,
+  density: 550.0,
+  conductivity: 0.13,
+  specific_heat: 1600.0,
+  vapor_resistance: 150.0,
+}
+
+pub const foam = Material {
+  density: 30.0,
+  conductivity: 0.035,
+  specific_heat: 1400.0,
+  vapor_resistance: 60.0,
+  buffering: 0.0,
+  humidity_drift: 0.0,
+}
+
+pub const foil = Material {
+  ..foam,
+  density: 2700.0,
+  conductivity: 200.0,
+  specific_heat: 900.0,
+  vapor_resistance: 1e9,
+}
+
+pub const panel = Panel {
+  width_mm: 500.0,
+  height_mm: 700.0,
+  thickness_mm: 10.0,
+  wood: oak,
+  paint_air_meters: 2.0,
+  backing_air_meters: 0.0,
+}
 
 // A case that leaves the panel 50 mm of air at each edge, and 45 mm at each face.
 pub fn case_of(take layers: List<Layer>) -> Case {
