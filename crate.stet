@@ -2,7 +2,9 @@
 
 import ./src/air { Climate }
 import ./src/journey { Leg, Reading }
+import ./src/mesh { Mesh }
 import ./src/packing { Packing }
+import ./src/vapor
 import ./src/weather
 
 pub data Forecast {
@@ -15,6 +17,8 @@ pub type Problem =
   | no_legs
   // The case at this index is too small for its contents and a milliliter of air.
   | overfull(Size)
+  // The crate could absorb over 100 tonnes of water, which is too much to count in nanograms.
+  | too_large
 
 // Follows a crate through the legs of a journey. The crate and all that's in it start settled in
 // the climate `packed_in`.
@@ -22,7 +26,10 @@ export fn forecast(packing: Packing, packed_in: Climate, legs: [Leg]) -> Forecas
   if legs.is_empty() { fail :no_legs }
   if packing.find_overfull() is some(index) { fail :overfull(index) }
 
-  Forecast { readings: weather.travel(packing, packed_in, legs) }
+  mesh = Mesh(packing)
+  if not vapor.is_countable(mesh) { fail :too_large }
+
+  Forecast { readings: weather.travel(mesh, packed_in, legs) }
 }
 
 // Returns the temperature in °C below which a surface gathers dew or frost in this climate.

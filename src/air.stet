@@ -15,6 +15,11 @@ pub data Climate {
   pressure_hpa: Hectopascals,
 }
 
+// In J/(kg·K).
+pub const vapor_gas_constant = 461.5
+
+pub fn kelvins(celsius: F64) -> F64 { celsius + 273.15 }
+
 // The constants of the Magnus formula, as Alduchov and Eskridge fitted them in 1996.
 type Magnus { pascals: F64, slope: F64, celsius: F64 }
 

@@ -8,13 +8,24 @@ pub type WindSpeed = F64 where 0.0 <= it <= 100.0
 // A stretch of the journey in one steady climate.
 pub data Leg { minutes: Minutes, climate: Climate, wind_m_per_s: WindSpeed = 0.0 }
 
+// The crate's water, in nanograms.
+pub data Water {
+  // All of it, whether it's vapor, absorbed or condensed.
+  total: Int,
+  // The parts of the total that are in the panel, and that are dew or frost anywhere in the crate.
+  in_panel: Int,
+  condensed: Int,
+}
+
 // The state of the crate at the end of a minute.
 pub data Reading {
   // The index of the leg that this minute was spent in.
   leg: Size,
   // The air around the panel.
   air_celsius: F64,
+  humidity_percent: F64,
   // The coldest and the warmest parts of the panel.
   coldest_celsius: F64,
   warmest_celsius: F64,
+  water: Water,
 }

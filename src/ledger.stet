@@ -23,12 +23,19 @@ pub fn Ledger.new(take held: List<Nanograms>) -> Ledger {
   Ledger { packed: held.sum(), held }
 }
 
+// Says that since an earlier time, water has crossed the crate's skin only by this route, if any.
+pub spec fn Ledger.follows(self, earlier: Ledger, route: Route?) -> Bool {
+  @packed == earlier.packed
+    and (route == :leak or @through_leaks == earlier.through_leaks)
+    and (route == :opening or @through_opening == earlier.through_opening)
+}
+
 // Moves water between two cells. A cell that has less than is wanted gives all that it has.
 pub fn Ledger.move(edit self, from: Size, to: Size, wanted: Nanograms) {
   require from < @held.size, to < @held.size, from != to
   claim @held[from] == max(old @held[from] - wanted, 0)
   claim @held[from] + @held[to] == old (@held[from] + @held[to])
-  claim identical(self, Ledger { ..old self, held: @held })
+  claim @follows(old self, none)
 
   amount = min(wanted, @held[from])
   @held[from] -= amount
@@ -40,9 +47,7 @@ pub fn Ledger.move(edit self, from: Size, to: Size, wanted: Nanograms) {
 pub fn Ledger.admit(edit self, route: Route, cell: Size, wanted: Int) {
   require cell < @held.size
   claim @held[cell] == max(old @held[cell] + wanted, 0)
-  claim @packed == old @packed
-  claim route == :leak or @through_leaks == old @through_leaks
-  claim route == :opening or @through_opening == old @through_opening
+  claim @follows(old self, route)
 
   amount = max(wanted, -@held[cell])
   @held[cell] += amount

@@ -1,20 +1,35 @@
 // The state of a crate, which is stepped a minute at a time.
 
 import ./air { Climate }
-import ./journey { Leg, Reading }
-import ./mesh { Mesh }
+import ./journey { Leg, Reading, Water }
+import ./ledger { Ledger, Nanograms }
+import ./mesh { Mesh, Part }
 import ./network { Node }
-import ./packing { Packing }
+import ./vapor { Saturation }
 
-pub type Weather { mesh: Mesh, celsius: List<F64> }
+// The lists have an item for each of the mesh's cells.
+type Weather { mesh: Mesh, celsius: List<F64>, saturations: List<Saturation>, water: Ledger }
 
 // Everything starts settled in the climate where it was packed.
-pub fn Weather.new(packing: Packing, packed_in: Climate) -> Weather {
-  mesh = Mesh(packing)
-  Weather { celsius: List.filled(mesh.cells.size, F64(packed_in.celsius)), mesh }
+fn Weather.new(take mesh: Mesh, packed_in: Climate) -> Weather {
+  celsius = List.filled(mesh.cells.size, F64(packed_in.celsius))
+  saturations = saturations_at(mesh, celsius)
+  held: List<Nanograms> = saturations.map(saturation => {
+    vapor.whole(saturation.nanograms * packed_in.humidity_percent / 100.0)
+  })
+
+  Weather { mesh, celsius, saturations, water: Ledger(held) }
 }
 
-pub fn Weather.step(edit self, leg: Leg) { @celsius = conduct_heat(@mesh, @celsius, leg) }
+fn saturations_at(mesh: Mesh, celsius: [F64]) -> List<Saturation> {
+  List.filled_by(mesh.cells.size, at => Saturation(mesh.cells[at], celsius[at]))
+}
+
+fn Weather.step(edit self, leg: Leg) {
+  @celsius = conduct_heat(@mesh, @celsius, leg)
+  @saturations = saturations_at(@mesh, @celsius)
+  vapor.diffuse(@mesh, @saturations, edit @water)
+}
 
 fn conduct_heat(mesh: Mesh, celsius: [F64], leg: Leg) -> List<F64> {
   var nodes = List.filled_by(mesh.cells.size, at => {
@@ -31,19 +46,38 @@ fn conduct_heat(mesh: Mesh, celsius: [F64], leg: Leg) -> List<F64> {
 // the last bits of a float.
 const climate_places = 3
 
-pub fn Weather.reading(self, leg: Size) -> Reading {
+fn Weather.humidity(self, cell: Size) -> F64 { @saturations[cell].humidity(@water.held[cell]) }
+
+fn Weather.water_in(self, part: Part) -> Int {
+  var total = 0
+  for at, cell in @mesh.cells {
+    if cell.part == part { total += @water.held[at] }
+  }
+
+  total
+}
+
+fn Weather.count_water(self) -> Water {
+  var condensed = 0
+  for at, saturation in @saturations { condensed += saturation.condensed(@water.held[at]) }
+  Water { total: @water.held.sum(), in_panel: @water_in(:panel), condensed }
+}
+
+fn Weather.reading(self, leg: Size) -> Reading {
   panel = @mesh.panel_part(@celsius)
   Reading {
     leg,
     air_celsius: @celsius[@mesh.inner_air()].round_to(climate_places),
+    humidity_percent: (100.0 * @humidity(@mesh.inner_air())).round_to(climate_places),
     coldest_celsius: (panel.min() else panic("a panel has slices")).round_to(climate_places),
     warmest_celsius: (panel.max() else panic("a panel has slices")).round_to(climate_places),
+    water: @count_water(),
   }
 }
 
 // Returns a reading for the moment of packing, and one for each minute after it.
-pub fn travel(packing: Packing, packed_in: Climate, legs: [Leg]) -> List<Reading> {
-  var weather = Weather(packing, packed_in), readings = List<Reading>()
+pub fn travel(mesh: Mesh, packed_in: Climate, legs: [Leg]) -> List<Reading> {
+  var weather = Weather(mesh, packed_in), readings = List<Reading>()
   readings.reserve(1 + legs.sum(leg => Int(leg.minutes)))
   readings.push(weather.reading(0))
   for index, leg in legs {

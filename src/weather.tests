@@ -1,16 +1,16 @@
 // These compare the model with textbook solutions, in crates that are simple enough to have one.
 
 import math { pi }
-import ./packing { Layer, Material }
-import ./samples { apron, gallery, stay }
+import ./packing { Layer, Material, Packing }
+import ./samples { apron, climate, gallery, stay }
 
 fn last_reading(packing: Packing, legs: [Leg]) -> Reading {
-  travel(packing, gallery, legs).last() else panic("there's always a reading")
+  travel(Mesh(packing), gallery, legs).last() else panic("there's always a reading")
 }
 
 test "there's a reading for packing and for each minute, marked with its leg" {
   legs = [Leg { minutes: 2, climate: apron }, Leg { minutes: 1, climate: gallery }]
-  expect travel(samples.foil_bag(), gallery, legs).map(reading => reading.leg) == [0, 0, 0, 1]
+  expect travel(Mesh(samples.foil_bag()), gallery, legs).map(reading => reading.leg) == [0, 0, 0, 1]
 }
 
 test "a metal panel behind weightless insulation cools by Newton's law" {
@@ -51,6 +51,44 @@ test "insulation slows the cold, and wind hastens it" {
 }
 
 test "the panel goes on cooling after the crate has come indoors" {
-  readings = travel(samples.double_crate(), gallery, [stay(3, apron), stay(6, gallery)])
+  readings = travel(Mesh(samples.double_crate()), gallery, [stay(3, apron), stay(6, gallery)])
   expect (readings.find_min_by(reading => reading.coldest_celsius) else 0) > 4 * 60
+}
+
+// A bag in which nothing absorbs water.
+fn bag_of_air() -> Packing {
+  var packing = samples.foil_bag()
+  packing.panel.wood = samples.foil
+  packing
+}
+
+test "air by itself gets damper as it cools" {
+  // Air at 20 °C and 50% has 8.65 g/m³ of water, and at 12 °C it could hold 10.67.
+  reading = last_reading(bag_of_air(), [stay(24, climate(12.0, 0.0))])
+  expect (reading.humidity_percent - 100.0 * 8.65 / 10.67).abs() < 0.2
+  expect reading.water.condensed == 0
+}
+
+test "air that's cooled past its dew point sheds dew, and takes it back when it warms" {
+  // At 0 °C air can hold 4.85 g/m³, and the bag has 48 liters if the panel's pores are counted.
+  cold = last_reading(bag_of_air(), [stay(24, climate(0.0, 0.0))])
+  expect cold.humidity_percent == 100.0
+  expect (F64(cold.water.condensed) / 1e9 - 0.048 * (8.65 - 4.85)).abs() < 0.002
+
+  warm = last_reading(bag_of_air(), [stay(24, climate(0.0, 0.0)), stay(24, gallery)])
+  expect warm.water.condensed == 0 and (warm.humidity_percent - 50.0).abs() < 0.05
+}
+
+test "air around wood gets drier as it cools" {
+  var packing = samples.insulated_crate()
+  packing.cases[0].layers.push(Layer { material: samples.foil, thickness_mm: 0.01 })
+  reading = last_reading(packing, [stay(72, climate(10.0, 90.0))])
+  expect (reading.humidity_percent - (50.0 - 10.0 * 0.35)).abs() < 0.3
+}
+
+test "a cold wall draws water out of a warm panel" {
+  readings = travel(Mesh(samples.foil_bag()), gallery, [Leg { minutes: 10, climate: apron }])
+  expect readings[10].water.in_panel < readings[0].water.in_panel
+  expect readings[10].water.condensed > 0
+  expect readings[10].water.total == readings[0].water.total
 }

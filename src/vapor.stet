@@ -1,0 +1,100 @@
+// Moves water vapor through the cells, from high vapor pressure to low.
+
+import ./air
+import ./ledger { Ledger, Nanograms }
+import ./mesh { Cell, Mesh, nanograms_per_kg }
+import ./network { Node }
+
+// The most that a cell can hold at its temperature before water condenses in it. Below that, what
+// it holds is in proportion to its vapor pressure.
+pub data Saturation { pascals: F64, nanograms: F64 }
+
+pub fn Saturation.new(cell: Cell, celsius: F64) -> Saturation {
+  pascals = air.saturation_pascals(celsius)
+  in_air = cell.volume * pascals / (air.vapor_gas_constant * air.kelvins(celsius))
+
+  // Warm material holds less, so the humidity around it rises. The drift is given at 50%.
+  absorbed = cell.absorbs_nanograms * (cell.humidity_drift / 50.0 * (20.0 - celsius)).exp()
+  Saturation { pascals, nanograms: absorbed + in_air * nanograms_per_kg }
+}
+
+// Returns the relative humidity, from 0 to 1, of a cell that holds this much water.
+pub fn Saturation.humidity(self, held: Int) -> F64 { min(F64(held) / @nanograms, 1.0) }
+
+// Returns how much of a cell's water is dew or frost.
+pub fn Saturation.condensed(self, held: Int) -> Nanograms { max(held - whole(@nanograms), 0) }
+
+// The ledger's Ints hold 9,000 tonnes. This leaves room for what a crate takes up in the cold.
+const max_absorbed_nanograms = 100_000.0 * nanograms_per_kg
+
+pub fn is_countable(mesh: Mesh) -> Bool {
+  mesh.cells.sum(cell => cell.absorbs_nanograms) <= max_absorbed_nanograms
+}
+
+pub fn whole(nanograms: F64) -> Int {
+  nanograms.round().to_int() else panic("the crate's water was checked to be countable")
+}
+
+// A wet cell takes this much more water for each pascal above saturation, which is so much that its
+// pressure stays there.
+const wet_nanograms_per_pascal = 10.0 * nanograms_per_kg
+
+fn settle_with(dry: [Node], saturations: [Saturation], wet: [Bool]) -> List<F64> {
+  var nodes = copy dry
+  for at, edit node in nodes {
+    if wet[at] { node.tie(wet_nanograms_per_pascal, saturations[at].pascals) }
+  }
+
+  network.settle(nodes)
+}
+
+// Returns each cell's vapor pressure at the end of the step.
+//
+// Which cells end up wet isn't known beforehand, so this is Newton's method. Whatever the first
+// guess was, pressures only fall after it, so cells only dry and the loop ends.
+fn settle_pressures(dry: [Node], saturations: [Saturation], held: [Nanograms]) -> List<F64> {
+  var wet = List.filled_by(dry.size, at => F64(held[at]) > saturations[at].nanograms)
+  var is_first_guess = true
+  loop {
+    pascals = settle_with(dry, saturations, wet)
+    next = List.filled_by(dry.size, at => {
+      (is_first_guess or wet[at]) and pascals[at] > saturations[at].pascals
+    })
+
+    if next == wet { return pascals }
+    (wet, is_first_guess) = (next, false)
+  }
+}
+
+type Flow { from: Size, to: Size, nanograms: Nanograms }
+
+// Returns what crosses each link, from the highest pressure down. In that order a cell gets all of
+// its water before it gives any, which matters since far more may pass through air than it holds.
+fn downhill_flows(nodes: [Node], pascals: [F64]) -> List<Flow> {
+  var flows = List<Flow>()
+  for at, node in nodes[..nodes.size - 1] {
+    for (other, conductance) in [(at + 1, node.links.to_next), (node.hub, node.links.to_hub)] {
+      amount = whole(conductance * (pascals[at] - pascals[other]))
+      if amount > 0 { flows.push(Flow { from: at, to: other, nanograms: amount }) }
+      if amount < 0 { flows.push(Flow { from: other, to: at, nanograms: -amount }) }
+    }
+  }
+
+  flows.sort_by(flow => -pascals[flow.from])
+  flows
+}
+
+// Moves the vapor for one step.
+pub fn diffuse(mesh: Mesh, saturations: [Saturation], edit water: Ledger) {
+  claim water.follows(old water, none)
+
+  nodes = List.filled_by(mesh.cells.size, at => Node {
+    capacity: saturations[at].nanograms / saturations[at].pascals,
+    amount: F64(water.held[at]),
+    links: mesh.cells[at].vapor,
+    hub: mesh.cells[at].hub,
+  })
+
+  pascals = settle_pressures(nodes, saturations, water.held)
+  for flow in downhill_flows(nodes, pascals) { water.move(flow.from, flow.to, flow.nanograms) }
+}
