@@ -20,8 +20,8 @@ pub type Problem =
   // The crate could absorb over 100 tonnes of water, which is too much to count in nanograms.
   | too_large
 
-// Follows a crate through the legs of a journey. The crate and all that's in it start settled in
-// the climate `packed_in`.
+// Follows a crate through the legs of a journey. It starts settled in the climate `packed_in`,
+// except that its packs have their own humidity.
 export fn forecast(packing: Packing, packed_in: Climate, legs: [Leg]) -> Forecast fails Problem {
   if legs.is_empty() { fail :no_legs }
   if packing.find_overfull() is some(index) { fail :overfull(index) }

@@ -12,8 +12,9 @@ pub data Leg { minutes: Minutes, climate: Climate, wind_m_per_s: WindSpeed = 0.0
 pub data Water {
   // All of it, whether it's vapor, absorbed or condensed.
   total: Int,
-  // The parts of the total that are in the panel, and that are dew or frost anywhere in the crate.
+  // The parts of the total that are in the panel, in packs, and that are dew or frost anywhere.
   in_panel: Int,
+  in_packs: Int,
   condensed: Int,
 }
 

@@ -1,11 +1,13 @@
 // Cuts a packed crate into cells, and works out what each holds and conducts.
 //
-// The cells run from the outside in. Each case has the slices of its wall, and then its air, which
-// is their hub. The panel's slices come just before the innermost air, from the paint to the back.
+// The cells run from the outside in. Each case has the slices of its wall, its packs and then its
+// air, which is their hub. The panel's slices come just before the innermost air, from the paint to
+// the back.
 
 import math { pi }
+import ./air
 import ./network { Links }
-import ./packing { Case, Material, Packing, Panel }
+import ./packing { Case, Material, Pack, Packing, Panel }
 
 pub const step_seconds = 60.0
 
@@ -26,7 +28,7 @@ const film_meters = 0.01
 
 pub const nanograms_per_kg = 1e12
 
-pub type Part = wall | panel | air
+pub type Part = wall | pack | panel | air
 
 pub data Cell {
   part: Part,
@@ -35,6 +37,8 @@ pub data Cell {
   // The water that the cell's material holds at 20 °C and 100% humidity.
   absorbs_nanograms: F64 = 0.0,
   humidity_drift: F64 = 0.0,
+  // The humidity that it starts at, if that isn't the packing room's.
+  conditioned_percent: F64? = none,
   // The cubic meters that vapor can fill, which in a solid stands for its pores.
   volume: F64,
   // In joules for each degree.
@@ -168,6 +172,27 @@ fn panel_cells(panel: Panel, hub: Size) -> List<Cell> {
   cells
 }
 
+// A pack warms and cools as a cube of silica gel does.
+const gel_density = 750.0
+const gel_specific_heat = 1000.0
+
+fn pack_cell(pack: Pack, hub: Size) -> Cell {
+  kilograms = pack.dry_grams / 1000.0
+  volume = kilograms / gel_density
+  absorbs_nanograms = absorbed_nanograms(kilograms, pack.buffering)
+  share_per_step = (2.0).ln() * step_seconds / (pack.half_time_minutes * 60.0)
+  Cell {
+    part: :pack,
+    hub,
+    joules_per_degree: kilograms * gel_specific_heat,
+    absorbs_nanograms,
+    conditioned_percent: F64(pack.conditioned_percent),
+    volume,
+    heat: Links { to_hub: film(6.0 * volume.cbrt().powi(2)).heat_conductance() },
+    vapor: Links { to_hub: share_per_step * absorbs_nanograms / air.saturation_pascals(20.0) },
+  }
+}
+
 const air_joules_per_degree_m3 = 1200.0
 
 fn air_cell(volume: F64, at: Size) -> Cell {
@@ -179,7 +204,7 @@ pub fn Mesh.new(packing: Packing) -> Mesh {
   for index, case in packing.cases {
     wall = slice_wall(case)
     holds_panel = index == packing.cases.size - 1
-    hub = cells.size + wall.size + if holds_panel { panel_slices } else { 0 }
+    hub = cells.size + wall.size + case.packs.size + if holds_panel { panel_slices } else { 0 }
 
     if spaces.last() is some(outer) {
       cells[outer].hub = hub
@@ -187,6 +212,7 @@ pub fn Mesh.new(packing: Packing) -> Mesh {
     }
 
     cells += stack(wall, :wall, hub)
+    cells += case.packs.map(pack => pack_cell(pack, hub))
     if holds_panel { cells += panel_cells(packing.panel, hub) }
     cells.push(air_cell(packing.air_volume(index), hub))
     spaces.push(hub)

@@ -1,6 +1,8 @@
 // What the shipper says about a crate and the panel in it. The ranges take in any real material,
 // and keep out NaN, negative sizes and most slips of units.
 
+import ./air { Percent }
+
 pub type Length = F64 where 10.0 <= it <= 20_000.0
 pub type Thickness = F64 where 0.001 <= it <= 1000.0
 pub type Density = F64 where 1.0 <= it <= 25_000.0
@@ -10,6 +12,8 @@ pub type VaporResistance = F64 where 1.0 <= it <= 1e9
 pub type Buffering = F64 where 0.0 <= it <= 30.0
 pub type Drift = F64 where 0.0 <= it <= 1.0
 pub type AirMeters = F64 where 0.0 <= it <= 1e6
+pub type Grams = F64 where 0.1 <= it <= 1e6
+pub type HalfTime = F64 where 0.1 <= it <= 1e6
 
 pub data Material {
   // In kg/m³.
@@ -30,6 +34,17 @@ pub data Material {
 
 pub data Layer { material: Material, thickness_mm: Thickness }
 
+// Silica gel or another sorbent, which lies in a case's air and takes up none of its space.
+pub data Pack {
+  dry_grams: Grams,
+  // As for a material. Data sheets call it the M value, and it's 2 to 9 for most gels.
+  buffering: Buffering,
+  // The humidity that the pack was conditioned to.
+  conditioned_percent: Percent,
+  // How long it takes at 20 °C to get halfway to the humidity of a large room.
+  half_time_minutes: HalfTime,
+}
+
 // A closed container, such as the crate itself, an inner case or a sealed wrapping.
 pub data Case {
   // The size of the space inside the innermost layer.
@@ -38,6 +53,7 @@ pub data Case {
   depth_mm: Length,
   // The layers of every side, from the outside in.
   layers: List<Layer>,
+  packs: List<Pack> = [],
 } where not layers.is_empty(), "a case needs at least one layer"
 
 // A wooden panel that's painted on its front. Air reaches both of its faces.

@@ -2,7 +2,7 @@
 
 import ./air { Celsius, Climate, Percent }
 import ./journey { Leg }
-import ./packing { Case, Layer, Material, Packing, Panel }
+import ./packing { Case, Layer, Material, Pack, Packing, Panel }
 
 pub const oak = Material {
   density: 650.0,
@@ -45,6 +45,10 @@ pub const panel = Panel {
   wood: oak,
   paint_air_meters: 2.0,
   backing_air_meters: 0.0,
+}
+
+pub fn gel(conditioned_percent: Percent) -> Pack {
+  Pack { dry_grams: 1000.0, buffering: 4.0, conditioned_percent, half_time_minutes: 240.0 }
 }
 
 // A case that leaves the panel 50 mm of air at each edge, and 45 mm at each face.

@@ -10,12 +10,13 @@ import ./vapor { Saturation }
 // The lists have an item for each of the mesh's cells.
 type Weather { mesh: Mesh, celsius: List<F64>, saturations: List<Saturation>, water: Ledger }
 
-// Everything starts settled in the climate where it was packed.
+// Everything but the packs starts settled in the climate where it was packed.
 fn Weather.new(take mesh: Mesh, packed_in: Climate) -> Weather {
   celsius = List.filled(mesh.cells.size, F64(packed_in.celsius))
   saturations = saturations_at(mesh, celsius)
-  held: List<Nanograms> = saturations.map(saturation => {
-    vapor.whole(saturation.nanograms * packed_in.humidity_percent / 100.0)
+  held: List<Nanograms> = List.filled_by(mesh.cells.size, at => {
+    percent = mesh.cells[at].conditioned_percent else packed_in.humidity_percent
+    vapor.whole(saturations[at].nanograms * percent / 100.0)
   })
 
   Weather { mesh, celsius, saturations, water: Ledger(held) }
@@ -60,7 +61,12 @@ fn Weather.water_in(self, part: Part) -> Int {
 fn Weather.count_water(self) -> Water {
   var condensed = 0
   for at, saturation in @saturations { condensed += saturation.condensed(@water.held[at]) }
-  Water { total: @water.held.sum(), in_panel: @water_in(:panel), condensed }
+  Water {
+    total: @water.held.sum(),
+    in_panel: @water_in(:panel),
+    in_packs: @water_in(:pack),
+    condensed,
+  }
 }
 
 fn Weather.reading(self, leg: Size) -> Reading {

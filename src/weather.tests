@@ -92,3 +92,35 @@ test "a cold wall draws water out of a warm panel" {
   expect readings[10].water.condensed > 0
   expect readings[10].water.total == readings[0].water.total
 }
+
+test "two packs meet halfway, at the pace of their half time" {
+  var packing = bag_of_air()
+  packing.cases[0].packs = [samples.gel(30.0), samples.gel(70.0)]
+  var weather = Weather(Mesh(packing), gallery)
+  for _ in 0..240 { weather.step(stay(4, gallery)) }
+
+  dry = weather.mesh.cells.find_where(cell => cell.part == :pack) else panic("there are packs")
+  expect (weather.humidity(dry) - 0.4).abs() < 0.001
+  expect (weather.humidity(dry + 1) - 0.6).abs() < 0.001
+}
+
+test "a dry pack and a panel share their water by how much each absorbs" {
+  var packing = samples.foil_bag()
+  packing.panel.thickness_mm = 1.0
+  packing.cases[0].packs = [samples.gel(30.0)]
+  readings = travel(Mesh(packing), gallery, [stay(48, gallery)])
+
+  // These are the grams that each takes up for one point of humidity.
+  (panel, air, pack) = (0.2275 * 1.8, 0.048 * 0.173, 4.0)
+  settled = (50.0 * (panel + air) + 30.0 * pack) / (panel + air + pack)
+  expect (readings[48 * 60].humidity_percent - settled).abs() < 0.01
+  expect (F64(readings[48 * 60].water.in_packs) / 1e9 - pack * settled).abs() < 0.05
+}
+
+test "a pack steadies the humidity in a bag that cools" {
+  var packing = bag_of_air()
+  packing.cases[0].packs = [samples.gel(50.0)]
+  readings = travel(Mesh(packing), gallery, [stay(12, climate(10.0, 50.0))])
+  expect readings.all(reading => (reading.humidity_percent - 50.0).abs() < 25.0)
+  expect (readings[12 * 60].humidity_percent - 50.0).abs() < 0.2
+}
