@@ -12,6 +12,8 @@ pub data Leg { minutes: Minutes, climate: Climate, wind_m_per_s: WindSpeed = 0.0
 pub data Water {
   // All of it, whether it's vapor, absorbed or condensed.
   total: Int,
+  // What has come in through leaks since packing, less what has gone out through them.
+  through_leaks: Int,
   // The parts of the total that are in the panel, in packs, and that are dew or frost anywhere.
   in_panel: Int,
   in_packs: Int,

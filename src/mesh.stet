@@ -7,7 +7,7 @@
 import math { pi }
 import ./air
 import ./network { Links }
-import ./packing { Case, Material, Pack, Packing, Panel }
+import ./packing { Case, Material, Pack, Packing, Panel, Seal }
 
 pub const step_seconds = 60.0
 
@@ -47,10 +47,13 @@ pub data Cell {
   vapor: Links = Links {},
 }
 
+// The air in a case, and the seal between it and the air around that case.
+pub data Space { cell: Size, seal: Seal }
+
 pub data Mesh {
   cells: List<Cell>,
-  // The cell of each case's air, from the outside in.
-  spaces: List<Size>,
+  // From the outside in.
+  spaces: List<Space>,
   skin: Slice,
 }
 
@@ -200,22 +203,25 @@ fn air_cell(volume: F64, at: Size) -> Cell {
 }
 
 pub fn Mesh.new(packing: Packing) -> Mesh {
-  var cells = List<Cell>(), spaces = List<Size>()
+  claim result.spaces.size == packing.cases.size
+  claim identical(result.spaces[0].seal, packing.cases[0].seal)
+
+  var cells = List<Cell>(), spaces = List<Space>()
   for index, case in packing.cases {
     wall = slice_wall(case)
     holds_panel = index == packing.cases.size - 1
     hub = cells.size + wall.size + case.packs.size + if holds_panel { panel_slices } else { 0 }
 
     if spaces.last() is some(outer) {
-      cells[outer].hub = hub
-      cells[outer].link_to_next(wall[0].to_air())
+      cells[outer.cell].hub = hub
+      cells[outer.cell].link_to_next(wall[0].to_air())
     }
 
     cells += stack(wall, :wall, hub)
     cells += case.packs.map(pack => pack_cell(pack, hub))
     if holds_panel { cells += panel_cells(packing.panel, hub) }
     cells.push(air_cell(packing.air_volume(index), hub))
-    spaces.push(hub)
+    spaces.push(Space { cell: hub, seal: case.seal })
   }
 
   Mesh { cells, spaces, skin: slice_wall(packing.cases[0])[0] }

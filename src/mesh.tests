@@ -16,9 +16,10 @@ test "the slices hold as much heat as what they were cut from" {
 
 test "each cell's hub is the next air after it" {
   mesh = Mesh(each(samples.foil_bag(), samples.double_crate()))
-  for at, cell in mesh.cells { expect mesh.spaces.has(at) == (cell.part == :air) }
+  spaces = mesh.spaces.map(space => space.cell)
+  for at, cell in mesh.cells { expect spaces.has(at) == (cell.part == :air) }
   for at in 0..mesh.inner_air() {
-    expect mesh.cells[at].hub == mesh.spaces.first_where(space => space > at)
+    expect mesh.cells[at].hub == spaces.first_where(space => space > at)
   }
 }
 

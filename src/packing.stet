@@ -14,6 +14,7 @@ pub type Drift = F64 where 0.0 <= it <= 1.0
 pub type AirMeters = F64 where 0.0 <= it <= 1e6
 pub type Grams = F64 where 0.1 <= it <= 1e6
 pub type HalfTime = F64 where 0.1 <= it <= 1e6
+pub type LeakRate = F64 where 0.0 <= it <= 1e6
 
 pub data Material {
   // In kg/m³.
@@ -45,6 +46,14 @@ pub data Pack {
   half_time_minutes: HalfTime,
 }
 
+// How leaky a case is. If it's all zeros, the case is airtight.
+pub data Seal {
+  // How often the case's air is replaced when there's no difference in pressure.
+  air_changes_per_day: LeakRate = 0.0,
+}
+
+pub fn Seal.is_airtight(self) -> Bool { @air_changes_per_day == 0.0 }
+
 // A closed container, such as the crate itself, an inner case or a sealed wrapping.
 pub data Case {
   // The size of the space inside the innermost layer.
@@ -53,6 +62,7 @@ pub data Case {
   depth_mm: Length,
   // The layers of every side, from the outside in.
   layers: List<Layer>,
+  seal: Seal = Seal {},
   packs: List<Pack> = [],
 } where not layers.is_empty(), "a case needs at least one layer"
 

@@ -1,8 +1,8 @@
 // Moves water vapor through the cells, from high vapor pressure to low.
 
-import ./air
-import ./ledger { Ledger, Nanograms }
-import ./mesh { Cell, Mesh, nanograms_per_kg }
+import ./air { Climate }
+import ./ledger { Ledger, Nanograms, Route }
+import ./mesh { Cell, Mesh, nanograms_per_kg, step_seconds }
 import ./network { Node }
 
 // The most that a cell can hold at its temperature before water condenses in it. Below that, what
@@ -17,6 +17,8 @@ pub fn Saturation.new(cell: Cell, celsius: F64) -> Saturation {
   absorbed = cell.absorbs_nanograms * (cell.humidity_drift / 50.0 * (20.0 - celsius)).exp()
   Saturation { pascals, nanograms: absorbed + in_air * nanograms_per_kg }
 }
+
+fn Saturation.nanograms_per_pascal(self) -> F64 { @nanograms / @pascals }
 
 // Returns the relative humidity, from 0 to 1, of a cell that holds this much water.
 pub fn Saturation.humidity(self, held: Int) -> F64 { min(F64(held) / @nanograms, 1.0) }
@@ -84,17 +86,41 @@ fn downhill_flows(nodes: [Node], pascals: [F64]) -> List<Flow> {
   flows
 }
 
-// Moves the vapor for one step.
-pub fn diffuse(mesh: Mesh, saturations: [Saturation], edit water: Ledger) {
-  claim water.follows(old water, none)
+// Returns the vapor that a case's air changes carry in one step, for each pascal of difference.
+fn seal_conductance(mesh: Mesh, index: Size, saturations: [Saturation]) -> F64 {
+  space = mesh.spaces[index]
+  changes = space.seal.air_changes_per_day * step_seconds / (24h).float_seconds()
+  changes * saturations[space.cell].nanograms_per_pascal()
+}
 
-  nodes = List.filled_by(mesh.cells.size, at => Node {
-    capacity: saturations[at].nanograms / saturations[at].pascals,
+// Moves the vapor for one step. It trades with the outside air only if there's a route.
+pub fn diffuse(
+  mesh: Mesh,
+  saturations: [Saturation],
+  outside: Climate,
+  route: Route?,
+  edit water: Ledger,
+) {
+  claim water.follows(old water, route)
+
+  var nodes = List.filled_by(mesh.cells.size, at => Node {
+    capacity: saturations[at].nanograms_per_pascal(),
     amount: F64(water.held[at]),
     links: mesh.cells[at].vapor,
     hub: mesh.cells[at].hub,
   })
 
+  for index in 1..mesh.spaces.size {
+    nodes[mesh.spaces[index - 1].cell].links.to_hub = seal_conductance(mesh, index, saturations)
+  }
+
+  inlet = mesh.spaces[0].cell
+  conductance = seal_conductance(mesh, 0, saturations)
+  nodes[inlet].tie(conductance, outside.vapor_pascals())
   pascals = settle_pressures(nodes, saturations, water.held)
+  inflow = whole(conductance * (outside.vapor_pascals() - pascals[inlet]))
+
+  if route is some(way) and inflow > 0 { water.admit(way, inlet, inflow) }
   for flow in downhill_flows(nodes, pascals) { water.move(flow.from, flow.to, flow.nanograms) }
+  if route is some(way) and inflow < 0 { water.admit(way, inlet, inflow) }
 }

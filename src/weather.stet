@@ -2,7 +2,7 @@
 
 import ./air { Climate }
 import ./journey { Leg, Reading, Water }
-import ./ledger { Ledger, Nanograms }
+import ./ledger { Ledger, Nanograms, Route }
 import ./mesh { Mesh, Part }
 import ./network { Node }
 import ./vapor { Saturation }
@@ -26,10 +26,17 @@ fn saturations_at(mesh: Mesh, celsius: [F64]) -> List<Saturation> {
   List.filled_by(mesh.cells.size, at => Saturation(mesh.cells[at], celsius[at]))
 }
 
+// Returns the way by which water can get in or out.
+fn route(mesh: Mesh) -> Route? {
+  if mesh.spaces[0].seal.is_airtight() { none } else { :leak }
+}
+
 fn Weather.step(edit self, leg: Leg) {
+  claim @water.follows(old @water, route(@mesh))
+
   @celsius = conduct_heat(@mesh, @celsius, leg)
   @saturations = saturations_at(@mesh, @celsius)
-  vapor.diffuse(@mesh, @saturations, edit @water)
+  vapor.diffuse(@mesh, @saturations, leg.climate, route(@mesh), edit @water)
 }
 
 fn conduct_heat(mesh: Mesh, celsius: [F64], leg: Leg) -> List<F64> {
@@ -63,6 +70,7 @@ fn Weather.count_water(self) -> Water {
   for at, saturation in @saturations { condensed += saturation.condensed(@water.held[at]) }
   Water {
     total: @water.held.sum(),
+    through_leaks: @water.through_leaks,
     in_panel: @water_in(:panel),
     in_packs: @water_in(:pack),
     condensed,

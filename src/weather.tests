@@ -1,7 +1,7 @@
 // These compare the model with textbook solutions, in crates that are simple enough to have one.
 
 import math { pi }
-import ./packing { Layer, Material, Packing }
+import ./packing { Layer, Material, Packing, Seal }
 import ./samples { apron, climate, gallery, stay }
 
 fn last_reading(packing: Packing, legs: [Leg]) -> Reading {
@@ -123,4 +123,34 @@ test "a pack steadies the humidity in a bag that cools" {
   readings = travel(Mesh(packing), gallery, [stay(12, climate(10.0, 50.0))])
   expect readings.all(reading => (reading.humidity_percent - 50.0).abs() < 25.0)
   expect (readings[12 * 60].humidity_percent - 50.0).abs() < 0.2
+}
+
+test "a leaky bag drifts to the outside humidity at the rate of its air changes" {
+  var packing = bag_of_air()
+  packing.cases[0].seal = Seal { air_changes_per_day: 2.0 }
+  outside = each(10.0, 90.0)
+  reading = last_reading(packing, [stay(12, climate(20.0, outside))])
+  expected = outside + (50.0 - outside) * (-1.0).exp()
+  expect (reading.humidity_percent - expected).abs() < 0.05
+
+  grams = 0.0445 * 17.3 * (expected - 50.0) / 100.0
+  expect (F64(reading.water.through_leaks) / 1e9 - grams).abs() < 0.001
+}
+
+test "a leak reaches the panel only if every case around it leaks" {
+  var packing = bag_of_air()
+  var outer = packing.cases[0]
+  outer.depth_mm = 200.0
+  (outer.width_mm, outer.height_mm) = (700.0, 900.0)
+  packing.cases.insert(0, outer)
+
+  (outer_changes, inner_changes) = (each(0.0, 50.0), each(0.0, 50.0))
+  packing.cases[0].seal = Seal { air_changes_per_day: outer_changes }
+  packing.cases[1].seal = Seal { air_changes_per_day: inner_changes }
+  reading = last_reading(packing, [stay(12, climate(20.0, 90.0))])
+
+  // The inner foil is like 10 km of still air, so about a milligram seeps through it.
+  expected = if outer_changes == 0.0 { 50.0 } else if inner_changes == 0.0 { 50.12 } else { 90.0 }
+  expect (reading.humidity_percent - expected).abs() < 0.01
+  expect (reading.water.through_leaks > 0) == (outer_changes > 0.0)
 }
