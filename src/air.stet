@@ -43,6 +43,8 @@ pub fn dew_point(vapor_pascals: F64) -> F64 {
   if dew >= 0.0 { dew } else { max(dew, over_ice.saturating_celsius(vapor_pascals)) }
 }
 
+pub fn Climate.pascals(self) -> F64 { @pressure_hpa * 100.0 }
+
 pub fn Climate.vapor_pascals(self) -> F64 {
   @humidity_percent / 100.0 * saturation_pascals(@celsius)
 }

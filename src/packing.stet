@@ -50,9 +50,13 @@ pub data Pack {
 pub data Seal {
   // How often the case's air is replaced when there's no difference in pressure.
   air_changes_per_day: LeakRate = 0.0,
+  // How fast air is pushed through it by a difference in pressure.
+  liters_per_hour_per_hpa: LeakRate = 0.0,
 }
 
-pub fn Seal.is_airtight(self) -> Bool { @air_changes_per_day == 0.0 }
+pub fn Seal.is_airtight(self) -> Bool {
+  @air_changes_per_day == 0.0 and @liters_per_hour_per_hpa == 0.0
+}
 
 // A closed container, such as the crate itself, an inner case or a sealed wrapping.
 pub data Case {

@@ -1,6 +1,7 @@
 // The state of a crate, which is stepped a minute at a time.
 
 import ./air { Climate }
+import ./breathing { Lungs }
 import ./journey { Leg, Reading, Water }
 import ./ledger { Ledger, Nanograms, Route }
 import ./mesh { Mesh, Part }
@@ -8,7 +9,13 @@ import ./network { Node }
 import ./vapor { Saturation }
 
 // The lists have an item for each of the mesh's cells.
-type Weather { mesh: Mesh, celsius: List<F64>, saturations: List<Saturation>, water: Ledger }
+type Weather {
+  mesh: Mesh,
+  celsius: List<F64>,
+  saturations: List<Saturation>,
+  lungs: Lungs,
+  water: Ledger,
+}
 
 // Everything but the packs starts settled in the climate where it was packed.
 fn Weather.new(take mesh: Mesh, packed_in: Climate) -> Weather {
@@ -19,7 +26,7 @@ fn Weather.new(take mesh: Mesh, packed_in: Climate) -> Weather {
     vapor.whole(saturations[at].nanograms * percent / 100.0)
   })
 
-  Weather { mesh, celsius, saturations, water: Ledger(held) }
+  Weather { lungs: Lungs(mesh, packed_in), mesh, celsius, saturations, water: Ledger(held) }
 }
 
 fn saturations_at(mesh: Mesh, celsius: [F64]) -> List<Saturation> {
@@ -36,6 +43,7 @@ fn Weather.step(edit self, leg: Leg) {
 
   @celsius = conduct_heat(@mesh, @celsius, leg)
   @saturations = saturations_at(@mesh, @celsius)
+  @lungs.breathe(@mesh, @celsius, @saturations, leg.climate, route(@mesh), edit @water)
   vapor.diffuse(@mesh, @saturations, leg.climate, route(@mesh), edit @water)
 }
 
@@ -83,6 +91,7 @@ fn Weather.reading(self, leg: Size) -> Reading {
     leg,
     air_celsius: @celsius[@mesh.inner_air()].round_to(climate_places),
     humidity_percent: (100.0 * @humidity(@mesh.inner_air())).round_to(climate_places),
+    pressure_hpa: (@lungs.inner_pascals(@mesh, @celsius) / 100.0).round_to(climate_places),
     coldest_celsius: (panel.min() else panic("a panel has slices")).round_to(climate_places),
     warmest_celsius: (panel.max() else panic("a panel has slices")).round_to(climate_places),
     water: @count_water(),

@@ -137,13 +137,18 @@ test "a leaky bag drifts to the outside humidity at the rate of its air changes"
   expect (F64(reading.water.through_leaks) / 1e9 - grams).abs() < 0.001
 }
 
-test "a leak reaches the panel only if every case around it leaks" {
+fn bag_in_a_bag(extra_mm: F64) -> Packing {
   var packing = bag_of_air()
   var outer = packing.cases[0]
-  outer.depth_mm = 200.0
-  (outer.width_mm, outer.height_mm) = (700.0, 900.0)
+  outer.width_mm += extra_mm
+  outer.height_mm += extra_mm
+  outer.depth_mm += extra_mm
   packing.cases.insert(0, outer)
+  packing
+}
 
+test "a leak reaches the panel only if every case around it leaks" {
+  var packing = bag_in_a_bag(100.0)
   (outer_changes, inner_changes) = (each(0.0, 50.0), each(0.0, 50.0))
   packing.cases[0].seal = Seal { air_changes_per_day: outer_changes }
   packing.cases[1].seal = Seal { air_changes_per_day: inner_changes }
@@ -153,4 +158,40 @@ test "a leak reaches the panel only if every case around it leaks" {
   expected = if outer_changes == 0.0 { 50.0 } else if inner_changes == 0.0 { 50.12 } else { 90.0 }
   expect (reading.humidity_percent - expected).abs() < 0.01
   expect (reading.water.through_leaks > 0) == (outer_changes > 0.0)
+}
+
+const cabin = Climate { ..gallery, pressure_hpa: 750.0 }
+
+test "a flight swaps a quarter of the air for the destination's" {
+  // The gap between two bags holds a tiny part of the air that passes through it.
+  var packing = each(bag_of_air(), bag_in_a_bag(0.1))
+  packing.panel.thickness_mm = 0.1
+  for edit case in packing.cases { case.seal = Seal { liters_per_hour_per_hpa: 100.0 } }
+  readings = travel(Mesh(packing), gallery, [stay(1, cabin), stay(1, climate(20.0, 90.0))])
+
+  expect readings[60].pressure_hpa == 750.0 and readings[120].pressure_hpa == 1000.0
+  expect (readings[60].humidity_percent - 37.5).abs() < 0.05
+  expect (readings[120].humidity_percent - (37.5 + 90.0 / 4.0)).abs() < 0.1
+}
+
+test "a slow leak lets the pressure down at its own pace" {
+  var packing = bag_of_air()
+  packing.cases[0].seal = Seal { liters_per_hour_per_hpa: 0.0445 / 3.0 }  // For a lag of 4 hours.
+  reading = last_reading(packing, [stay(4, cabin)])
+  expect (reading.pressure_hpa - (750.0 + 250.0 * (-1.0).exp())).abs() < 0.3
+}
+
+test "an airtight bag's pressure follows only its temperature" {
+  reading = last_reading(bag_of_air(), [stay(24, Climate { ..cabin, celsius: 30.0 })])
+  expect (reading.pressure_hpa - 1000.0 * 303.15 / 293.15).abs() < 0.01
+  expect reading.water.through_leaks == 0
+}
+
+test "a bag breathes in as it cools" {
+  var packing = bag_of_air()
+  packing.cases[0].seal = Seal { liters_per_hour_per_hpa: 100.0 }
+  reading = last_reading(packing, [stay(24, climate(12.0, 50.0))])
+
+  // The air shrinks by 8 parts in 293, and what comes in has 5.33 g/m³ of water.
+  expect (F64(reading.water.through_leaks) / 1e9 - 0.0445 * 8.0 / 293.15 * 5.33).abs() < 0.0001
 }
