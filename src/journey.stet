@@ -1,6 +1,7 @@
 // The legs of a journey, and what's recorded at each minute of it.
 
 import ./air { Climate }
+import ./swelling { Shape }
 
 pub type Minutes = u32 where it >= 1
 pub type WindSpeed = F64 where 0.0 <= it <= 100.0
@@ -31,5 +32,6 @@ pub data Reading {
   // The coldest and the warmest parts of the panel.
   coldest_celsius: F64,
   warmest_celsius: F64,
+  shape: Shape,
   water: Water,
 }

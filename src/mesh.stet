@@ -11,8 +11,8 @@ import ./packing { Case, Material, Pack, Packing, Panel, Seal }
 
 pub const step_seconds = 60.0
 
-const layer_slices = 8
-const panel_slices = 16
+const slices_per_layer = 8
+const slices_per_panel = 16
 
 // The heat that a surface trades with still air, by convection and radiation, in W/(m²·K).
 const still_air_watts = 8.0
@@ -54,11 +54,16 @@ pub data Mesh {
   cells: List<Cell>,
   // From the outside in.
   spaces: List<Space>,
+  // The outermost slice.
   skin: Slice,
+  panel: Panel,
+  panel_slices: List<Slice>,
 }
 
 // A sheet of one material that's thin enough to have one temperature. Its sizes are in meters.
 pub data Slice { material: Material, thickness: F64, area: F64 }
+
+pub fn Slice.kilograms(self) -> F64 { @material.density * @thickness * @area }
 
 // Returns how far through a layer the cut before a slice is, from 0 to 1. The slices are thinnest
 // at the faces, where changes arrive.
@@ -67,8 +72,8 @@ fn cut_at(slice: Int, slices: Int) -> F64 { (1.0 - (pi * F64(slice) / F64(slices
 fn slice_wall(case: Case) -> List<Slice> {
   var slices = List<Slice>(), wall_left = case.wall_meters()
   for layer in case.layers {
-    for at in 0..layer_slices {
-      share = cut_at(at + 1, layer_slices) - cut_at(at, layer_slices)
+    for at in 0..slices_per_layer {
+      share = cut_at(at + 1, slices_per_layer) - cut_at(at, slices_per_layer)
       thickness = share * layer.thickness_mm / 1000.0
       area = case.inside().padded(wall_left - thickness / 2.0).area()
       slices.push(Slice { material: layer.material, thickness, area })
@@ -81,9 +86,9 @@ fn slice_wall(case: Case) -> List<Slice> {
 
 fn slice_panel(panel: Panel) -> List<Slice> {
   block = panel.block()
-  List.filled_by(panel_slices, at => Slice {
+  List.filled_by(slices_per_panel, at => Slice {
     material: panel.wood,
-    thickness: (cut_at(at + 1, panel_slices) - cut_at(at, panel_slices)) * block.depth,
+    thickness: (cut_at(at + 1, slices_per_panel) - cut_at(at, slices_per_panel)) * block.depth,
     area: block.width * block.height,
   })
 }
@@ -139,15 +144,13 @@ fn absorbed_nanograms(kilograms: F64, buffering: F64) -> F64 {
 }
 
 fn Slice.cell(self, part: Part, hub: Size) -> Cell {
-  volume = @thickness * @area
-  kilograms = @material.density * volume
   Cell {
     part,
     hub,
-    joules_per_degree: kilograms * @material.specific_heat,
-    absorbs_nanograms: absorbed_nanograms(kilograms, @material.buffering),
+    joules_per_degree: @kilograms() * @material.specific_heat,
+    absorbs_nanograms: absorbed_nanograms(@kilograms(), @material.buffering),
     humidity_drift: @material.humidity_drift,
-    volume,
+    volume: @thickness * @area,
   }
 }
 
@@ -169,7 +172,7 @@ fn stack(slices: [Slice], part: Part, hub: Size) -> List<Cell> {
 fn panel_cells(panel: Panel, hub: Size) -> List<Cell> {
   slices = slice_panel(panel)
   var cells = stack(slices, :panel, hub)
-  back = panel_slices - 1
+  back = slices_per_panel - 1
   cells[0].link_to_hub(slices[0].to_air(panel.paint_air_meters))
   cells[back].link_to_hub(slices[back].to_air(panel.backing_air_meters))
   cells
@@ -210,7 +213,7 @@ pub fn Mesh.new(packing: Packing) -> Mesh {
   for index, case in packing.cases {
     wall = slice_wall(case)
     holds_panel = index == packing.cases.size - 1
-    hub = cells.size + wall.size + case.packs.size + if holds_panel { panel_slices } else { 0 }
+    hub = cells.size + wall.size + case.packs.size + if holds_panel { slices_per_panel } else { 0 }
 
     if spaces.last() is some(outer) {
       cells[outer.cell].hub = hub
@@ -224,7 +227,13 @@ pub fn Mesh.new(packing: Packing) -> Mesh {
     spaces.push(Space { cell: hub, seal: case.seal })
   }
 
-  Mesh { cells, spaces, skin: slice_wall(packing.cases[0])[0] }
+  Mesh {
+    cells,
+    spaces,
+    skin: slice_wall(packing.cases[0])[0],
+    panel: packing.panel,
+    panel_slices: slice_panel(packing.panel),
+  }
 }
 
 // Returns the conductance for heat between the outside air and the first cell.
@@ -238,5 +247,5 @@ pub fn Mesh.inner_air(self) -> Size { @cells.size - 1 }
 
 // Returns the panel's part of a list that has a value for each cell.
 pub fn Mesh.panel_part(self, values: [F64]) -> [F64] {
-  values[@inner_air() - panel_slices..@inner_air()]
+  values[@inner_air() - slices_per_panel..@inner_air()]
 }

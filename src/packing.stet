@@ -12,6 +12,7 @@ pub type VaporResistance = F64 where 1.0 <= it <= 1e9
 pub type Buffering = F64 where 0.0 <= it <= 30.0
 pub type Drift = F64 where 0.0 <= it <= 1.0
 pub type AirMeters = F64 where 0.0 <= it <= 1e6
+pub type SwellingRatio = F64 where 0.0 <= it <= 1.0
 pub type Grams = F64 where 0.1 <= it <= 1e6
 pub type HalfTime = F64 where 0.1 <= it <= 1e6
 pub type LeakRate = F64 where 0.0 <= it <= 1e6
@@ -77,6 +78,9 @@ pub data Panel {
   height_mm: Length,
   thickness_mm: Thickness,
   wood: Material,
+  // The percent that it widens for each point of moisture content. It's about 0.2 for quarter-sawn
+  // oak, and 0.35 for flat-sawn.
+  swelling_ratio: SwellingRatio,
   // The meters of still air that would hold vapor back as well as each face's coating does, which
   // data sheets call Sd. It's 0 for bare wood.
   paint_air_meters: AirMeters,

@@ -43,6 +43,7 @@ pub const panel = Panel {
   height_mm: 700.0,
   thickness_mm: 10.0,
   wood: oak,
+  swelling_ratio: 0.2,
   paint_air_meters: 2.0,
   backing_air_meters: 0.0,
 }

@@ -6,6 +6,7 @@ import ./journey { Leg, Reading, Water }
 import ./ledger { Ledger, Nanograms, Route }
 import ./mesh { Mesh, Part }
 import ./network { Node }
+import ./swelling { Shape }
 import ./vapor { Saturation }
 
 // The lists have an item for each of the mesh's cells.
@@ -15,6 +16,7 @@ type Weather {
   saturations: List<Saturation>,
   lungs: Lungs,
   water: Ledger,
+  as_packed: List<Nanograms>,
 }
 
 // Everything but the packs starts settled in the climate where it was packed.
@@ -26,7 +28,14 @@ fn Weather.new(take mesh: Mesh, packed_in: Climate) -> Weather {
     vapor.whole(saturations[at].nanograms * percent / 100.0)
   })
 
-  Weather { lungs: Lungs(mesh, packed_in), mesh, celsius, saturations, water: Ledger(held) }
+  Weather {
+    lungs: Lungs(mesh, packed_in),
+    mesh,
+    celsius,
+    saturations,
+    as_packed: held,
+    water: Ledger(held),
+  }
 }
 
 fn saturations_at(mesh: Mesh, celsius: [F64]) -> List<Saturation> {
@@ -85,6 +94,15 @@ fn Weather.count_water(self) -> Water {
   }
 }
 
+// Dew that lies on the panel doesn't swell it.
+fn Weather.shape(self) -> Shape {
+  gained = List.filled_by(@mesh.cells.size, at => {
+    min(F64(@water.held[at]), @saturations[at].nanograms) - F64(@as_packed[at])
+  })
+
+  swelling.shape(@mesh.panel, @mesh.panel_slices, @mesh.panel_part(gained))
+}
+
 fn Weather.reading(self, leg: Size) -> Reading {
   panel = @mesh.panel_part(@celsius)
   Reading {
@@ -94,6 +112,7 @@ fn Weather.reading(self, leg: Size) -> Reading {
     pressure_hpa: (@lungs.inner_pascals(@mesh, @celsius) / 100.0).round_to(climate_places),
     coldest_celsius: (panel.min() else panic("a panel has slices")).round_to(climate_places),
     warmest_celsius: (panel.max() else panic("a panel has slices")).round_to(climate_places),
+    shape: @shape(),
     water: @count_water(),
   }
 }

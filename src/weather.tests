@@ -195,3 +195,35 @@ test "a bag breathes in as it cools" {
   // The air shrinks by 8 parts in 293, and what comes in has 5.33 g/m³ of water.
   expect (F64(reading.water.through_leaks) / 1e9 - 0.0445 * 8.0 / 293.15 * 5.33).abs() < 0.0001
 }
+
+fn drafty_bag() -> Packing {
+  var packing = samples.foil_bag()
+  packing.cases[0].seal = Seal { air_changes_per_day: 1e6 }
+  packing
+}
+
+test "a bare panel swells by Fourier's series, and stays flat" {
+  var packing = drafty_bag()
+  packing.panel.paint_air_meters = 0.0
+  hours = each(24, 48, 120)
+  shape = last_reading(packing, [stay(u16(hours), climate(20.0, 70.0))]).shape
+
+  // The film on each face is like 0.2 mm more of wood.
+  diffusivity = 2e-10 / 50.0 * 2333.0 / (650.0 * 0.18)
+  age = pi * pi * diffusivity * F64(hours) * 3600.0 / (0.0104 * 0.0104)
+  left = [1.0, 3.0, 5.0].sum(n => {
+    8.0 / (n * pi).powi(2) * (10.4 / 10.0) * (n * pi * 0.2 / 10.4).cos() * (-n * n * age).exp()
+  })
+
+  settled = 20.0 * 0.18 * 0.2
+  expect (shape.swelling_percent / settled - (1.0 - left)).abs() < 0.01
+  expect shape.bow_mm == 0.0
+}
+
+test "a painted panel bows in dry air, and flattens as its front catches up" {
+  readings = travel(Mesh(drafty_bag()), gallery, [stay(20 * 24, climate(20.0, 30.0))])
+  (early, late) = (readings[24 * 60].shape, readings[20 * 24 * 60].shape)
+  expect early.back_percent < early.swelling_percent < early.front_percent < 0.0
+  expect early.bow_mm > 5.0 * late.bow_mm > 0.0
+  expect late.swelling_percent < 3.0 * early.swelling_percent
+}
