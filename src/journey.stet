@@ -7,14 +7,21 @@ pub type Minutes = u32 where it >= 1
 pub type WindSpeed = F64 where 0.0 <= it <= 100.0
 
 // A stretch of the journey in one steady climate.
-pub data Leg { minutes: Minutes, climate: Climate, wind_m_per_s: WindSpeed = 0.0 }
+pub data Leg {
+  minutes: Minutes,
+  climate: Climate,
+  wind_m_per_s: WindSpeed = 0.0,
+  // Whether every case has its lid off, as for a customs inspection.
+  is_open: Bool = false,
+}
 
 // The crate's water, in nanograms.
 pub data Water {
   // All of it, whether it's vapor, absorbed or condensed.
   total: Int,
-  // What has come in through leaks since packing, less what has gone out through them.
+  // What has come in by each route since packing, less what has gone out by it.
   through_leaks: Int,
+  through_opening: Int,
   // The parts of the total that are in the panel, in packs, and that are dew or frost anywhere.
   in_panel: Int,
   in_packs: Int,

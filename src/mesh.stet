@@ -242,6 +242,16 @@ pub fn Mesh.skin_conductance(self, wind_m_per_s: F64) -> F64 {
   step_seconds / (@skin.half().degrees_per_watt + 1.0 / watts_per_degree)
 }
 
+// An open case's air is renewed so fast that it's the room's air, whatever is in it. This is its
+// conductance to the room for each square meter of the crate, as a multiple of a film's.
+const open_films = 1e5
+
+pub fn Mesh.open_heat_conductance(self) -> F64 { open_films * film(@skin.area).heat_conductance() }
+
+pub fn Mesh.open_vapor_conductance(self) -> F64 {
+  open_films * film(@skin.area).vapor_conductance()
+}
+
 // Returns the cell of the air around the panel.
 pub fn Mesh.inner_air(self) -> Size { @cells.size - 1 }
 

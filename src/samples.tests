@@ -80,4 +80,6 @@ pub fn climate(celsius: Celsius, humidity_percent: Percent) -> Climate {
 pub const gallery = climate(20.0, 50.0)
 pub const apron = climate(-10.0, 80.0)
 
+pub fn opened(hours: u16, climate: Climate) -> Leg { Leg { ..stay(hours, climate), is_open: true } }
+
 pub fn stay(hours: u16, climate: Climate) -> Leg { Leg { minutes: 60 * u32(hours), climate } }

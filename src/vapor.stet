@@ -93,6 +93,26 @@ fn seal_conductance(mesh: Mesh, index: Size, saturations: [Saturation]) -> F64 {
   changes * saturations[space.cell].nanograms_per_pascal()
 }
 
+// A cell that trades vapor with the outside air.
+type Inlet { cell: Size, conductance: F64 }
+
+fn Inlet.inflow(self, outside_pascals: F64, pascals: [F64]) -> Int {
+  whole(@conductance * (outside_pascals - pascals[@cell]))
+}
+
+fn inlets_of(mesh: Mesh, saturations: [Saturation], route: Route?) -> List<Inlet> {
+  way = route else return []
+  match way {
+    :leak => [
+      Inlet { cell: mesh.spaces[0].cell, conductance: seal_conductance(mesh, 0, saturations) },
+    ]
+    :opening => mesh.spaces.map(space => Inlet {
+      cell: space.cell,
+      conductance: mesh.open_vapor_conductance(),
+    })
+  }
+}
+
 // Moves the vapor for one step. It trades with the outside air only if there's a route.
 pub fn diffuse(
   mesh: Mesh,
@@ -114,13 +134,23 @@ pub fn diffuse(
     nodes[mesh.spaces[index - 1].cell].links.to_hub = seal_conductance(mesh, index, saturations)
   }
 
-  inlet = mesh.spaces[0].cell
-  conductance = seal_conductance(mesh, 0, saturations)
-  nodes[inlet].tie(conductance, outside.vapor_pascals())
+  inlets = inlets_of(mesh, saturations, route)
+  outside_pascals = outside.vapor_pascals()
+  for inlet in inlets { nodes[inlet.cell].tie(inlet.conductance, outside_pascals) }
   pascals = settle_pressures(nodes, saturations, water.held)
-  inflow = whole(conductance * (outside.vapor_pascals() - pascals[inlet]))
 
-  if route is some(way) and inflow > 0 { water.admit(way, inlet, inflow) }
+  // Water comes in first and goes out last, for the same reason that the flows are in order.
+  if route is some(way) {
+    for inlet in inlets {
+      water.admit(way, inlet.cell, max(inlet.inflow(outside_pascals, pascals), 0))
+    }
+  }
+
   for flow in downhill_flows(nodes, pascals) { water.move(flow.from, flow.to, flow.nanograms) }
-  if route is some(way) and inflow < 0 { water.admit(way, inlet, inflow) }
+
+  if route is some(way) {
+    for inlet in inlets {
+      water.admit(way, inlet.cell, min(inlet.inflow(outside_pascals, pascals), 0))
+    }
+  }
 }

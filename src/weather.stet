@@ -43,17 +43,23 @@ fn saturations_at(mesh: Mesh, celsius: [F64]) -> List<Saturation> {
 }
 
 // Returns the way by which water can get in or out.
-fn route(mesh: Mesh) -> Route? {
-  if mesh.spaces[0].seal.is_airtight() { none } else { :leak }
+fn route(mesh: Mesh, leg: Leg) -> Route? {
+  if leg.is_open { :opening } else if mesh.spaces[0].seal.is_airtight() { none } else { :leak }
 }
 
 fn Weather.step(edit self, leg: Leg) {
-  claim @water.follows(old @water, route(@mesh))
+  claim @water.follows(old @water, route(@mesh, leg))
 
   @celsius = conduct_heat(@mesh, @celsius, leg)
   @saturations = saturations_at(@mesh, @celsius)
-  @lungs.breathe(@mesh, @celsius, @saturations, leg.climate, route(@mesh), edit @water)
-  vapor.diffuse(@mesh, @saturations, leg.climate, route(@mesh), edit @water)
+  way = route(@mesh, leg)
+  if leg.is_open {
+    @lungs = Lungs(@mesh, leg.climate)
+  } else {
+    @lungs.breathe(@mesh, @celsius, @saturations, leg.climate, way, edit @water)
+  }
+
+  vapor.diffuse(@mesh, @saturations, leg.climate, way, edit @water)
 }
 
 fn conduct_heat(mesh: Mesh, celsius: [F64], leg: Leg) -> List<F64> {
@@ -64,6 +70,12 @@ fn conduct_heat(mesh: Mesh, celsius: [F64], leg: Leg) -> List<F64> {
   })
 
   nodes[0].tie(mesh.skin_conductance(leg.wind_m_per_s), leg.climate.celsius)
+  if leg.is_open {
+    for space in mesh.spaces {
+      nodes[space.cell].tie(mesh.open_heat_conductance(), leg.climate.celsius)
+    }
+  }
+
   network.settle(nodes)
 }
 
@@ -88,6 +100,7 @@ fn Weather.count_water(self) -> Water {
   Water {
     total: @water.held.sum(),
     through_leaks: @water.through_leaks,
+    through_opening: @water.through_opening,
     in_panel: @water_in(:panel),
     in_packs: @water_in(:pack),
     condensed,

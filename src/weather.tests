@@ -2,7 +2,7 @@
 
 import math { pi }
 import ./packing { Layer, Material, Packing, Seal }
-import ./samples { apron, climate, gallery, stay }
+import ./samples { apron, climate, gallery, opened, stay }
 
 fn last_reading(packing: Packing, legs: [Leg]) -> Reading {
   travel(Mesh(packing), gallery, legs).last() else panic("there's always a reading")
@@ -226,4 +226,18 @@ test "a painted panel bows in dry air, and flattens as its front catches up" {
   expect early.back_percent < early.swelling_percent < early.front_percent < 0.0
   expect early.bow_mm > 5.0 * late.bow_mm > 0.0
   expect late.swelling_percent < 3.0 * early.swelling_percent
+}
+
+test "opening lets the room's air in, and closing shuts it in" {
+  shed = Climate { celsius: 25.0, humidity_percent: 70.0, pressure_hpa: 900.0 }
+  legs = [stay(1, shed), opened(1, shed), stay(1, gallery)]
+  readings = travel(Mesh(samples.double_crate()), gallery, legs)
+  (before, during, after) = (readings[60], readings[61], readings[180])
+
+  expect before.air_celsius < 21.0 and before.water.through_opening == 0
+  expect (during.air_celsius - 25.0).abs() < 0.01 and (during.humidity_percent - 70.0).abs() < 0.01
+  expect (during.pressure_hpa - 900.0).abs() < 0.01 and after.pressure_hpa < 900.0
+  expect after.water.through_opening == readings[120].water.through_opening > 0
+  expect after.water.total == before.water.total + after.water.through_opening
+  expect after.water.through_leaks == 0 and after.shape.swelling_percent > 0.0
 }
