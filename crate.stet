@@ -1,7 +1,7 @@
 // Forecasts the weather inside a painting's crate, for a caller in C.
 
 import ./src/air { Climate }
-import ./src/journey { Leg, Reading }
+import ./src/journey { Leg, Reading, is_during, start_of }
 import ./src/mesh { Mesh }
 import ./src/packing { Packing }
 import ./src/vapor
@@ -23,6 +23,17 @@ pub type Problem =
 // Follows a crate through the legs of a journey. It starts settled in the climate `packed_in`,
 // except that its packs have their own humidity.
 export fn forecast(packing: Packing, packed_in: Climate, legs: [Leg]) -> Forecast fails Problem {
+  // There's a reading for every minute, which knows its leg.
+  claim if succeeds { result.readings.size == 1 + start_of(legs, legs.size) }
+  claim if succeeds {
+    every minute, reading in result.readings { is_during(legs, reading.leg, minute) }
+  }
+
+  // Water enters or leaves only through leaks or opening.
+  claim if succeeds {
+    weather.is_water_kept(result.readings, legs, packing.cases[0].seal)
+  }
+
   if legs.is_empty() { fail :no_legs }
   if packing.find_overfull() is some(index) { fail :overfull(index) }
 

@@ -15,6 +15,20 @@ pub data Leg {
   is_open: Bool = false,
 }
 
+// Returns how many minutes after packing a leg starts.
+pub spec fn start_of(legs: [Leg], index: Int) -> Int {
+  require 0 <= index <= legs.size
+
+  legs[..index].sum(leg => Int(leg.minutes))
+}
+
+// Says that a leg includes the end of this minute. The moment of packing belongs to the first leg.
+pub spec fn is_during(legs: [Leg], index: Int, minute: Int) -> Bool {
+  0 <= index < legs.size
+    and (start_of(legs, index) < minute or index == 0)
+    and minute <= start_of(legs, index + 1)
+}
+
 // The crate's water, in nanograms.
 pub data Water {
   // All of it, whether it's vapor, absorbed or condensed.

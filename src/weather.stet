@@ -2,10 +2,11 @@
 
 import ./air { Climate }
 import ./breathing { Lungs }
-import ./journey { Leg, Reading, Water }
+import ./journey { Leg, Reading, Water, is_during, start_of }
 import ./ledger { Ledger, Nanograms, Route }
 import ./mesh { Mesh, Part }
 import ./network { Node }
+import ./packing { Seal }
 import ./swelling { Shape }
 import ./vapor { Saturation }
 
@@ -94,6 +95,12 @@ fn Weather.water_in(self, part: Part) -> Int {
   total
 }
 
+spec fn Weather.has_water(self, count: Water) -> Bool {
+  count.total == @water.held.sum()
+    and count.through_leaks == @water.through_leaks
+    and count.through_opening == @water.through_opening
+}
+
 fn Weather.count_water(self) -> Water {
   var condensed = 0
   for at, saturation in @saturations { condensed += saturation.condensed(@water.held[at]) }
@@ -117,6 +124,8 @@ fn Weather.shape(self) -> Shape {
 }
 
 fn Weather.reading(self, leg: Size) -> Reading {
+  claim result.leg == leg and @has_water(result.water)
+
   panel = @mesh.panel_part(@celsius)
   Reading {
     leg,
@@ -130,13 +139,45 @@ fn Weather.reading(self, leg: Size) -> Reading {
   }
 }
 
+// Says that each minute changes the water by just what crossed the crate's skin. That's counted as
+// opening only while the crate is open, and as a leak only while it's shut and its seal leaks.
+pub spec fn is_water_kept(readings: [Reading], legs: [Leg], outer_seal: Seal) -> Bool {
+  every minute in 1..readings.size {
+    leg = readings[minute].leg
+    leg < legs.size
+      and is_fair_change(readings[minute - 1].water, readings[minute].water, legs[leg], outer_seal)
+  }
+}
+
+spec fn is_fair_change(before: Water, after: Water, leg: Leg, outer_seal: Seal) -> Bool {
+  leaked = after.through_leaks - before.through_leaks
+  let_in = after.through_opening - before.through_opening
+  can_leak = outer_seal.air_changes_per_day != 0.0 or outer_seal.liters_per_hour_per_hpa != 0.0
+  after.total == before.total + leaked + let_in
+    and (let_in == 0 or leg.is_open)
+    and (leaked == 0 or (can_leak and not leg.is_open))
+}
+
 // Returns a reading for the moment of packing, and one for each minute after it.
 pub fn travel(mesh: Mesh, packed_in: Climate, legs: [Leg]) -> List<Reading> {
+  require not legs.is_empty(), not mesh.spaces.is_empty()
+  claim result.size == 1 + start_of(legs, legs.size)
+  claim every minute, reading in result { is_during(legs, reading.leg, minute) }
+  claim is_water_kept(result, legs, mesh.spaces[0].seal)
+
   var weather = Weather(mesh, packed_in), readings = List<Reading>()
   readings.reserve(1 + legs.sum(leg => Int(leg.minutes)))
   readings.push(weather.reading(0))
   for index, leg in legs {
+    invariant is_water_kept(readings, legs, mesh.spaces[0].seal)
+    invariant not readings.is_empty() and weather.has_water(readings[readings.size - 1].water)
+    invariant identical(weather.mesh, mesh)
+
     for _ in 0..leg.minutes {
+      invariant is_water_kept(readings, legs, mesh.spaces[0].seal)
+      invariant not readings.is_empty() and weather.has_water(readings[readings.size - 1].water)
+      invariant identical(weather.mesh, mesh)
+
       weather.step(leg)
       readings.push(weather.reading(index))
     }
