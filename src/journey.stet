@@ -50,6 +50,7 @@ pub data Reading {
   air_celsius: F64,
   humidity_percent: F64,
   pressure_hpa: F64,
+  dew_point_celsius: F64,
   // The coldest and the warmest parts of the panel.
   coldest_celsius: F64,
   warmest_celsius: F64,

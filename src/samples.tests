@@ -1,8 +1,10 @@
 // Materials and crates that the tests share.
 
 import ./air { Celsius, Climate, Percent }
-import ./journey { Leg }
+import ./breaches { Limits }
+import ./journey { Leg, Reading, Water }
 import ./packing { Case, Layer, Material, Pack, Packing, Panel }
+import ./swelling { Shape }
 
 pub const oak = Material {
   density: 650.0,
@@ -83,3 +85,32 @@ pub const apron = climate(-10.0, 80.0)
 pub fn opened(hours: u16, climate: Climate) -> Leg { Leg { ..stay(hours, climate), is_open: true } }
 
 pub fn stay(hours: u16, climate: Climate) -> Leg { Leg { minutes: 60 * u32(hours), climate } }
+
+pub const limits = Limits {
+  min_celsius: 16.0,
+  max_celsius: 24.0,
+  min_humidity_percent: 45.0,
+  max_humidity_percent: 55.0,
+  max_swelling_percent: 0.125,
+  max_bow_mm: 2.0,
+}
+
+// A crate that's at rest in the gallery.
+pub const calm_reading = Reading {
+  leg: 0,
+  air_celsius: 20.0,
+  humidity_percent: 50.0,
+  pressure_hpa: 1000.0,
+  dew_point_celsius: 9.3,
+  coldest_celsius: 20.0,
+  warmest_celsius: 20.0,
+  shape: Shape { swelling_percent: 0.0, front_percent: 0.0, back_percent: 0.0, bow_mm: 0.0 },
+  water: Water {
+    total: 0,
+    through_leaks: 0,
+    through_opening: 0,
+    in_panel: 0,
+    in_packs: 0,
+    condensed: 0,
+  },
+}

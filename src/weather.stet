@@ -127,11 +127,14 @@ fn Weather.reading(self, leg: Size) -> Reading {
   claim result.leg == leg and @has_water(result.water)
 
   panel = @mesh.panel_part(@celsius)
+  humidity = @humidity(@mesh.inner_air())
+  vapor_pascals = humidity * @saturations[@mesh.inner_air()].pascals
   Reading {
     leg,
     air_celsius: @celsius[@mesh.inner_air()].round_to(climate_places),
-    humidity_percent: (100.0 * @humidity(@mesh.inner_air())).round_to(climate_places),
+    humidity_percent: (100.0 * humidity).round_to(climate_places),
     pressure_hpa: (@lungs.inner_pascals(@mesh, @celsius) / 100.0).round_to(climate_places),
+    dew_point_celsius: air.dew_point(vapor_pascals).round_to(climate_places),
     coldest_celsius: (panel.min() else panic("a panel has slices")).round_to(climate_places),
     warmest_celsius: (panel.max() else panic("a panel has slices")).round_to(climate_places),
     shape: @shape(),

@@ -1,0 +1,159 @@
+// Finds the periods in which a crate was outside the lender's limits.
+
+import ./air { Celsius, Percent }
+import ./journey { Reading }
+
+// Infinity means that there's no limit.
+pub type Allowance = F64 where it >= 0.0
+
+// What the lender allows. A reading that's exactly on a limit is inside it.
+pub data Limits {
+  // For every part of the panel.
+  min_celsius: Celsius,
+  max_celsius: Celsius,
+  // For the air around the panel.
+  min_humidity_percent: Percent,
+  max_humidity_percent: Percent,
+  // For the panel's change of shape since packing, in either direction.
+  max_swelling_percent: Allowance,
+  max_bow_mm: Allowance,
+}
+  where min_celsius <= max_celsius and min_humidity_percent <= max_humidity_percent,
+    "a minimum is above its maximum"
+
+pub type BreachKind =
+  | too_cold
+  | too_warm
+  | too_dry
+  | too_damp
+  | swelling
+  | bowing
+  // Part of the panel is colder than the dew point of the air around it, which no lender allows.
+  | condensation
+
+// An unbroken period outside one limit. Both ends of each range are included.
+pub data Breach {
+  kind: BreachKind,
+  // These are indexes of readings.
+  first_minute: Size,
+  last_minute: Size,
+  // It occurred during these two legs, and each one between them.
+  first_leg: Size,
+  last_leg: Size,
+  // When it was first at its worst, and how far past the limit that was, in the limit's own unit.
+  worst_minute: Size,
+  worst_excess: F64,
+}
+
+// The limits as a lender would put them, for the claims.
+pub spec fn is_outside(kind: BreachKind, reading: Reading, limits: Limits) -> Bool {
+  match kind {
+    :too_cold => reading.coldest_celsius < limits.min_celsius
+    :too_warm => reading.warmest_celsius > limits.max_celsius
+    :too_dry => reading.humidity_percent < limits.min_humidity_percent
+    :too_damp => reading.humidity_percent > limits.max_humidity_percent
+    :swelling => reading.shape.swelling_percent.abs() > limits.max_swelling_percent
+    :bowing => reading.shape.bow_mm.abs() > limits.max_bow_mm
+    :condensation => reading.coldest_celsius < reading.dew_point_celsius
+  }
+}
+
+// Says that a breach is outside its limit throughout, can't be made longer, and has its ends' legs.
+pub spec fn is_true_breach(breach: Breach, readings: [Reading], limits: Limits) -> Bool {
+  (kind, first, last) = (breach.kind, breach.first_minute, breach.last_minute)
+  first <= last < readings.size
+    and (every minute in first..=last { is_outside(kind, readings[minute], limits) })
+    and (first == 0 or not is_outside(kind, readings[first - 1], limits))
+    and (last == readings.size - 1 or not is_outside(kind, readings[last + 1], limits))
+    and breach.first_leg == readings[first].leg
+    and breach.last_leg == readings[last].leg
+}
+
+pub spec fn is_reported(breaches: [Breach], kind: BreachKind, minute: Int) -> Bool {
+  any breach in breaches {
+    breach.kind == kind and breach.first_minute <= minute <= breach.last_minute
+  }
+}
+
+// Two numbers of which `lower` should be no more than `upper`.
+type Ordering { lower: F64, upper: F64 }
+
+fn Ordering.is_broken(self) -> Bool { @lower > @upper }
+
+fn Ordering.excess(self) -> F64 { @lower - @upper }
+
+fn ordering(kind: BreachKind, reading: Reading, limits: Limits) -> Ordering {
+  claim result.is_broken() == is_outside(kind, reading, limits)
+
+  (lower, upper): (F64, F64) = match kind {
+    :too_cold => (limits.min_celsius, reading.coldest_celsius)
+    :too_warm => (reading.warmest_celsius, limits.max_celsius)
+    :too_dry => (limits.min_humidity_percent, reading.humidity_percent)
+    :too_damp => (reading.humidity_percent, limits.max_humidity_percent)
+    :swelling => (reading.shape.swelling_percent.abs(), limits.max_swelling_percent)
+    :bowing => (reading.shape.bow_mm.abs(), limits.max_bow_mm)
+    :condensation => (reading.dew_point_celsius, reading.coldest_celsius)
+  }
+
+  Ordering { lower, upper }
+}
+
+// Returns the breach that begins at this minute.
+fn breach_from(first: Size, kind: BreachKind, readings: [Reading], limits: Limits) -> Breach {
+  require first < readings.size
+
+  var last = first
+  var worst_minute = first
+  var worst_excess = ordering(kind, readings[first], limits).excess()
+  while last + 1 < readings.size {
+    next = ordering(kind, readings[last + 1], limits)
+    if not next.is_broken() { break }
+    last += 1
+    if next.excess() > worst_excess { (worst_minute, worst_excess) = (last, next.excess()) }
+  }
+
+  Breach {
+    kind,
+    first_minute: first,
+    last_minute: last,
+    first_leg: readings[first].leg,
+    last_leg: readings[last].leg,
+    worst_minute,
+    worst_excess,
+  }
+}
+
+// Returns the breaches in the order that they begin.
+pub fn find(readings: [Reading], limits: Limits) -> List<Breach> {
+  claim every breach in result { is_true_breach(breach, readings, limits) }
+  claim every minute, reading in readings {
+    every kind: BreachKind {
+      if is_outside(kind, reading, limits) { is_reported(result, kind, minute) }
+    }
+  }
+
+  var breaches = List<Breach>()
+  for kind in BreachKind.all { breaches += find_kind(kind, readings, limits) }
+  breaches.sort_by(breach => breach.first_minute)
+  breaches
+}
+
+fn find_kind(kind: BreachKind, readings: [Reading], limits: Limits) -> List<Breach> {
+  claim every breach in result { is_true_breach(breach, readings, limits) }
+  claim every minute, reading in readings {
+    if is_outside(kind, reading, limits) { is_reported(result, kind, minute) }
+  }
+
+  var breaches = List<Breach>(), minute = 0
+  while minute < readings.size {
+    if ordering(kind, readings[minute], limits).is_broken() {
+      breach = breach_from(minute, kind, readings, limits)
+      breaches.push(breach)
+      minute = breach.last_minute
+    }
+
+    minute += 1
+  }
+
+  breaches
+}

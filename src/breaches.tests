@@ -1,0 +1,47 @@
+import ./samples { calm_reading, limits }
+
+// Returns a reading for each humidity, with two minutes to a leg.
+fn with_humidities(humidities: [F64]) -> List<Reading> {
+  List.filled_by(humidities.size, at => {
+    Reading { ..calm_reading, leg: at / 2, humidity_percent: humidities[at] }
+  })
+}
+
+test "a breach has its minutes, its legs and its worst moment" {
+  breach = Breach {
+    kind: :too_damp,
+    first_minute: 1,
+    last_minute: 4,
+    first_leg: 0,
+    last_leg: 2,
+    worst_minute: 2,
+    worst_excess: 9.0,
+  }
+
+  expect find(with_humidities([50.0, 56.0, 64.0, 64.0, 57.0, 55.0]), limits) == [breach]
+}
+
+test "breaches come once each, in order, and may touch both ends of the journey" {
+  found = find(with_humidities([60.0, 40.0, 45.0, 40.0, 60.0]), limits)
+  expect found.map(breach => (breach.kind, breach.first_minute, breach.last_minute))
+    == [(:too_damp, 0, 0), (:too_dry, 1, 1), (:too_dry, 3, 3), (:too_damp, 4, 4)]
+}
+
+test "each limit is watched, and in both directions" {
+  var reading = calm_reading
+  kind = each(BreachKind.all)
+  sign = each(1.0, -1.0)
+  match kind {
+    :too_cold => reading.coldest_celsius = 15.0
+    :too_warm => reading.warmest_celsius = 25.0
+    :too_dry => reading.humidity_percent = 44.0
+    :too_damp => reading.humidity_percent = 56.0
+    :swelling => reading.shape.swelling_percent = sign * 1.125
+    :bowing => reading.shape.bow_mm = sign * 3.0
+    :condensation => reading.dew_point_celsius = 21.0
+  }
+
+  expect find([reading], limits).map(breach => (breach.kind, breach.worst_excess)) == [(kind, 1.0)]
+}
+
+test "no readings have no breaches" { expect find([], limits).is_empty() }
