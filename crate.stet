@@ -1,7 +1,8 @@
 // Forecasts the weather inside a painting's crate, for a caller in C.
 
 import ./src/air { Climate }
-import ./src/journey { Leg, Reading, is_during, start_of }
+import ./src/breaches { Breach, BreachKind, Limits, is_outside, is_reported, is_true_breach }
+import ./src/journey { Leg, Reading, is_during, overlaps, start_of }
 import ./src/mesh { Mesh }
 import ./src/packing { Packing }
 import ./src/vapor
@@ -10,6 +11,8 @@ import ./src/weather
 pub data Forecast {
   // The reading at index n is from n minutes after packing.
   readings: List<Reading>,
+  // In the order that they begin.
+  breaches: List<Breach>,
 }
 
 pub type Problem =
@@ -22,7 +25,8 @@ pub type Problem =
 
 // Follows a crate through the legs of a journey. It starts settled in the climate `packed_in`,
 // except that its packs have their own humidity.
-export fn forecast(packing: Packing, packed_in: Climate, legs: [Leg]) -> Forecast fails Problem {
+export fn forecast(packing: Packing, packed_in: Climate, legs: [Leg], limits: Limits) -> Forecast
+    fails Problem {
   // There's a reading for every minute, which knows its leg.
   claim if succeeds { result.readings.size == 1 + start_of(legs, legs.size) }
   claim if succeeds {
@@ -34,13 +38,46 @@ export fn forecast(packing: Packing, packed_in: Climate, legs: [Leg]) -> Forecas
     weather.is_water_kept(result.readings, legs, packing.cases[0].seal)
   }
 
+  // The breaches cover the minutes that are outside a limit, and no others.
+  claim if succeeds {
+    every breach in result.breaches { is_true_breach(breach, result.readings, limits) }
+  }
+
+  claim if succeeds {
+    every minute, reading in result.readings {
+      every kind: BreachKind {
+        if is_outside(kind, reading, limits) { is_reported(result.breaches, kind, minute) }
+      }
+    }
+  }
+
+  // Each breach names just the legs during which it occurred.
+  claim if succeeds {
+    every breach in result.breaches { names_its_legs(breach, legs) }
+  }
+
   if legs.is_empty() { fail :no_legs }
   if packing.find_overfull() is some(index) { fail :overfull(index) }
 
   mesh = Mesh(packing)
   if not vapor.is_countable(mesh) { fail :too_large }
 
-  Forecast { readings: weather.travel(mesh, packed_in, legs) }
+  readings = weather.travel(mesh, packed_in, legs)
+  found = breaches.find(readings, limits)
+  prove every breach in found { names_its_legs(breach, legs) } by {
+    journey.legs_between(
+      legs, breach.first_leg, breach.last_leg, breach.first_minute, breach.last_minute,
+    )
+  }
+
+  Forecast { readings, breaches: found }
+}
+
+spec fn names_its_legs(breach: Breach, legs: [Leg]) -> Bool {
+  breach.first_leg <= breach.last_leg < legs.size and every index in 0..legs.size {
+    (breach.first_leg <= index <= breach.last_leg)
+      == overlaps(legs, index, breach.first_minute, breach.last_minute)
+  }
 }
 
 // Returns the temperature in °C below which a surface gathers dew or frost in this climate.

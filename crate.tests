@@ -1,10 +1,10 @@
-import ./src/samples { gallery, stay }
+import ./src/samples { apron, climate, gallery, limits, opened, stay }
 
 test "a journey that can't be made is refused" {
   var packing = samples.double_crate()
-  expect forecast(packing, gallery, []) fails :no_legs
+  expect forecast(packing, gallery, [], limits) fails :no_legs
   packing.panel.width_mm = 601.0
-  expect forecast(packing, gallery, [stay(1, gallery)]) fails :overfull(1)
+  expect forecast(packing, gallery, [stay(1, gallery)], limits) fails :overfull(1)
 }
 
 test "a crate with too much water to count is refused" {
@@ -12,5 +12,42 @@ test "a crate with too much water to count is refused" {
   edit case = packing.cases[0]
   (case.width_mm, case.height_mm, case.depth_mm) = (20_000.0, 20_000.0, 20_000.0)
   case.layers[0].thickness_mm = 1000.0
-  expect forecast(packing, gallery, [stay(1, gallery)]) fails :too_large
+  expect forecast(packing, gallery, [stay(1, gallery)], limits) fails :too_large
+}
+
+fn breaches_of(kind: BreachKind, packing: Packing, legs: [Leg]) -> List<Breach> {
+  forecast(packing, gallery, legs, limits).breaches.filter(breach => breach.kind == kind)
+}
+
+test "a chill that starts on the apron and ends indoors names both legs" {
+  legs = [stay(1, gallery), stay(4, apron), stay(48, gallery), stay(1, gallery)]
+  chills = breaches_of(:too_cold, samples.insulated_crate(), legs)
+  expect chills.map(breach => (breach.first_leg, breach.last_leg)) == [(1, 2)]
+}
+
+test "a chill that arrives late names the leg that it arrived in" {
+  legs = [stay(1, climate(-30.0, 80.0)), stay(72, climate(18.0, 50.0))]
+  chills = breaches_of(:too_cold, samples.double_crate(), legs)
+  expect chills.map(breach => (breach.first_leg, breach.last_leg)) == [(1, 1)]
+}
+
+test "opening a cold crate is reported as condensation" {
+  legs = [stay(24, apron), opened(6, gallery), stay(1, gallery)]
+  wettings = breaches_of(:condensation, samples.insulated_crate(), legs)
+  expect wettings.map(breach => (breach.first_minute, breach.last_leg)) == [(24 * 60 + 1, 1)]
+}
+
+test "a crate that sits exactly on its limits is inside them" {
+  exact = Limits {
+    ..limits,
+    min_celsius: 20.0,
+    max_celsius: 20.0,
+    min_humidity_percent: 50.0,
+    max_humidity_percent: 50.0,
+    max_swelling_percent: 0.0,
+    max_bow_mm: 0.0,
+  }
+
+  legs = [stay(12, gallery), opened(1, gallery), stay(1, gallery)]
+  expect forecast(samples.double_crate(), gallery, legs, exact).breaches == []
 }

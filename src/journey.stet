@@ -22,11 +22,43 @@ pub spec fn start_of(legs: [Leg], index: Int) -> Int {
   legs[..index].sum(leg => Int(leg.minutes))
 }
 
-// Says that a leg includes the end of this minute. The moment of packing belongs to the first leg.
-pub spec fn is_during(legs: [Leg], index: Int, minute: Int) -> Bool {
+// Says that a leg includes the end of any minute from `first` to `last`. The moment of packing
+// belongs to the first leg.
+pub spec fn overlaps(legs: [Leg], index: Int, first: Int, last: Int) -> Bool {
   0 <= index < legs.size
-    and (start_of(legs, index) < minute or index == 0)
-    and minute <= start_of(legs, index + 1)
+    and (start_of(legs, index) < last or index == 0)
+    and first <= start_of(legs, index + 1)
+}
+
+pub spec fn is_during(legs: [Leg], index: Int, minute: Int) -> Bool {
+  overlaps(legs, index, minute, minute)
+}
+
+proof fn starts_rise(legs: [Leg], earlier: Int, later: Int) {
+  require 0 <= earlier <= later <= legs.size
+  claim start_of(legs, earlier) + (later - earlier) <= start_of(legs, later)
+
+  if earlier < later { starts_rise(legs, earlier, later - 1) }
+}
+
+// A period overlaps the legs of its two ends, those between them, and no others.
+pub proof fn legs_between(legs: [Leg], first_leg: Int, last_leg: Int, first: Int, last: Int) {
+  require is_during(legs, first_leg, first), is_during(legs, last_leg, last), first <= last
+  claim every index in 0..legs.size {
+    (first_leg <= index <= last_leg) == overlaps(legs, index, first, last)
+  } by {
+    if index < first_leg {
+      starts_rise(legs, index + 1, first_leg)
+    } else {
+      starts_rise(legs, first_leg + 1, index + 1)
+    }
+
+    if index > last_leg {
+      starts_rise(legs, last_leg + 1, index)
+    } else {
+      starts_rise(legs, index, last_leg)
+    }
+  }
 }
 
 // The crate's water, in nanograms.
