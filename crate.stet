@@ -4,6 +4,7 @@ import ./src/air { Climate }
 import ./src/breaches { Breach, BreachKind, Limits, is_outside, is_reported, is_true_breach }
 import ./src/journey { Leg, Reading, is_during, overlaps, start_of }
 import ./src/mesh { Mesh }
+import ./src/opening { Opening, is_earliest }
 import ./src/packing { Packing }
 import ./src/vapor
 import ./src/weather
@@ -13,11 +14,14 @@ pub data Forecast {
   readings: List<Reading>,
   // In the order that they begin.
   breaches: List<Breach>,
+  opening: Opening,
 }
 
 pub type Problem =
   // There has to be at least one leg.
   | no_legs
+  // The last leg is the rest before opening, so the crate has to be shut for it.
+  | last_leg_open
   // The case at this index is too small for its contents and a milliliter of air.
   | overfull(Size)
   // The crate could absorb over 100 tonnes of water, which is too much to count in nanograms.
@@ -25,6 +29,9 @@ pub type Problem =
 
 // Follows a crate through the legs of a journey. It starts settled in the climate `packed_in`,
 // except that its packs have their own humidity.
+//
+// The last leg is the rest in the room where the crate is to be opened. Make it as long as the
+// crate could be left there.
 export fn forecast(packing: Packing, packed_in: Climate, legs: [Leg], limits: Limits) -> Forecast
     fails Problem {
   // There's a reading for every minute, which knows its leg.
@@ -56,7 +63,26 @@ export fn forecast(packing: Packing, packed_in: Climate, legs: [Leg], limits: Li
     every breach in result.breaches { names_its_legs(breach, legs) }
   }
 
-  if legs.is_empty() { fail :no_legs }
+  // Opening is never advised while the panel is colder than the room's dew point.
+  claim if succeeds and result.opening is :ready(time) {
+    every minute in time.minute..result.readings.size {
+      result.readings[minute].coldest_celsius > dew_point(legs[legs.size - 1].climate)
+    }
+  }
+
+  // The time that's advised is the earliest acceptable one.
+  claim if succeeds {
+    is_earliest(
+      result.opening,
+      result.readings,
+      start_of(legs, legs.size - 1),
+      legs[legs.size - 1].climate,
+      limits,
+    )
+  }
+
+  rest = legs.last() else fail :no_legs
+  if rest.is_open { fail :last_leg_open }
   if packing.find_overfull() is some(index) { fail :overfull(index) }
 
   mesh = Mesh(packing)
@@ -70,7 +96,8 @@ export fn forecast(packing: Packing, packed_in: Climate, legs: [Leg], limits: Li
     )
   }
 
-  Forecast { readings, breaches: found }
+  advice = opening.advise(readings, readings.size - 1 - rest.minutes, rest.climate, limits)
+  Forecast { readings, breaches: found, opening: advice }
 }
 
 spec fn names_its_legs(breach: Breach, legs: [Leg]) -> Bool {

@@ -3,6 +3,7 @@ import ./src/samples { apron, climate, gallery, limits, opened, stay }
 test "a journey that can't be made is refused" {
   var packing = samples.double_crate()
   expect forecast(packing, gallery, [], limits) fails :no_legs
+  expect forecast(packing, gallery, [opened(1, gallery)], limits) fails :last_leg_open
   packing.panel.width_mm = 601.0
   expect forecast(packing, gallery, [stay(1, gallery)], limits) fails :overfull(1)
 }
@@ -50,4 +51,27 @@ test "a crate that sits exactly on its limits is inside them" {
 
   legs = [stay(12, gallery), opened(1, gallery), stay(1, gallery)]
   expect forecast(samples.double_crate(), gallery, legs, exact).breaches == []
+}
+
+fn rest_minutes(packing: Packing, hours_outside: u16, lender: Limits = limits) -> u32 {
+  legs = [stay(hours_outside, apron), stay(72, gallery)]
+  :ready(time) = forecast(packing, gallery, legs, lender).opening else panic("three days will do")
+  u32(time.rest_minutes)
+}
+
+test "a longer chill and a thicker crate each call for a longer rest" {
+  usual = rest_minutes(samples.insulated_crate(), 4)
+  expect rest_minutes(samples.insulated_crate(), 8) > usual
+  expect rest_minutes(samples.double_crate(), 4) > usual
+  expect rest_minutes(samples.foil_bag(), 4) < usual
+}
+
+test "opening when advised wets nothing, and with no margin, opening sooner does" {
+  packing = each(samples.insulated_crate(), samples.double_crate())
+  bare = Limits { ..limits, dew_margin_degrees: 0.0, max_opening_gap_degrees: F64.infinity() }
+  early = each(u32(0), u32(30))
+  rest = Leg { minutes: rest_minutes(packing, 12, bare) - early, climate: gallery }
+  legs = [stay(12, apron), rest, opened(6, gallery), stay(1, gallery)]
+  wettings = breaches_of(:condensation, packing, legs).filter(breach => breach.last_leg >= 2)
+  expect wettings.is_empty() == (early == 0)
 }

@@ -3,7 +3,7 @@
 import ./air { Celsius, Percent }
 import ./journey { Reading }
 
-// Infinity means that there's no limit.
+// A maximum of infinity is no limit.
 pub type Allowance = F64 where it >= 0.0
 
 // What the lender allows. A reading that's exactly on a limit is inside it.
@@ -17,6 +17,10 @@ pub data Limits {
   // For the panel's change of shape since packing, in either direction.
   max_swelling_percent: Allowance,
   max_bow_mm: Allowance,
+  // The crate may be opened once all of the panel is this far above the room's dew point, and no
+  // further than this from the room's temperature.
+  dew_margin_degrees: Allowance,
+  max_opening_gap_degrees: Allowance,
 }
   where min_celsius <= max_celsius and min_humidity_percent <= max_humidity_percent,
     "a minimum is above its maximum"

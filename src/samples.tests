@@ -93,6 +93,8 @@ pub const limits = Limits {
   max_humidity_percent: 55.0,
   max_swelling_percent: 0.125,
   max_bow_mm: 2.0,
+  dew_margin_degrees: 3.0,
+  max_opening_gap_degrees: 2.0,
 }
 
 // A crate that's at rest in the gallery.

@@ -2,7 +2,7 @@
 
 import ./air { Climate }
 import ./breathing { Lungs }
-import ./journey { Leg, Reading, Water, is_during, start_of }
+import ./journey { Leg, Reading, Water, climate_places, is_during, start_of }
 import ./ledger { Ledger, Nanograms, Route }
 import ./mesh { Mesh, Part }
 import ./network { Node }
@@ -79,10 +79,6 @@ fn conduct_heat(mesh: Mesh, celsius: [F64], leg: Leg) -> List<F64> {
 
   network.settle(nodes)
 }
-
-// Readings are rounded, so that a crate that sits exactly on a limit isn't put over it by noise in
-// the last bits of a float.
-const climate_places = 3
 
 fn Weather.humidity(self, cell: Size) -> F64 { @saturations[cell].humidity(@water.held[cell]) }
 

@@ -1,0 +1,103 @@
+// Decides when a crate that's resting in a room can be opened there.
+
+import ./air { Climate }
+import ./breaches { Limits }
+import ./journey { Reading, last_place }
+
+pub data OpeningTime {
+  // Minutes since packing, which is the index of a reading.
+  minute: Size,
+  // Minutes since the crate came into the room.
+  rest_minutes: Size,
+}
+
+pub type Opening =
+  // The crate can be opened then, or at any later minute of the rest.
+  | ready(OpeningTime)
+  // The room itself is outside the lender's limits, so no rest would help.
+  | room_outside_limits
+  // When the rest ends, the panel is too near the room's dew point, or below it.
+  | near_dew_point
+  // When the rest ends, the panel is still too far from the room's temperature.
+  | unsettled
+
+// The conditions as a lender would put them, for the claims.
+pub spec fn is_acceptable(reading: Reading, room: Climate, limits: Limits) -> Bool {
+  limits.min_celsius <= room.celsius <= limits.max_celsius
+    and limits.min_humidity_percent <= room.humidity_percent <= limits.max_humidity_percent
+    and reading.coldest_celsius > room.dew_point() + last_place
+    and reading.coldest_celsius >= room.dew_point() + limits.dew_margin_degrees
+    and reading.coldest_celsius >= room.celsius - limits.max_opening_gap_degrees
+    and reading.warmest_celsius <= room.celsius + limits.max_opening_gap_degrees
+}
+
+// Says that the advice is the first minute since arrival from which opening stays acceptable, and
+// that there's no such minute if none is given.
+pub spec fn is_earliest(
+  opening: Opening,
+  readings: [Reading],
+  arrival: Int,
+  room: Climate,
+  limits: Limits,
+) -> Bool {
+  if opening is :ready(time) {
+    0 <= arrival <= time.minute < readings.size
+      and time.rest_minutes == time.minute - arrival
+      and (every minute in time.minute..readings.size {
+        is_acceptable(readings[minute], room, limits)
+      })
+      and (time.minute == arrival or not is_acceptable(readings[time.minute - 1], room, limits))
+  } else {
+    readings.last() is some(last) and not is_acceptable(last, room, limits)
+  }
+}
+
+fn is_within(room: Climate, limits: Limits) -> Bool {
+  limits.min_celsius <= room.celsius <= limits.max_celsius
+    and limits.min_humidity_percent <= room.humidity_percent <= limits.max_humidity_percent
+}
+
+// Even with no margin, the panel has to be clear by more than a reading's rounding could hide.
+fn is_clear_of_dew(reading: Reading, dew_point: F64, limits: Limits) -> Bool {
+  claim if result { reading.coldest_celsius > dew_point }
+
+  reading.coldest_celsius > dew_point + last_place
+    and reading.coldest_celsius >= dew_point + limits.dew_margin_degrees
+}
+
+fn is_settled(reading: Reading, room: Climate, limits: Limits) -> Bool {
+  reading.coldest_celsius >= room.celsius - limits.max_opening_gap_degrees
+    and reading.warmest_celsius <= room.celsius + limits.max_opening_gap_degrees
+}
+
+// The crate is in the room from the reading at `arrival` to the last one.
+//
+// The search runs backward, since cold can still be on its way in. A panel may be warm on arrival
+// and below the dew point two hours later, when the courier gets to it.
+pub fn advise(readings: [Reading], arrival: Size, room: Climate, limits: Limits) -> Opening {
+  require arrival < readings.size
+  claim is_earliest(result, readings, arrival, room, limits)
+  claim if result is :ready(time) {
+    every minute in time.minute..readings.size {
+      readings[minute].coldest_celsius > room.dew_point()
+    }
+  }
+
+  if not is_within(room, limits) { return :room_outside_limits }
+
+  dew_point = room.dew_point()
+  var minute = readings.size - 1
+  if not is_clear_of_dew(readings[minute], dew_point, limits) { return :near_dew_point }
+  if not is_settled(readings[minute], room, limits) { return :unsettled }
+
+  while minute > arrival {
+    earlier = readings[minute - 1]
+    if not is_clear_of_dew(earlier, dew_point, limits) or not is_settled(earlier, room, limits) {
+      break
+    }
+
+    minute -= 1
+  }
+
+  :ready(OpeningTime { minute, rest_minutes: minute - arrival })
+}

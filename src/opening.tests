@@ -1,0 +1,50 @@
+import ./samples { calm_reading, climate, gallery, limits }
+
+fn at_temperatures(temperatures: [F64]) -> List<Reading> {
+  temperatures.map(celsius => {
+    Reading { ..calm_reading, coldest_celsius: celsius, warmest_celsius: celsius }
+  })
+}
+
+fn ready(minute: Size, rest_minutes: Size) -> Opening {
+  :ready(OpeningTime { minute, rest_minutes })
+}
+
+// Only the dew point holds the opening back.
+const lax = Limits {
+  ..limits,
+  max_humidity_percent: 100.0,
+  dew_margin_degrees: 0.0,
+  max_opening_gap_degrees: F64.infinity(),
+}
+
+test "a crate waits until the panel is near the room's temperature, from either side" {
+  expect advise(at_temperatures([0.0, 5.0, 17.9, 18.0, 19.0]), 1, gallery, limits) == ready(3, 2)
+  expect advise(at_temperatures([30.0, 22.1, 22.0]), 0, gallery, limits) == ready(2, 2)
+}
+
+test "a crate that's settled can be opened on arrival, and no sooner" {
+  expect advise(at_temperatures([20.0, 20.0, 20.0]), 1, gallery, limits) == ready(1, 0)
+}
+
+test "a panel that's warm on arrival waits for the cold that's on its way" {
+  expect advise(at_temperatures([20.0, 19.0, 9.0, 12.0, 19.0]), 0, gallery, lax) == ready(3, 3)
+}
+
+test "the margin is counted from the room's dew point of 9.26" {
+  readings = at_temperatures([9.2, 9.3, 12.2, 12.3])
+  expect advise(readings, 0, gallery, lax) == ready(1, 1)
+  expect advise(readings, 0, gallery, Limits { ..lax, dew_margin_degrees: 3.0 }) == ready(3, 3)
+}
+
+test "a rest that doesn't help says why" {
+  expect advise(at_temperatures([0.0, 9.0]), 0, gallery, limits) == :near_dew_point
+  expect advise(at_temperatures([0.0, 17.0]), 0, gallery, limits) == :unsettled
+  room = each(climate(15.0, 50.0), climate(25.0, 50.0), climate(20.0, 44.0), climate(20.0, 56.0))
+  expect advise(at_temperatures([20.0]), 0, room, limits) == :room_outside_limits
+}
+
+test "a crate is never opened in saturated air at its own temperature, or on a NaN" {
+  expect advise(at_temperatures([20.0]), 0, climate(20.0, 100.0), lax) == :near_dew_point
+  expect advise(at_temperatures([F64.nan()]), 0, gallery, lax) == :near_dew_point
+}
