@@ -45,6 +45,8 @@ test "a crate that sits exactly on its limits is inside them" {
     max_celsius: 20.0,
     min_humidity_percent: 50.0,
     max_humidity_percent: 50.0,
+    max_hourly_swing_degrees: 0.0,
+    max_daily_swing_percent: 0.0,
     max_swelling_percent: 0.0,
     max_bow_mm: 0.0,
   }
@@ -74,4 +76,15 @@ test "opening when advised wets nothing, and with no margin, opening sooner does
   legs = [stay(12, apron), rest, opened(6, gallery), stay(1, gallery)]
   wettings = breaches_of(:condensation, packing, legs).filter(breach => breach.last_leg >= 2)
   expect wettings.is_empty() == (early == 0)
+}
+
+test "a sudden change counts as a swing for an hour, or for a day" {
+  shed = climate(24.0, 54.0)
+  lender = Limits { ..limits, max_daily_swing_percent: 3.0 }
+  legs = [stay(1, gallery), opened(48, shed), stay(1, shed)]
+  found = forecast(samples.foil_bag(), gallery, legs, lender).breaches
+  expect found
+      .filter(breach => breach.kind != :bowing)
+      .map(breach => (breach.kind, breach.first_minute, breach.last_minute))
+    == [(:temperature_swing, 61, 60 + 60), (:humidity_swing, 61, 60 + 24 * 60)]
 }

@@ -14,6 +14,9 @@ pub data Limits {
   // For the air around the panel.
   min_humidity_percent: Percent,
   max_humidity_percent: Percent,
+  // For how far that air's temperature ranges in any hour, and its humidity in any 24 hours.
+  max_hourly_swing_degrees: Allowance,
+  max_daily_swing_percent: Allowance,
   // For the panel's change of shape since packing, in either direction.
   max_swelling_percent: Allowance,
   max_bow_mm: Allowance,
@@ -30,6 +33,8 @@ pub type BreachKind =
   | too_warm
   | too_dry
   | too_damp
+  | temperature_swing
+  | humidity_swing
   | swelling
   | bowing
   // Part of the panel is colder than the dew point of the air around it, which no lender allows.
@@ -56,6 +61,8 @@ pub spec fn is_outside(kind: BreachKind, reading: Reading, limits: Limits) -> Bo
     :too_warm => reading.warmest_celsius > limits.max_celsius
     :too_dry => reading.humidity_percent < limits.min_humidity_percent
     :too_damp => reading.humidity_percent > limits.max_humidity_percent
+    :temperature_swing => reading.hourly_swing_degrees > limits.max_hourly_swing_degrees
+    :humidity_swing => reading.daily_swing_percent > limits.max_daily_swing_percent
     :swelling => reading.shape.swelling_percent.abs() > limits.max_swelling_percent
     :bowing => reading.shape.bow_mm.abs() > limits.max_bow_mm
     :condensation => reading.coldest_celsius < reading.dew_point_celsius
@@ -94,6 +101,8 @@ fn ordering(kind: BreachKind, reading: Reading, limits: Limits) -> Ordering {
     :too_warm => (reading.warmest_celsius, limits.max_celsius)
     :too_dry => (limits.min_humidity_percent, reading.humidity_percent)
     :too_damp => (reading.humidity_percent, limits.max_humidity_percent)
+    :temperature_swing => (reading.hourly_swing_degrees, limits.max_hourly_swing_degrees)
+    :humidity_swing => (reading.daily_swing_percent, limits.max_daily_swing_percent)
     :swelling => (reading.shape.swelling_percent.abs(), limits.max_swelling_percent)
     :bowing => (reading.shape.bow_mm.abs(), limits.max_bow_mm)
     :condensation => (reading.dew_point_celsius, reading.coldest_celsius)

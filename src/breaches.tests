@@ -36,6 +36,8 @@ test "each limit is watched, and in both directions" {
     :too_warm => reading.warmest_celsius = 25.0
     :too_dry => reading.humidity_percent = 44.0
     :too_damp => reading.humidity_percent = 56.0
+    :temperature_swing => reading.hourly_swing_degrees = 4.0
+    :humidity_swing => reading.daily_swing_percent = 6.0
     :swelling => reading.shape.swelling_percent = sign * 1.125
     :bowing => reading.shape.bow_mm = sign * 3.0
     :condensation => reading.dew_point_celsius = 21.0

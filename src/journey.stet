@@ -88,6 +88,10 @@ pub data Reading {
   humidity_percent: F64,
   pressure_hpa: F64,
   dew_point_celsius: F64,
+  // That air's highest less its lowest, for temperature in the last hour and humidity in the last
+  // day.
+  hourly_swing_degrees: F64,
+  daily_swing_percent: F64,
   // The coldest and the warmest parts of the panel.
   coldest_celsius: F64,
   warmest_celsius: F64,

@@ -91,6 +91,8 @@ pub const limits = Limits {
   max_celsius: 24.0,
   min_humidity_percent: 45.0,
   max_humidity_percent: 55.0,
+  max_hourly_swing_degrees: 3.0,
+  max_daily_swing_percent: 5.0,
   max_swelling_percent: 0.125,
   max_bow_mm: 2.0,
   dew_margin_degrees: 3.0,
@@ -104,6 +106,8 @@ pub const calm_reading = Reading {
   humidity_percent: 50.0,
   pressure_hpa: 1000.0,
   dew_point_celsius: 9.3,
+  hourly_swing_degrees: 0.0,
+  daily_swing_percent: 0.0,
   coldest_celsius: 20.0,
   warmest_celsius: 20.0,
   shape: Shape { swelling_percent: 0.0, front_percent: 0.0, back_percent: 0.0, bow_mm: 0.0 },

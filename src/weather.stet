@@ -8,6 +8,7 @@ import ./mesh { Mesh, Part }
 import ./network { Node }
 import ./packing { Seal }
 import ./swelling { Shape }
+import ./swing { Swing }
 import ./vapor { Saturation }
 
 // The lists have an item for each of the mesh's cells.
@@ -18,6 +19,8 @@ type Weather {
   lungs: Lungs,
   water: Ledger,
   as_packed: List<Nanograms>,
+  temperature_swing: Swing,
+  humidity_swing: Swing,
 }
 
 // Everything but the packs starts settled in the climate where it was packed.
@@ -35,6 +38,8 @@ fn Weather.new(take mesh: Mesh, packed_in: Climate) -> Weather {
     celsius,
     saturations,
     as_packed: held,
+    temperature_swing: Swing(60, packed_in.celsius),
+    humidity_swing: Swing(24 * 60, packed_in.humidity_percent),
     water: Ledger(held),
   }
 }
@@ -61,6 +66,8 @@ fn Weather.step(edit self, leg: Leg) {
   }
 
   vapor.diffuse(@mesh, @saturations, leg.climate, way, edit @water)
+  @temperature_swing.record(@celsius[@mesh.inner_air()])
+  @humidity_swing.record(100.0 * @humidity(@mesh.inner_air()))
 }
 
 fn conduct_heat(mesh: Mesh, celsius: [F64], leg: Leg) -> List<F64> {
@@ -131,6 +138,8 @@ fn Weather.reading(self, leg: Size) -> Reading {
     humidity_percent: (100.0 * humidity).round_to(climate_places),
     pressure_hpa: (@lungs.inner_pascals(@mesh, @celsius) / 100.0).round_to(climate_places),
     dew_point_celsius: air.dew_point(vapor_pascals).round_to(climate_places),
+    hourly_swing_degrees: @temperature_swing.gap().round_to(climate_places),
+    daily_swing_percent: @humidity_swing.gap().round_to(climate_places),
     coldest_celsius: (panel.min() else panic("a panel has slices")).round_to(climate_places),
     warmest_celsius: (panel.max() else panic("a panel has slices")).round_to(climate_places),
     shape: @shape(),
