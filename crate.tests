@@ -1,3 +1,5 @@
+import ./src/journey { Minutes, WindSpeed }
+import ./src/packing { Block, Length }
 import ./src/samples { apron, climate, gallery, limits, opened, stay }
 
 test "a journey that can't be made is refused" {
@@ -87,4 +89,52 @@ test "a sudden change counts as a swing for an hour, or for a day" {
       .filter(breach => breach.kind != :bowing)
       .map(breach => (breach.kind, breach.first_minute, breach.last_minute))
     == [(:temperature_swing, 61, 60 + 60), (:humidity_swing, 61, 60 + 24 * 60)]
+}
+
+// Grows each case around its contents, since generated sizes seldom fit.
+fn made_to_fit(take packing: Packing) -> Packing? {
+  var contents: Block = packing.panel.block()
+  for edit case in reverse packing.cases {
+    case.width_mm = try Length.of(max(case.width_mm, 1000.0 * contents.width + 5.0))
+    case.height_mm = try Length.of(max(case.height_mm, 1000.0 * contents.height + 5.0))
+    case.depth_mm = try Length.of(max(case.depth_mm, 1000.0 * contents.depth + 5.0))
+    contents = case.outside()
+  }
+
+  packing
+}
+
+type ShortStay = Minutes where it <= 20
+data Stop { minutes: ShortStay, climate: Climate, wind_m_per_s: WindSpeed, is_open: Bool }
+
+test "any crate stays within what nature allows" (
+  drawn: Packing,
+  packed_in: Climate,
+  stops: List<Stop>,
+) {
+  packing = made_to_fit(drawn) else return
+  if not vapor.is_countable(Mesh(packing)) { return }
+
+  var legs = stops.map(stop => Leg {
+    minutes: stop.minutes,
+    climate: stop.climate,
+    wind_m_per_s: stop.wind_m_per_s,
+    is_open: stop.is_open,
+  })
+
+  legs.push(Leg { minutes: 5, climate: packed_in })
+  var low = 70.0, high = -70.0
+  for leg in legs {
+    (low, high) = (min(low, leg.climate.celsius), max(high, leg.climate.celsius))
+  }
+
+  for reading in forecast(packing, packed_in, legs, limits).readings {
+    expect low - 0.001 <= reading.coldest_celsius <= reading.warmest_celsius <= high + 0.001
+    expect low - 0.001 <= reading.air_celsius <= high + 0.001
+    expect 0.0 <= reading.humidity_percent <= 100.0
+    expect 50.0 < reading.pressure_hpa < 2100.0
+    expect reading.dew_point_celsius.is_finite() and reading.shape.bow_mm.is_finite()
+    expect 0 <= reading.water.in_panel + reading.water.in_packs <= reading.water.total
+    expect 0 <= reading.water.condensed <= reading.water.total
+  }
 }
