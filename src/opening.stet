@@ -11,15 +11,16 @@ pub data OpeningTime {
   rest_minutes: Size,
 }
 
+// `ready` isn't first, so that a struct which C has only zeroed doesn't say to open the crate.
 pub type Opening =
-  // The crate can be opened then, or at any later minute of the rest.
-  | ready(OpeningTime)
   // The room itself is outside the lender's limits, so no rest would help.
   | room_outside_limits
   // When the rest ends, the panel is too near the room's dew point, or below it.
   | near_dew_point
   // When the rest ends, the panel is still too far from the room's temperature.
   | unsettled
+  // The crate can be opened then, or at any later minute of the rest.
+  | ready(OpeningTime)
 
 // The conditions as a lender would put them, for the claims.
 pub spec fn is_acceptable(reading: Reading, room: Climate, limits: Limits) -> Bool {

@@ -2,6 +2,7 @@
 #include <math.h>
 #include <stdio.h>
 #include <stdlib.h>
+#include <string.h>
 
 #include "crate.h"
 
@@ -13,12 +14,156 @@
     }                                                         \
   } while (0)
 
-static void test_dew_point(void) {
-  crate_Climate gallery = {.celsius = 20, .humidity_percent = 50, .pressure_hpa = 1013};
-  EXPECT(fabs(crate_dew_point(&gallery) - 9.3) < 0.05);
+enum { HOUR = 60, DAY = 24 * HOUR };
+
+static const crate_Climate gallery = {.celsius = 20, .humidity_percent = 50, .pressure_hpa = 1013};
+static const crate_Climate apron = {.celsius = -10, .humidity_percent = 80, .pressure_hpa = 1000};
+static const crate_Climate hold = {.celsius = 12, .humidity_percent = 15, .pressure_hpa = 760};
+
+static const crate_Material wood = {
+  .density = 600, .conductivity = 0.15, .specific_heat = 1600,
+  .vapor_resistance = 60, .buffering = 1.8, .humidity_drift = 0.35,
+};
+static const crate_Material foam = {
+  .density = 30, .conductivity = 0.035, .specific_heat = 1400, .vapor_resistance = 60,
+};
+
+static const crate_Limits limits = {
+  .min_celsius = 16, .max_celsius = 24,
+  .min_humidity_percent = 0, .max_humidity_percent = 100,
+  .max_hourly_swing_degrees = INFINITY, .max_daily_swing_percent = INFINITY,
+  .max_swelling_percent = INFINITY, .max_bow_mm = INFINITY,
+  .dew_margin_degrees = 3, .max_opening_gap_degrees = 2,
+};
+
+// Forecasts a journey for a panel of the given width, in a leaky crate that's 600 mm wide inside.
+static crate_TryStatus travel(crate_Heap *heap, double panel_width_mm, const crate_Leg *legs,
+                              size_t leg_count, crate_ForecastOrProblem *result) {
+  crate_Layer layers[] = {
+    {.material = wood, .thickness_mm = 12},
+    {.material = foam, .thickness_mm = 100},
+  };
+  crate_Pack gel = {
+    .dry_grams = 500, .buffering = 4, .conditioned_percent = 50, .half_time_minutes = 240,
+  };
+  crate_Case crate = {
+    .width_mm = 600, .height_mm = 800, .depth_mm = 100,
+    .layers = {.data = layers, .size = 2},
+    .seal = {.air_changes_per_day = 1, .liters_per_hour_per_hpa = 5},
+    .packs = {.data = &gel, .size = 1},
+  };
+  crate_Packing packing = {
+    .cases = {.data = &crate, .size = 1},
+    .panel = {
+      .width_mm = panel_width_mm, .height_mm = 700, .thickness_mm = 10,
+      .wood = wood, .swelling_ratio = 0.2, .paint_air_meters = 2,
+    },
+  };
+  crate_LegSlice journey = {.data = legs, .size = leg_count};
+  return crate_try_forecast(heap, &packing, &gallery, journey, &limits, result);
+}
+
+static void expect_water_balances(crate_ReadingList readings) {
+  for (size_t minute = 0; minute < readings.size; minute++) {
+    crate_Water water = readings.data[minute].water;
+    EXPECT(water.total == readings.data[0].water.total + water.through_leaks + water.through_opening);
+  }
+}
+
+static void test_dew_point(void) { EXPECT(fabs(crate_dew_point(&gallery) - 9.3) < 0.05); }
+
+static void test_cold_apron(void) {
+  crate_Leg legs[] = {
+    {.minutes = HOUR, .climate = gallery},
+    {.minutes = 6 * HOUR, .climate = apron},
+    {.minutes = 2 * DAY, .climate = gallery},
+  };
+  crate_Heap heap = {0};
+  crate_ForecastOrProblem result;
+  EXPECT(travel(&heap, 500, legs, 3, &result) == crate_RETURNED);
+  EXPECT(result.kind == crate_ForecastOrProblem_ok);
+
+  crate_Forecast forecast = result.ok;
+  EXPECT(forecast.readings.size == 7 * HOUR + 2 * DAY + 1);
+  expect_water_balances(forecast.readings);
+
+  crate_Breach chill = forecast.breaches.data[0];
+  EXPECT(chill.kind == crate_BreachKind_too_cold && chill.first_leg == 1 && chill.last_leg == 2);
+
+  EXPECT(forecast.opening.kind == crate_Opening_ready);
+  crate_OpeningTime time = forecast.opening.ready;
+  EXPECT(time.minute == 7 * HOUR + time.rest_minutes);
+  EXPECT(forecast.readings.data[time.minute - 1].coldest_celsius < 18);
+  EXPECT(forecast.readings.data[time.minute].coldest_celsius >= 18);
+  crate_free_heap(&heap);
+}
+
+static void test_zeroed_advice_is_not_ready(void) {
+  crate_Opening zeroed = {0};
+  EXPECT(zeroed.kind != crate_Opening_ready);
+}
+
+static void test_problems(void) {
+  crate_Leg rest = {.minutes = HOUR, .climate = gallery};
+  crate_Heap heap = {0};
+  crate_ForecastOrProblem result;
+  EXPECT(travel(&heap, 500, NULL, 0, &result) == crate_RETURNED);
+  EXPECT(result.kind == crate_ForecastOrProblem_failed);
+  EXPECT(result.failed.kind == crate_Problem_no_legs);
+
+  EXPECT(travel(&heap, 601, &rest, 1, &result) == crate_RETURNED);
+  EXPECT(result.kind == crate_ForecastOrProblem_failed);
+  EXPECT(result.failed.kind == crate_Problem_overfull && result.failed.overfull == 0);
+  crate_free_heap(&heap);
+}
+
+static void expect_stop(double panel_width_mm, crate_Leg leg, const char *reason) {
+  crate_Heap heap = {.limit = 64 << 20};
+  crate_ForecastOrProblem result;
+  EXPECT(travel(&heap, panel_width_mm, &leg, 1, &result) != crate_RETURNED);
+  EXPECT(strstr(crate_stopped(), reason));
+  crate_free_heap(&heap);
+}
+
+static void test_bad_values_stop_only_the_call(void) {
+  crate_Climate in_kelvins = {.celsius = 293, .humidity_percent = 50, .pressure_hpa = 1013};
+  expect_stop(NAN, (crate_Leg){.minutes = 1, .climate = gallery}, "valid Length");
+  expect_stop(500, (crate_Leg){.minutes = 0, .climate = gallery}, "valid Minutes");
+  expect_stop(500, (crate_Leg){.minutes = 1, .climate = in_kelvins}, "valid Celsius");
+  expect_stop(500, (crate_Leg){.minutes = UINT32_MAX, .climate = gallery}, "Memory");
+}
+
+// This is far longer than any real journey: a flight, an apron and an inspection every day.
+static void test_a_year_on_tour(void) {
+  enum { DAYS = 365, LEGS_PER_DAY = 4 };
+  static crate_Leg legs[DAYS][LEGS_PER_DAY];
+  for (int day = 0; day < DAYS; day++) {
+    legs[day][0] = (crate_Leg){.minutes = 4 * HOUR, .climate = hold};
+    legs[day][1] = (crate_Leg){.minutes = 2 * HOUR, .climate = apron, .wind_m_per_s = 8};
+    legs[day][2] = (crate_Leg){.minutes = 10, .climate = gallery, .is_open = true};
+    legs[day][3] = (crate_Leg){.minutes = 18 * HOUR - 10, .climate = gallery};
+  }
+
+  crate_Heap heap = {.limit = 100 << 20};
+  crate_ForecastOrProblem result;
+  EXPECT(travel(&heap, 500, legs[0], DAYS * LEGS_PER_DAY, &result) == crate_RETURNED);
+  EXPECT(result.kind == crate_ForecastOrProblem_ok && result.ok.readings.size == DAYS * DAY + 1);
+  expect_water_balances(result.ok.readings);
+
+  int chills = 0;
+  for (size_t at = 0; at < result.ok.breaches.size; at++) {
+    chills += result.ok.breaches.data[at].kind == crate_BreachKind_too_cold;
+  }
+  EXPECT(chills == DAYS);
+  crate_free_heap(&heap);
 }
 
 int main(void) {
   test_dew_point();
+  test_cold_apron();
+  test_zeroed_advice_is_not_ready();
+  test_problems();
+  test_bad_values_stop_only_the_call();
+  test_a_year_on_tour();
   puts("The C tests passed.");
 }
