@@ -1,5 +1,5 @@
 #!/bin/sh
-# Builds the library for C, and runs the C tests. It runs in the package's folder.
+# Builds the library for C, and runs the C tests and the demo. It runs in the package's folder.
 set -eu
 
 stet build --lib c crate.stet -o dist/c
@@ -11,3 +11,9 @@ compile() {
 
 compile hosts/c/tests.c -o dist/tests
 dist/tests
+
+compile hosts/c/courier.c -o dist/courier
+dist/courier > dist/report.txt
+grep -Fx 'too cold from 13:23 to 26:03, by up to 11.7, during: apron van gallery' dist/report.txt
+grep -Fx 'Rest the crate for 15:52 before opening it.' dist/report.txt
+dist/courier 24 | grep -Fx 'Rest the crate for 20:03 before opening it.'
