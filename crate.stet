@@ -34,6 +34,13 @@ pub type Problem =
 // crate could be left there.
 export fn forecast(packing: Packing, packed_in: Climate, legs: [Leg], limits: Limits) -> Forecast
     fails Problem {
+  // A journey is refused only for one of the listed problems.
+  claim fails
+    == (legs.is_empty()
+      or legs[legs.size - 1].is_open
+      or packing.find_overfull() is not none
+      or not vapor.is_countable(Mesh(packing)))
+
   // There's a reading for every minute, which knows its leg.
   claim if succeeds { result.readings.size == 1 + start_of(legs, legs.size) }
   claim if succeeds {
