@@ -47,17 +47,9 @@ pub proof fn legs_between(legs: [Leg], first_leg: Int, last_leg: Int, first: Int
   claim every index in 0..legs.size {
     (first_leg <= index <= last_leg) == overlaps(legs, index, first, last)
   } by {
-    if index < first_leg {
-      starts_rise(legs, index + 1, first_leg)
-    } else {
-      starts_rise(legs, first_leg + 1, index + 1)
-    }
+    if index < first_leg { starts_rise(legs, index + 1, first_leg) }
 
-    if index > last_leg {
-      starts_rise(legs, last_leg + 1, index)
-    } else {
-      starts_rise(legs, index, last_leg)
-    }
+    if index > last_leg { starts_rise(legs, last_leg + 1, index) }
   }
 }
 

@@ -177,14 +177,11 @@ pub fn travel(mesh: Mesh, packed_in: Climate, legs: [Leg]) -> List<Reading> {
   readings.reserve(1 + legs.sum(leg => Int(leg.minutes)))
   readings.push(weather.reading(0))
   for index, leg in legs {
-    invariant is_water_kept(readings, legs, mesh.spaces[0].seal)
     invariant not readings.is_empty() and weather.has_water(readings[readings.size - 1].water)
-    invariant identical(weather.mesh, mesh)
 
     for _ in 0..leg.minutes {
       invariant is_water_kept(readings, legs, mesh.spaces[0].seal)
       invariant not readings.is_empty() and weather.has_water(readings[readings.size - 1].water)
-      invariant identical(weather.mesh, mesh)
 
       weather.step(leg)
       readings.push(weather.reading(index))
