@@ -11,3 +11,16 @@
 3. Water is counted in whole units, and enters or leaves only through leaks or opening. No part of the crate holds less than none.
 4. Every minute outside the lender's limits is in a breach, and no other minute is.
 5. Every breach names exactly the legs during which it occurred.
+
+## Other rules
+- A leg's climate is steady, and changes at once when the next leg starts. To show a gradual climb, use several legs.
+- A reading is taken at the end of its minute and belongs to the leg that the minute was spent in. The reading at packing belongs to the first leg.
+- Temperatures, humidities and pressures are rounded to 3 places, and the panel's shape to 5. Limits are compared with the rounded values, and a value exactly on a limit is inside it.
+- Temperature limits apply to every part of the panel. Humidity limits and both swings apply to the air around it.
+- Below freezing, the frost point stands in for the dew point, since it's the warmer of the two.
+- Even with no margin, the panel has to be more than 0.001 °C above the dew point before opening is advised.
+- A breach earlier in the journey doesn't delay the opening, and nor does the panel's shape or the humidity in the crate.
+- Breaches are reported to the end of the last leg, as if the crate stayed shut for all of it.
+- An open leg opens every case, and puts the panel in the room's air. The last leg can't be open.
+- Each case needs a layer, and room for its contents and a milliliter of air.
+- A crate that could absorb over 100 tonnes of water is refused, since its nanograms might not fit in 64 bits.
