@@ -1,7 +1,9 @@
 // Forecasts the weather inside a painting's crate, for a caller in C.
 
 import ./src/air { Climate }
-import ./src/breaches { Breach, BreachKind, Limits, is_outside, is_reported, is_true_breach }
+import ./src/breaches {
+  Breach, BreachKind, Limits, is_outside, is_reported, is_safe, is_true_breach,
+}
 import ./src/journey { Leg, Reading, is_during, overlaps, start_of }
 import ./src/mesh { Mesh }
 import ./src/opening { Opening, is_earliest }
@@ -63,6 +65,11 @@ export fn forecast(packing: Packing, packed_in: Climate, legs: [Leg], limits: Li
         if is_outside(kind, reading, limits) { is_reported(result.breaches, kind, minute) }
       }
     }
+  }
+
+  // A journey with no breaches was safe at every minute.
+  claim if succeeds and result.breaches.is_empty() {
+    every reading in result.readings { is_safe(reading, limits) }
   }
 
   // Each breach names just the legs during which it occurred.

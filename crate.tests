@@ -134,6 +134,10 @@ test "any crate stays within what nature allows" (
     expect 0.0 <= reading.humidity_percent <= 100.0
     expect 50.0 < reading.pressure_hpa < 2100.0
     expect reading.dew_point_celsius.is_finite() and reading.shape.bow_mm.is_finite()
+    expect 0.0 <= reading.hourly_swing_degrees <= high - low + 0.001
+    expect 0.0 <= reading.daily_swing_percent <= 100.0
+    expect reading.shape.swelling_percent.is_finite()
+    expect reading.shape.front_percent.is_finite() and reading.shape.back_percent.is_finite()
     expect 0 <= reading.water.in_panel + reading.water.in_packs <= reading.water.total
     expect 0 <= reading.water.condensed <= reading.water.total
   }

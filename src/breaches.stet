@@ -54,19 +54,38 @@ pub data Breach {
   worst_excess: F64,
 }
 
-// The limits as a lender would put them, for the claims.
-pub spec fn is_outside(kind: BreachKind, reading: Reading, limits: Limits) -> Bool {
+// The limits as a lender would put them, for the claims. They say what's inside, since a NaN fails
+// every comparison, and mustn't pass as safe.
+pub spec fn is_inside(kind: BreachKind, reading: Reading, limits: Limits) -> Bool {
   match kind {
-    :too_cold => reading.coldest_celsius < limits.min_celsius
-    :too_warm => reading.warmest_celsius > limits.max_celsius
-    :too_dry => reading.humidity_percent < limits.min_humidity_percent
-    :too_damp => reading.humidity_percent > limits.max_humidity_percent
-    :temperature_swing => reading.hourly_swing_degrees > limits.max_hourly_swing_degrees
-    :humidity_swing => reading.daily_swing_percent > limits.max_daily_swing_percent
-    :swelling => reading.shape.swelling_percent.abs() > limits.max_swelling_percent
-    :bowing => reading.shape.bow_mm.abs() > limits.max_bow_mm
-    :condensation => reading.coldest_celsius < reading.dew_point_celsius
+    :too_cold => reading.coldest_celsius >= limits.min_celsius
+    :too_warm => reading.warmest_celsius <= limits.max_celsius
+    :too_dry => reading.humidity_percent >= limits.min_humidity_percent
+    :too_damp => reading.humidity_percent <= limits.max_humidity_percent
+    :temperature_swing => reading.hourly_swing_degrees <= limits.max_hourly_swing_degrees
+    :humidity_swing => reading.daily_swing_percent <= limits.max_daily_swing_percent
+    :swelling => reading.shape.swelling_percent.abs() <= limits.max_swelling_percent
+    :bowing => reading.shape.bow_mm.abs() <= limits.max_bow_mm
+    :condensation => reading.coldest_celsius >= reading.dew_point_celsius
   }
+}
+
+pub spec fn is_outside(kind: BreachKind, reading: Reading, limits: Limits) -> Bool {
+  not is_inside(kind, reading, limits)
+}
+
+// Says that a reading keeps all of the limits at once, with a number for each.
+pub spec fn is_safe(reading: Reading, limits: Limits) -> Bool {
+  limits.min_celsius <= reading.coldest_celsius
+    and reading.warmest_celsius <= limits.max_celsius
+    and limits.min_humidity_percent <= reading.humidity_percent <= limits.max_humidity_percent
+    and reading.hourly_swing_degrees <= limits.max_hourly_swing_degrees
+    and reading.daily_swing_percent <= limits.max_daily_swing_percent
+    and -limits.max_swelling_percent
+      <= reading.shape.swelling_percent
+      <= limits.max_swelling_percent
+    and -limits.max_bow_mm <= reading.shape.bow_mm <= limits.max_bow_mm
+    and reading.dew_point_celsius <= reading.coldest_celsius
 }
 
 // Says that a breach is outside its limit throughout, can't be made longer, and has its ends' legs.
@@ -89,7 +108,8 @@ pub spec fn is_reported(breaches: [Breach], kind: BreachKind, minute: Int) -> Bo
 // Two numbers of which `lower` should be no more than `upper`.
 type Ordering { lower: F64, upper: F64 }
 
-fn Ordering.is_broken(self) -> Bool { @lower > @upper }
+// This isn't `lower > upper`, which would let a NaN through.
+fn Ordering.is_broken(self) -> Bool { not (@lower <= @upper) }
 
 fn Ordering.excess(self) -> F64 { @lower - @upper }
 
@@ -143,6 +163,10 @@ pub fn find(readings: [Reading], limits: Limits) -> List<Breach> {
     every kind: BreachKind {
       if is_outside(kind, reading, limits) { is_reported(result, kind, minute) }
     }
+  }
+
+  claim if result.is_empty() {
+    every reading in readings { is_safe(reading, limits) }
   }
 
   var breaches = List<Breach>()

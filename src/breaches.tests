@@ -46,4 +46,23 @@ test "each limit is watched, and in both directions" {
   expect find([reading], limits).map(breach => (breach.kind, breach.worst_excess)) == [(kind, 1.0)]
 }
 
+fn kinds_of(reading: Reading, lender: Limits) -> List<BreachKind> {
+  find([reading], lender).map(breach => breach.kind)
+}
+
+test "a NaN is outside each limit that watches it, even one that's turned off" {
+  (nan, calm) = (F64.nan(), calm_reading)
+  lender = Limits { ..limits, max_bow_mm: F64.infinity() }
+  expect kinds_of(Reading { ..calm, coldest_celsius: nan }, lender) == [:too_cold, :condensation]
+  expect kinds_of(Reading { ..calm, warmest_celsius: nan }, lender) == [:too_warm]
+  expect kinds_of(Reading { ..calm, humidity_percent: nan }, lender) == [:too_dry, :too_damp]
+  expect kinds_of(Reading { ..calm, hourly_swing_degrees: nan }, lender) == [:temperature_swing]
+  expect kinds_of(Reading { ..calm, daily_swing_percent: nan }, lender) == [:humidity_swing]
+  expect kinds_of(Reading { ..calm, dew_point_celsius: nan }, lender) == [:condensation]
+
+  var warped = calm
+  (warped.shape.swelling_percent, warped.shape.bow_mm) = (nan, nan)
+  expect kinds_of(warped, lender) == [:swelling, :bowing]
+}
+
 test "no readings have no breaches" { expect find([], limits).is_empty() }
