@@ -72,6 +72,12 @@ export fn forecast(packing: Packing, packed_in: Climate, legs: [Leg], limits: Li
     every reading in result.readings { is_safe(reading, limits) }
   }
 
+  // Each breach is listed once, in order, with its worst moment.
+  claim if succeeds { breaches.is_in_order(result.breaches) }
+  claim if succeeds {
+    every breach in result.breaches { breaches.has_its_worst(breach, result.readings, limits) }
+  }
+
   // Each breach names just the legs during which it occurred.
   claim if succeeds {
     every breach in result.breaches { names_its_legs(breach, legs) }

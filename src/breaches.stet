@@ -105,6 +105,49 @@ pub spec fn is_reported(breaches: [Breach], kind: BreachKind, minute: Int) -> Bo
   }
 }
 
+// Says that the breaches are in the order that they begin, and that none is listed twice.
+pub spec fn is_in_order(breaches: [Breach]) -> Bool {
+  has_no_repeats(breaches)
+    and every at in 1..breaches.size { breaches[at - 1].first_minute <= breaches[at].first_minute }
+}
+
+spec fn has_no_repeats(breaches: [Breach]) -> Bool {
+  every i, a in breaches {
+    every j, b in breaches {
+      i == j or a.kind != b.kind or a.first_minute != b.first_minute
+    }
+  }
+}
+
+// Returns how far past a limit a reading is.
+spec fn excess_of(kind: BreachKind, reading: Reading, limits: Limits) -> F64 {
+  match kind {
+    :too_cold => limits.min_celsius - reading.coldest_celsius
+    :too_warm => reading.warmest_celsius - limits.max_celsius
+    :too_dry => limits.min_humidity_percent - reading.humidity_percent
+    :too_damp => reading.humidity_percent - limits.max_humidity_percent
+    :temperature_swing => reading.hourly_swing_degrees - limits.max_hourly_swing_degrees
+    :humidity_swing => reading.daily_swing_percent - limits.max_daily_swing_percent
+    :swelling => reading.shape.swelling_percent.abs() - limits.max_swelling_percent
+    :bowing => reading.shape.bow_mm.abs() - limits.max_bow_mm
+    :condensation => reading.dew_point_celsius - reading.coldest_celsius
+  }
+}
+
+// Says that no minute of a breach is worse than its worst one, and no earlier minute is as bad.
+pub spec fn has_its_worst(breach: Breach, readings: [Reading], limits: Limits) -> Bool {
+  breach.first_minute <= breach.worst_minute <= breach.last_minute < readings.size
+    and identical(
+      breach.worst_excess,
+      excess_of(breach.kind, readings[breach.worst_minute], limits),
+    )
+    and every minute in breach.first_minute..=breach.last_minute {
+      excess = excess_of(breach.kind, readings[minute], limits)
+      not (excess > breach.worst_excess)
+        and not (minute < breach.worst_minute and excess == breach.worst_excess)
+    }
+}
+
 // Two numbers of which `lower` should be no more than `upper`.
 type Ordering { lower: F64, upper: F64 }
 
@@ -115,6 +158,7 @@ fn Ordering.excess(self) -> F64 { @lower - @upper }
 
 fn ordering(kind: BreachKind, reading: Reading, limits: Limits) -> Ordering {
   claim result.is_broken() == is_outside(kind, reading, limits)
+  claim identical(result.excess(), excess_of(kind, reading, limits))
 
   (lower, upper): (F64, F64) = match kind {
     :too_cold => (limits.min_celsius, reading.coldest_celsius)
@@ -134,6 +178,11 @@ fn ordering(kind: BreachKind, reading: Reading, limits: Limits) -> Ordering {
 // Returns the breach that begins at this minute.
 fn breach_from(first: Size, kind: BreachKind, readings: [Reading], limits: Limits) -> Breach {
   require first < readings.size
+  proved require is_outside(kind, readings[first], limits)
+  proved require first == 0 or is_inside(kind, readings[first - 1], limits)
+  claim is_true_breach(result, readings, limits)
+  claim has_its_worst(result, readings, limits)
+  claim result.kind == kind and result.first_minute == first
 
   var last = first
   var worst_minute = first
@@ -159,6 +208,8 @@ fn breach_from(first: Size, kind: BreachKind, readings: [Reading], limits: Limit
 // Returns the breaches in the order that they begin.
 pub fn find(readings: [Reading], limits: Limits) -> List<Breach> {
   claim every breach in result { is_true_breach(breach, readings, limits) }
+  claim every breach in result { has_its_worst(breach, readings, limits) }
+  claim is_in_order(result)
   claim every minute, reading in readings {
     every kind: BreachKind {
       if is_outside(kind, reading, limits) { is_reported(result, kind, minute) }
@@ -170,13 +221,26 @@ pub fn find(readings: [Reading], limits: Limits) -> List<Breach> {
   }
 
   var breaches = List<Breach>()
-  for kind in BreachKind.all { breaches += find_kind(kind, readings, limits) }
+  for at, kind in BreachKind.all {
+    invariant has_no_repeats(breaches)
+    invariant every breach in breaches { Int(breach.kind) < at }
+    invariant every minute, reading in readings {
+      every done in BreachKind.all[..at] {
+        if is_outside(done, reading, limits) { is_reported(breaches, done, minute) }
+      }
+    }
+
+    breaches += find_kind(kind, readings, limits)
+  }
+
   breaches.sort_by(breach => breach.first_minute)
   breaches
 }
 
 fn find_kind(kind: BreachKind, readings: [Reading], limits: Limits) -> List<Breach> {
   claim every breach in result { is_true_breach(breach, readings, limits) }
+  claim every breach in result { has_its_worst(breach, readings, limits) }
+  claim has_no_repeats(result) and every breach in result { breach.kind == kind }
   claim every minute, reading in readings {
     if is_outside(kind, reading, limits) { is_reported(result, kind, minute) }
   }
