@@ -49,6 +49,11 @@ export fn forecast(packing: Packing, packed_in: Climate, legs: [Leg], limits: Li
     every minute, reading in result.readings { is_during(legs, reading.leg, minute) }
   }
 
+  // A reading's coldest and warmest are those of all the panel's slices at that minute.
+  claim if succeeds {
+    weather.follows_the_panel(result.readings, Mesh(packing), packed_in, legs)
+  }
+
   // Water enters or leaves only through leaks or opening.
   claim if succeeds {
     weather.is_water_kept(result.readings, legs, packing.cases[0].seal)

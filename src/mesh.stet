@@ -156,6 +156,8 @@ fn Slice.cell(self, part: Part, hub: Size) -> Cell {
 
 // Returns a cell for each slice, linked in a row whose last face is open to the hub's air.
 fn stack(slices: [Slice], part: Part, hub: Size) -> List<Cell> {
+  claim result.size == slices.size and every cell in result { cell.part == part }
+
   List.filled_by(slices.size, at => {
     slice = slices[at]
     var cell = slice.cell(part, hub)
@@ -170,6 +172,8 @@ fn stack(slices: [Slice], part: Part, hub: Size) -> List<Cell> {
 }
 
 fn panel_cells(panel: Panel, hub: Size) -> List<Cell> {
+  claim result.size == slices_per_panel and every cell in result { cell.part == :panel }
+
   slices = slice_panel(panel)
   var cells = stack(slices, :panel, hub)
   back = slices_per_panel - 1
@@ -205,12 +209,26 @@ fn air_cell(volume: F64, at: Size) -> Cell {
   Cell { part: :air, hub: at, joules_per_degree: air_joules_per_degree_m3 * volume, volume }
 }
 
+// Says that the panel's cells are the ones just before the last, so that `panel_part` has them all.
+pub spec fn ends_with_panel(cells: [Cell]) -> Bool {
+  cells.size > slices_per_panel and every at, cell in cells {
+    (cell.part == :panel) == (cells.size - 1 - slices_per_panel <= at < cells.size - 1)
+  }
+}
+
 pub fn Mesh.new(packing: Packing) -> Mesh {
   claim result.spaces.size == packing.cases.size
   claim identical(result.spaces[0].seal, packing.cases[0].seal)
+  claim ends_with_panel(result.cells)
 
   var cells = List<Cell>(), spaces = List<Space>()
   for index, case in packing.cases {
+    invariant if index < packing.cases.size {
+      every cell in cells { cell.part != :panel }
+    } else {
+      ends_with_panel(cells)
+    }
+
     wall = slice_wall(case)
     holds_panel = index == packing.cases.size - 1
     hub = cells.size + wall.size + case.packs.size + if holds_panel { slices_per_panel } else { 0 }

@@ -4,7 +4,7 @@ import ./air { Climate }
 import ./breathing { Lungs }
 import ./journey { Leg, Reading, Water, climate_places, is_during, start_of }
 import ./ledger { Ledger, Nanograms, Route }
-import ./mesh { Mesh, Part }
+import ./mesh { Mesh, Part, ends_with_panel }
 import ./network { Node }
 import ./packing { Seal }
 import ./swelling { Shape }
@@ -25,6 +25,9 @@ type Weather {
 
 // Everything but the packs starts settled in the climate where it was packed.
 fn Weather.new(take mesh: Mesh, packed_in: Climate) -> Weather {
+  claim identical(result.mesh, old mesh)
+  claim identical(result.celsius, celsius_at(result.mesh, packed_in, [], 0, 0))
+
   celsius = List.filled(mesh.cells.size, F64(packed_in.celsius))
   saturations = saturations_at(mesh, celsius)
   held: List<Nanograms> = List.filled_by(mesh.cells.size, at => {
@@ -55,6 +58,8 @@ fn route(mesh: Mesh, leg: Leg) -> Route? {
 
 fn Weather.step(edit self, leg: Leg) {
   claim @water.follows(old @water, route(@mesh, leg))
+  claim identical(@celsius, after_minute(@mesh, old @celsius, leg))
+  claim @celsius.size == @mesh.cells.size
 
   @celsius = conduct_heat(@mesh, @celsius, leg)
   @saturations = saturations_at(@mesh, @celsius)
@@ -71,6 +76,8 @@ fn Weather.step(edit self, leg: Leg) {
 }
 
 fn conduct_heat(mesh: Mesh, celsius: [F64], leg: Leg) -> List<F64> {
+  claim result.size == mesh.cells.size
+
   var nodes = List.filled_by(mesh.cells.size, at => {
     cell = mesh.cells[at]
     capacity = cell.joules_per_degree
@@ -85,6 +92,34 @@ fn conduct_heat(mesh: Mesh, celsius: [F64], leg: Leg) -> List<F64> {
   }
 
   network.settle(nodes)
+}
+
+// Returns each cell's temperature, unrounded, at a minute that's in the leg at this index.
+pub spec fn celsius_at(
+  mesh: Mesh,
+  packed_in: Climate,
+  legs: [Leg],
+  index: Int,
+  minute: Int,
+) -> [F64] {
+  decreases (index, minute)
+
+  if minute <= 0 or not (0 <= index < legs.size) {
+    mesh.cells.map(_ => F64(packed_in.celsius))
+  } else if index > 0 and minute <= start_of(legs, index) {
+    celsius_at(mesh, packed_in, legs, index - 1, minute)
+  } else {
+    after_minute(mesh, celsius_at(mesh, packed_in, legs, index, minute - 1), legs[index])
+  }
+}
+
+// The code's own step, which a recursive spec can only use where it's known to return.
+spec fn after_minute(mesh: Mesh, celsius: [F64], leg: Leg) -> [F64] {
+  if celsius.size <= 1 << 48 and conduct_heat(mesh, celsius, leg) returns _ {
+    conduct_heat(mesh, celsius, leg)
+  } else {
+    []
+  }
 }
 
 fn Weather.humidity(self, cell: Size) -> F64 { @saturations[cell].humidity(@water.held[cell]) }
@@ -126,8 +161,31 @@ fn Weather.shape(self) -> Shape {
   swelling.shape(@mesh.panel, @mesh.panel_slices, @mesh.panel_part(gained))
 }
 
+// Says that a reading's coldest and warmest are the extremes of the panel's cells, as rounded.
+pub spec fn has_extremes(reading: Reading, mesh: Mesh, celsius: [F64]) -> Bool {
+  opaque
+
+  celsius.size == mesh.cells.size
+    and (any at, coldest in celsius {
+      mesh.cells[at].part == :panel
+        and identical(reading.coldest_celsius, coldest.round_to(3))
+        and every other, cell in mesh.cells {
+          cell.part != :panel or coldest <= celsius[other] or coldest.is_nan()
+        }
+    })
+    and (any at, warmest in celsius {
+      mesh.cells[at].part == :panel
+        and identical(reading.warmest_celsius, warmest.round_to(3))
+        and every other, cell in mesh.cells {
+          cell.part != :panel or warmest >= celsius[other] or warmest.is_nan()
+        }
+    })
+}
+
 fn Weather.reading(self, leg: Size) -> Reading {
+  proved require ends_with_panel(@mesh.cells) and @celsius.size == @mesh.cells.size
   claim result.leg == leg and @has_water(result.water)
+  claim has_extremes(result, @mesh, @celsius)
 
   panel = @mesh.panel_part(@celsius)
   humidity = @humidity(@mesh.inner_air())
@@ -166,22 +224,46 @@ spec fn is_fair_change(before: Water, after: Water, leg: Leg, outer_seal: Seal) 
     and (leaked == 0 or (can_leak and not leg.is_open))
 }
 
+// Says that each reading has the panel's extremes at its own minute.
+pub spec fn follows_the_panel(
+  readings: [Reading],
+  mesh: Mesh,
+  packed_in: Climate,
+  legs: [Leg],
+) -> Bool {
+  every minute, reading in readings {
+    has_extremes(reading, mesh, celsius_at(mesh, packed_in, legs, reading.leg, minute))
+  }
+}
+
 // Returns a reading for the moment of packing, and one for each minute after it.
 pub fn travel(mesh: Mesh, packed_in: Climate, legs: [Leg]) -> List<Reading> {
   require not legs.is_empty(), not mesh.spaces.is_empty()
+  proved require ends_with_panel(mesh.cells)
   claim result.size == 1 + start_of(legs, legs.size)
   claim every minute, reading in result { is_during(legs, reading.leg, minute) }
   claim is_water_kept(result, legs, mesh.spaces[0].seal)
+  claim follows_the_panel(result, mesh, packed_in, legs)
 
   var weather = Weather(mesh, packed_in), readings = List<Reading>()
   readings.reserve(1 + legs.sum(leg => Int(leg.minutes)))
   readings.push(weather.reading(0))
   for index, leg in legs {
+    invariant follows_the_panel(readings, mesh, packed_in, legs)
     invariant not readings.is_empty() and weather.has_water(readings[readings.size - 1].water)
+    invariant identical(
+      weather.celsius,
+      celsius_at(mesh, packed_in, legs, max(index - 1, 0), readings.size - 1),
+    )
 
     for _ in 0..leg.minutes {
+      invariant follows_the_panel(readings, mesh, packed_in, legs)
       invariant is_water_kept(readings, legs, mesh.spaces[0].seal)
       invariant not readings.is_empty() and weather.has_water(readings[readings.size - 1].water)
+      invariant identical(
+        weather.celsius,
+        celsius_at(mesh, packed_in, legs, index, readings.size - 1),
+      )
 
       weather.step(leg)
       readings.push(weather.reading(index))

@@ -41,6 +41,23 @@ test "the middle of a thick panel cools by Fourier's series" {
   expect (middle - (-10.0 + 30.0 * left)).abs() < 0.1
 }
 
+test "a thick panel's face leads its middle, whether it cools or warms" {
+  var packing = samples.foil_bag()
+  packing.panel.thickness_mm = 90.0
+  packing.panel.wood.conductivity = 0.005
+  change = each(-30.0, 30.0)
+  reading = last_reading(packing, [stay(72, climate(20.0 + change, 50.0))])
+
+  // As above. The first slice is 0.86 mm thick, so its middle is 0.43 mm under the face.
+  films = 0.005 * (1.0 + 2.0 * 0.7 / 1.24) / 8.0
+  depth = 0.09 + 2.0 * films
+  left = 4.0 / pi * (-pi * pi * 0.005 / (650.0 * 1700.0) * 72.0 * 3600.0 / (depth * depth)).exp()
+  middle = 20.0 + change * (1.0 - left)
+  face = 20.0 + change * (1.0 - left * (pi * (films + 0.00043) / depth).sin())
+  expect reading.coldest_celsius.is_near(min(face, middle), 0.1)
+  expect reading.warmest_celsius.is_near(max(face, middle), 0.1)
+}
+
 test "insulation slows the cold, and wind hastens it" {
   calm = [stay(2, apron)]
   windy = [Leg { ..stay(2, apron), wind_m_per_s: 10.0 }]
