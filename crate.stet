@@ -1,6 +1,6 @@
 // Forecasts the weather inside a painting's crate, for a caller in C.
 
-import ./src/air { Climate }
+import ./src/air { Climate, published_dew_point }
 import ./src/breaches {
   Breach, BreachKind, Limits, is_outside, is_reported, is_safe, is_true_breach,
 }
@@ -91,7 +91,7 @@ export fn forecast(packing: Packing, packed_in: Climate, legs: [Leg], limits: Li
   // Opening is never advised while the panel is colder than the room's dew point.
   claim if succeeds and result.opening is :ready(time) {
     every minute in time.minute..result.readings.size {
-      result.readings[minute].coldest_celsius > dew_point(legs[legs.size - 1].climate)
+      result.readings[minute].coldest_celsius > published_dew_point(legs[legs.size - 1].climate)
     }
   }
 
@@ -133,4 +133,8 @@ spec fn names_its_legs(breach: Breach, legs: [Leg]) -> Bool {
 }
 
 // Returns the temperature in °C below which a surface gathers dew or frost in this climate.
-export fn dew_point(climate: Climate) -> F64 { climate.dew_point() }
+export fn dew_point(climate: Climate) -> F64 {
+  claim identical(result, published_dew_point(climate))
+
+  climate.dew_point()
+}

@@ -49,4 +49,20 @@ pub fn Climate.vapor_pascals(self) -> F64 {
   @humidity_percent / 100.0 * saturation_pascals(@celsius)
 }
 
-pub fn Climate.dew_point(self) -> F64 { dew_point(@vapor_pascals()) }
+pub fn Climate.dew_point(self) -> F64 {
+  claim identical(result, published_dew_point(self))
+
+  dew_point(@vapor_pascals())
+}
+
+// Alduchov and Eskridge's formulas, for the claims. This shares nothing with the code above, so
+// that a slip there can't change the claims with it.
+pub spec fn published_dew_point(climate: Climate) -> F64 {
+  opaque
+
+  saturated = 610.94 * (17.625 * climate.celsius / (climate.celsius + 243.04)).exp()
+  pascals = climate.humidity_percent / 100.0 * saturated
+  dew = 243.04 * (17.625 / (17.625 - (pascals / 610.94).ln()) - 1.0)
+  frost = 273.86 * (22.587 / (22.587 - (pascals / 611.21).ln()) - 1.0)
+  if dew >= 0.0 { dew } else { max(dew, frost) }
+}

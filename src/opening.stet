@@ -1,6 +1,6 @@
 // Decides when a crate that's resting in a room can be opened there.
 
-import ./air { Climate }
+import ./air { Climate, published_dew_point }
 import ./breaches { Limits }
 import ./journey { Reading, last_place }
 
@@ -26,8 +26,8 @@ pub type Opening =
 pub spec fn is_acceptable(reading: Reading, room: Climate, limits: Limits) -> Bool {
   limits.min_celsius <= room.celsius <= limits.max_celsius
     and limits.min_humidity_percent <= room.humidity_percent <= limits.max_humidity_percent
-    and reading.coldest_celsius > room.dew_point() + last_place
-    and reading.coldest_celsius >= room.dew_point() + limits.dew_margin_degrees
+    and reading.coldest_celsius > published_dew_point(room) + 0.001
+    and reading.coldest_celsius >= published_dew_point(room) + limits.dew_margin_degrees
     and reading.coldest_celsius >= room.celsius - limits.max_opening_gap_degrees
     and reading.warmest_celsius <= room.celsius + limits.max_opening_gap_degrees
 }
@@ -80,7 +80,7 @@ pub fn advise(readings: [Reading], arrival: Size, room: Climate, limits: Limits)
   claim is_earliest(result, readings, arrival, room, limits)
   claim if result is :ready(time) {
     every minute in time.minute..readings.size {
-      readings[minute].coldest_celsius > room.dew_point()
+      readings[minute].coldest_celsius > published_dew_point(room)
     }
   }
 
