@@ -95,6 +95,17 @@ export fn forecast(packing: Packing, packed_in: Climate, legs: [Leg], limits: Li
     }
   }
 
+  // That goes for each slice of the panel, and not only for the rounded reading.
+  claim if succeeds and result.opening is :ready(time) {
+    every minute in time.minute..result.readings.size {
+      weather.is_panel_above(
+        published_dew_point(legs[legs.size - 1].climate),
+        Mesh(packing),
+        weather.celsius_at(Mesh(packing), packed_in, legs, result.readings[minute].leg, minute),
+      )
+    }
+  }
+
   // The time that's advised is the earliest acceptable one.
   claim if succeeds {
     is_earliest(
@@ -122,6 +133,11 @@ export fn forecast(packing: Packing, packed_in: Climate, legs: [Leg], limits: Li
   }
 
   advice = opening.advise(readings, readings.size - 1 - rest.minutes, rest.climate, limits)
+  proof if advice is :ready(time) {
+    dew = published_dew_point(rest.climate)
+    weather.rounding_hides_no_dew(dew, time.minute, readings, mesh, packed_in, legs)
+  }
+
   Forecast { readings, breaches: found, opening: advice }
 }
 

@@ -49,7 +49,11 @@ pub fn Climate.vapor_pascals(self) -> F64 {
   @humidity_percent / 100.0 * saturation_pascals(@celsius)
 }
 
-pub fn Climate.dew_point(self) -> F64 {
+// No climate has a dew point outside this range. The proof that rounding can't hide a cold panel
+// needs one, and the prover can't work it out through `exp` and `ln`.
+pub type DewPoint = F64 where -274.0 <= it <= 71.0
+
+pub fn Climate.dew_point(self) -> DewPoint {
   claim identical(result, published_dew_point(self))
 
   dew_point(@vapor_pascals())

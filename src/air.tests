@@ -25,6 +25,11 @@ test "a surface at the dew point is never oversaturated" (climate: Climate) {
 
 test "perfectly dry air wets nothing" { expect at_sea_level(20.0, 0.0).dew_point() < -200.0 }
 
+test "the ends of every range have a dew point" {
+  room = at_sea_level(each(-70.0, 0.0, 70.0), each(0.0, 5e-324, 1e-300, 100.0))
+  expect -244.0 < room.dew_point() < 70.001
+}
+
 // Murphy and Koop's formulas of 2005, which were fitted apart from Magnus's and are more exact.
 fn pascals_over_water(celsius: F64) -> F64 {
   t = celsius + 273.15

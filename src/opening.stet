@@ -78,6 +78,7 @@ fn is_settled(reading: Reading, room: Climate, limits: Limits) -> Bool {
 pub fn advise(readings: [Reading], arrival: Size, room: Climate, limits: Limits) -> Opening {
   require arrival < readings.size
   claim is_earliest(result, readings, arrival, room, limits)
+  claim if result is :ready(_) { -274.0 <= published_dew_point(room) <= 71.0 }
   claim if result is :ready(time) {
     every minute in time.minute..readings.size {
       readings[minute].coldest_celsius > published_dew_point(room)
