@@ -41,7 +41,19 @@ export fn forecast(packing: Packing, packed_in: Climate, legs: [Leg], limits: Li
     == (legs.is_empty()
       or legs[legs.size - 1].is_open
       or packing.find_overfull() is not none
-      or not vapor.is_countable(Mesh(packing)))
+      or not vapor.absorbs_100_tonnes_at_most(Mesh(packing)))
+
+  // The problem that's named is one that the journey has, and a crate that's accepted fits.
+  claim if fails :no_legs { legs.is_empty() }
+  claim if fails :last_leg_open { legs.last() is some(last) and last.is_open }
+  claim if fails :overfull(index) {
+    index < packing.cases.size and not packing.has_room(index, :strict)
+  }
+
+  claim if fails :too_large { not vapor.absorbs_100_tonnes_at_most(Mesh(packing)) }
+  claim if succeeds {
+    every index in 0..packing.cases.size { packing.has_room(index, :lenient) }
+  }
 
   // There's a reading for every minute, which knows its leg.
   claim if succeeds { result.readings.size == 1 + start_of(legs, legs.size) }

@@ -1,5 +1,6 @@
 import ./src/journey { Minutes, WindSpeed }
-import ./src/packing { Block, Length }
+import ./src/mesh { Part }
+import ./src/packing { Block, Layer, Length, Material, Pack }
 import ./src/samples { apron, climate, gallery, limits, opened, stay }
 
 test "a journey that can't be made is refused" {
@@ -16,6 +17,40 @@ test "a crate with too much water to count is refused" {
   (case.width_mm, case.height_mm, case.depth_mm) = (20_000.0, 20_000.0, 20_000.0)
   case.layers[0].thickness_mm = 1000.0
   expect forecast(packing, gallery, [stay(1, gallery)], limits) fails :too_large
+}
+
+// Returns a crate in which only its wall, its packs or its panel absorbs, by this many tonnes.
+fn absorbing(part: Part, tonnes: F64) -> Packing {
+  var packing = samples.foil_bag()
+  packing.panel.wood = samples.foil
+  edit case = packing.cases[0]
+  (case.width_mm, case.height_mm, case.depth_mm) = (20_000.0, 10_000.0, 5000.0)
+
+  // At 100% humidity, a buffering of 10 takes up the material's own weight.
+  sponge = Material { ..samples.oak, density: 1000.0, buffering: 10.0 }
+  if part == :wall {
+    cubic_meters = 20.2 * 10.2 * 5.2 - 1000.0
+    material = Material { ..sponge, density: 1000.0 * tonnes / cubic_meters }
+    case.layers.push(Layer { material, thickness_mm: 100.0 })
+  } else if part == :pack {
+    pack = Pack { ..samples.gel(50.0), dry_grams: tonnes * 1e6 / 40.0 / 3.0, buffering: 30.0 }
+    case.packs = List.filled(40, pack)
+  } else {
+    (packing.panel.width_mm, packing.panel.height_mm) = (20_000.0, 10_000.0)
+    (packing.panel.thickness_mm, packing.panel.wood) = (5.0 * tonnes, sponge)
+  }
+
+  packing
+}
+
+test "the limit is 100 tonnes of water, whichever part would absorb it" {
+  part = each(Part.wall, :pack, :panel)
+  legs = [Leg { minutes: 2, climate: apron }]
+  expect forecast(absorbing(part, 100.1), gallery, legs, limits) fails :too_large
+
+  // What's accepted can be counted even at its wettest.
+  damp = climate(-70.0, 100.0)
+  expect forecast(absorbing(part, 99.9), damp, legs, limits).readings.size == 3
 }
 
 fn breaches_of(kind: BreachKind, packing: Packing, legs: [Leg]) -> List<Breach> {

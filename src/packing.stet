@@ -1,6 +1,8 @@
 // What the shipper says about a crate and the panel in it. The ranges take in any real material,
 // and keep out NaN, negative sizes and most slips of units.
 
+part proofs/packing
+
 import ./air { Percent }
 
 pub type Length = F64 where 10.0 <= it <= 20_000.0
@@ -139,15 +141,54 @@ const rounding_meters = 1e-9
 
 // Returns the first case that's too small for its contents and a milliliter of air.
 pub fn Packing.find_overfull(self) -> Size? {
-  for index, case in @cases {
-    space = case.inside().padded(rounding_meters)
-    contents = @contents(index)
-    fits = contents.width <= space.width
-      and contents.height <= space.height
-      and contents.depth <= space.depth
+  claim every index in 0..(result else @cases.size) { @has_room(index, :lenient) }
+  claim if result is some(index) { index < @cases.size and not @has_room(index, :strict) }
 
-    if not fits or @air_volume(index) < min_air_volume { return index }
+  for index, case in @cases {
+    proof contents_agree(self, index)
+    proof fit_agrees(case, @contents(index), @contents_mm(index))
+    if not case.holds(@contents(index)) { return index }
   }
 
   none
+}
+
+fn Case.holds(self, contents: Block) -> Bool {
+  space = @inside().padded(rounding_meters)
+  contents.width <= space.width
+    and contents.height <= space.height
+    and contents.depth <= space.depth
+    and @inside().volume() - contents.volume() >= min_air_volume
+}
+
+// How the claims allow for rounding, by 10 nanometers on a side and a cubic millimeter of air.
+pub table Judging | slack_mm: F64 | air_mm3: F64 {
+  lenient         | 1e-5          | 999.0
+  strict          | -1e-5         | 1001.0
+}
+
+// Says that a case has room for its contents and a milliliter of air, in the shipper's own units.
+pub spec fn Packing.has_room(self, index: Int, judging: Judging) -> Bool {
+  0 <= index < @cases.size and @cases[index].holds_mm(@contents_mm(index), judging)
+}
+
+spec fn Case.holds_mm(self, contents: Block, judging: Judging) -> Bool {
+  air = @width_mm * @height_mm * @depth_mm - contents.width * contents.height * contents.depth
+  contents.width <= @width_mm + judging.slack_mm
+    and contents.height <= @height_mm + judging.slack_mm
+    and contents.depth <= @depth_mm + judging.slack_mm
+    and air >= judging.air_mm3
+}
+
+spec fn Packing.contents_mm(self, index: Int) -> Block {
+  if @cases.get(index + 1) is some(inner) {
+    walls = 2.0 * inner.layers.sum(layer => layer.thickness_mm)
+    Block {
+      width: inner.width_mm + walls,
+      height: inner.height_mm + walls,
+      depth: inner.depth_mm + walls,
+    }
+  } else {
+    Block { width: @panel.width_mm, height: @panel.height_mm, depth: @panel.thickness_mm }
+  }
 }

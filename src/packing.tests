@@ -22,3 +22,20 @@ test "contents may touch the sides, as long as some air is left" {
   packing.cases[0].depth_mm = 118.0
   expect packing.find_overfull() == 0
 }
+
+test "each side has to fit, to well under a micron" {
+  var packing = samples.foil_bag()
+  (side, over) = (each(0..3), each(0.0, 0.0001))
+  if side == 0 { packing.panel.width_mm = 600.0 + over }
+  if side == 1 { packing.panel.height_mm = 800.0 + over }
+  if side == 2 { packing.panel.thickness_mm = 100.0 + over }
+  expect (packing.find_overfull() is none) == (over == 0.0)
+}
+
+test "a milliliter of air is enough, and less isn't" {
+  var packing = samples.foil_bag()
+  (packing.panel.width_mm, packing.panel.height_mm) = (600.0, 800.0)
+  milliliters = each(0.99, 1.01)
+  packing.panel.thickness_mm = 100.0 - 1000.0 * milliliters / (600.0 * 800.0)
+  expect (packing.find_overfull() is none) == (milliliters > 1.0)
+}

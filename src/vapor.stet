@@ -29,7 +29,14 @@ pub fn Saturation.condensed(self, held: Int) -> Nanograms { max(held - whole(@na
 // The ledger's Ints hold 9,000 tonnes. This leaves room for what a crate takes up in the cold.
 const max_absorbed_nanograms = 100_000.0 * nanograms_per_kg
 
+// The limit as `Problem` words it, for the claims. A tonne is 1e15 nanograms.
+pub spec fn absorbs_100_tonnes_at_most(mesh: Mesh) -> Bool {
+  mesh.cells.sum(cell => cell.absorbs_nanograms) <= 100e15
+}
+
 pub fn is_countable(mesh: Mesh) -> Bool {
+  claim result == absorbs_100_tonnes_at_most(mesh)
+
   mesh.cells.sum(cell => cell.absorbs_nanograms) <= max_absorbed_nanograms
 }
 
