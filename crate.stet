@@ -129,6 +129,16 @@ export fn forecast(packing: Packing, packed_in: Climate, legs: [Leg], limits: Li
     )
   }
 
+  // If there's no such time, the reason that's given is true.
+  claim if succeeds {
+    opening.has_true_reason(
+      result.opening,
+      result.readings[result.readings.size - 1],
+      legs[legs.size - 1].climate,
+      limits,
+    )
+  }
+
   rest = legs.last() else fail :no_legs
   if rest.is_open { fail :last_leg_open }
   if packing.find_overfull() is some(index) { fail :overfull(index) }

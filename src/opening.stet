@@ -24,11 +24,23 @@ pub type Opening =
 
 // The conditions as a lender would put them, for the claims.
 pub spec fn is_acceptable(reading: Reading, room: Climate, limits: Limits) -> Bool {
+  suits_lender(room, limits)
+    and stays_dry(reading, room, limits)
+    and is_near_room(reading, room, limits)
+}
+
+spec fn suits_lender(room: Climate, limits: Limits) -> Bool {
   limits.min_celsius <= room.celsius <= limits.max_celsius
     and limits.min_humidity_percent <= room.humidity_percent <= limits.max_humidity_percent
-    and reading.coldest_celsius > published_dew_point(room) + 0.001
+}
+
+spec fn stays_dry(reading: Reading, room: Climate, limits: Limits) -> Bool {
+  reading.coldest_celsius > published_dew_point(room) + 0.001
     and reading.coldest_celsius >= published_dew_point(room) + limits.dew_margin_degrees
-    and reading.coldest_celsius >= room.celsius - limits.max_opening_gap_degrees
+}
+
+spec fn is_near_room(reading: Reading, room: Climate, limits: Limits) -> Bool {
+  reading.coldest_celsius >= room.celsius - limits.max_opening_gap_degrees
     and reading.warmest_celsius <= room.celsius + limits.max_opening_gap_degrees
 }
 
@@ -50,6 +62,23 @@ pub spec fn is_earliest(
       and (time.minute == arrival or not is_acceptable(readings[time.minute - 1], room, limits))
   } else {
     readings.last() is some(last) and not is_acceptable(last, room, limits)
+  }
+}
+
+// Says that the reason for not opening is the first that applies when the rest ends.
+pub spec fn has_true_reason(
+  opening: Opening,
+  last: Reading,
+  room: Climate,
+  limits: Limits,
+) -> Bool {
+  match opening {
+    :room_outside_limits => not suits_lender(room, limits)
+    :near_dew_point => suits_lender(room, limits) and not stays_dry(last, room, limits)
+    :unsettled => suits_lender(room, limits)
+      and stays_dry(last, room, limits)
+      and not is_near_room(last, room, limits)
+    :ready(_) => true
   }
 }
 
@@ -78,6 +107,7 @@ fn is_settled(reading: Reading, room: Climate, limits: Limits) -> Bool {
 pub fn advise(readings: [Reading], arrival: Size, room: Climate, limits: Limits) -> Opening {
   require arrival < readings.size
   claim is_earliest(result, readings, arrival, room, limits)
+  claim has_true_reason(result, readings[readings.size - 1], room, limits)
   claim if result is :ready(_) { -274.0 <= published_dew_point(room) <= 71.0 }
   claim if result is :ready(time) {
     every minute in time.minute..readings.size {
