@@ -71,6 +71,8 @@ export fn forecast(packing: Packing, packed_in: Climate, legs: [Leg], limits: Li
     weather.is_water_kept(result.readings, legs, packing.cases[0].seal)
   }
 
+  claim if succeeds { weather.is_water_accounted_for(result.readings) }
+
   // The breaches cover the minutes that are outside a limit, and no others.
   claim if succeeds {
     every breach in result.breaches { is_true_breach(breach, result.readings, limits) }

@@ -35,6 +35,7 @@ pub fn Ledger.move(edit self, from: Size, to: Size, wanted: Nanograms) {
   require from < @held.size, to < @held.size, from != to
   claim @held[from] == max(old @held[from] - wanted, 0)
   claim @held[from] + @held[to] == old (@held[from] + @held[to])
+  claim every other, held in @held { other == from or other == to or held == (old @held)[other] }
   claim @follows(old self, none)
 
   amount = min(wanted, @held[from])
@@ -47,6 +48,7 @@ pub fn Ledger.move(edit self, from: Size, to: Size, wanted: Nanograms) {
 pub fn Ledger.admit(edit self, route: Route, cell: Size, wanted: Int) {
   require cell < @held.size
   claim @held[cell] == max(old @held[cell] + wanted, 0)
+  claim every other, held in @held { other == cell or held == (old @held)[other] }
   claim @follows(old self, route)
 
   amount = max(wanted, -@held[cell])

@@ -1,5 +1,7 @@
 // The state of a crate, which is stepped a minute at a time.
 
+part proofs/weather
+
 import ./air { Climate }
 import ./breathing { Lungs }
 import ./journey { Leg, Reading, Water, climate_places, is_during, start_of }
@@ -124,9 +126,22 @@ spec fn after_minute(mesh: Mesh, celsius: [F64], leg: Leg) -> [F64] {
 
 fn Weather.humidity(self, cell: Size) -> F64 { @saturations[cell].humidity(@water.held[cell]) }
 
+// Returns the water that a part has in the first few cells.
+spec fn Weather.water_before(self, part: Part, end: Int) -> Int {
+  claim result >= 0
+
+  if not (0 < end <= @mesh.cells.size) { return 0 }
+  held = if @mesh.cells[end - 1].part == part { @water.held.get(end - 1) else 0 } else { 0 }
+  @water_before(part, end - 1) + held
+}
+
 fn Weather.water_in(self, part: Part) -> Int {
+  claim result == @water_before(part, @mesh.cells.size)
+
   var total = 0
   for at, cell in @mesh.cells {
+    invariant total == @water_before(part, at)
+
     if cell.part == part { total += @water.held[at] }
   }
 
@@ -139,7 +154,19 @@ spec fn Weather.has_water(self, count: Water) -> Bool {
     and count.through_opening == @water.through_opening
 }
 
+// Says that no part of the crate holds less than none, and that the panel and the packs hold no
+// more than there is.
+pub spec fn is_possible(water: Water) -> Bool {
+  water.in_panel >= 0
+    and water.in_packs >= 0
+    and water.in_panel + water.in_packs <= water.total
+    and water.condensed >= 0
+}
+
 fn Weather.count_water(self) -> Water {
+  claim is_possible(result)
+
+  proof parts_fit(self, @mesh.cells.size)
   var condensed = 0
   for at, saturation in @saturations { condensed += saturation.condensed(@water.held[at]) }
   Water {
@@ -184,7 +211,7 @@ pub spec fn has_extremes(reading: Reading, mesh: Mesh, celsius: [F64]) -> Bool {
 
 fn Weather.reading(self, leg: Size) -> Reading {
   proved require ends_with_panel(@mesh.cells) and @celsius.size == @mesh.cells.size
-  claim result.leg == leg and @has_water(result.water)
+  claim result.leg == leg and @has_water(result.water) and is_possible(result.water)
   claim has_extremes(result, @mesh, @celsius)
 
   panel = @mesh.panel_part(@celsius)
@@ -224,6 +251,15 @@ spec fn is_fair_change(before: Water, after: Water, leg: Leg, outer_seal: Seal) 
     and (leaked == 0 or (can_leak and not leg.is_open))
 }
 
+// Says that the water is always what was packed, plus what has come in by the two routes.
+pub spec fn is_water_accounted_for(readings: [Reading]) -> Bool {
+  every reading in readings {
+    water = reading.water
+    is_possible(water)
+      and water.total == readings[0].water.total + water.through_leaks + water.through_opening
+  }
+}
+
 // Says that each reading has the panel's extremes at its own minute.
 pub spec fn follows_the_panel(
   readings: [Reading],
@@ -241,38 +277,6 @@ pub spec fn is_panel_above(dew_point: F64, mesh: Mesh, celsius: [F64]) -> Bool {
     and every at, cell in mesh.cells { cell.part != :panel or celsius[at] > dew_point }
 }
 
-// While the readings are clear of the dew point by their last place, every slice is above it.
-pub proof fn rounding_hides_no_dew(
-  dew_point: F64,
-  first: Size,
-  readings: [Reading],
-  mesh: Mesh,
-  packed_in: Climate,
-  legs: [Leg],
-) {
-  require -274.0 <= dew_point <= 71.0, follows_the_panel(readings, mesh, packed_in, legs)
-  require every minute in first..readings.size {
-    readings[minute].coldest_celsius > dew_point + 0.001
-  }
-
-  claim every minute in first..readings.size {
-    is_panel_above(dew_point, mesh, celsius_at(mesh, packed_in, legs, readings[minute].leg, minute))
-  } by {
-    celsius = celsius_at(mesh, packed_in, legs, readings[minute].leg, minute)
-    slices_are_clear(dew_point, readings[minute], mesh, celsius)
-  }
-}
-
-proof fn slices_are_clear(dew_point: F64, reading: Reading, mesh: Mesh, celsius: [F64]) {
-  require -274.0 <= dew_point <= 71.0, has_extremes(reading, mesh, celsius)
-  require reading.coldest_celsius > dew_point + 0.001
-  claim is_panel_above(dew_point, mesh, celsius)
-
-  prove every slice in celsius {
-    if slice.round_to(3) > dew_point + 0.001 { slice > dew_point }
-  }
-}
-
 // Returns a reading for the moment of packing, and one for each minute after it.
 pub fn travel(mesh: Mesh, packed_in: Climate, legs: [Leg]) -> List<Reading> {
   require not legs.is_empty(), not mesh.spaces.is_empty()
@@ -280,12 +284,14 @@ pub fn travel(mesh: Mesh, packed_in: Climate, legs: [Leg]) -> List<Reading> {
   claim result.size == 1 + start_of(legs, legs.size)
   claim every minute, reading in result { is_during(legs, reading.leg, minute) }
   claim is_water_kept(result, legs, mesh.spaces[0].seal)
+  claim is_water_accounted_for(result)
   claim follows_the_panel(result, mesh, packed_in, legs)
 
   var weather = Weather(mesh, packed_in), readings = List<Reading>()
   readings.reserve(1 + legs.sum(leg => Int(leg.minutes)))
   readings.push(weather.reading(0))
   for index, leg in legs {
+    invariant is_water_accounted_for(readings) and readings[0].water.total == weather.water.packed
     invariant follows_the_panel(readings, mesh, packed_in, legs)
     invariant not readings.is_empty() and weather.has_water(readings[readings.size - 1].water)
     invariant identical(
@@ -294,6 +300,7 @@ pub fn travel(mesh: Mesh, packed_in: Climate, legs: [Leg]) -> List<Reading> {
     )
 
     for _ in 0..leg.minutes {
+      invariant is_water_accounted_for(readings) and readings[0].water.total == weather.water.packed
       invariant follows_the_panel(readings, mesh, packed_in, legs)
       invariant is_water_kept(readings, legs, mesh.spaces[0].seal)
       invariant not readings.is_empty() and weather.has_water(readings[readings.size - 1].water)
@@ -303,6 +310,9 @@ pub fn travel(mesh: Mesh, packed_in: Climate, legs: [Leg]) -> List<Reading> {
       )
 
       weather.step(leg)
+
+      // This keeps the proof of `follows_the_panel` quick.
+      prove identical(weather.celsius, celsius_at(mesh, packed_in, legs, index, readings.size))
       readings.push(weather.reading(index))
     }
   }

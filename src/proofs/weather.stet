@@ -1,0 +1,43 @@
+// The lemmas behind the claims on a journey's readings.
+
+part of weather
+
+proof fn parts_fit(weather: Weather, end: Int) {
+  require 0 <= end <= weather.mesh.cells.size
+  claim weather.water_before(:panel, end) + weather.water_before(:pack, end)
+    <= weather.water.held[..min(end, weather.water.held.size)].sum()
+
+  if end > 0 { parts_fit(weather, end - 1) }
+}
+
+// While the readings are clear of the dew point by their last place, every slice is above it.
+pub proof fn rounding_hides_no_dew(
+  dew_point: F64,
+  first: Size,
+  readings: [Reading],
+  mesh: Mesh,
+  packed_in: Climate,
+  legs: [Leg],
+) {
+  require -274.0 <= dew_point <= 71.0, follows_the_panel(readings, mesh, packed_in, legs)
+  require every minute in first..readings.size {
+    readings[minute].coldest_celsius > dew_point + 0.001
+  }
+
+  claim every minute in first..readings.size {
+    is_panel_above(dew_point, mesh, celsius_at(mesh, packed_in, legs, readings[minute].leg, minute))
+  } by {
+    celsius = celsius_at(mesh, packed_in, legs, readings[minute].leg, minute)
+    slices_are_clear(dew_point, readings[minute], mesh, celsius)
+  }
+}
+
+proof fn slices_are_clear(dew_point: F64, reading: Reading, mesh: Mesh, celsius: [F64]) {
+  require -274.0 <= dew_point <= 71.0, has_extremes(reading, mesh, celsius)
+  require reading.coldest_celsius > dew_point + 0.001
+  claim is_panel_above(dew_point, mesh, celsius)
+
+  prove every slice in celsius {
+    if slice.round_to(3) > dew_point + 0.001 { slice > dew_point }
+  }
+}
