@@ -24,3 +24,16 @@ test "a dry back bows the paint outward, as Timoshenko's bimetal strip does" {
   expect (dried.bow_mm - 1000.0 * curvature * 0.5 * 0.5 / 8.0).abs() < 1e-4
   expect (dried.swelling_percent, dried.front_percent, dried.back_percent) == (-0.1, 0.0, -0.2)
 }
+
+test "the shape follows the panel's own wood and size" {
+  var packing = samples.foil_bag()
+  edit panel = packing.panel
+  (panel.swelling_ratio, panel.width_mm, panel.thickness_mm) = (0.35, 300.0, 25.0)
+  slices = Mesh(packing).panel_slices
+
+  // The front half gains one point of moisture content.
+  gained = List.filled_by(16, at => if at < 8 { 0.01 * slices[at].kilograms() * 1e12 } else { 0.0 })
+  damp = shape(packing.panel, slices, gained)
+  expect (damp.swelling_percent, damp.front_percent, damp.back_percent) == (0.175, 0.35, 0.0)
+  expect damp.bow_mm.is_near(1000.0 * (1.5 * 0.0035 / 0.025) * 0.3 * 0.3 / 8.0, 1e-4)
+}

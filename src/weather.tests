@@ -13,6 +13,27 @@ test "there's a reading for packing and for each minute, marked with its leg" {
   expect travel(Mesh(samples.foil_bag()), gallery, legs).map(reading => reading.leg) == [0, 0, 0, 1]
 }
 
+test "a crate starts in the climate that it was packed in, and stays there" {
+  (celsius, percent, hpa) = each((12.0, 35.0, 900.0), (28.0, 65.0, 1030.0))
+  room = Climate { celsius, humidity_percent: percent, pressure_hpa: hpa }
+  var packing = samples.double_crate()
+  for edit case in packing.cases {
+    case.seal = Seal { air_changes_per_day: 5.0, liters_per_hour_per_hpa: 5.0 }
+  }
+
+  // The panel is 2,275 g of oak, which holds 0.18% of its weight for each point at 20 °C.
+  grams = 2275.0 * 0.0018 * percent * (0.35 / 50.0 * (20.0 - celsius)).exp()
+  for reading in travel(Mesh(packing), room, [stay(1, room)]) {
+    expect (reading.air_celsius, reading.humidity_percent) == (celsius, percent)
+    expect (reading.coldest_celsius, reading.warmest_celsius) == (celsius, celsius)
+    expect reading.pressure_hpa == hpa
+      and reading.dew_point_celsius.is_near(room.dew_point(), 0.001)
+    expect (reading.hourly_swing_degrees, reading.daily_swing_percent) == (0.0, 0.0)
+    expect reading.shape == samples.calm_reading.shape
+    expect (F64(reading.water.in_panel) / 1e9).is_near(grams, 0.1)
+  }
+}
+
 test "a metal panel behind weightless insulation cools by Newton's law" {
   var packing = samples.foil_bag()
   packing.panel.wood = samples.foil
@@ -56,6 +77,18 @@ test "a thick panel's face leads its middle, whether it cools or warms" {
   face = 20.0 + change * (1.0 - left * (pi * (films + 0.00043) / depth).sin())
   expect reading.coldest_celsius.is_near(min(face, middle), 0.1)
   expect reading.warmest_celsius.is_near(max(face, middle), 0.1)
+}
+
+test "each m/s of wind adds 4 W/(m²·K) to the outer film, as in ISO 6946" {
+  var packing = samples.foil_bag()
+  (packing.panel.wood, packing.panel.thickness_mm) = (samples.foil, 50.0)
+  wind = each(0.0, 1.0, 10.0)
+  reading = last_reading(packing, [Leg { ..stay(3, apron), wind_m_per_s: wind }])
+
+  resistance = 1.0 / ((8.0 + 4.0 * wind) * 1.24) + 1.0 / (8.0 * 1.24) + 1.0 / (8.0 * 0.7)
+  time_constant = resistance * 0.0175 * 2700.0 * 900.0
+  expected = -10.0 + 30.0 * (-3.0 * 3600.0 / time_constant).exp()
+  expect reading.coldest_celsius.is_near(expected, 0.05)
 }
 
 test "insulation slows the cold, and wind hastens it" {
@@ -113,8 +146,10 @@ test "a cold wall draws water out of a warm panel" {
 test "two packs meet halfway, at the pace of their half time" {
   var packing = bag_of_air()
   packing.cases[0].packs = [samples.gel(30.0), samples.gel(70.0)]
+  minutes = each(240, 600)
+  for edit pack in packing.cases[0].packs { pack.half_time_minutes = F64(minutes) }
   var weather = Weather(Mesh(packing), gallery)
-  for _ in 0..240 { weather.step(stay(4, gallery)) }
+  for _ in 0..minutes { weather.step(stay(4, gallery)) }
 
   dry = weather.mesh.cells.find_where(cell => cell.part == :pack) else panic("there are packs")
   expect (weather.humidity(dry) - 0.4).abs() < 0.001
@@ -237,6 +272,33 @@ test "a bare panel swells by Fourier's series, and stays flat" {
   expect shape.bow_mm == 0.0
 }
 
+test "a porous panel swells at the pace of its two coatings" {
+  var packing = drafty_bag()
+  (paint, backing, ratio) = each((2.0, 0.5, 0.35), (1.0, 3.0, 0.1))
+  edit panel = packing.panel
+  (panel.thickness_mm, panel.wood.vapor_resistance) = (1.0, 1.0)
+  (panel.paint_air_meters, panel.backing_air_meters, panel.swelling_ratio) = (paint, backing, ratio)
+  shape = last_reading(packing, [stay(24, climate(20.0, 70.0))]).shape
+
+  // These are for a square meter, in kg for each pascal. Each face also has its film of air.
+  capacity = 0.65 * 0.18 / 2333.0
+  per_second = 2e-10 / (paint + 0.01) + 2e-10 / (backing + 0.01)
+  reached = 1.0 - (-24.0 * 3600.0 * per_second / capacity).exp()
+  expect (shape.swelling_percent / (20.0 * 0.18 * ratio)).is_near(reached, 0.001)
+}
+
+test "dew on the panel doesn't swell it past saturation" {
+  var packing = samples.foil_bag()
+  edit panel = packing.panel
+  panel.wood = Material { ..samples.oak, density: 5000.0, buffering: 0.01, humidity_drift: 0.0 }
+  panel.thickness_mm = 50.0
+  reading = travel(Mesh(packing), climate(0.0, 50.0), [opened(1, climate(30.0, 90.0))])[60]
+
+  // The bare back lies under grams of dew, but its wood has only gone from 50% to 100%.
+  expect reading.water.condensed > 1_000_000_000
+  expect reading.shape.back_percent.is_near(0.2 * 0.001 * 50.0, 0.0001)
+}
+
 test "a painted panel bows in dry air, and flattens as its front catches up" {
   readings = travel(Mesh(drafty_bag()), gallery, [stay(20 * 24, climate(20.0, 30.0))])
   (early, late) = (readings[24 * 60].shape, readings[20 * 24 * 60].shape)
@@ -257,4 +319,14 @@ test "opening lets the room's air in, and closing shuts it in" {
   expect after.water.through_opening == readings[120].water.through_opening > 0
   expect after.water.total == before.water.total + after.water.through_opening
   expect after.water.through_leaks == 0 and after.shape.swelling_percent > 0.0
+}
+
+test "opening lets the room's air into every case" {
+  var packing = bag_in_a_bag(100.0)
+  packing.cases.insert(0, bag_in_a_bag(200.0).cases[0])
+  packing.cases[each(0..3)].packs = [samples.gel(50.0)]
+  reading = last_reading(packing, [opened(4, climate(20.0, 90.0))])
+
+  // Wherever the pack lies, one half time takes it from 50% to 70%, at 4 g for each point.
+  expect (F64(reading.water.in_packs) / 1e9 / 4.0).is_near(70.0, 0.05)
 }
