@@ -30,8 +30,11 @@ fn seal_conductance(space: Space, outside: Climate) -> F64 {
   cubic_meters * outside.pascals() / air.kelvins(outside.celsius)
 }
 
-// Returns the air that goes in through each case's seal in one step, or out if it's negative.
-fn Lungs.inflows(self, mesh: Mesh, celsius: [F64], outside: Climate) -> List<F64> {
+// For each case, its pressure at the end of a step, and the air that has gone in through its seal,
+// or out if that's negative.
+type Breath { pascals: List<F64>, inflows: List<F64> }
+
+fn Lungs.next_breath(self, mesh: Mesh, celsius: [F64], outside: Climate) -> Breath {
   conductances = mesh.spaces.map(space => seal_conductance(space, outside))
   var nodes = List.filled_by(mesh.spaces.size, index => Node {
     capacity: air_per_pascal(mesh, mesh.spaces[index], celsius[mesh.spaces[index].cell]),
@@ -42,10 +45,12 @@ fn Lungs.inflows(self, mesh: Mesh, celsius: [F64], outside: Climate) -> List<F64
 
   nodes[0].tie(conductances[0], outside.pascals())
   pascals = network.settle(nodes)
-  List.filled_by(pascals.size, index => {
+  inflows = List.filled_by(pascals.size, index => {
     around = if index == 0 { outside.pascals() } else { pascals[index - 1] }
     conductances[index] * (around - pascals[index])
   })
+
+  Breath { pascals, inflows }
 }
 
 // Returns the vapor in a unit of air, if that's the given share of the air's pressure.
@@ -73,9 +78,10 @@ pub fn Lungs.breathe(
 ) {
   claim water.follows(old water, route)
 
-  inflows = @inflows(mesh, celsius, outside)
+  Breath { pascals, inflows } = @next_breath(mesh, celsius, outside)
   cells = mesh.spaces.map(space => space.cell)
-  saturated = cells.map(cell => saturations[cell].pascals / outside.pascals())
+  saturated =
+    List.filled_by(cells.size, index => saturations[cells[index]].pascals / pascals[index])
 
   if route is some(way) and inflows[0] > 0.0 {
     nanograms = inflows[0] * nanograms_in_air(outside.vapor_pascals() / outside.pascals())

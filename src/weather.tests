@@ -233,6 +233,18 @@ test "a slow leak lets the pressure down at its own pace" {
   expect (reading.pressure_hpa - (750.0 + 250.0 * (-1.0).exp())).abs() < 0.3
 }
 
+test "damp air keeps its vapor as it's pushed inward, however far the outside pressure has risen" {
+  var packing = bag_in_a_bag(100.0)
+  packing.cases[0].seal = Seal { liters_per_hour_per_hpa: 0.03 }
+  packing.cases[1].seal = Seal { liters_per_hour_per_hpa: 100.0 }
+  mountain = Climate { celsius: 20.0, humidity_percent: 80.0, pressure_hpa: 500.0 }
+  reading = travel(Mesh(packing), mountain, [stay(1, climate(20.0, 0.0))])[60]
+
+  // Dry air flushes the gap's 78 liters into the inner bag's 44.5.
+  flushed = 1.0 - (reading.pressure_hpa / 500.0).pow(-44.5 / 78.0)
+  expect reading.humidity_percent.is_near(80.0 * (1.0 + flushed * 78.0 / 44.5), 0.1)
+}
+
 test "an airtight bag's pressure follows only its temperature" {
   reading = last_reading(bag_of_air(), [stay(24, Climate { ..cabin, celsius: 30.0 })])
   expect (reading.pressure_hpa - 1000.0 * 303.15 / 293.15).abs() < 0.01
