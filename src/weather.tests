@@ -342,3 +342,21 @@ test "opening lets the room's air into every case" {
   // Wherever the pack lies, one half time takes it from 50% to 70%, at 4 g for each point.
   expect (F64(reading.water.in_packs) / 1e9 / 4.0).is_near(70.0, 0.05)
 }
+
+test "each swing is the range of the air's own readings, over the last hour or day" {
+  shed = climate(30.0, 80.0)
+  legs = [stay(5, apron), stay(9, shed), opened(1, climate(15.0, 20.0)), stay(30, gallery)]
+  readings = travel(Mesh(samples.double_crate()), climate(18.0, 45.0), legs)
+  for minute, reading in readings {
+    hour = readings[max(minute - 60, 0)..minute + 1].map(earlier => earlier.air_celsius)
+    day = readings[max(minute - 1440, 0)..minute + 1].map(earlier => earlier.humidity_percent)
+
+    // A swing and both of its ends are rounded separately.
+    expect reading.hourly_swing_degrees.is_near(range_of(hour), 0.0015)
+    expect reading.daily_swing_percent.is_near(range_of(day), 0.0015)
+  }
+}
+
+fn range_of(values: [F64]) -> F64 {
+  (values.max() else F64.nan()) - (values.min() else F64.nan())
+}
