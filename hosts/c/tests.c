@@ -133,6 +133,70 @@ static void test_bad_values_stop_only_the_call(void) {
   expect_stop(500, (crate_Leg){.minutes = UINT32_MAX, .climate = gallery}, "Memory");
 }
 
+// Sets each number in turn to NaN, and to a value past each end of its range.
+static void test_every_number_is_checked(void) {
+  crate_Layer layer = {.material = wood, .thickness_mm = 12};
+  crate_Pack gel = {
+    .dry_grams = 500, .buffering = 4, .conditioned_percent = 50, .half_time_minutes = 240,
+  };
+  crate_Case box = {
+    .width_mm = 600, .height_mm = 800, .depth_mm = 100,
+    .layers = {.data = &layer, .size = 1}, .packs = {.data = &gel, .size = 1},
+  };
+  crate_Packing packing = {
+    .cases = {.data = &box, .size = 1},
+    .panel = {.width_mm = 500, .height_mm = 700, .thickness_mm = 10, .wood = wood},
+  };
+  crate_Climate packed_in = gallery;
+  crate_Leg leg = {.minutes = 1, .climate = gallery};
+  crate_LegSlice journey = {.data = &leg, .size = 1};
+  crate_Limits lender = limits;
+  lender.min_humidity_percent = 45;
+  lender.max_humidity_percent = 55;
+
+  crate_Material *material = &layer.material;
+  crate_Panel *panel = &packing.panel;
+  struct { double *number, too_low, too_high; } inputs[] = {
+    {&material->density, 0, 25001}, {&material->conductivity, 0, 501},
+    {&material->specific_heat, 99, 10001}, {&material->vapor_resistance, 0, 2e9},
+    {&material->buffering, -1, 31}, {&material->humidity_drift, -1, 2},
+    {&layer.thickness_mm, 0, 1001},
+    {&gel.dry_grams, 0, 2e6}, {&gel.buffering, -1, 31},
+    {&gel.conditioned_percent, -1, 101}, {&gel.half_time_minutes, 0, 2e6},
+    {&box.width_mm, 9, 20001}, {&box.height_mm, 9, 20001}, {&box.depth_mm, 9, 20001},
+    {&box.seal.air_changes_per_day, -1, 2e6}, {&box.seal.liters_per_hour_per_hpa, -1, 2e6},
+    {&panel->width_mm, 9, 20001}, {&panel->height_mm, 9, 20001}, {&panel->thickness_mm, 0, 1001},
+    {&panel->wood.density, 0, 25001}, {&panel->swelling_ratio, -1, 2},
+    {&panel->paint_air_meters, -1, 2e6}, {&panel->backing_air_meters, -1, 2e6},
+    {&packed_in.celsius, -71, 71}, {&packed_in.humidity_percent, -1, 101},
+    {&packed_in.pressure_hpa, 99, 1201},
+    {&leg.climate.humidity_percent, -1, 101}, {&leg.wind_m_per_s, -1, 101},
+    // A minimum can't be above its maximum.
+    {&lender.min_celsius, -71, 25}, {&lender.max_celsius, 15, 71},
+    {&lender.min_humidity_percent, -1, 56}, {&lender.max_humidity_percent, 44, 101},
+    // These have no upper end.
+    {&lender.max_hourly_swing_degrees, -1, NAN}, {&lender.max_daily_swing_percent, -1, NAN},
+    {&lender.max_swelling_percent, -1, NAN}, {&lender.max_bow_mm, -1, NAN},
+    {&lender.dew_margin_degrees, -1, NAN}, {&lender.max_opening_gap_degrees, -1, NAN},
+  };
+
+  for (size_t at = 0; at < sizeof inputs / sizeof inputs[0]; at++) {
+    // The valid value comes last, which puts it back.
+    double values[] = {NAN, inputs[at].too_low, inputs[at].too_high, *inputs[at].number};
+    for (int tried = 0; tried < 4; tried++) {
+      *inputs[at].number = values[tried];
+      crate_Heap heap = {0};
+      crate_ForecastOrProblem result;
+      if (crate_try_forecast(&heap, &packing, &packed_in, journey, &lender, &result) == crate_RETURNED) {
+        EXPECT(tried == 3 && result.kind == crate_ForecastOrProblem_ok);
+      } else {
+        EXPECT(tried < 3 && strstr(crate_stopped(), "valid"));
+      }
+      crate_free_heap(&heap);
+    }
+  }
+}
+
 // This is far longer than any real journey: a flight, an apron and an inspection every day.
 static void test_a_year_on_tour(void) {
   enum { DAYS = 365, LEGS_PER_DAY = 4 };
@@ -164,6 +228,7 @@ int main(void) {
   test_zeroed_advice_is_not_ready();
   test_problems();
   test_bad_values_stop_only_the_call();
+  test_every_number_is_checked();
   test_a_year_on_tour();
   puts("The C tests passed.");
 }
