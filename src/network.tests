@@ -28,8 +28,11 @@ test "each node gains just what flows in at the final levels" (samples: List<Sam
     }
   }
 
+  // A hub adds up a term for each node, and each addition may round. That only matters from about
+  // 40 nodes on.
+  rounding = F64(nodes.size) * F64.epsilon() * nodes.sum(node => node.amount.abs())
   for at, node in nodes {
-    expect (amounts[at] - node.capacity * levels[at]).abs() < 1e-8
+    expect (amounts[at] - node.capacity * levels[at]).abs() < max(1e-8, rounding)
   }
 }
 
