@@ -24,4 +24,4 @@
 - Breaches are reported to the end of the last leg, as if the crate stayed shut for all of it.
 - An open leg opens every case, and puts the panel in the room's air. The last leg can't be open.
 - Each case needs a layer, and room for its contents and a milliliter of air.
-- A crate that could absorb over 100 tonnes of water is refused, since its nanograms might not fit in 64 bits.
+- A crate that could absorb over 100 tonnes of water is refused, since its nanograms might not fit in 64 bits. So is a journey on which over 1,000 tonnes would come in by leaks, or by opening.

@@ -5,6 +5,7 @@ import ./src/breaches {
   Breach, BreachKind, Limits, is_outside, is_reported, is_safe, is_true_breach,
 }
 import ./src/journey { Leg, Reading, is_during, overlaps, start_of }
+import ./src/ledger { Flooded }
 import ./src/mesh { Mesh }
 import ./src/opening { Opening, is_earliest }
 import ./src/packing { Packing }
@@ -28,6 +29,9 @@ pub type Problem =
   | overfull(Size)
   // The crate could absorb over 100 tonnes of water, which is too much to count in nanograms.
   | too_large
+  // On the way, over 1,000 tonnes of water would come in by leaks or by opening, which is too much
+  // to count as well.
+  | flooded
 
 // Follows a crate through the legs of a journey. It starts settled in the climate `packed_in`,
 // except that its packs have their own humidity.
@@ -37,7 +41,7 @@ pub type Problem =
 export fn forecast(packing: Packing, packed_in: Climate, legs: [Leg], limits: Limits) -> Forecast
     fails Problem {
   // A journey is refused only for one of the listed problems.
-  claim fails
+  claim (fails and not fails :flooded)
     == (legs.is_empty()
       or legs[legs.size - 1].is_open
       or packing.find_overfull() is not none
@@ -51,6 +55,10 @@ export fn forecast(packing: Packing, packed_in: Climate, legs: [Leg], limits: Li
   }
 
   claim if fails :too_large { not vapor.absorbs_100_tonnes_at_most(Mesh(packing)) }
+  claim if fails :flooded {
+    not packing.cases[0].seal.is_airtight() or legs.any(leg => leg.is_open)
+  }
+
   claim if succeeds {
     every index in 0..packing.cases.size { packing.has_room(index, :lenient) }
   }
@@ -148,7 +156,7 @@ export fn forecast(packing: Packing, packed_in: Climate, legs: [Leg], limits: Li
   mesh = Mesh(packing)
   if not vapor.is_countable(mesh) { fail :too_large }
 
-  readings = weather.travel(mesh, packed_in, legs)
+  readings = weather.travel(mesh, packed_in, legs) catch Flooded(_) { fail :flooded }
   found = breaches.find(readings, limits)
   prove every breach in found { names_its_legs(breach, legs) } by {
     journey.legs_between(

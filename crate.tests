@@ -53,6 +53,22 @@ test "the limit is 100 tonnes of water, whichever part would absorb it" {
   expect forecast(absorbing(part, 99.9), damp, legs, limits).readings.size == 3
 }
 
+// A long search found this. The model has no latent heat, so the frozen gel stays cold while
+// hundreds of tonnes of dew pour onto it each minute, which overflowed the count.
+test "a journey that takes in too much water to count is refused" {
+  pack = Pack { dry_grams: 1e6, buffering: 19.42, conditioned_percent: 0.0, half_time_minutes: 0.1 }
+  var packing = samples.double_crate()
+  for index, edit case in packing.cases {
+    side = 8000.0 - 100.0 * F64(index)
+    (case.width_mm, case.height_mm, case.depth_mm) = (side, side, side)
+    case.packs = [pack, pack, pack]
+  }
+
+  (frozen, steam) = (climate(-70.0, 100.0), climate(70.0, 92.0))
+  legs = [Leg { minutes: u32(each(2, 20)), climate: steam, is_open: true }, stay(1, frozen)]
+  expect forecast(packing, frozen, legs, limits) fails :flooded
+}
+
 fn breaches_of(kind: BreachKind, packing: Packing, legs: [Leg]) -> List<Breach> {
   forecast(packing, gallery, legs, limits).breaches.filter(breach => breach.kind == kind)
 }
@@ -139,6 +155,15 @@ fn made_to_fit(take packing: Packing) -> Packing? {
   packing
 }
 
+// Returns more water than could get into a crate in a minute, by its surfaces, leaks and breathing.
+// The dampest air has under 32,000 Pa of vapor, and 0.2 kg in a cubic meter.
+fn most_kilograms_per_minute(packing: Packing) -> F64 {
+  surfaces = 2.0 * Mesh(packing).cells.sum(cell => cell.vapor.to_hub) / 1e12
+  outer = packing.cases[0]
+  changes = outer.seal.air_changes_per_day / 1440.0 + 2.0
+  32_000.0 * surfaces + 0.2 * outer.inside().volume() * changes
+}
+
 type ShortStay = Minutes where it <= 20
 data Stop { minutes: ShortStay, climate: Climate, wind_m_per_s: WindSpeed, is_open: Bool }
 
@@ -163,7 +188,10 @@ test "any crate stays within what nature allows" (
     (low, high) = (min(low, leg.climate.celsius), max(high, leg.climate.celsius))
   }
 
-  for reading in forecast(packing, packed_in, legs, limits).readings {
+  readings = (forecast(packing, packed_in, legs, limits).readings) catch :flooded { [] }
+  could_flood = most_kilograms_per_minute(packing) * F64(legs.sum(leg => Int(leg.minutes))) > 1e6
+  expect could_flood or not readings.is_empty()
+  for reading in readings {
     expect low - 0.001 <= reading.coldest_celsius <= reading.warmest_celsius <= high + 0.001
     expect low - 0.001 <= reading.air_celsius <= high + 0.001
     expect 0.0 <= reading.humidity_percent <= 100.0

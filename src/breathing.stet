@@ -77,6 +77,7 @@ pub fn Lungs.breathe(
   edit water: Ledger,
 ) {
   claim water.follows(old water, route)
+  claim if fails { route is not none }
 
   Breath { pascals, inflows } = @next_breath(mesh, celsius, outside)
   cells = mesh.spaces.map(space => space.cell)

@@ -6,6 +6,12 @@ pub type Nanograms = Int where it >= 0
 // The only ways in or out of a crate.
 pub type Route = leak | opening
 
+// An Int holds 9,000 tonnes, which leaves room for this by each route, on top of what was packed.
+const max_nanograms_by_route = 1_000_000_000_000_000_000
+
+// Over 1,000 tonnes of water would have come in by one route, or gone out by it.
+pub data Flooded {}
+
 pub type Ledger {
   // The water in each cell.
   pub readonly held: List<Nanograms>,
@@ -47,14 +53,19 @@ pub fn Ledger.move(edit self, from: Size, to: Size, wanted: Nanograms) {
 // than is wanted gives all that it has.
 pub fn Ledger.admit(edit self, route: Route, cell: Size, wanted: Int) {
   require cell < @held.size
-  claim @held[cell] == max(old @held[cell] + wanted, 0)
+  spec through = if route == :leak { old @through_leaks } else { old @through_opening }
+  claim fails == ((through + max(wanted, -(old @held)[cell])).abs() > 1000 * 1_000_000_000_000_000)
+  claim @held[cell] == if succeeds { max(old @held[cell] + wanted, 0) } else { old @held[cell] }
   claim every other, held in @held { other == cell or held == (old @held)[other] }
   claim @follows(old self, route)
 
   amount = max(wanted, -@held[cell])
-  @held[cell] += amount
-  match route {
-    :leak => @through_leaks += amount
-    :opening => @through_opening += amount
+  edit count = match route {
+    :leak => @through_leaks
+    :opening => @through_opening
   }
+
+  if (i128(count) + amount).abs() > max_nanograms_by_route { fail Flooded {} }
+  count += amount
+  @held[cell] += amount
 }

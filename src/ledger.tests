@@ -14,3 +14,11 @@ test "a cell gives no more than it has" {
   ledger.admit(:leak, 1, -6)
   expect ledger.held == [0, 0] and ledger.through_leaks == -5
 }
+
+test "each route carries 1,000 tonnes either way, and not a nanogram more" {
+  (route, sign) = (each(Route.all), each(1, -1))
+  var ledger = Ledger([2_000_000_000_000_000_000])
+  ledger.admit(route, 0, sign * 1_000_000_000_000_000_000)
+  expect ledger.admit(route, 0, sign) fails Flooded {}
+  expect ledger.held == [(2 + sign) * 1_000_000_000_000_000_000]
+}

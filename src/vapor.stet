@@ -129,6 +129,7 @@ pub fn diffuse(
   edit water: Ledger,
 ) {
   claim water.follows(old water, route)
+  claim if fails { route is not none }
 
   var nodes = List.filled_by(mesh.cells.size, at => Node {
     capacity: saturations[at].nanograms_per_pascal(),

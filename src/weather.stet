@@ -62,6 +62,7 @@ fn Weather.step(edit self, leg: Leg) {
   claim @water.follows(old @water, route(@mesh, leg))
   claim identical(@celsius, after_minute(@mesh, old @celsius, leg))
   claim @celsius.size == @mesh.cells.size
+  claim if fails { route(@mesh, leg) is not none }
 
   @celsius = conduct_heat(@mesh, @celsius, leg)
   @saturations = saturations_at(@mesh, @celsius)
@@ -281,11 +282,17 @@ pub spec fn is_panel_above(dew_point: F64, mesh: Mesh, celsius: [F64]) -> Bool {
 pub fn travel(mesh: Mesh, packed_in: Climate, legs: [Leg]) -> List<Reading> {
   require not legs.is_empty(), not mesh.spaces.is_empty()
   proved require ends_with_panel(mesh.cells)
-  claim result.size == 1 + start_of(legs, legs.size)
-  claim every minute, reading in result { is_during(legs, reading.leg, minute) }
-  claim is_water_kept(result, legs, mesh.spaces[0].seal)
-  claim is_water_accounted_for(result)
-  claim follows_the_panel(result, mesh, packed_in, legs)
+  claim if succeeds { result.size == 1 + start_of(legs, legs.size) }
+  claim if succeeds {
+    every minute, reading in result { is_during(legs, reading.leg, minute) }
+  }
+
+  claim if succeeds { is_water_kept(result, legs, mesh.spaces[0].seal) }
+  claim if succeeds { is_water_accounted_for(result) }
+  claim if succeeds { follows_the_panel(result, mesh, packed_in, legs) }
+  claim if fails {
+    not mesh.spaces[0].seal.is_airtight() or legs.any(leg => leg.is_open)
+  }
 
   var weather = Weather(mesh, packed_in), readings = List<Reading>()
   readings.reserve(1 + legs.sum(leg => Int(leg.minutes)))
