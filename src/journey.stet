@@ -49,6 +49,7 @@ pub proof fn legs_between(legs: [Leg], first_leg: Int, last_leg: Int, first: Int
   } by {
     if index < first_leg { starts_rise(legs, index + 1, first_leg) }
 
+    // Likewise, a later leg starts no sooner than the last one ends.
     if index > last_leg { starts_rise(legs, last_leg + 1, index) }
   }
 }

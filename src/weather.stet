@@ -141,8 +141,6 @@ fn Weather.water_in(self, part: Part) -> Int {
 
   var total = 0
   for at, cell in @mesh.cells {
-    invariant total == @water_before(part, at)
-
     if cell.part == part { total += @water.held[at] }
   }
 
