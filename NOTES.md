@@ -22,6 +22,7 @@
 - Even with no margin, the panel has to be more than 0.001 °C above the dew point before opening is advised.
 - A breach earlier in the journey doesn't delay the opening, and nor does the panel's shape or the humidity in the crate.
 - Breaches are reported to the end of the last leg, as if the crate stayed shut for all of it.
+- A seal's liters are liters of the outside air, even for an inner case.
 - An open leg opens every case, and puts the panel in the room's air. The last leg can't be open.
 - Each case needs a layer, and room for its contents and a milliliter of air.
 - A crate that could absorb over 100 tonnes of water is refused, since its nanograms might not fit in 64 bits. So is a journey on which over 1,000 tonnes would come in by leaks, or by opening.

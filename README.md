@@ -41,17 +41,35 @@ Each layer is cut into 8 slices and the panel into 16. Heat and vapor diffuse th
 Materials take up water in proportion to humidity, which fits wood from about 30% to 70% and understates swelling above that. Sunshine, latent heat, heat through fasteners and mounts, and the restraint of a frame or cradle are left out. **It hasn't been compared with data from a real crate,** so check it against a logger before a loan depends on it.
 
 ## What's proved
-These hold for every forecast that's returned. They're about the library's own readings, whose physics is only tested.
-- Opening is never advised while the panel is colder than the room's dew point, at the advised minute or any later one of the rest. The formula for the dew point is only tested.
-- The advised minute is the first since arrival from which opening stays acceptable. No time is given only if it's still unacceptable when the rest ends.
-- Each minute, the whole nanograms in the crate change by exactly what went through leaks or the opening. None goes through the opening while the crate is shut, and none leaks if its outer seal is airtight.
-- Every minute outside a limit is in a breach of that limit. Each breach is outside its limit throughout, and isn't part of a longer one.
+These hold for every forecast that's returned. They're about the model, whose physics is only tested.
+
+**Opening**
+- Opening is never advised while any of the panel's 16 slices is at or below the room's dew point, at the advised minute or any later one of the rest. That holds before rounding.
+- The dew point is the one that Alduchov and Eskridge's formulas give. How near those are to nature is only tested, below.
+- Each reading's coldest and warmest are those of all 16 slices at that minute, rounded.
+- The advised minute is the first since arrival from which opening stays acceptable. No time is given only if it's still unacceptable when the rest ends, and then the reason is true.
+
+**Water**
+- Each minute, the whole nanograms in the crate change by exactly what went through leaks or the opening. None goes through the opening while the crate is shut, and none leaks if its outer seal is airtight. How much should go through is only tested.
+- No reading has less than no water in the panel, in the packs or as dew. The panel and the packs together never have more than the total.
+
+**Breaches**
+- Every minute whose reading is outside a limit is in a breach of that limit, and a NaN counts as outside. Each breach is outside its limit throughout, and isn't part of a longer one. Working out a reading's humidity, dew point, swings and shape is only tested.
 - Every breach names all the legs during which it occurred, and no others.
+- Breaches are listed once each, in the order that they begin, with their first worst minute and its excess.
 
-A journey is refused only for a listed `crate_Problem`. The checks of fit and size behind two of those are only tested.
+**Refusals**
+- A journey is refused if it has no legs, ends open, doesn't fit or is too large, and the `crate_Problem` is one that it has. Fit is right to 10 nanometers on a side, and a cubic millimeter of air.
+- Too large means that the slices and packs could absorb over 100 tonnes of water. What each absorbs is only tested.
+- The only other refusal is `flooded`, which a crate that's airtight and stays shut never gets. For other crates, it's only tested that it takes 1,000 tonnes of water.
 
-## What's only tested, or checked as it runs
-- Cooling, vapor diffusion, leaks, breathing, packs, dew and bowing are compared with textbook solutions. Generated crates are checked for impossible readings.
-- The swings, the order of the breaches, that none is listed twice, their worst moments and the reason that's given for not opening are tested.
-- The C tests are in hosts/c/tests.c, and include a year's tour. test/hosts.sh runs them and the demo.
-- Input ranges are checked on every call, and so are indexes, overflow and that no part of the crate holds less than no water, wherever the compiler hasn't ruled them out.
+## What's only tested
+- Cooling, wind, vapor diffusion, coatings, leaks, breathing, packs, opening, dew and bowing are compared with textbook solutions.
+- Whole forecasts are compared with a plain model, src/plain.tests, on short journeys in which every number of the packing and the climates is drawn from a realistic range. It's written separately, but assumes the same physics.
+- Crates from anywhere in the allowed ranges are checked for impossible readings, including NaN.
+- The swings are compared with a plain search of the readings.
+- Against Murphy and Koop's formulas, the dew point is at most 0.04 °C too low or 0.2 °C too high, at each whole degree and each whole percent from 1. So a `dew_margin_degrees` of 0 leaves no room for that, or for the model's own error.
+- The C tests are in hosts/c/tests.c, and include a year's tour and bad values for each kind of input. test/hosts.sh runs them and the demo.
+
+## What's checked as it runs
+Input ranges are checked on every call. So are indexes, overflow, that no cell of the crate holds less than no water, and that the room's dew point is from -274 to 71 °C, wherever the compiler hasn't ruled them out. A check that fails stops the call, and it isn't proved that none does.
