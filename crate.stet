@@ -56,7 +56,10 @@ export fn forecast(packing: Packing, packed_in: Climate, legs: [Leg], limits: Li
 
   claim if fails :too_large { not vapor.absorbs_100_tonnes_at_most(Mesh(packing)) }
   claim if fails :flooded {
-    not packing.cases[0].seal.is_airtight() or legs.any(leg => leg.is_open)
+    seal = packing.cases[0].seal
+    seal.air_changes_per_day > 0.0
+      or seal.liters_per_hour_per_hpa > 0.0
+      or legs.any(leg => leg.is_open)
   }
 
   claim if succeeds {
