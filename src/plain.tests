@@ -2,7 +2,6 @@
 // has none of the library's code, keeps its water in floats, and solves one full matrix.
 // Everything is in SI units.
 
-import arrays
 import math { pi }
 import ./air { Climate }
 import ./journey { Leg }
@@ -103,9 +102,11 @@ fn Crate.expose(edit self, sheet: Sheet, air: Size, coating: F64 = 0.0) {
 
 // Returns the depths of a slice's two faces, in a layer that's cut into this many.
 fn faces(slice: Int, count: Int, layer_mm: F64) -> (F64, F64) {
-  [near, far] =
-    arrays.map([slice, slice + 1], cut => (pi * F64(cut) / F64(2 * count)).sin().powi(2))
-  (near * layer_mm / 1000.0, far * layer_mm / 1000.0)
+  (depth_of_cut(slice, count, layer_mm), depth_of_cut(slice + 1, count, layer_mm))
+}
+
+fn depth_of_cut(cut: Int, count: Int, layer_mm: F64) -> F64 {
+  (pi * F64(cut) / F64(2 * count)).sin().powi(2) * layer_mm / 1000.0
 }
 
 pub fn Crate.new(packing: Packing, packed_in: Climate) -> Crate {
