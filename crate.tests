@@ -91,6 +91,20 @@ test "opening a cold crate is reported as condensation" {
   expect wettings.map(breach => (breach.first_minute, breach.last_leg)) == [(24 * 60 + 1, 1)]
 }
 
+test "dew that a cold lining gathers at customs is shut in, and swells the panel" {
+  var packing = samples.insulated_crate()
+  packing.cases[0].layers += [
+    Layer { material: samples.plywood, thickness_mm: 9.0 },
+    Layer { material: samples.foil, thickness_mm: 0.1 },
+  ]
+
+  customs = Leg { minutes: 20, climate: gallery, is_open: true }
+  legs = [stay(24, apron), customs, stay(24, gallery)]
+  found = forecast(packing, gallery, legs, Limits { ..limits, max_swelling_percent: 0.05 })
+  expect found.readings[24 * 60 + 20].water.condensed > 5_000_000_000
+  expect found.breaches.any(breach => breach.kind == :swelling and breach.first_leg == 2)
+}
+
 test "a crate that sits exactly on its limits is inside them" {
   exact = Limits {
     ..limits,
