@@ -1,7 +1,7 @@
 // These compare the model with textbook solutions, in crates that are simple enough to have one.
 
 import math { pi }
-import ./packing { Layer, Material, Packing, Seal }
+import ./packing { AirMeters, Layer, Material, Packing, Seal, VaporResistance }
 import ./samples { apron, climate, gallery, opened, stay }
 
 fn last_reading(packing: Packing, legs: [Leg]) -> Reading {
@@ -309,6 +309,34 @@ test "dew on the panel doesn't swell it past saturation" {
   // The bare back lies under grams of dew, but its wood has only gone from 50% to 100%.
   expect reading.water.condensed > 1_000_000_000
   expect reading.shape.back_percent.is_near(0.2 * 0.001 * 50.0, 0.0001)
+}
+
+// It absorbs nothing, and is too heavy to warm up.
+fn cold_slab(vapor_resistance: VaporResistance) -> Material {
+  Material { ..samples.foil, density: 25_000.0, specific_heat: 10_000.0, vapor_resistance }
+}
+
+test "every cold face gathers dew at the pace of its film of air, whatever it's made of" (
+  outer: VaporResistance,
+  inner: VaporResistance,
+  wood: VaporResistance,
+  paint: AirMeters,
+  backing: AirMeters,
+) {
+  var packing = bag_in_a_bag(200.0)
+  packing.cases[0].layers = [Layer { material: cold_slab(outer), thickness_mm: 50.0 }]
+  packing.cases[1].layers = [Layer { material: cold_slab(inner), thickness_mm: 50.0 }]
+  edit panel = packing.panel
+  (panel.wood, panel.thickness_mm) = (cold_slab(wood), 50.0)
+  (panel.paint_air_meters, panel.backing_air_meters) = (paint, backing)
+  legs = [Leg { minutes: 5, climate: climate(20.0, 80.0), is_open: true }]
+  reading = travel(Mesh(packing), climate(0.0, 100.0), legs)[5]
+
+  // These are the outer case's inside, and both sides of the inner case and of the panel. The room
+  // has 1,867 Pa of vapor, and a wet face at 0 °C has 611.
+  square_meters = 2.68 + 1.9 + 1.24 + 2.0 * 0.35
+  grams = 1000.0 * square_meters * 2e-10 / 0.01 * (1867.0 - 611.0) * 300.0
+  expect (F64(reading.water.condensed) / 1e9 / grams).is_near(1.0, 0.01)
 }
 
 test "a painted panel bows in dry air, and flattens as its front catches up" {
