@@ -36,7 +36,7 @@ Opening is *acceptable* when the room is within the lender's temperature and hum
 A journey that can't be made, such as one whose panel doesn't fit, comes back as a `crate_Problem`. A number that's out of range stops the call, and `crate_stopped()` says why. Plain `crate_forecast` aborts the process on such a number, so use the `try` form for numbers that people enter. A year's journey takes about 2 seconds and 80 MB.
 
 ## The model
-Each layer is cut into 8 slices and the panel into 16. Heat and vapor diffuse through them, air flows through each seal in proportion to the pressure across it, and water above saturation condenses. The panel's width and bow follow from the water at each depth.
+Each layer is cut into 8 slices and the panel into 16. Heat and vapor diffuse through them, air flows through each seal in proportion to the pressure across it, and water above saturation condenses, whether that's in the air, in a slice or on a face of a wall or the panel. The panel's width and bow follow from the water at each depth.
 
 Materials take up water in proportion to humidity, which fits wood from about 30% to 70% and understates swelling above that. Sunshine, latent heat, heat through fasteners and mounts, and the restraint of a frame or cradle are left out. **It hasn't been compared with data from a real crate,** so check it against a logger before a loan depends on it.
 

@@ -2,7 +2,7 @@
 //
 // The cells run from the outside in. Each case has the slices of its wall, its packs and then its
 // air, which is their hub. The panel's slices come just before the innermost air, from the paint to
-// the back.
+// the back. Wherever a slice meets a case's air, there's a face between them.
 
 import math { pi }
 import ./air
@@ -28,7 +28,7 @@ const film_meters = 0.01
 
 pub const nanograms_per_kg = 1e12
 
-pub type Part = wall | pack | panel | air
+pub type Part = wall | pack | panel | face | air
 
 pub data Cell {
   part: Part,
@@ -124,9 +124,8 @@ fn film(area: F64) -> Barrier {
 }
 
 // A coating is too thin to hold back heat.
-fn Slice.to_air(self, coating_air_meters: F64 = 0.0) -> Barrier {
-  coating = Barrier { degrees_per_watt: 0.0, air_per_area: coating_air_meters / @area }
-  @half().then(coating).then(film(@area))
+fn Slice.to_face(self, coating_air_meters: F64 = 0.0) -> Barrier {
+  @half().then(Barrier { degrees_per_watt: 0.0, air_per_area: coating_air_meters / @area })
 }
 
 fn Cell.link_to_next(edit self, barrier: Barrier) {
@@ -154,8 +153,22 @@ fn Slice.cell(self, part: Part, hub: Size) -> Cell {
   }
 }
 
-// Returns a cell for each slice, linked in a row whose last face is open to the hub's air.
-fn stack(slices: [Slice], part: Part, hub: Size) -> List<Cell> {
+// A face holds a micron of air, so that a nanogram that's left by rounding doesn't count as dew.
+const face_meters = 1e-6
+
+// Returns the cell in which dew settles on a slice, even if vapor can't get into it.
+fn Slice.face(self, hub: Size) -> Cell {
+  Cell { part: :face, hub, joules_per_degree: 0.0, volume: face_meters * @area }
+}
+
+fn Slice.face_to_hub(self, hub: Size) -> Cell {
+  var face = @face(hub)
+  face.link_to_hub(film(@area))
+  face
+}
+
+// Returns a cell for each slice, linked in a row that leads through a coating to a face.
+fn stack(slices: [Slice], part: Part, hub: Size, coating_air_meters: F64 = 0.0) -> List<Cell> {
   claim result.size == slices.size and every cell in result { cell.part == part }
 
   List.filled_by(slices.size, at => {
@@ -164,7 +177,7 @@ fn stack(slices: [Slice], part: Part, hub: Size) -> List<Cell> {
     if slices.get(at + 1) is some(next) {
       cell.link_to_next(slice.half().then(next.half()))
     } else {
-      cell.link_to_hub(slice.to_air())
+      cell.link_to_next(slice.to_face(coating_air_meters))
     }
 
     cell
@@ -172,13 +185,14 @@ fn stack(slices: [Slice], part: Part, hub: Size) -> List<Cell> {
 }
 
 fn panel_cells(panel: Panel, hub: Size) -> List<Cell> {
-  claim result.size == slices_per_panel and every cell in result { cell.part == :panel }
+  claim result.size == slices_per_panel + 2
+    and every at, cell in result { (cell.part == :panel) == (1 <= at <= slices_per_panel) }
 
   slices = slice_panel(panel)
-  var cells = stack(slices, :panel, hub)
-  back = slices_per_panel - 1
-  cells[0].link_to_hub(slices[0].to_air(panel.paint_air_meters))
-  cells[back].link_to_hub(slices[back].to_air(panel.backing_air_meters))
+  var cells: List<Cell> = [slices[0].face_to_hub(hub)]
+  cells[0].link_to_next(slices[0].to_face(panel.paint_air_meters))
+  cells += stack(slices, :panel, hub, panel.backing_air_meters)
+  cells.push(slices[slices_per_panel - 1].face_to_hub(hub))
   cells
 }
 
@@ -209,10 +223,11 @@ fn air_cell(volume: F64, at: Size) -> Cell {
   Cell { part: :air, hub: at, joules_per_degree: air_joules_per_degree_m3 * volume, volume }
 }
 
-// Says that the panel's cells are the ones just before the last, so that `panel_part` has them all.
+// Says that only a face and the air come after the panel's cells, so that `panel_part` has them
+// all.
 pub spec fn ends_with_panel(cells: [Cell]) -> Bool {
-  cells.size > slices_per_panel and every at, cell in cells {
-    (cell.part == :panel) == (cells.size - 1 - slices_per_panel <= at < cells.size - 1)
+  cells.size >= slices_per_panel + 2 and every at, cell in cells {
+    (cell.part == :panel) == (cells.size - 2 - slices_per_panel <= at < cells.size - 2)
   }
 }
 
@@ -231,14 +246,20 @@ pub fn Mesh.new(packing: Packing) -> Mesh {
 
     wall = slice_wall(case)
     holds_panel = index == packing.cases.size - 1
-    hub = cells.size + wall.size + case.packs.size + if holds_panel { slices_per_panel } else { 0 }
+    wall_faces = if index == 0 { 1 } else { 2 }
+    panel_size = if holds_panel { slices_per_panel + 2 } else { 0 }
+    hub = cells.size + wall.size + wall_faces + case.packs.size + panel_size
 
     if spaces.last() is some(outer) {
       cells[outer.cell].hub = hub
-      cells[outer.cell].link_to_next(wall[0].to_air())
+      cells[outer.cell].link_to_next(film(wall[0].area))
+      var face = wall[0].face(hub)
+      face.link_to_next(wall[0].to_face())
+      cells.push(face)
     }
 
     cells += stack(wall, :wall, hub)
+    cells.push(wall[wall.size - 1].face_to_hub(hub))
     cells += case.packs.map(pack => pack_cell(pack, hub))
     if holds_panel { cells += panel_cells(packing.panel, hub) }
     cells.push(air_cell(packing.air_volume(index), hub))
@@ -275,5 +296,6 @@ pub fn Mesh.inner_air(self) -> Size { @cells.size - 1 }
 
 // Returns the panel's part of a list that has a value for each cell.
 pub fn Mesh.panel_part(self, values: [F64]) -> [F64] {
-  values[@inner_air() - slices_per_panel..@inner_air()]
+  back_face = @inner_air() - 1
+  values[back_face - slices_per_panel..back_face]
 }

@@ -26,11 +26,13 @@ test "each cell's hub is the next air after it" {
 test "the panel touches only the air, and on both of its faces" {
   mesh = Mesh(samples.double_crate())
   front = mesh.cells.find_where(cell => cell.part == :panel) else panic("there's a panel")
-  expect mesh.cells[front - 1].heat.to_next == 0.0
+  (paint, back) = (mesh.cells[front - 1], mesh.cells[front + 16])
+  expect paint.part == :face and back.part == :face
+  expect mesh.cells[front - 2].heat.to_next == 0.0
 
+  expect paint.heat.to_hub > 0.0 and is_close(back.heat.to_hub, paint.heat.to_hub)
   to_air = mesh.panel_part(mesh.cells.map(cell => cell.heat.to_hub))
-  expect to_air[0] > 0.0 and is_close(to_air[15], to_air[0])
-  expect to_air[1..15].all(conductance => conductance == 0.0)
+  expect to_air.all(conductance => conductance == 0.0)
 }
 
 test "the panel absorbs its share of water, and paint slows only its front" {
@@ -38,7 +40,8 @@ test "the panel absorbs its share of water, and paint slows only its front" {
   absorbed = mesh.panel_part(mesh.cells.map(cell => cell.absorbs_nanograms)).sum()
   expect is_close(absorbed, 0.0035 * 650.0 * 0.18 * 1e12)
 
-  to_air = mesh.panel_part(mesh.cells.map(cell => cell.vapor.to_hub))
-  expect (to_air[0] / (60.0 * 2e-10 * 0.35 / 2.0 * 1e12) - 1.0).abs() < 0.01
-  expect to_air[15] > 100.0 * to_air[0]
+  front = mesh.cells.find_where(cell => cell.part == :panel) else panic("there's a panel")
+  (paint, back) = (mesh.cells[front - 1].vapor.to_next, mesh.cells[front + 15].vapor.to_next)
+  expect (paint / (60.0 * 2e-10 * 0.35 / 2.0 * 1e12) - 1.0).abs() < 0.01
+  expect back > 100.0 * paint
 }

@@ -95,9 +95,11 @@ fn Crate.add_sheet(
   sheets.push(sheet)
 }
 
+// Joins a slice to the air, by way of a micron of air on its face, where dew can settle.
 fn Crate.expose(edit self, sheet: Sheet, air: Size, coating: F64 = 0.0) {
-  heat = sheet.heat + 1.0 / (8.0 * sheet.area)
-  @join(sheet.at, air, heat, sheet.vapor + (0.01 + coating) / (2e-10 * sheet.area))
+  face = @add(Lump { joules_per_degree: 0.0, volume: sheet.area / 1e6 })
+  @join(sheet.at, face, sheet.heat, sheet.vapor + coating / (2e-10 * sheet.area))
+  @join(face, air, 1.0 / (8.0 * sheet.area), 0.01 / (2e-10 * sheet.area))
 }
 
 // Returns the depths of a slice's two faces, in a layer that's cut into this many.

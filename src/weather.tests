@@ -303,10 +303,10 @@ test "dew on the panel doesn't swell it past saturation" {
   var packing = samples.foil_bag()
   edit panel = packing.panel
   panel.wood = Material { ..samples.oak, density: 5000.0, buffering: 0.01, humidity_drift: 0.0 }
-  panel.thickness_mm = 50.0
+  (panel.thickness_mm, panel.wood.vapor_resistance) = (50.0, 1.0)
   reading = travel(Mesh(packing), climate(0.0, 50.0), [opened(1, climate(30.0, 90.0))])[60]
 
-  // The bare back lies under grams of dew, but its wood has only gone from 50% to 100%.
+  // The porous back has dew on it and in it, but its wood has only gone from 50% to 100%.
   expect reading.water.condensed > 1_000_000_000
   expect reading.shape.back_percent.is_near(0.2 * 0.001 * 50.0, 0.0001)
 }
