@@ -1,5 +1,6 @@
 import ./src/journey { Minutes, WindSpeed }
 import ./src/mesh { Part }
+import ./src/murphy_koop { gathers_water }
 import ./src/packing { Block, Layer, Length, Material, Pack }
 import ./src/samples { apron, climate, gallery, limits, opened, stay }
 
@@ -143,6 +144,14 @@ test "opening when advised wets nothing, and with no margin, opening sooner does
   legs = [stay(12, apron), rest, opened(6, gallery), stay(1, gallery)]
   wettings = breaches_of(:condensation, packing, legs).filter(breach => breach.last_leg >= 2)
   expect wettings.is_empty() == (early == 0)
+}
+
+test "with no margin, the panel is above the dew point of more exact formulas too" {
+  bare = Limits { ..limits, dew_margin_degrees: 0.0, max_opening_gap_degrees: F64.infinity() }
+  legs = [Leg { minutes: 613, climate: apron }, stay(10, gallery)]
+  found = forecast(samples.insulated_crate(), gallery, legs, bare)
+  :ready(time) = found.opening else panic("ten hours will do")
+  expect not gathers_water(found.readings[time.minute].coldest_celsius, gallery)
 }
 
 test "a sudden change counts as a swing for an hour, or for a day" {
