@@ -120,11 +120,12 @@ export fn forecast(packing: Packing, packed_in: Climate, legs: [Leg], limits: Li
     }
   }
 
-  // That goes for each slice of the panel, and not only for the rounded reading.
+  // That goes for each slice of the panel, and not only for the rounded reading, even if the true
+  // dew point is 0.04 °C above the formula's.
   claim if succeeds and result.opening is :ready(time) {
     every minute in time.minute..result.readings.size {
       weather.is_panel_above(
-        published_dew_point(legs[legs.size - 1].climate),
+        published_dew_point(legs[legs.size - 1].climate) + 0.04,
         Mesh(packing),
         weather.celsius_at(Mesh(packing), packed_in, legs, result.readings[minute].leg, minute),
       )

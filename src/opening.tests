@@ -1,3 +1,4 @@
+import ./murphy_koop { gathers_water }
 import ./samples { calm_reading, climate, gallery, limits }
 
 fn at_temperatures(temperatures: [F64]) -> List<Reading> {
@@ -35,6 +36,19 @@ test "the margin is counted from the room's dew point of 9.26" {
   readings = at_temperatures([9.2, 9.3, 12.2, 12.3])
   expect advise(readings, 0, gallery, lax) == ready(1, 1)
   expect advise(readings, 0, gallery, Limits { ..lax, dew_margin_degrees: 3.0 }) == ready(3, 3)
+}
+
+test "in any room, a panel that warms slowly is dry when it's opened" (room: Climate) {
+  anywhere = Limits { ..lax, min_celsius: -70.0, max_celsius: 70.0, min_humidity_percent: 0.0 }
+
+  // No panel is colder than the coldest climate.
+  start = max(room.dew_point() - 0.1, -70.0)
+  readings = at_temperatures(List.filled_by(200, at => (start + 0.001 * F64(at)).round_to(3)))
+  :ready(time) =
+    advise(readings, 0, room, anywhere) else panic("the panel ends above the dew point")
+
+  // The reading may have been rounded up.
+  expect not gathers_water(readings[time.minute].coldest_celsius - 0.0005, room)
 }
 
 test "a rest that doesn't help says why" {
