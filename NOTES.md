@@ -19,7 +19,7 @@
 - A reading that isn't a number is outside each limit that watches it, even one that's turned off. No input is known to give one.
 - Temperature limits apply to every part of the panel. Humidity limits and both swings apply to the air around it.
 - Below freezing, the frost point stands in for the dew point, since it's the warmer of the two.
-- Even with no margin, the panel has to be more than 0.001 °C above the dew point before opening is advised.
+- Even with no margin, the panel has to be more than 0.05 °C above the dew point before opening is advised, which allows for the formula's error.
 - A breach earlier in the journey doesn't delay the opening, and nor does the panel's shape or the humidity in the crate.
 - Breaches are reported to the end of the last leg, as if the crate stayed shut for all of it.
 - A seal's liters are liters of the outside air, even for an inner case.

@@ -44,7 +44,7 @@ Materials take up water in proportion to humidity, which fits wood from about 30
 These hold for every forecast that's returned. They're about the model, whose physics is only tested.
 
 **Opening**
-- Opening is never advised while any of the panel's 16 slices is at or below the room's dew point, at the advised minute or any later one of the rest. That holds before rounding.
+- Opening is never advised while any of the panel's 16 slices is below the room's dew point or within 0.04 °C of it, at the advised minute or any later one of the rest. That holds before rounding.
 - The dew point is the one that Alduchov and Eskridge's formulas give. How near those are to nature is only tested, below.
 - Each reading's coldest and warmest are those of all 16 slices at that minute, rounded.
 - The advised minute is the first since arrival from which opening stays acceptable. No time is given only if it's still unacceptable when the rest ends, and then the reason is true.
@@ -68,7 +68,7 @@ These hold for every forecast that's returned. They're about the model, whose ph
 - Whole forecasts are compared with a plain model, src/plain.tests, on short journeys in which every number of the packing and the climates is drawn from a realistic range. It's written separately, but assumes the same physics.
 - Crates from anywhere in the allowed ranges are checked for impossible readings, including NaN.
 - The swings are compared with a plain search of the readings.
-- Against Murphy and Koop's formulas, the dew point is at most 0.04 °C too low or 0.2 °C too high, at each whole degree and each whole percent from 1. So a `dew_margin_degrees` of 0 leaves no room for that, or for the model's own error.
+- Against Murphy and Koop's formulas, the dew point is at most 0.04 °C too low or 0.2 °C too high, at each whole degree and each whole percent from 1. The advice is judged by them too, in generated rooms. A `dew_margin_degrees` of 0 allows for that error, but not for the model's own.
 - The C tests are in hosts/c/tests.c, and include a year's tour and bad values for each kind of input. test/hosts.sh runs them and the demo.
 
 ## What's checked as it runs

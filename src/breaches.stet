@@ -21,7 +21,7 @@ pub data Limits {
   max_swelling_percent: Allowance,
   max_bow_mm: Allowance,
   // The crate may be opened once all of the panel is this far above the room's dew point, and no
-  // further than this from the room's temperature.
+  // further than this from the room's temperature. A margin under 0.05 counts as 0.05.
   dew_margin_degrees: Allowance,
   max_opening_gap_degrees: Allowance,
 }

@@ -70,7 +70,6 @@ pub data Water {
 // Readings are rounded, so that a crate that sits exactly on a limit isn't put over it by noise in
 // the last bits of a float.
 pub const climate_places = 3
-pub const last_place = 0.001
 
 // The state of the crate at the end of a minute.
 pub data Reading {

@@ -2,7 +2,7 @@
 
 import ./air { Climate, published_dew_point }
 import ./breaches { Limits }
-import ./journey { Reading, last_place }
+import ./journey { Reading }
 
 pub data OpeningTime {
   // Minutes since packing, which is the index of a reading.
@@ -35,7 +35,7 @@ spec fn suits_lender(room: Climate, limits: Limits) -> Bool {
 }
 
 spec fn stays_dry(reading: Reading, room: Climate, limits: Limits) -> Bool {
-  reading.coldest_celsius > published_dew_point(room) + 0.001
+  reading.coldest_celsius > published_dew_point(room) + 0.05
     and reading.coldest_celsius >= published_dew_point(room) + limits.dew_margin_degrees
 }
 
@@ -87,11 +87,14 @@ fn is_within(room: Climate, limits: Limits) -> Bool {
     and limits.min_humidity_percent <= room.humidity_percent <= limits.max_humidity_percent
 }
 
-// Even with no margin, the panel has to be clear by more than a reading's rounding could hide.
+// Even with no margin, the panel has to be clear by this much. The formula's dew point can be
+// 0.04 °C too low, and a reading can be rounded up.
+const min_dew_margin = 0.05
+
 fn is_clear_of_dew(reading: Reading, dew_point: F64, limits: Limits) -> Bool {
   claim if result { reading.coldest_celsius > dew_point }
 
-  reading.coldest_celsius > dew_point + last_place
+  reading.coldest_celsius > dew_point + min_dew_margin
     and reading.coldest_celsius >= dew_point + limits.dew_margin_degrees
 }
 

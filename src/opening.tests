@@ -32,8 +32,8 @@ test "a panel that's warm on arrival waits for the cold that's on its way" {
   expect advise(at_temperatures([20.0, 19.0, 9.0, 12.0, 19.0]), 0, gallery, lax) == ready(3, 3)
 }
 
-test "the margin is counted from the room's dew point of 9.26" {
-  readings = at_temperatures([9.2, 9.3, 12.2, 12.3])
+test "the margin is counted from the room's dew point of 9.261, and is at least 0.05" {
+  readings = at_temperatures([9.31, 9.32, 12.2, 12.3])
   expect advise(readings, 0, gallery, lax) == ready(1, 1)
   expect advise(readings, 0, gallery, Limits { ..lax, dew_margin_degrees: 3.0 }) == ready(3, 3)
 }

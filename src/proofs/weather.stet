@@ -10,7 +10,7 @@ proof fn parts_fit(weather: Weather, end: Int) {
   if end > 0 { parts_fit(weather, end - 1) }
 }
 
-// While the readings are clear of the dew point by their last place, every slice is above it.
+// While the readings are 0.05 °C clear of the dew point, every slice is 0.04 °C clear of it.
 pub proof fn rounding_hides_no_dew(
   dew_point: F64,
   first: Size,
@@ -21,11 +21,15 @@ pub proof fn rounding_hides_no_dew(
 ) {
   require -274.0 <= dew_point <= 71.0, follows_the_panel(readings, mesh, packed_in, legs)
   require every minute in first..readings.size {
-    readings[minute].coldest_celsius > dew_point + 0.001
+    readings[minute].coldest_celsius > dew_point + 0.05
   }
 
   claim every minute in first..readings.size {
-    is_panel_above(dew_point, mesh, celsius_at(mesh, packed_in, legs, readings[minute].leg, minute))
+    is_panel_above(
+      dew_point + 0.04,
+      mesh,
+      celsius_at(mesh, packed_in, legs, readings[minute].leg, minute),
+    )
   } by {
     celsius = celsius_at(mesh, packed_in, legs, readings[minute].leg, minute)
     slices_are_clear(dew_point, readings[minute], mesh, celsius)
@@ -34,10 +38,12 @@ pub proof fn rounding_hides_no_dew(
 
 proof fn slices_are_clear(dew_point: F64, reading: Reading, mesh: Mesh, celsius: [F64]) {
   require -274.0 <= dew_point <= 71.0, has_extremes(reading, mesh, celsius)
-  require reading.coldest_celsius > dew_point + 0.001
-  claim is_panel_above(dew_point, mesh, celsius)
+  require reading.coldest_celsius > dew_point + 0.05
+  claim is_panel_above(dew_point + 0.04, mesh, celsius)
 
   prove every slice in celsius {
-    if slice.round_to(3) > dew_point + 0.001 { slice > dew_point }
+    if slice.round_to(3) > dew_point + 0.05 { slice > dew_point + 0.04 }
+  } by {
+    cases -300.0 <= slice <= 100.0
   }
 }
