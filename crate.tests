@@ -123,6 +123,24 @@ test "a crate that sits exactly on its limits is inside them" {
   expect forecast(samples.double_crate(), gallery, legs, exact).breaches == []
 }
 
+fn fahrenheit(degrees: F64) -> F64 { (degrees - 32.0) / 1.8 }
+
+test "limits that were converted from Fahrenheit can be met exactly too" {
+  (store, room) = (climate(fahrenheit(65.0), 50.0), climate(fahrenheit(70.0), 50.0))
+  lender = Limits {
+    ..limits,
+    min_celsius: store.celsius,
+    max_celsius: room.celsius,
+    max_hourly_swing_degrees: 5.0 / 1.8,
+    max_opening_gap_degrees: 0.0,
+  }
+
+  legs = [stay(1, store), opened(12, room), stay(1, room)]
+  found = forecast(samples.foil_bag(), store, legs, lender)
+  expect found.breaches == []
+  expect found.opening is :ready(_)
+}
+
 fn rest_minutes(packing: Packing, hours_outside: u16, lender: Limits = limits) -> u32 {
   legs = [stay(hours_outside, apron), stay(72, gallery)]
   :ready(time) = forecast(packing, gallery, legs, lender).opening else panic("three days will do")
