@@ -46,6 +46,37 @@ test "each limit is watched, and in both directions" {
   expect find([reading], limits).map(breach => (breach.kind, breach.worst_excess)) == [(kind, 1.0)]
 }
 
+type Fraction = F64 where 0.0 <= it <= 1.0
+
+test "a value on any limit is inside it once it's rounded, and two places past is outside" (
+  drawn: Fraction,
+) {
+  (kind, value) = (each(BreachKind.all), 20.0 + drawn)
+  (low, high) = (value - 0.002, value + 0.002)
+  for is_past in [false, true] {
+    under = (if is_past { low } else { value }).round_to(3)
+    over = (if is_past { high } else { value }).round_to(3)
+    shape = (each(1.0, -1.0) * if is_past { value + 0.00002 } else { value }).round_to(5)
+    var reading = calm_reading, lender = Limits { ..limits, min_humidity_percent: 0.0 }
+    match kind {
+      :too_cold => (reading.coldest_celsius, lender.min_celsius) = (under, value)
+      :too_warm => (reading.warmest_celsius, lender.max_celsius) = (over, value)
+      :too_dry => (reading.humidity_percent, lender.min_humidity_percent) = (under, value)
+      :too_damp => (reading.humidity_percent, lender.max_humidity_percent) = (over, value)
+      :temperature_swing =>
+        (reading.hourly_swing_degrees, lender.max_hourly_swing_degrees) = (over, value)
+      :humidity_swing =>
+        (reading.daily_swing_percent, lender.max_daily_swing_percent) = (over, value)
+      :swelling => (reading.shape.swelling_percent, lender.max_swelling_percent) = (shape, value)
+      :bowing => (reading.shape.bow_mm, lender.max_bow_mm) = (shape, value)
+      :condensation =>
+        (reading.coldest_celsius, reading.dew_point_celsius) = (under, value.round_to(3))
+    }
+
+    expect kinds_of(reading, lender) == if is_past { [kind] } else { [] }
+  }
+}
+
 fn kinds_of(reading: Reading, lender: Limits) -> List<BreachKind> {
   find([reading], lender).map(breach => breach.kind)
 }

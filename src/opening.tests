@@ -24,6 +24,19 @@ test "a crate waits until the panel is near the room's temperature, from either 
   expect advise(at_temperatures([30.0, 22.1, 22.0]), 0, gallery, limits) == ready(2, 2)
 }
 
+type Gap = F64 where 0.0 <= it <= 5.0
+
+test "a panel that's just the gap from the room can be opened once it's rounded, and no further" (
+  warmer: Gap,
+  gap: Gap,
+) {
+  room = climate(18.0 + warmer, 50.0)
+  lender = Limits { ..limits, max_opening_gap_degrees: gap }
+  side = each(1.0, -1.0)
+  celsius = [gap + 0.002, gap].map(away => (room.celsius + side * away).round_to(3))
+  expect advise(at_temperatures(celsius), 0, room, lender) == ready(1, 1)
+}
+
 test "a crate that's settled can be opened on arrival, and no sooner" {
   expect advise(at_temperatures([20.0, 20.0, 20.0]), 1, gallery, limits) == ready(1, 0)
 }
