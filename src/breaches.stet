@@ -1,12 +1,13 @@
 // Finds the periods in which a crate was outside the lender's limits.
 
 import ./air { Celsius, Percent }
-import ./journey { Reading }
+import ./journey { Reading, climate_slack }
+import ./swelling { shape_slack }
 
 // A maximum of infinity is no limit.
 pub type Allowance = F64 where it >= 0.0
 
-// What the lender allows. A reading that's exactly on a limit is inside it.
+// What the lender allows. A reading that's on a limit, or only rounded past it, is inside it.
 pub data Limits {
   // For every part of the panel.
   min_celsius: Celsius,
@@ -58,14 +59,14 @@ pub data Breach {
 // every comparison, and mustn't pass as safe.
 pub spec fn is_inside(kind: BreachKind, reading: Reading, limits: Limits) -> Bool {
   match kind {
-    :too_cold => reading.coldest_celsius >= limits.min_celsius
-    :too_warm => reading.warmest_celsius <= limits.max_celsius
-    :too_dry => reading.humidity_percent >= limits.min_humidity_percent
-    :too_damp => reading.humidity_percent <= limits.max_humidity_percent
-    :temperature_swing => reading.hourly_swing_degrees <= limits.max_hourly_swing_degrees
-    :humidity_swing => reading.daily_swing_percent <= limits.max_daily_swing_percent
-    :swelling => reading.shape.swelling_percent.abs() <= limits.max_swelling_percent
-    :bowing => reading.shape.bow_mm.abs() <= limits.max_bow_mm
+    :too_cold => reading.coldest_celsius + 0.0006 >= limits.min_celsius
+    :too_warm => reading.warmest_celsius <= limits.max_celsius + 0.0006
+    :too_dry => reading.humidity_percent + 0.0006 >= limits.min_humidity_percent
+    :too_damp => reading.humidity_percent <= limits.max_humidity_percent + 0.0006
+    :temperature_swing => reading.hourly_swing_degrees <= limits.max_hourly_swing_degrees + 0.0006
+    :humidity_swing => reading.daily_swing_percent <= limits.max_daily_swing_percent + 0.0006
+    :swelling => reading.shape.swelling_percent.abs() <= limits.max_swelling_percent + 0.000006
+    :bowing => reading.shape.bow_mm.abs() <= limits.max_bow_mm + 0.000006
     :condensation => reading.coldest_celsius >= reading.dew_point_celsius
   }
 }
@@ -76,15 +77,16 @@ pub spec fn is_outside(kind: BreachKind, reading: Reading, limits: Limits) -> Bo
 
 // Says that a reading keeps all of the limits at once, with a number for each.
 pub spec fn is_safe(reading: Reading, limits: Limits) -> Bool {
-  limits.min_celsius <= reading.coldest_celsius
-    and reading.warmest_celsius <= limits.max_celsius
-    and limits.min_humidity_percent <= reading.humidity_percent <= limits.max_humidity_percent
-    and reading.hourly_swing_degrees <= limits.max_hourly_swing_degrees
-    and reading.daily_swing_percent <= limits.max_daily_swing_percent
-    and -limits.max_swelling_percent
-      <= reading.shape.swelling_percent
-      <= limits.max_swelling_percent
-    and -limits.max_bow_mm <= reading.shape.bow_mm <= limits.max_bow_mm
+  most_swelling = limits.max_swelling_percent + 0.000006
+  most_bow = limits.max_bow_mm + 0.000006
+  limits.min_celsius <= reading.coldest_celsius + 0.0006
+    and reading.warmest_celsius <= limits.max_celsius + 0.0006
+    and limits.min_humidity_percent <= reading.humidity_percent + 0.0006
+    and reading.humidity_percent <= limits.max_humidity_percent + 0.0006
+    and reading.hourly_swing_degrees <= limits.max_hourly_swing_degrees + 0.0006
+    and reading.daily_swing_percent <= limits.max_daily_swing_percent + 0.0006
+    and -most_swelling <= reading.shape.swelling_percent <= most_swelling
+    and -most_bow <= reading.shape.bow_mm <= most_bow
     and reading.dew_point_celsius <= reading.coldest_celsius
 }
 
@@ -148,11 +150,11 @@ pub spec fn has_its_worst(breach: Breach, readings: [Reading], limits: Limits) -
     }
 }
 
-// Two numbers of which `lower` should be no more than `upper`.
-type Ordering { lower: F64, upper: F64 }
+// Two numbers of which `lower` should be no more than `upper`, but for some slack.
+type Ordering { lower: F64, upper: F64, slack: F64 }
 
 // This isn't `lower > upper`, which would let a NaN through.
-fn Ordering.is_broken(self) -> Bool { not (@lower <= @upper) }
+fn Ordering.is_broken(self) -> Bool { not (@lower <= @upper + @slack) }
 
 fn Ordering.excess(self) -> F64 { @lower - @upper }
 
@@ -172,7 +174,13 @@ fn ordering(kind: BreachKind, reading: Reading, limits: Limits) -> Ordering {
     :condensation => (reading.dew_point_celsius, reading.coldest_celsius)
   }
 
-  Ordering { lower, upper }
+  slack = match kind {
+    :swelling | :bowing => shape_slack
+    :condensation => 0.0  // Both of its numbers are rounded alike.
+    else => climate_slack
+  }
+
+  Ordering { lower, upper, slack }
 }
 
 // Returns the breach that begins at this minute.

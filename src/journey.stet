@@ -71,6 +71,9 @@ pub data Water {
 // the last bits of a float.
 pub const climate_places = 3
 
+// A limit can have more places, so a reading has to pass it by more than rounding could add.
+pub const climate_slack = 0.0006
+
 // The state of the crate at the end of a minute.
 pub data Reading {
   // The index of the leg that this minute was spent in.

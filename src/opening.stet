@@ -2,7 +2,7 @@
 
 import ./air { Climate, published_dew_point }
 import ./breaches { Limits }
-import ./journey { Reading }
+import ./journey { Reading, climate_slack }
 
 pub data OpeningTime {
   // Minutes since packing, which is the index of a reading.
@@ -40,8 +40,8 @@ spec fn stays_dry(reading: Reading, room: Climate, limits: Limits) -> Bool {
 }
 
 spec fn is_near_room(reading: Reading, room: Climate, limits: Limits) -> Bool {
-  reading.coldest_celsius >= room.celsius - limits.max_opening_gap_degrees
-    and reading.warmest_celsius <= room.celsius + limits.max_opening_gap_degrees
+  gap = limits.max_opening_gap_degrees + 0.0006
+  reading.coldest_celsius >= room.celsius - gap and reading.warmest_celsius <= room.celsius + gap
 }
 
 // Says that the advice is the first minute since arrival from which opening stays acceptable, and
@@ -99,8 +99,8 @@ fn is_clear_of_dew(reading: Reading, dew_point: F64, limits: Limits) -> Bool {
 }
 
 fn is_settled(reading: Reading, room: Climate, limits: Limits) -> Bool {
-  reading.coldest_celsius >= room.celsius - limits.max_opening_gap_degrees
-    and reading.warmest_celsius <= room.celsius + limits.max_opening_gap_degrees
+  gap = limits.max_opening_gap_degrees + climate_slack
+  reading.coldest_celsius >= room.celsius - gap and reading.warmest_celsius <= room.celsius + gap
 }
 
 // The crate is in the room from the reading at `arrival` to the last one.

@@ -19,6 +19,9 @@ pub data Shape {
 // The shape is rounded, so that a stray nanogram doesn't show as movement.
 const places = 5
 
+// A little more than that rounding could add.
+pub const shape_slack = 0.000006
+
 // `gained` has the nanograms that each slice has absorbed since packing, from front to back.
 pub fn shape(panel: Panel, slices: [Slice], gained: [F64]) -> Shape {
   require not slices.is_empty(), gained.size == slices.size
