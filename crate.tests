@@ -54,6 +54,21 @@ test "the limit is 100 tonnes of water, whichever part would absorb it" {
   expect forecast(absorbing(part, 99.9), damp, legs, limits).readings.size == 3
 }
 
+fn in_meters_of_foam(meters: Size) -> Packing {
+  var packing = samples.foil_bag()
+  packing.cases[0].layers += List.filled(meters, Layer {
+    material: samples.foam,
+    thickness_mm: 1000.0,
+  })
+
+  packing
+}
+
+test "a crate that absorbs little, but has too much vapor to count, is refused" {
+  (steam, legs) = (climate(70.0, 100.0), [Leg { minutes: 1, climate: gallery }])
+  expect forecast(in_meters_of_foam(200), steam, legs, limits) fails :too_large
+}
+
 // A long search found this. The model has no latent heat, so the frozen gel stays cold while
 // hundreds of tonnes of dew pour onto it each minute, which overflowed the count.
 test "a journey that takes in too much water to count is refused" {
