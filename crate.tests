@@ -69,6 +69,22 @@ test "a crate that absorbs little, but has too much vapor to count, is refused" 
   expect forecast(in_meters_of_foam(200), steam, legs, limits) fails :too_large
 }
 
+test "however thick its walls, a crate is forecast unless its vapor could weigh 100 tonnes" (
+  meters: u8,
+  packed_in: Climate,
+  outside: Climate,
+) {
+  packing = in_meters_of_foam(meters)
+  legs = [Leg { minutes: 1, climate: outside, is_open: true }, Leg { minutes: 1, climate: outside }]
+
+  // The dampest air has 0.2 kg of vapor in a cubic meter.
+  if 0.2 * packing.cases[0].outside().volume() > 100_000.0 {
+    expect forecast(packing, packed_in, legs, limits) fails :too_large
+  } else {
+    expect forecast(packing, packed_in, legs, limits).readings.size == 3
+  }
+}
+
 // A long search found this. The model has no latent heat, so the frozen gel stays cold while
 // hundreds of tonnes of dew pour onto it each minute, which overflowed the count.
 test "a journey that takes in too much water to count is refused" {
