@@ -25,4 +25,4 @@
 - A seal's liters are liters of the outside air, even for an inner case.
 - An open leg opens every case, and puts the panel in the room's air. The last leg can't be open.
 - Each case needs a layer, and room for its contents and a milliliter of air.
-- A crate that could absorb over 100 tonnes of water is refused, since its nanograms might not fit in 64 bits. So is a journey on which over 1,000 tonnes would come in by leaks, or by opening.
+- A crate that could absorb over 100 tonnes of water, or that's over 500,000 m³, is refused, since its nanograms might not fit in 64 bits. So is a journey on which over 1,000 tonnes would come in by leaks, or by opening.

@@ -60,7 +60,7 @@ These hold for every forecast that's returned. They're about the model, whose ph
 
 **Refusals**
 - A journey is refused if it has no legs, ends open, doesn't fit or is too large, and the `crate_Problem` is one that it has. Fit is right to 10 nanometers on a side, and a cubic millimeter of air.
-- Too large means that the slices and packs could absorb over 100 tonnes of water. What each absorbs is only tested.
+- Too large means that the slices and packs could absorb over 100 tonnes of water, or that they and the air come to over 500,000 m³. What each absorbs and its volume are only tested.
 - The only other refusal is `flooded`, which a crate that's airtight and stays shut never gets. For other crates, it's only tested that it takes 1,000 tonnes of water.
 
 ## What's only tested

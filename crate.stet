@@ -27,7 +27,8 @@ pub type Problem =
   | last_leg_open
   // The case at this index is too small for its contents and a milliliter of air.
   | overfull(Size)
-  // The crate could absorb over 100 tonnes of water, which is too much to count in nanograms.
+  // The crate could absorb over 100 tonnes of water, or has over 500,000 m³ for vapor to fill,
+  // which is too much to count in nanograms.
   | too_large
   // On the way, over 1,000 tonnes of water would come in by leaks or by opening, which is too much
   // to count as well.
@@ -45,7 +46,7 @@ export fn forecast(packing: Packing, packed_in: Climate, legs: [Leg], limits: Li
     == (legs.is_empty()
       or legs[legs.size - 1].is_open
       or packing.find_overfull() is not none
-      or not vapor.absorbs_100_tonnes_at_most(Mesh(packing)))
+      or not vapor.is_within_size_limits(Mesh(packing)))
 
   // The problem that's named is one that the journey has, and a crate that's accepted fits.
   claim if fails :no_legs { legs.is_empty() }
@@ -54,7 +55,7 @@ export fn forecast(packing: Packing, packed_in: Climate, legs: [Leg], limits: Li
     index < packing.cases.size and not packing.has_room(index, :strict)
   }
 
-  claim if fails :too_large { not vapor.absorbs_100_tonnes_at_most(Mesh(packing)) }
+  claim if fails :too_large { not vapor.is_within_size_limits(Mesh(packing)) }
   claim if fails :flooded {
     seal = packing.cases[0].seal
     seal.air_changes_per_day > 0.0

@@ -29,15 +29,20 @@ pub fn Saturation.condensed(self, held: Int) -> Nanograms { max(held - whole(@na
 // The ledger's Ints hold 9,000 tonnes. This leaves room for what a crate takes up in the cold.
 const max_absorbed_nanograms = 100_000.0 * nanograms_per_kg
 
-// The limit as `Problem` words it, for the claims. A tonne is 1e15 nanograms.
-pub spec fn absorbs_100_tonnes_at_most(mesh: Mesh) -> Bool {
+// Vapor fills pores as well as air, and at its densest this much of it weighs 100 tonnes too.
+const max_cubic_meters = 500_000.0
+
+// The limits as `Problem` words them, for the claims. A tonne is 1e15 nanograms.
+pub spec fn is_within_size_limits(mesh: Mesh) -> Bool {
   mesh.cells.sum(cell => cell.absorbs_nanograms) <= 100e15
+    and mesh.cells.sum(cell => cell.volume) <= 5e5
 }
 
 pub fn is_countable(mesh: Mesh) -> Bool {
-  claim result == absorbs_100_tonnes_at_most(mesh)
+  claim result == is_within_size_limits(mesh)
 
   mesh.cells.sum(cell => cell.absorbs_nanograms) <= max_absorbed_nanograms
+    and mesh.cells.sum(cell => cell.volume) <= max_cubic_meters
 }
 
 pub fn whole(nanograms: F64) -> Int {
