@@ -17,3 +17,9 @@ dist/courier > dist/report.txt
 grep -Fx 'too cold from 13:23 to 26:03, by up to 11.7, during: apron van gallery' dist/report.txt
 grep -Fx 'Rest the crate for 15:52 before opening it.' dist/report.txt
 dist/courier 24 | grep -Fx 'Rest the crate for 20:03 before opening it.'
+
+# A report that couldn't be written isn't a success.
+if dist/courier >&- 2> /dev/null; then
+  echo "The courier's report was lost, but it exited with 0."
+  exit 1
+fi
