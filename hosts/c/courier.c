@@ -160,4 +160,9 @@ int main(int argc, char **argv) {
   }
   print_advice(result.ok.opening);
   crate_free_heap(&heap);  // This frees the forecast too.
+
+  if (fflush(stdout) != 0 || ferror(stdout)) {
+    perror("The report couldn't be written");
+    return 1;
+  }
 }
