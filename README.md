@@ -28,17 +28,17 @@ Start from [hosts/c/courier.c](hosts/c/courier.c). One call does everything, and
 | You get | |
 |-|-|
 | `readings` | One for each minute, to chart: the air around the panel, the panel's temperature and shape, and the water in nanograms. |
-| `breaches` | Each period outside a limit, with its worst moment and the indexes of its legs. Condensation on the panel is always one. |
+| `breaches` | Each period outside a limit, with its worst moment and the indexes of its legs. A panel that's below the dew point of the air around it is always one. |
 | `opening` | The earliest time to open, or why there's none. It holds until the last leg ends, so make that leg as long as the crate could be left. |
 
-Opening is *acceptable* when the room is within the lender's temperature and humidity, and all of the panel is above the room's dew point by the lender's margin and within their gap of its temperature.
+Opening is *acceptable* when the room is within the lender's temperature and humidity, and all of the panel is above the room's dew point by the lender's margin, which is at least 0.05 °C, and within their gap of its temperature.
 
-A journey that can't be made, such as one whose panel doesn't fit, comes back as a `crate_Problem`. A number that's out of range stops the call, and `crate_stopped()` says why. Plain `crate_forecast` aborts the process on such a number, so use the `try` form for numbers that people enter. A year's journey takes about 2 seconds and 80 MB.
+A journey that can't be made, such as one whose panel doesn't fit, comes back as a `crate_Problem`. A number that's out of range stops the call, and `crate_stopped()` says why. Plain `crate_forecast` aborts the process on such a number, so use the `try` form for numbers that people enter. A year's journey takes about 2.5 seconds and 80 MB.
 
 ## The model
 Each layer is cut into 8 slices and the panel into 16. Heat and vapor diffuse through them, air flows through each seal in proportion to the pressure across it, and water above saturation condenses, whether that's in the air, in a slice or on a face of a wall or the panel. The panel's width and bow follow from the water at each depth.
 
-Materials take up water in proportion to humidity, which fits wood from about 30% to 70% and understates swelling above that. Sunshine, latent heat, heat through fasteners and mounts, and the restraint of a frame or cradle are left out. **It hasn't been compared with data from a real crate,** so check it against a logger before a loan depends on it.
+Materials take up water in proportion to humidity, which fits wood from about 30% to 70% and understates swelling above that. Sunshine, latent heat, heat through fasteners and mounts, heat in leaking air, the panel's edges, and the restraint of a frame or cradle are left out. Thick walls conduct too much at their edges, which can shorten the rest by a tenth (NOTES.md). **It hasn't been compared with data from a real crate,** so check it against a logger before a loan depends on it.
 
 ## What's proved
 These hold for every forecast that's returned. They're about the model, whose physics is only tested.
