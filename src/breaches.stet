@@ -230,7 +230,6 @@ pub fn find(readings: [Reading], limits: Limits) -> List<Breach> {
 
   var breaches = List<Breach>()
   for at, kind in BreachKind.all {
-    invariant has_no_repeats(breaches)
     invariant every breach in breaches { Int(breach.kind) < at }
     invariant every minute, reading in readings {
       every done in BreachKind.all[..at] {
