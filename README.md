@@ -54,7 +54,7 @@ These hold for every forecast that's returned. They're about the model, whose ph
 - No reading has less than no water in the panel, in the packs or as dew. The panel and the packs together never have more than the total.
 
 **Breaches**
-- Every minute whose reading is outside a limit is in a breach of that limit. Outside means past it by more than rounding could add, which is taken as 0.0006, or 0.000006 for the shape. A NaN counts as outside. Each breach is outside its limit throughout, and isn't part of a longer one. Working out a reading's humidity, dew point, swings and shape is only tested.
+- Every minute whose reading is outside a limit is in a breach of that limit. Outside means past it by more than rounding could add, which is taken as 0.0006, or 0.000006 for the shape and 0 for condensation. A NaN counts as outside. Each breach is outside its limit throughout, and isn't part of a longer one. Working out a reading's humidity, dew point, swings and shape is only tested.
 - Every breach names all the legs during which it occurred, and no others.
 - Breaches are listed once each, in the order that they begin, with their first worst minute and its excess.
 
