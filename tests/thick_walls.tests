@@ -1,11 +1,13 @@
 // Compares the rest that's advised with what heat does in three dimensions.
 
+import random { Rng }
 import ../crate { Forecast }
 import ../src/breaches { Limits }
 import ../src/demo { climate, foam, limits, plywood }
 import ../src/journey { Leg }
-import ../src/packing { Case, Layer, Packing, Panel }
+import ../src/packing { Block, Case, Layer, Packing, Panel }
 import ../src/samples { stay }
+import ../src/solid
 
 fn usual_panel_in(take layers: List<Layer>) -> Packing {
   Packing { cases: [samples.case_of(layers)], panel: samples.panel }
@@ -57,4 +59,50 @@ test "with no margin and no gap, a rest is no shorter than in three dimensions" 
 test "four hours on the apron chill the panel as they do in three dimensions" {
   coldest = after_apron(sample, 4).readings.map(reading => reading.coldest_celsius).min()
   expect (coldest else F64.nan()).is_near(-3.3, 1.0)
+}
+
+fn between(edit rng: Rng, low: F64, high: F64) -> F64 { low + (high - low) * rng.float() }
+
+// Returns a case of plywood and foam, which may have a wooden lining.
+fn any_case(edit rng: Rng, contents: Block) -> Case {
+  var layers: List<Layer> = [plywood(between(edit rng, 6.0, 20.0))]
+  layers.push(foam(between(edit rng, 1.0, 100.0)))
+  if rng.below(3) == 0 { layers.push(plywood(between(edit rng, 3.0, 10.0))) }
+  Case {
+    width_mm: 1000.0 * contents.width + between(edit rng, 10.0, 100.0),
+    height_mm: 1000.0 * contents.height + between(edit rng, 10.0, 100.0),
+    depth_mm: 1000.0 * contents.depth + between(edit rng, 10.0, 200.0),
+    layers,
+  }
+}
+
+fn any_packing(edit rng: Rng) -> Packing {
+  panel = Panel {
+    ..samples.panel,
+    width_mm: 200.0 * (7.5).pow(rng.float()),
+    height_mm: 200.0 * (7.5).pow(rng.float()),
+    thickness_mm: between(edit rng, 5.0, 20.0),
+  }
+
+  var cases: List<Case> = [any_case(edit rng, panel.block())]
+  if rng.below(3) == 0 { cases.insert(0, any_case(edit rng, cases[0].outside())) }
+
+  Packing { cases, panel }
+}
+
+// Returns how long a change in a still room takes, on average, to reach the panel's slowest part.
+fn forecast_lag_minutes(packing: Packing, long_enough: F64) -> F64 {
+  minutes = u32(long_enough.to_int() else panic("a lag is a number"))
+  legs = [Leg { minutes, climate: climate(20.0, 50.0) }]
+  readings = crate.forecast(packing, climate(0.0, 50.0), legs, limits).readings
+  readings[1..].sum(reading => 1.0 - reading.coldest_celsius / 20.0)
+}
+
+// These crates go beyond the owner's, and so do the bounds. The smallest panel nears one of them in
+// thick plywood, and the other in thick foam.
+test "in any crate, the panel lags the room as it does in three dimensions" (seed: u64) {
+  var rng = random.new(seed)
+  packing = any_packing(edit rng)
+  minutes = solid.lag_minutes(packing)
+  expect 0.96 * minutes <= forecast_lag_minutes(packing, 6.0 * minutes) <= 1.15 * minutes
 }
