@@ -4,7 +4,6 @@
 - **Does vapor soak through the crate's outer skin?** The spec moves vapor inward, but lets water in only through leaks or opening. So the outermost face is taken to be vapor-tight, as a painted or lined crate nearly is. Vapor that has leaked in moves through every layer. For a bare crate, count the seepage in the outer seal's air changes.
 - **What else makes an opening "acceptable"?** The spec names only the dew point. The library also asks that the panel be near the room's temperature, that the room meet the lender's limits, and that all this stay true for the remainder of the rest.
 - **Is the rest in the destination room a journey leg?** It's taken to be the last one, so that a breach that arrives late still has a leg to name.
-- **How near to a real crate does the heat have to be?** A wall conducts through its whole area at each depth, which overstates its edges. Through 100 mm of foam around a 600 × 800 × 100 mm space, that's 16% more heat than in three dimensions, and a rest that's about an hour short in ten. Fasteners and mounts are left out, which errs the other way. The alternative is a shape factor for the edges, checked against a logger.
 - **Does condensation last until the panel is dry?** Its breach ends when the panel is back above the air's dew point, though dew may lie on it into later legs, and opening may be advised while it does. In saturated air, the breach can also break up into single minutes. The alternative is a breach that lasts while there's dew on the panel.
 
 ## Rules that must always hold

@@ -8,10 +8,10 @@ A library for C that steps heat and moisture through a painting's packing, a min
 
 That flies an oak panel in a double crate, and leaves it for 4 hours on an apron at -15 °C. It prints a chart, and then:
 
-    too cold from 13:23 to 26:03, by up to 11.7, during: apron van gallery
-    temperature swing from 13:41 to 16:20, by up to 0.66, during: apron van
-    bowing from 16:19 to 31:47, by up to 0.749, during: van gallery
-    Rest the crate for 15:52 before opening it.
+    too cold from 13:40 to 26:44, by up to 10.1, during: apron van gallery
+    temperature swing from 14:10 to 15:47, by up to 0.207, during: apron
+    bowing from 16:37 to 32:43, by up to 0.683, during: van gallery
+    Rest the crate for 17:45 before opening it.
 
 ## Call it
 Start from [hosts/c/courier.c](hosts/c/courier.c). One call does everything, and out/crate.h gives each field's meaning, unit and range.
@@ -38,7 +38,29 @@ A journey that can't be made, such as one whose panel doesn't fit, comes back as
 ## The model
 Each layer is cut into 8 slices and the panel into 16. Heat and vapor diffuse through them, air flows through each seal in proportion to the pressure across it, and water above saturation condenses, whether that's in the air, in a slice or on a face of a wall or the panel. The panel's width and bow follow from the water at each depth.
 
-Materials take up water in proportion to humidity, which fits wood from about 30% to 70% and understates swelling above that. Sunshine, latent heat, heat through fasteners and mounts, heat in leaking air, the panel's edges, and the restraint of a frame or cradle are left out. Thick walls conduct too much at their edges, which can shorten the rest by a tenth (NOTES.md). **It hasn't been compared with data from a real crate,** so check it against a logger before a loan depends on it.
+Materials take up water in proportion to humidity, which fits wood from about 30% to 70% and understates swelling above that. Sunshine, latent heat, heat through fasteners and mounts, heat in leaking air, the panel's edges, and the restraint of a frame or cradle are left out. **It hasn't been compared with data from a real crate,** so check it against a logger before a loan depends on it.
+
+### Edges and corners
+A wall's edges and corners conduct half as well as its flat sides: at each depth, heat and vapor cross the mean of the area there and the area of the case's inside. That rule was checked against heat solved in three dimensions, with the same films, one air in each case and the panel at one temperature.
+
+These crates are airtight, with 12 mm of plywood outside any foam, and the demo's materials and limits. They're packed at 20 °C, stand at -15 °C in a wind of 6 m/s, and rest at 21 °C and 50%. Sizes are in mm.
+
+| Oak panel | Inside of case | Foam | Hours outside | Rest in minutes | In three dimensions |
+|-|-|-:|-:|-:|-:|
+| 500 × 700 × 10 | 600 × 800 × 100 | 0 | 24 | 146 | 146 |
+| the same | the same | 50 | 24 | 378 | 376 |
+| the same | the same | 100 | 4 | 628 | 610 |
+| the same | the same | 100 | 24 | 698 | 673 |
+| the same, with no margin or gap | the same | 100 | 24 | 339 | 325 |
+| 200 × 280 × 20 | 220 × 300 × 40 | 100 | 24 | 956 | 911 |
+| the same, with no margin or gap | the same | 100 | 24 | 454 | 427 |
+| 1200 × 1500 × 20 | 1250 × 1550 × 80 | 100 | 24 | 1564 | 1547 |
+
+So those rests are 0 to 6.3% long. After the 4 hours, the panel's coldest is -2.6 °C, against -3.3.
+
+The tests also draw single and double crates, with panels of 200 to 1500 mm a side, 6 to 20 mm of plywood, up to 100 mm of foam and sometimes a wooden lining. The mean time that a change takes to reach the panel is typically 2% long, and has to be from 4% short to 15% long. It's shortest for a small, thin panel in thick plywood with no foam, so give such a crate a dew margin.
+
+**Beyond those crates the rule is a guess,** as it is for vapor in all of them.
 
 ## What's proved
 These hold for every forecast that's returned. They're about the model, whose physics is only tested.
@@ -65,6 +87,7 @@ These hold for every forecast that's returned. They're about the model, whose ph
 
 ## What's only tested
 - Cooling, wind, vapor diffusion, coatings, leaks, breathing, packs, opening, dew and bowing are compared with textbook solutions.
+- Heat through edges and corners is compared with three dimensions, as above. The model for the drawn crates is src/solid.tests.
 - Whole forecasts are compared with a plain model, src/plain.tests, on short journeys in which every number of the packing and the climates is drawn from a realistic range. It's written separately, but assumes the same physics.
 - Crates from anywhere in the allowed ranges are checked for impossible readings, including NaN.
 - The swings are compared with a plain search of the readings.

@@ -197,7 +197,9 @@ test "opening when advised wets nothing, and with no margin, opening sooner does
 
 test "with no margin, the panel is above the dew point of more exact formulas too" {
   bare = Limits { ..limits, dew_margin_degrees: 0.0, max_opening_gap_degrees: F64.infinity() }
-  legs = [Leg { minutes: 613, climate: apron }, stay(10, gallery)]
+
+  // After this long, a minute of the rest falls between the two formulas' dew points.
+  legs = [Leg { minutes: 620, climate: apron }, stay(10, gallery)]
   found = forecast(samples.insulated_crate(), gallery, legs, bare)
   :ready(time) = found.opening else panic("ten hours will do")
   expect not gathers_water(found.readings[time.minute].coldest_celsius, gallery)

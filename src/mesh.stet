@@ -61,7 +61,13 @@ pub data Mesh {
 }
 
 // A sheet of one material that's thin enough to have one temperature. Its sizes are in meters.
-pub data Slice { material: Material, thickness: F64, area: F64 }
+pub data Slice {
+  material: Material,
+  thickness: F64,
+  area: F64,
+  // The part of that area which carries heat and vapor through it.
+  conducting_area: F64,
+}
 
 pub fn Slice.kilograms(self) -> F64 { @material.density * @thickness * @area }
 
@@ -76,7 +82,11 @@ fn slice_wall(case: Case) -> List<Slice> {
       share = cut_at(at + 1, slices_per_layer) - cut_at(at, slices_per_layer)
       thickness = share * layer.thickness_mm / 1000.0
       area = case.inside().padded(wall_left - thickness / 2.0).area()
-      slices.push(Slice { material: layer.material, thickness, area })
+
+      // What a slice has beyond the area of the case's inside is its edges and corners. Heat has to
+      // turn there, so they carry about half as much as a flat wall would.
+      conducting_area = (case.inside().area() + area) / 2.0
+      slices.push(Slice { material: layer.material, thickness, area, conducting_area })
       wall_left -= thickness
     }
   }
@@ -86,10 +96,12 @@ fn slice_wall(case: Case) -> List<Slice> {
 
 fn slice_panel(panel: Panel) -> List<Slice> {
   block = panel.block()
+  area = block.width * block.height
   List.filled_by(slices_per_panel, at => Slice {
     material: panel.wood,
     thickness: (cut_at(at + 1, slices_per_panel) - cut_at(at, slices_per_panel)) * block.depth,
-    area: block.width * block.height,
+    area,
+    conducting_area: area,
   })
 }
 
@@ -111,7 +123,7 @@ fn Barrier.vapor_conductance(self) -> F64 {
 }
 
 fn Slice.half(self) -> Barrier {
-  length_per_area = @thickness / 2.0 / @area
+  length_per_area = @thickness / 2.0 / @conducting_area
   Barrier {
     degrees_per_watt: length_per_area / @material.conductivity,
     air_per_area: length_per_area * @material.vapor_resistance,

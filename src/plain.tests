@@ -66,14 +66,17 @@ fn Crate.join(edit self, a: Size, b: Size, heat_resistance: F64, vapor_resistanc
   @vapor_paths.push(Path { a, b, conductance: 1.0 / vapor_resistance })
 }
 
-// Adds a slice, and joins it to the one before it.
+// Adds a slice, and joins it to the one before it. Its edges, which are a part of its area, conduct
+// half as well as the rest.
 fn Crate.add_sheet(
   edit self,
   edit sheets: List<Sheet>,
   material: Material,
   thickness: F64,
   area: F64,
+  edges: F64 = 0.0,
 ) {
+  flat_area = area - 0.5 * edges
   kilograms = material.density * thickness * area
   sheet = Sheet {
     at: @add(Lump {
@@ -84,8 +87,8 @@ fn Crate.add_sheet(
     }),
     thickness,
     area,
-    heat: thickness / (2.0 * material.conductivity * area),
-    vapor: thickness * material.vapor_resistance / (2.0 * 2e-10 * area),
+    heat: thickness / (2.0 * material.conductivity * flat_area),
+    vapor: thickness * material.vapor_resistance / (2.0 * 2e-10 * flat_area),
   }
 
   if sheets.last() is some(last) {
@@ -133,7 +136,8 @@ pub fn Crate.new(packing: Packing, packed_in: Climate) -> Crate {
         (near, far) = faces(slice, 8, layer.thickness_mm)
         grown = 2.0 * outer_face - near - far
         (w, h, d) = (width + grown, height + grown, depth + grown)
-        crate.add_sheet(edit wall, layer.material, far - near, 2.0 * (w * h + w * d + h * d))
+        edges = 4.0 * (width + height + depth) * grown + 6.0 * grown * grown
+        crate.add_sheet(edit wall, layer.material, far - near, 2.0 * (w * h + w * d + h * d), edges)
       }
     }
 

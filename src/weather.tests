@@ -40,8 +40,11 @@ test "a metal panel behind weightless insulation cools by Newton's law" {
   fluff = Material { ..samples.foam, density: 1.0, specific_heat: 100.0 }
   packing.cases[0].layers = [Layer { material: fluff, thickness_mm: 10.0 }]
 
+  // Langmuir's shape factor for a box counts its 6 meters of edges, and its 8 corners.
+  wall = 0.035 * (1.24 / 0.01 + 0.54 * 6.0 + 8.0 * 0.15 * 0.01)
+
   // The outer film, the wall, the inner film and the panel's film are in series.
-  resistance = 1.0 / (8.0 * 1.3624) + 0.01 / (0.035 * 1.3) + 1.0 / (8.0 * 1.24) + 1.0 / (8.0 * 0.7)
+  resistance = 1.0 / (8.0 * 1.3624) + 1.0 / wall + 1.0 / (8.0 * 1.24) + 1.0 / (8.0 * 0.7)
   time_constant = resistance * 0.0035 * 2700.0 * 900.0
   hours = each(1, 2, 6)
   expected = -10.0 + 30.0 * (-3600.0 * F64(hours) / time_constant).exp()

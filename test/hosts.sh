@@ -14,9 +14,9 @@ dist/tests
 
 compile hosts/c/courier.c -o dist/courier
 dist/courier > dist/report.txt
-grep -Fx 'too cold from 13:23 to 26:03, by up to 11.7, during: apron van gallery' dist/report.txt
-grep -Fx 'Rest the crate for 15:52 before opening it.' dist/report.txt
-dist/courier 24 | grep -Fx 'Rest the crate for 20:03 before opening it.'
+grep -Fx 'too cold from 13:40 to 26:44, by up to 10.1, during: apron van gallery' dist/report.txt
+grep -Fx 'Rest the crate for 17:45 before opening it.' dist/report.txt
+dist/courier 24 | grep -Fx 'Rest the crate for 23:10 before opening it.'
 
 # A report that couldn't be written isn't a success.
 if dist/courier >&- 2> /dev/null; then
