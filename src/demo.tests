@@ -2,8 +2,9 @@
 
 import ./air { Celsius, Climate, Percent }
 import ./breaches { Limits }
-import ./packing { Layer, Material, Thickness }
-import ./samples
+import ./journey { Leg }
+import ./packing { Case, Layer, Material, Pack, Packing, Seal, Thickness }
+import ./samples { stay }
 
 pub fn plywood(thickness_mm: Thickness) -> Layer {
   Layer { material: Material { ..samples.plywood, buffering: 1.6 }, thickness_mm }
@@ -21,4 +22,36 @@ pub const limits = Limits {
 
 pub fn climate(celsius: Celsius, humidity_percent: Percent) -> Climate {
   Climate { celsius, humidity_percent, pressure_hpa: 1013.0 }
+}
+
+pub fn packing() -> Packing {
+  outer = Case {
+    width_mm: 660.0,
+    height_mm: 860.0,
+    depth_mm: 160.0,
+    layers: [plywood(12.0), foam(100.0)],
+    seal: Seal { air_changes_per_day: 2.0, liters_per_hour_per_hpa: 20.0 },
+  }
+
+  inner = Case {
+    ..samples.case_of([plywood(9.0)]),
+    seal: Seal { air_changes_per_day: 0.5, liters_per_hour_per_hpa: 2.0 },
+    packs: [Pack { ..samples.gel(50.0), dry_grams: 500.0 }],
+  }
+
+  Packing { cases: [outer, inner], panel: samples.panel }
+}
+
+pub const packed_in = Climate { celsius: 20.0, humidity_percent: 50.0, pressure_hpa: 1010.0 }
+
+// Returns the truck, the flight, the apron, the van and the gallery.
+pub fn journey(hours_on_apron: u16) -> List<Leg> {
+  apron = Climate { celsius: -15.0, humidity_percent: 75.0, pressure_hpa: 1020.0 }
+  [
+    stay(4, Climate { celsius: 19.0, humidity_percent: 40.0, pressure_hpa: 1010.0 }),
+    stay(8, Climate { celsius: 15.0, humidity_percent: 10.0, pressure_hpa: 760.0 }),
+    Leg { ..stay(hours_on_apron, apron), wind_m_per_s: 6.0 },
+    stay(2, Climate { celsius: 18.0, humidity_percent: 30.0, pressure_hpa: 1020.0 }),
+    stay(36, Climate { celsius: 21.0, humidity_percent: 50.0, pressure_hpa: 1020.0 }),
+  ]
 }

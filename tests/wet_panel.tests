@@ -1,0 +1,52 @@
+// Follows dew on the panel through whole journeys.
+
+import ../crate { Forecast }
+import ../src/breaches { Breach }
+import ../src/demo { climate, foam, limits, packed_in, plywood }
+import ../src/journey { Leg }
+import ../src/packing { Case, Layer, Packing, Seal }
+import ../src/samples { stay }
+
+// The crate is opened for minutes 1201 to 1215, straight from the apron.
+fn through_customs(packing: Packing) -> Forecast {
+  var legs = demo.journey(8)
+  legs.insert(3, Leg { minutes: 15, climate: climate(25.0, 80.0), is_open: true })
+  crate.forecast(packing, packed_in, legs, limits)
+}
+
+fn wettings(found: Forecast) -> List<Breach> {
+  found.breaches.filter(breach => breach.kind == :condensation)
+}
+
+test "a panel that's wetted at customs is in breach until it's dry" {
+  found = through_customs(demo.packing())
+  [breach] = wettings(found) else panic("there's one breach")
+  expect (breach.first_minute, breach.first_leg) == (1201, 3)
+  expect breach.last_minute > 1215 + 30
+}
+
+test "a panel that can't dry is in breach to the end, and can still be opened" {
+  case = Case {
+    width_mm: 560.0,
+    height_mm: 760.0,
+    depth_mm: 60.0,
+    layers: [plywood(12.0), foam(50.0), Layer { material: samples.foil, thickness_mm: 0.02 }],
+    seal: Seal { air_changes_per_day: 0.1, liters_per_hour_per_hpa: 2.0 },
+  }
+
+  var packing = Packing { cases: [case], panel: samples.panel }
+  packing.panel.backing_air_meters = 2.0
+  found = through_customs(packing)
+  expect wettings(found).any(breach => {
+    breach.first_minute <= 1201 and breach.last_minute == 3495 and breach.last_leg == 5
+  })
+
+  expect found.opening is :ready(_)
+}
+
+test "dew that's only on the walls is no breach" {
+  legs = [Leg { ..stay(1, climate(-25.0, 70.0)), wind_m_per_s: 8.0 }, stay(36, climate(20.0, 50.0))]
+  found = crate.forecast(demo.packing(), packed_in, legs, limits)
+  expect found.readings.any(reading => reading.water.condensed > 0)
+  expect wettings(found) == []
+}
