@@ -27,7 +27,7 @@ Start from [hosts/c/courier.c](hosts/c/courier.c). One call does everything, and
 
 | You get | |
 |-|-|
-| `readings` | One for each minute, to chart: the air around the panel, the panel's temperature and shape, and the water in nanograms. |
+| `readings` | One for each minute, to chart: the air around the panel, the panel's temperature and shape, and the water in nanograms. `condensed_on_panel` is the part of the dew or frost that's on the panel's faces or in its wood. |
 | `breaches` | Each period outside a limit, with its worst moment and the indexes of its legs. A panel that's below the dew point of the air around it is always one. |
 | `opening` | The earliest time to open, or why there's none. It holds until the last leg ends, so make that leg as long as the crate could be left. |
 
@@ -74,6 +74,7 @@ These hold for every forecast that's returned. They're about the model, whose ph
 **Water**
 - Each minute, the whole nanograms in the crate change by exactly what went through leaks or the opening. None goes through the opening while the crate is shut, and none leaks if its outer seal is airtight. How much should go through is only tested.
 - No reading has less than no water in the panel, in the packs or as dew. The panel and the packs together never have more than the total.
+- The dew on the panel is never less than none, or more than the crate's dew. How much of it is the panel's is only tested.
 
 **Breaches**
 - Every minute whose reading is outside a limit is in a breach of that limit. Outside means past it by more than rounding could add, which is taken as 0.0006, or 0.000006 for the shape and 0 for condensation. A NaN counts as outside. Each breach is outside its limit throughout, and isn't part of a longer one. Working out a reading's humidity, dew point, swings and shape is only tested.

@@ -65,6 +65,8 @@ pub data Water {
   in_panel: Int,
   in_packs: Int,
   condensed: Int,
+  // The part of that dew or frost that's on the panel's two faces, or in its wood.
+  condensed_on_panel: Int,
 }
 
 // Readings are rounded, so that a crate that sits exactly on a limit isn't put over it by noise in

@@ -28,7 +28,7 @@ const film_meters = 0.01
 
 pub const nanograms_per_kg = 1e12
 
-pub type Part = wall | pack | panel | face | air
+pub type Part = wall | wall_face | pack | panel | panel_face | air
 
 pub data Cell {
   part: Part,
@@ -169,12 +169,12 @@ fn Slice.cell(self, part: Part, hub: Size) -> Cell {
 const face_meters = 1e-6
 
 // Returns the cell in which dew settles on a slice, even if vapor can't get into it.
-fn Slice.face(self, hub: Size) -> Cell {
-  Cell { part: :face, hub, joules_per_degree: 0.0, volume: face_meters * @area }
+fn Slice.face(self, part: Part, hub: Size) -> Cell {
+  Cell { part, hub, joules_per_degree: 0.0, volume: face_meters * @area }
 }
 
-fn Slice.face_to_hub(self, hub: Size) -> Cell {
-  var face = @face(hub)
+fn Slice.face_to_hub(self, part: Part, hub: Size) -> Cell {
+  var face = @face(part, hub)
   face.link_to_hub(film(@area))
   face
 }
@@ -201,10 +201,10 @@ fn panel_cells(panel: Panel, hub: Size) -> List<Cell> {
     and every at, cell in result { (cell.part == :panel) == (1 <= at <= slices_per_panel) }
 
   slices = slice_panel(panel)
-  var cells: List<Cell> = [slices[0].face_to_hub(hub)]
+  var cells: List<Cell> = [slices[0].face_to_hub(:panel_face, hub)]
   cells[0].link_to_next(slices[0].to_face(panel.paint_air_meters))
   cells += stack(slices, :panel, hub, panel.backing_air_meters)
-  cells.push(slices[slices_per_panel - 1].face_to_hub(hub))
+  cells.push(slices[slices_per_panel - 1].face_to_hub(:panel_face, hub))
   cells
 }
 
@@ -265,13 +265,13 @@ pub fn Mesh.new(packing: Packing) -> Mesh {
     if spaces.last() is some(outer) {
       cells[outer.cell].hub = hub
       cells[outer.cell].link_to_next(film(wall[0].area))
-      var face = wall[0].face(hub)
+      var face = wall[0].face(:wall_face, hub)
       face.link_to_next(wall[0].to_face())
       cells.push(face)
     }
 
     cells += stack(wall, :wall, hub)
-    cells.push(wall[wall.size - 1].face_to_hub(hub))
+    cells.push(wall[wall.size - 1].face_to_hub(:wall_face, hub))
     cells += case.packs.map(pack => pack_cell(pack, hub))
     if holds_panel { cells += panel_cells(packing.panel, hub) }
     cells.push(air_cell(packing.air_volume(index), hub))

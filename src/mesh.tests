@@ -27,7 +27,7 @@ test "the panel touches only the air, and on both of its faces" {
   mesh = Mesh(samples.double_crate())
   front = mesh.cells.find_where(cell => cell.part == :panel) else panic("there's a panel")
   (paint, back) = (mesh.cells[front - 1], mesh.cells[front + 16])
-  expect paint.part == :face and back.part == :face
+  expect paint.part == :panel_face and back.part == :panel_face
   expect mesh.cells[front - 2].heat.to_next == 0.0
 
   expect paint.heat.to_hub > 0.0 and is_close(back.heat.to_hub, paint.heat.to_hub)

@@ -38,6 +38,7 @@ pub data Crate {
   air_amounts: List<F64> = [],
   packs: List<Size> = [],
   panel: List<Sheet> = [],
+  panel_faces: List<Size> = [],
   as_packed: List<F64> = [],
   through_leaks: F64 = 0.0,
   through_opening: F64 = 0.0,
@@ -53,6 +54,8 @@ pub fn Lump.saturated_water(self) -> F64 {
   @absorbs * (-@drift * (@celsius - 20.0) / 50.0).exp()
     + @volume * saturated_pascals(@celsius) / (461.5 * (@celsius + 273.15))
 }
+
+pub fn Lump.dew(self) -> F64 { max(@water - @saturated_water(), 0.0) }
 
 fn Lump.water_per_pascal(self) -> F64 { @saturated_water() / saturated_pascals(@celsius) }
 
@@ -98,11 +101,13 @@ fn Crate.add_sheet(
   sheets.push(sheet)
 }
 
-// Joins a slice to the air, by way of a micron of air on its face, where dew can settle.
-fn Crate.expose(edit self, sheet: Sheet, air: Size, coating: F64 = 0.0) {
+// Joins a slice to the air, by way of a micron of air on its face, where dew can settle. Returns
+// the face's lump.
+fn Crate.expose(edit self, sheet: Sheet, air: Size, coating: F64 = 0.0) -> Size {
   face = @add(Lump { joules_per_degree: 0.0, volume: sheet.area / 1e6 })
   @join(sheet.at, face, sheet.heat, sheet.vapor + coating / (2e-10 * sheet.area))
   @join(face, air, 1.0 / (8.0 * sheet.area), 0.01 / (2e-10 * sheet.area))
+  face
 }
 
 // Returns the depths of a slice's two faces, in a layer that's cut into this many.
@@ -141,8 +146,8 @@ pub fn Crate.new(packing: Packing, packed_in: Climate) -> Crate {
       }
     }
 
-    if crate.airs.last() is some(around) { crate.expose(wall[0], around) }
-    crate.expose(wall[wall.size - 1], air)
+    if crate.airs.last() is some(around) { _ = crate.expose(wall[0], around) }
+    _ = crate.expose(wall[wall.size - 1], air)
     crate.skins.push(wall[0])
     crate.airs.push(air)
 
@@ -167,9 +172,9 @@ pub fn Crate.new(packing: Packing, packed_in: Climate) -> Crate {
     crate.add_sheet(edit sheets, panel.wood, far - near, panel.width_mm * panel.height_mm / 1e6)
   }
 
-  crate.expose(sheets[0], crate.airs[crate.airs.size - 1], panel.paint_air_meters)
-  crate.expose(sheets[15], crate.airs[crate.airs.size - 1], panel.backing_air_meters)
-  crate.panel = sheets
+  front = crate.expose(sheets[0], crate.airs[crate.airs.size - 1], panel.paint_air_meters)
+  back = crate.expose(sheets[15], crate.airs[crate.airs.size - 1], panel.backing_air_meters)
+  (crate.panel, crate.panel_faces) = (sheets, [front, back])
   for at, edit lump in crate.lumps {
     lump.celsius = packed_in.celsius
     lump.water =
@@ -341,6 +346,10 @@ pub fn Crate.humidity_percent(self) -> F64 {
 
 pub fn Crate.pressure_hpa(self) -> F64 {
   @air_amounts[@airs.size - 1] * (@inner_air().celsius + 273.15) / @inner_air().volume / 100.0
+}
+
+pub fn Crate.dew_on_panel(self) -> F64 {
+  @panel_faces.sum(at => @lumps[at].dew()) + @panel.sum(sheet => @lumps[sheet.at].dew())
 }
 
 // Returns how much each of the panel's slices would swell by itself, in percent.

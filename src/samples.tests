@@ -118,5 +118,6 @@ pub const calm_reading = Reading {
     in_panel: 0,
     in_packs: 0,
     condensed: 0,
+    condensed_on_panel: 0,
   },
 }

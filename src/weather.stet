@@ -153,21 +153,26 @@ spec fn Weather.has_water(self, count: Water) -> Bool {
     and count.through_opening == @water.through_opening
 }
 
-// Says that no part of the crate holds less than none, and that the panel and the packs hold no
-// more than there is.
+// Says that no part of the crate holds less than none, that the panel and the packs hold no more
+// than there is, and that the panel has no more dew than the crate.
 pub spec fn is_possible(water: Water) -> Bool {
   water.in_panel >= 0
     and water.in_packs >= 0
     and water.in_panel + water.in_packs <= water.total
-    and water.condensed >= 0
+    and 0 <= water.condensed_on_panel <= water.condensed
 }
 
 fn Weather.count_water(self) -> Water {
   claim is_possible(result)
 
   proof parts_fit(self, @mesh.cells.size)
-  var condensed = 0
-  for at, saturation in @saturations { condensed += saturation.condensed(@water.held[at]) }
+  var condensed = 0, condensed_on_panel = 0
+  for at, saturation in @saturations {
+    dew = saturation.condensed(@water.held[at])
+    condensed += dew
+    if @mesh.cells[at].part is :panel | :panel_face { condensed_on_panel += dew }
+  }
+
   Water {
     total: @water.held.sum(),
     through_leaks: @water.through_leaks,
@@ -175,6 +180,7 @@ fn Weather.count_water(self) -> Water {
     in_panel: @water_in(:panel),
     in_packs: @water_in(:pack),
     condensed,
+    condensed_on_panel,
   }
 }
 

@@ -1,7 +1,7 @@
 // These compare the model with textbook solutions, in crates that are simple enough to have one.
 
 import math { pi }
-import ./packing { AirMeters, Layer, Material, Packing, Seal, VaporResistance }
+import ./packing { AirMeters, Layer, Material, Pack, Packing, Seal, VaporResistance }
 import ./samples { apron, climate, gallery, opened, stay }
 
 fn last_reading(packing: Packing, legs: [Leg]) -> Reading {
@@ -314,6 +314,16 @@ test "dew on the panel doesn't swell it past saturation" {
   expect reading.shape.back_percent.is_near(0.2 * 0.001 * 50.0, 0.0001)
 }
 
+test "dew inside the wood counts as the panel's" {
+  var packing = bag_of_air()
+  packing.cases[0].packs = [Pack { ..samples.gel(0.0), half_time_minutes: 1.0 }]
+  reading = last_reading(packing, [stay(24, climate(0.0, 0.0))])
+
+  // The pack dries the bag, but the metal panel's 3.5 liters of pores keep their 8.65 g/m³, of
+  // which 4.85 can stay as vapor.
+  expect (F64(reading.water.condensed_on_panel) / 1e9).is_near(0.0035 * (8.65 - 4.85), 0.0005)
+}
+
 // It absorbs nothing, and is too heavy to warm up.
 fn cold_slab(vapor_resistance: VaporResistance) -> Material {
   Material { ..samples.foil, density: 25_000.0, specific_heat: 10_000.0, vapor_resistance }
@@ -340,6 +350,9 @@ test "every cold face gathers dew at the pace of its film of air, whatever it's 
   square_meters = 2.68 + 1.9 + 1.24 + 2.0 * 0.35
   grams = 1000.0 * square_meters * 2e-10 / 0.01 * (1867.0 - 611.0) * 300.0
   expect (F64(reading.water.condensed) / 1e9 / grams).is_near(1.0, 0.01)
+
+  panel_grams = grams * 2.0 * 0.35 / square_meters
+  expect (F64(reading.water.condensed_on_panel) / 1e9 / panel_grams).is_near(1.0, 0.01)
 }
 
 test "a painted panel bows in dry air, and flattens as its front catches up" {

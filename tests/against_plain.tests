@@ -108,10 +108,8 @@ fn expect_same(reading: Reading, model: Crate) {
   expect_water(water.through_opening, model.through_opening)
   expect_water(water.in_panel, model.panel.sum(sheet => model.lumps[sheet.at].water))
   expect_water(water.in_packs, model.packs.sum(at => model.lumps[at].water))
-  expect_water(
-    water.condensed,
-    model.lumps.sum(lump => max(lump.water - lump.saturated_water(), 0.0)),
-  )
+  expect_water(water.condensed, model.lumps.sum(lump => lump.dew()))
+  expect_water(water.condensed_on_panel, model.dew_on_panel())
 }
 
 fn expect_water(nanograms: Int, kilograms: F64) {
