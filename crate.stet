@@ -98,6 +98,15 @@ export fn forecast(packing: Packing, packed_in: Climate, legs: [Leg], limits: Li
     }
   }
 
+  // A lender is never told that the panel was dry while it was wet.
+  claim if succeeds {
+    every minute, reading in result.readings {
+      if reading.water.condensed_on_panel > 0 {
+        is_reported(result.breaches, :condensation, minute)
+      }
+    }
+  }
+
   // A journey with no breaches was safe at every minute.
   claim if succeeds and result.breaches.is_empty() {
     every reading in result.readings { is_safe(reading, limits) }
