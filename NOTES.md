@@ -4,7 +4,6 @@
 - **Does vapor soak through the crate's outer skin?** The spec moves vapor inward, but lets water in only through leaks or opening. So the outermost face is taken to be vapor-tight, as a painted or lined crate nearly is. Vapor that has leaked in moves through every layer. For a bare crate, count the seepage in the outer seal's air changes.
 - **What else makes an opening "acceptable"?** The spec names only the dew point. The library also asks that the panel be near the room's temperature, that the room meet the lender's limits, and that all this stay true for the remainder of the rest.
 - **Is the rest in the destination room a journey leg?** It's taken to be the last one, so that a breach that arrives late still has a leg to name.
-- **Does condensation last until the panel is dry?** Its breach ends when the panel is back above the air's dew point, though dew may lie on it into later legs, and opening may be advised while it does. In saturated air, the breach can also break up into single minutes. The alternative is a breach that lasts while there's dew on the panel.
 
 ## Rules that must always hold
 1. I'm never told to open the crate while any part of the panel is colder than the room's dew point, even if I open it later in the rest than I was told.
@@ -12,6 +11,8 @@
 3. Water is counted in whole units, and enters or leaves only through leaks or opening. No part of the crate holds less than none.
 4. Every minute outside the lender's limits is in a breach, and no other minute is.
 5. Every breach names exactly the legs during which it occurred.
+6. Every minute at which the panel is wet is in a condensation breach.
+7. The dew on the panel is never less than none, or more than the crate's dew.
 
 ## Other rules
 - A leg's climate is steady, and changes at once when the next leg starts. To show a gradual climb, use several legs.
@@ -21,6 +22,7 @@
 - Temperature limits apply to every part of the panel. Humidity limits and both swings apply to the air around it.
 - Below freezing, the frost point stands in for the dew point, since it's the warmer of the two.
 - Water condenses only above saturation over liquid water, even below freezing. So frost can be a breach while `condensed` is 0, and a frosted wall leaves the air damper than ice would.
+- One nanogram of dew on the panel is a breach, and rounding can leave one or two on a very small, cold panel, such as 10 mm square at -15 °C or 100 mm at -60 °C.
 - Air changes carry vapor, but neither heat nor pressure. A seal with no liters per hour holds its pressure, however many air changes it has.
 - Even with no margin, the panel has to be more than 0.05 °C above the dew point before opening is advised, which allows for the formula's error.
 - A breach earlier in the journey doesn't delay the opening, and nor does the panel's shape or the humidity in the crate.

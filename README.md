@@ -28,12 +28,14 @@ Start from [hosts/c/courier.c](hosts/c/courier.c). One call does everything, and
 | You get | |
 |-|-|
 | `readings` | One for each minute, to chart: the air around the panel, the panel's temperature and shape, and the water in nanograms. `condensed_on_panel` is the part of the dew or frost that's on the panel's faces or in its wood. |
-| `breaches` | Each period outside a limit, with its worst moment and the indexes of its legs. A panel that's below the dew point of the air around it is always one. |
+| `breaches` | Each period outside a limit, with its worst moment and the indexes of its legs. A panel that has dew on it, or is below the dew point of the air around it, is always in a `condensation` breach. Its excess is the degrees below that dew point, or 0 if it's only wet. Dew that's only on walls or packs is no breach. |
 | `opening` | The earliest time to open, or why there's none. It holds until the last leg ends, so make that leg as long as the crate could be left. |
 
 Opening is *acceptable* when the room is within the lender's temperature and humidity, and all of the panel is above the room's dew point by the lender's margin, which is at least 0.05 °C, and within their gap of its temperature.
 
-A journey that can't be made, such as one whose panel doesn't fit, comes back as a `crate_Problem`. A number that's out of range stops the call, and `crate_stopped()` says why. Plain `crate_forecast` aborts the process on such a number, so use the `try` form for numbers that people enter. A year's journey takes about 2.5 seconds and 80 MB.
+**Dew on the panel doesn't delay the opening,** since in a tight case it may never dry, and a conservator should see it. So look for a breach that's still running at the advised minute: one with `first_minute <= opening.ready.minute` and `opening.ready.minute <= last_minute`. If it's `condensation`, expect a wet panel.
+
+A journey that can't be made, such as one whose panel doesn't fit, comes back as a `crate_Problem`. A number that's out of range stops the call, and `crate_stopped()` says why. Plain `crate_forecast` aborts the process on such a number, so use the `try` form for numbers that people enter. A year's journey takes about 2.5 seconds and 85 MB.
 
 ## The model
 Each layer is cut into 8 slices and the panel into 16. Heat and vapor diffuse through them, air flows through each seal in proportion to the pressure across it, and water above saturation condenses, whether that's in the air, in a slice or on a face of a wall or the panel. The panel's width and bow follow from the water at each depth.
@@ -78,6 +80,7 @@ These hold for every forecast that's returned. They're about the model, whose ph
 
 **Breaches**
 - Every minute whose reading is outside a limit is in a breach of that limit. Outside means past it by more than rounding could add, which is taken as 0.0006, or 0.000006 for the shape and 0 for condensation. A NaN counts as outside. Each breach is outside its limit throughout, and isn't part of a longer one. Working out a reading's humidity, dew point, swings and shape is only tested.
+- Every minute whose reading has any dew on the panel is in a condensation breach. The only other minutes in one are those when the panel is below the air's dew point, or either is NaN.
 - Every breach names all the legs during which it occurred, and no others.
 - Breaches are listed once each, in the order that they begin, with their first worst minute and its excess.
 

@@ -38,7 +38,8 @@ pub type BreachKind =
   | humidity_swing
   | swelling
   | bowing
-  // Part of the panel is colder than the dew point of the air around it, which no lender allows.
+  // The panel has dew or frost on it, or part of it is colder than the dew point of the air around
+  // it, which no lender allows. The excess is how much colder, or 0 if it's only wet.
   | condensation
 
 // An unbroken period outside one limit. Both ends of each range are included.
@@ -67,7 +68,8 @@ pub spec fn is_inside(kind: BreachKind, reading: Reading, limits: Limits) -> Boo
     :humidity_swing => reading.daily_swing_percent <= limits.max_daily_swing_percent + 0.0006
     :swelling => reading.shape.swelling_percent.abs() <= limits.max_swelling_percent + 0.000006
     :bowing => reading.shape.bow_mm.abs() <= limits.max_bow_mm + 0.000006
-    :condensation => reading.coldest_celsius >= reading.dew_point_celsius
+    :condensation =>
+      reading.coldest_celsius >= reading.dew_point_celsius and reading.water.condensed_on_panel <= 0
   }
 }
 
@@ -88,6 +90,7 @@ pub spec fn is_safe(reading: Reading, limits: Limits) -> Bool {
     and -most_swelling <= reading.shape.swelling_percent <= most_swelling
     and -most_bow <= reading.shape.bow_mm <= most_bow
     and reading.dew_point_celsius <= reading.coldest_celsius
+    and reading.water.condensed_on_panel <= 0
 }
 
 // Says that a breach is outside its limit throughout, can't be made longer, and has its ends' legs.
@@ -132,7 +135,7 @@ spec fn excess_of(kind: BreachKind, reading: Reading, limits: Limits) -> F64 {
     :humidity_swing => reading.daily_swing_percent - limits.max_daily_swing_percent
     :swelling => reading.shape.swelling_percent.abs() - limits.max_swelling_percent
     :bowing => reading.shape.bow_mm.abs() - limits.max_bow_mm
-    :condensation => reading.dew_point_celsius - reading.coldest_celsius
+    :condensation => max(reading.dew_point_celsius - reading.coldest_celsius, 0.0)
   }
 }
 
@@ -150,18 +153,14 @@ pub spec fn has_its_worst(breach: Breach, readings: [Reading], limits: Limits) -
     }
 }
 
-// Two numbers of which `lower` should be no more than `upper`, but for some slack.
-type Ordering { lower: F64, upper: F64, slack: F64 }
+// Whether a reading breaks a limit, and by how much.
+type Verdict { is_broken: Bool, excess: F64 }
 
-// This isn't `lower > upper`, which would let a NaN through.
-fn Ordering.is_broken(self) -> Bool { not (@lower <= @upper + @slack) }
+fn judge(kind: BreachKind, reading: Reading, limits: Limits) -> Verdict {
+  claim result.is_broken == is_outside(kind, reading, limits)
+  claim identical(result.excess, excess_of(kind, reading, limits))
 
-fn Ordering.excess(self) -> F64 { @lower - @upper }
-
-fn ordering(kind: BreachKind, reading: Reading, limits: Limits) -> Ordering {
-  claim result.is_broken() == is_outside(kind, reading, limits)
-  claim identical(result.excess(), excess_of(kind, reading, limits))
-
+  // `lower` should be no more than `upper`, but for some slack.
   (lower, upper): (F64, F64) = match kind {
     :too_cold => (limits.min_celsius, reading.coldest_celsius)
     :too_warm => (reading.warmest_celsius, limits.max_celsius)
@@ -180,7 +179,14 @@ fn ordering(kind: BreachKind, reading: Reading, limits: Limits) -> Ordering {
     else => climate_slack
   }
 
-  Ordering { lower, upper, slack }
+  // This isn't `lower > upper`, which would let a NaN through.
+  is_past = not (lower <= upper + slack)
+  if kind == :condensation {
+    is_wet = reading.water.condensed_on_panel > 0
+    Verdict { is_broken: is_past or is_wet, excess: max(lower - upper, 0.0) }
+  } else {
+    Verdict { is_broken: is_past, excess: lower - upper }
+  }
 }
 
 // Returns the breach that begins at this minute.
@@ -194,12 +200,12 @@ fn breach_from(first: Size, kind: BreachKind, readings: [Reading], limits: Limit
 
   var last = first
   var worst_minute = first
-  var worst_excess = ordering(kind, readings[first], limits).excess()
+  var worst_excess = judge(kind, readings[first], limits).excess
   while last + 1 < readings.size {
-    next = ordering(kind, readings[last + 1], limits)
-    if not next.is_broken() { break }
+    next = judge(kind, readings[last + 1], limits)
+    if not next.is_broken { break }
     last += 1
-    if next.excess() > worst_excess { (worst_minute, worst_excess) = (last, next.excess()) }
+    if next.excess > worst_excess { (worst_minute, worst_excess) = (last, next.excess) }
   }
 
   Breach {
@@ -254,7 +260,7 @@ fn find_kind(kind: BreachKind, readings: [Reading], limits: Limits) -> List<Brea
 
   var breaches = List<Breach>(), minute = 0
   while minute < readings.size {
-    if ordering(kind, readings[minute], limits).is_broken() {
+    if judge(kind, readings[minute], limits).is_broken {
       breach = breach_from(minute, kind, readings, limits)
       breaches.push(breach)
       minute = breach.last_minute

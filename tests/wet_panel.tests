@@ -3,7 +3,7 @@
 import ../crate { Forecast }
 import ../src/breaches { Breach }
 import ../src/demo { climate, foam, limits, packed_in, plywood }
-import ../src/journey { Leg }
+import ../src/journey { Leg, Reading }
 import ../src/packing { Case, Layer, Packing, Seal }
 import ../src/samples { stay }
 
@@ -14,6 +14,8 @@ fn through_customs(packing: Packing) -> Forecast {
   crate.forecast(packing, packed_in, legs, limits)
 }
 
+fn is_wet(reading: Reading) -> Bool { reading.water.condensed_on_panel > 0 }
+
 fn wettings(found: Forecast) -> List<Breach> {
   found.breaches.filter(breach => breach.kind == :condensation)
 }
@@ -23,6 +25,8 @@ test "a panel that's wetted at customs is in breach until it's dry" {
   [breach] = wettings(found) else panic("there's one breach")
   expect (breach.first_minute, breach.first_leg) == (1201, 3)
   expect breach.last_minute > 1215 + 30
+  expect found.readings.find_last_where(is_wet) == breach.last_minute
+  expect not found.readings[..1201].any(is_wet)
 }
 
 test "a panel that can't dry is in breach to the end, and can still be opened" {
@@ -41,6 +45,7 @@ test "a panel that can't dry is in breach to the end, and can still be opened" {
     breach.first_minute <= 1201 and breach.last_minute == 3495 and breach.last_leg == 5
   })
 
+  expect found.readings[3495].water.condensed_on_panel > 10_000_000_000
   expect found.opening is :ready(_)
 }
 
@@ -48,5 +53,6 @@ test "dew that's only on the walls is no breach" {
   legs = [Leg { ..stay(1, climate(-25.0, 70.0)), wind_m_per_s: 8.0 }, stay(36, climate(20.0, 50.0))]
   found = crate.forecast(demo.packing(), packed_in, legs, limits)
   expect found.readings.any(reading => reading.water.condensed > 0)
+  expect not found.readings.any(is_wet)
   expect wettings(found) == []
 }

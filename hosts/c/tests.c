@@ -98,6 +98,31 @@ static void test_cold_apron(void) {
   crate_free_heap(&heap);
 }
 
+static void test_wet_panel(void) {
+  crate_Leg legs[] = {
+    {.minutes = DAY, .climate = apron},
+    {.minutes = 10, .climate = gallery, .is_open = true},
+    {.minutes = 2 * DAY, .climate = gallery},
+  };
+  crate_Heap heap = {0};
+  crate_ForecastOrProblem result;
+  EXPECT(travel(&heap, 500, legs, 3, &result) == crate_RETURNED);
+  EXPECT(result.kind == crate_ForecastOrProblem_ok);
+
+  crate_Breach wetting = {0};
+  for (size_t at = 0; at < result.ok.breaches.size; at++) {
+    crate_Breach breach = result.ok.breaches.data[at];
+    if (breach.kind == crate_BreachKind_condensation) wetting = breach;
+  }
+  EXPECT(wetting.first_leg == 1 && wetting.last_leg == 2);
+  for (int64_t minute = 0; minute < (int64_t)result.ok.readings.size; minute++) {
+    crate_Water water = result.ok.readings.data[minute].water;
+    int is_in_breach = wetting.first_minute <= minute && minute <= wetting.last_minute;
+    EXPECT((water.condensed_on_panel > 0) == is_in_breach);
+  }
+  crate_free_heap(&heap);
+}
+
 static void test_zeroed_advice_is_not_ready(void) {
   crate_Opening zeroed = {0};
   EXPECT(zeroed.kind != crate_Opening_ready);
@@ -225,6 +250,7 @@ static void test_a_year_on_tour(void) {
 int main(void) {
   test_dew_point();
   test_cold_apron();
+  test_wet_panel();
   test_zeroed_advice_is_not_ready();
   test_problems();
   test_bad_values_stop_only_the_call();
