@@ -1,9 +1,7 @@
 # Notes
 
 ## Open questions
-- **Does vapor soak through the crate's outer skin?** The spec moves vapor inward, but lets water in only through leaks or opening. So the outermost face is taken to be vapor-tight, as a painted or lined crate nearly is. Vapor that has leaked in moves through every layer. For a bare crate, count the seepage in the outer seal's air changes.
-- **What else makes an opening "acceptable"?** The spec names only the dew point. The library also asks that the panel be near the room's temperature, that the room meet the lender's limits, and that all this stay true for the remainder of the rest.
-- **Is the rest in the destination room a journey leg?** It's taken to be the last one, so that a breach that arrives late still has a leg to name.
+- **Should the least dew margin cover the model's own error?** No one rule for edges is exact, and the worst that was found on the short side is a 200 × 200 × 5 mm panel that just fits in 20 mm of plywood, with no foam. With no margin and no gap it rests 82 minutes, against 85 in three dimensions. So rule 1 is kept for the model's panel, and a lender's margin has to cover the rest.
 
 ## Rules that must always hold
 1. I'm never told to open the crate while any part of the panel is colder than the room's dew point, even if I open it later in the rest than I was told.
@@ -15,6 +13,9 @@
 7. The dew on the panel is never less than none, or more than the crate's dew.
 
 ## Other rules
+- The crate's outermost face is vapor-tight, though vapor that has leaked in moves through every layer. For a bare crate, count the seepage in the outer seal's air changes.
+- An opening is acceptable as README.md says, and only if it stays so for the remainder of the rest.
+- The last leg is the rest, and a breach during it names it like any other. A rest that's given as two legs counts only the last.
 - A leg's climate is steady, and changes at once when the next leg starts. To show a gradual climb, use several legs.
 - A reading is taken at the end of its minute and belongs to the leg that the minute was spent in. The reading at packing belongs to the first leg.
 - Temperatures, humidities and pressures are rounded to 3 places, and the panel's shape to 5. Limits and the gap for opening are compared with the rounded values, which may pass them by 0.6 of the last place. So a value that's exactly on a limit is inside it, even a limit such as 65 °F.
