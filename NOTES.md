@@ -1,21 +1,25 @@
 # Notes
 
 ## Open questions
-- **Should the least dew margin cover the model's own error?** No one rule for edges is exact, and the worst that was found on the short side is a 200 × 200 × 5 mm panel that just fits in 20 mm of plywood, with no foam. With no margin and no gap it rests 82 minutes, against 85 in three dimensions. So rule 1 is kept for the model's panel, and a lender's margin has to cover the rest.
+None.
 
 ## Rules that must always hold
-1. I'm never told to open the crate while any part of the panel is colder than the room's dew point, even if I open it later in the rest than I was told.
-2. I'm not kept waiting: the time that I'm given is the earliest that's acceptable.
+1. I'm never told to open the crate while any part of the panel is colder than the room's dew point, even if I open it later in the rest than I was told. No stop of a tour opens it then either.
+2. I'm not kept waiting: the time that I'm given is the earliest that's acceptable, and at a stop it's the earliest that my least rest allows.
 3. Water is counted in whole units, and enters or leaves only through leaks or opening. No part of the crate holds less than none.
 4. Every minute outside the lender's limits is in a breach, and no other minute is.
-5. Every breach names exactly the legs during which it occurred.
+5. Every breach names exactly the legs during which it occurred. In a tour those are the legs of my itinerary, where a stop is one leg.
 6. Every minute at which the panel is wet is in a condensation breach.
 7. The dew on the panel is never less than none, or more than the crate's dew.
+8. A tour's plan is a real journey. Written out as ordinary shut and open legs, it gets the same readings and breaches from `forecast`, but for the legs' numbers. So looking ahead leaves no reading, water, swing, breach or refusal.
 
 ## Other rules
 - The crate's outermost face is vapor-tight, though vapor that has leaked in moves through every layer. For a bare crate, count the seepage in the outer seal's air changes.
-- An opening is acceptable as README.md says, and only if it stays so for the remainder of the rest.
-- The last leg is the rest, and a breach during it names it like any other. A rest that's given as two legs counts only the last.
+- An opening is acceptable as README.md says, and only if it stays so for the remainder of the rest. At a stop, that's until 10,080 minutes after arrival, as if the crate were left shut.
+- A stop's rest is the fewest such minutes, and no fewer than its least rest. If there's none, the reason is judged at those 10,080 minutes, and the crate stands shut for the stop's minutes with no rest, not even its least.
+- A stop's rest counts from its own arrival, even if the leg before was in the same room.
+- A stop reports a wet panel only when it opens the crate. At a stop with no time, dew shows in the readings and as a breach.
+- In a forecast, the last leg is the rest, and a breach during it names it like any other. A rest that's given as two legs counts only the last.
 - A leg's climate is steady, and changes at once when the next leg starts. To show a gradual climb, use several legs.
 - A reading is taken at the end of its minute and belongs to the leg that the minute was spent in. The reading at packing belongs to the first leg.
 - Temperatures, humidities and pressures are rounded to 3 places, and the panel's shape to 5. Limits and the gap for opening are compared with the rounded values, which may pass them by 0.6 of the last place. So a value that's exactly on a limit is inside it, even a limit such as 65 °F.
@@ -25,10 +29,10 @@
 - Water condenses only above saturation over liquid water, even below freezing. So frost can be a breach while `condensed` is 0, and a frosted wall leaves the air damper than ice would.
 - One nanogram of dew on the panel is a breach, and rounding can leave one or two on a very small, cold panel, such as 10 mm square at -15 °C or 100 mm at -60 °C.
 - Air changes carry vapor, but neither heat nor pressure. A seal with no liters per hour holds its pressure, however many air changes it has.
-- Even with no margin, the panel has to be more than 0.05 °C above the dew point before opening is advised, which allows for the formula's error.
+- Even with no margin, the panel has to be more than 0.05 °C above the dew point before opening is advised, which allows for the formula's error. Rule 1 is about the model's panel, so a lender's margin has to cover the model's own error.
 - A breach earlier in the journey doesn't delay the opening, and nor does the panel's shape or the humidity in the crate.
-- Breaches are reported to the end of the last leg, as if the crate stayed shut for all of it.
+- A forecast's breaches are reported to the end of the last leg, as if the crate stayed shut for all of it. A tour's are those of the tour as planned, openings and all.
 - A seal's liters are liters of the outside air, even for an inner case.
-- An open leg opens every case, and puts the panel in the room's air. The last leg can't be open.
+- An open leg opens every case, and puts the panel in the room's air. It's opened regardless, with no advice. A forecast's last leg can't be open, but a tour's can.
 - Each case needs a layer, and room for its contents and a milliliter of air. With only a few milliliters, whole nanograms show as noise in the humidity.
 - A crate that could absorb over 100 tonnes of water, or that's over 500,000 m³, is refused, since its nanograms might not fit in 64 bits. So is a journey on which over 1,000 tonnes would come in by leaks, or by opening.
