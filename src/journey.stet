@@ -95,3 +95,10 @@ pub data Reading {
   shape: Shape,
   water: Water,
 }
+
+// The coldest and the warmest parts of the panel, rounded as in a reading.
+pub data Extremes { coldest_celsius: F64, warmest_celsius: F64 }
+
+pub fn Reading.extremes(self) -> Extremes {
+  Extremes { coldest_celsius: @coldest_celsius, warmest_celsius: @warmest_celsius }
+}

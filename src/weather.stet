@@ -4,10 +4,10 @@ part proofs/weather
 
 import ./air { Climate }
 import ./breathing { Lungs }
-import ./journey { Leg, Reading, Water, climate_places, is_during, start_of }
+import ./heat { Exposure, after_minute, has_extremes }
+import ./journey { Extremes, Leg, Reading, Water, climate_places, is_during, start_of }
 import ./ledger { Ledger, Nanograms, Route }
 import ./mesh { Mesh, Part, ends_with_panel }
-import ./network { Node }
 import ./packing { Seal }
 import ./swelling { Shape }
 import ./swing { Swing }
@@ -60,11 +60,11 @@ fn route(mesh: Mesh, leg: Leg) -> Route? {
 
 fn Weather.step(edit self, leg: Leg) {
   claim @water.follows(old @water, route(@mesh, leg))
-  claim identical(@celsius, after_minute(@mesh, old @celsius, leg))
+  claim identical(@celsius, after_minute(@mesh, old @celsius, Exposure(leg)))
   claim @celsius.size == @mesh.cells.size
   claim if fails { route(@mesh, leg) is not none }
 
-  @celsius = conduct_heat(@mesh, @celsius, leg)
+  @celsius = heat.conduct(@mesh, @celsius, Exposure(leg))
   @saturations = saturations_at(@mesh, @celsius)
   way = route(@mesh, leg)
   if leg.is_open {
@@ -76,25 +76,6 @@ fn Weather.step(edit self, leg: Leg) {
   vapor.diffuse(@mesh, @saturations, leg.climate, way, edit @water)
   @temperature_swing.record(@celsius[@mesh.inner_air()])
   @humidity_swing.record(100.0 * @humidity(@mesh.inner_air()))
-}
-
-fn conduct_heat(mesh: Mesh, celsius: [F64], leg: Leg) -> List<F64> {
-  claim result.size == mesh.cells.size
-
-  var nodes = List.filled_by(mesh.cells.size, at => {
-    cell = mesh.cells[at]
-    capacity = cell.joules_per_degree
-    Node { capacity, amount: capacity * celsius[at], links: cell.heat, hub: cell.hub }
-  })
-
-  nodes[0].tie(mesh.skin_conductance(leg.wind_m_per_s), leg.climate.celsius)
-  if leg.is_open {
-    for space in mesh.spaces {
-      nodes[space.cell].tie(mesh.open_heat_conductance(), leg.climate.celsius)
-    }
-  }
-
-  network.settle(nodes)
 }
 
 // Returns each cell's temperature, unrounded, at a minute that's in the leg at this index.
@@ -112,16 +93,7 @@ pub spec fn celsius_at(
   } else if index > 0 and minute <= start_of(legs, index) {
     celsius_at(mesh, packed_in, legs, index - 1, minute)
   } else {
-    after_minute(mesh, celsius_at(mesh, packed_in, legs, index, minute - 1), legs[index])
-  }
-}
-
-// The code's own step, which a recursive spec can only use where it's known to return.
-spec fn after_minute(mesh: Mesh, celsius: [F64], leg: Leg) -> [F64] {
-  if celsius.size <= 1 << 48 and conduct_heat(mesh, celsius, leg) returns _ {
-    conduct_heat(mesh, celsius, leg)
-  } else {
-    []
+    after_minute(mesh, celsius_at(mesh, packed_in, legs, index, minute - 1), Exposure(legs[index]))
   }
 }
 
@@ -193,33 +165,12 @@ fn Weather.shape(self) -> Shape {
   swelling.shape(@mesh.panel, @mesh.panel_slices, @mesh.panel_part(gained))
 }
 
-// Says that a reading's coldest and warmest are the extremes of the panel's cells, as rounded.
-pub spec fn has_extremes(reading: Reading, mesh: Mesh, celsius: [F64]) -> Bool {
-  opaque
-
-  celsius.size == mesh.cells.size
-    and (any at, coldest in celsius {
-      mesh.cells[at].part == :panel
-        and identical(reading.coldest_celsius, coldest.round_to(3))
-        and every other, cell in mesh.cells {
-          cell.part != :panel or coldest <= celsius[other] or coldest.is_nan()
-        }
-    })
-    and (any at, warmest in celsius {
-      mesh.cells[at].part == :panel
-        and identical(reading.warmest_celsius, warmest.round_to(3))
-        and every other, cell in mesh.cells {
-          cell.part != :panel or warmest >= celsius[other] or warmest.is_nan()
-        }
-    })
-}
-
 fn Weather.reading(self, leg: Size) -> Reading {
   proved require ends_with_panel(@mesh.cells) and @celsius.size == @mesh.cells.size
   claim result.leg == leg and @has_water(result.water) and is_possible(result.water)
-  claim has_extremes(result, @mesh, @celsius)
+  claim has_extremes(result.extremes(), @mesh, @celsius)
 
-  panel = @mesh.panel_part(@celsius)
+  panel = heat.extremes(@mesh, @celsius)
   humidity = @humidity(@mesh.inner_air())
   vapor_pascals = humidity * @saturations[@mesh.inner_air()].pascals
   Reading {
@@ -230,8 +181,8 @@ fn Weather.reading(self, leg: Size) -> Reading {
     dew_point_celsius: air.dew_point(vapor_pascals).round_to(climate_places),
     hourly_swing_degrees: @temperature_swing.gap().round_to(climate_places),
     daily_swing_percent: @humidity_swing.gap().round_to(climate_places),
-    coldest_celsius: (panel.min() else panic("a panel has slices")).round_to(climate_places),
-    warmest_celsius: (panel.max() else panic("a panel has slices")).round_to(climate_places),
+    coldest_celsius: panel.coldest_celsius,
+    warmest_celsius: panel.warmest_celsius,
     shape: @shape(),
     water: @count_water(),
   }
@@ -273,7 +224,7 @@ pub spec fn follows_the_panel(
   legs: [Leg],
 ) -> Bool {
   every minute, reading in readings {
-    has_extremes(reading, mesh, celsius_at(mesh, packed_in, legs, reading.leg, minute))
+    has_extremes(reading.extremes(), mesh, celsius_at(mesh, packed_in, legs, reading.leg, minute))
   }
 }
 

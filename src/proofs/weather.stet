@@ -32,13 +32,13 @@ pub proof fn rounding_hides_no_dew(
     )
   } by {
     celsius = celsius_at(mesh, packed_in, legs, readings[minute].leg, minute)
-    slices_are_clear(dew_point, readings[minute], mesh, celsius)
+    slices_are_clear(dew_point, readings[minute].extremes(), mesh, celsius)
   }
 }
 
-proof fn slices_are_clear(dew_point: F64, reading: Reading, mesh: Mesh, celsius: [F64]) {
-  require -274.0 <= dew_point <= 71.0, has_extremes(reading, mesh, celsius)
-  require reading.coldest_celsius > dew_point + 0.05
+proof fn slices_are_clear(dew_point: F64, panel: Extremes, mesh: Mesh, celsius: [F64]) {
+  require -274.0 <= dew_point <= 71.0, has_extremes(panel, mesh, celsius)
+  require panel.coldest_celsius > dew_point + 0.05
   claim is_panel_above(dew_point + 0.04, mesh, celsius)
 
   prove every slice in celsius {
