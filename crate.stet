@@ -157,7 +157,7 @@ export fn forecast(packing: Packing, packed_in: Climate, legs: [Leg], limits: Li
   claim if succeeds {
     opening.has_true_reason(
       result.opening,
-      result.readings[result.readings.size - 1],
+      result.readings[result.readings.size - 1].extremes(),
       legs[legs.size - 1].climate,
       limits,
     )

@@ -99,6 +99,15 @@ pub data Reading {
 // The coldest and the warmest parts of the panel, rounded as in a reading.
 pub data Extremes { coldest_celsius: F64, warmest_celsius: F64 }
 
-pub fn Reading.extremes(self) -> Extremes {
-  Extremes { coldest_celsius: @coldest_celsius, warmest_celsius: @warmest_celsius }
+// A reading, or just this part of one.
+pub trait HasExtremes { extremes(self) -> Extremes }
+
+pub Extremes is HasExtremes {
+  fn extremes(self) -> Extremes { self }
+}
+
+pub Reading is HasExtremes {
+  fn extremes(self) -> Extremes {
+    Extremes { coldest_celsius: @coldest_celsius, warmest_celsius: @warmest_celsius }
+  }
 }

@@ -2,7 +2,7 @@
 
 import ./air { Climate, published_dew_point }
 import ./breaches { Limits }
-import ./journey { Reading, climate_slack }
+import ./journey { Extremes, HasExtremes, climate_slack }
 
 pub data OpeningTime {
   // Minutes since packing, which is the index of a reading.
@@ -23,10 +23,10 @@ pub type Opening =
   | ready(OpeningTime)
 
 // The conditions as a lender would put them, for the claims.
-pub spec fn is_acceptable(reading: Reading, room: Climate, limits: Limits) -> Bool {
+pub spec fn is_acceptable(panel: Extremes, room: Climate, limits: Limits) -> Bool {
   suits_lender(room, limits)
-    and stays_dry(reading, room, limits)
-    and is_near_room(reading, room, limits)
+    and stays_dry(panel, room, limits)
+    and is_near_room(panel, room, limits)
 }
 
 spec fn suits_lender(room: Climate, limits: Limits) -> Bool {
@@ -34,21 +34,21 @@ spec fn suits_lender(room: Climate, limits: Limits) -> Bool {
     and limits.min_humidity_percent <= room.humidity_percent <= limits.max_humidity_percent
 }
 
-spec fn stays_dry(reading: Reading, room: Climate, limits: Limits) -> Bool {
-  reading.coldest_celsius > published_dew_point(room) + 0.05
-    and reading.coldest_celsius >= published_dew_point(room) + limits.dew_margin_degrees
+spec fn stays_dry(panel: Extremes, room: Climate, limits: Limits) -> Bool {
+  panel.coldest_celsius > published_dew_point(room) + 0.05
+    and panel.coldest_celsius >= published_dew_point(room) + limits.dew_margin_degrees
 }
 
-spec fn is_near_room(reading: Reading, room: Climate, limits: Limits) -> Bool {
+spec fn is_near_room(panel: Extremes, room: Climate, limits: Limits) -> Bool {
   gap = limits.max_opening_gap_degrees + 0.0006
-  reading.coldest_celsius >= room.celsius - gap and reading.warmest_celsius <= room.celsius + gap
+  panel.coldest_celsius >= room.celsius - gap and panel.warmest_celsius <= room.celsius + gap
 }
 
 // Says that the advice is the first minute since arrival from which opening stays acceptable, and
 // that there's no such minute if none is given.
-pub spec fn is_earliest(
+pub spec fn is_earliest<T: HasExtremes>(
   opening: Opening,
-  readings: [Reading],
+  readings: [T],
   arrival: Int,
   room: Climate,
   limits: Limits,
@@ -57,18 +57,19 @@ pub spec fn is_earliest(
     0 <= arrival <= time.minute < readings.size
       and time.rest_minutes == time.minute - arrival
       and (every minute in time.minute..readings.size {
-        is_acceptable(readings[minute], room, limits)
+        is_acceptable(readings[minute].extremes(), room, limits)
       })
-      and (time.minute == arrival or not is_acceptable(readings[time.minute - 1], room, limits))
+      and (time.minute == arrival
+        or not is_acceptable(readings[time.minute - 1].extremes(), room, limits))
   } else {
-    readings.last() is some(last) and not is_acceptable(last, room, limits)
+    readings.last() is some(last) and not is_acceptable(last.extremes(), room, limits)
   }
 }
 
 // Says that the reason for not opening is the first that applies when the rest ends.
 pub spec fn has_true_reason(
   opening: Opening,
-  last: Reading,
+  last: Extremes,
   room: Climate,
   limits: Limits,
 ) -> Bool {
@@ -91,30 +92,35 @@ fn is_within(room: Climate, limits: Limits) -> Bool {
 // 0.04 °C too low, and a reading can be rounded up.
 const min_dew_margin = 0.05
 
-fn is_clear_of_dew(reading: Reading, dew_point: F64, limits: Limits) -> Bool {
-  claim if result { reading.coldest_celsius > dew_point }
+fn is_clear_of_dew(panel: Extremes, dew_point: F64, limits: Limits) -> Bool {
+  claim if result { panel.coldest_celsius > dew_point }
 
-  reading.coldest_celsius > dew_point + min_dew_margin
-    and reading.coldest_celsius >= dew_point + limits.dew_margin_degrees
+  panel.coldest_celsius > dew_point + min_dew_margin
+    and panel.coldest_celsius >= dew_point + limits.dew_margin_degrees
 }
 
-fn is_settled(reading: Reading, room: Climate, limits: Limits) -> Bool {
+fn is_settled(panel: Extremes, room: Climate, limits: Limits) -> Bool {
   gap = limits.max_opening_gap_degrees + climate_slack
-  reading.coldest_celsius >= room.celsius - gap and reading.warmest_celsius <= room.celsius + gap
+  panel.coldest_celsius >= room.celsius - gap and panel.warmest_celsius <= room.celsius + gap
 }
 
 // The crate is in the room from the reading at `arrival` to the last one.
 //
 // The search runs backward, since cold can still be on its way in. A panel may be warm on arrival
 // and below the dew point two hours later, when the courier gets to it.
-pub fn advise(readings: [Reading], arrival: Size, room: Climate, limits: Limits) -> Opening {
+pub fn advise(
+  readings: [any HasExtremes],
+  arrival: Size,
+  room: Climate,
+  limits: Limits,
+) -> Opening {
   require arrival < readings.size
   claim is_earliest(result, readings, arrival, room, limits)
-  claim has_true_reason(result, readings[readings.size - 1], room, limits)
+  claim has_true_reason(result, readings[readings.size - 1].extremes(), room, limits)
   claim if result is :ready(_) { -274.0 <= published_dew_point(room) <= 71.0 }
   claim if result is :ready(time) {
     every minute in time.minute..readings.size {
-      readings[minute].coldest_celsius > published_dew_point(room)
+      readings[minute].extremes().coldest_celsius > published_dew_point(room)
     }
   }
 
@@ -122,11 +128,11 @@ pub fn advise(readings: [Reading], arrival: Size, room: Climate, limits: Limits)
 
   dew_point = room.dew_point()
   var minute = readings.size - 1
-  if not is_clear_of_dew(readings[minute], dew_point, limits) { return :near_dew_point }
-  if not is_settled(readings[minute], room, limits) { return :unsettled }
+  if not is_clear_of_dew(readings[minute].extremes(), dew_point, limits) { return :near_dew_point }
+  if not is_settled(readings[minute].extremes(), room, limits) { return :unsettled }
 
   while minute > arrival {
-    earlier = readings[minute - 1]
+    earlier = readings[minute - 1].extremes()
     if not is_clear_of_dew(earlier, dew_point, limits) or not is_settled(earlier, room, limits) {
       break
     }

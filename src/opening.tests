@@ -1,3 +1,4 @@
+import ./journey { Reading }
 import ./murphy_koop { gathers_water }
 import ./samples { calm_reading, climate, gallery, limits }
 
@@ -74,4 +75,10 @@ test "a rest that doesn't help says why" {
 test "a crate is never opened in saturated air at its own temperature, or on a NaN" {
   expect advise(at_temperatures([20.0]), 0, climate(20.0, 100.0), lax) == :near_dew_point
   expect advise(at_temperatures([F64.nan()]), 0, gallery, lax) == :near_dew_point
+}
+
+test "the panel's extremes alone get the same advice as whole readings" (temperatures: List<u8>) {
+  readings = at_temperatures([20.0] + temperatures.map(celsius => F64(celsius % 25)))
+  expect advise(readings.map(reading => reading.extremes()), 0, gallery, limits)
+    == advise(readings, 0, gallery, limits)
 }
