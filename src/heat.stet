@@ -73,3 +73,26 @@ pub fn extremes(mesh: Mesh, celsius: [F64]) -> Extremes {
     warmest_celsius: (panel.max() else panic("a panel has slices")).round_to(climate_places),
   }
 }
+
+// Returns each cell's temperature at the end of these legs.
+pub fn follow(mesh: Mesh, start: [F64], legs: [Leg]) -> List<F64> {
+  var celsius = copy start
+  for leg in legs {
+    for _ in 0..leg.minutes { celsius = conduct(mesh, celsius, Exposure(leg)) }
+  }
+
+  celsius
+}
+
+// Returns the panel's extremes now, and after each of the next few minutes.
+pub fn outlook(mesh: Mesh, start: [F64], outside: Exposure, minutes: Size) -> List<Extremes> {
+  proved require ends_with_panel(mesh.cells) and start.size == mesh.cells.size
+
+  var celsius = copy start, found: List<Extremes> = [extremes(mesh, start)]
+  for _ in 0..minutes {
+    celsius = conduct(mesh, celsius, outside)
+    found.push(extremes(mesh, celsius))
+  }
+
+  found
+}
