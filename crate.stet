@@ -9,6 +9,7 @@ import ./src/ledger { Flooded }
 import ./src/mesh { Mesh }
 import ./src/opening { Opening, is_earliest }
 import ./src/packing { Packing }
+import ./src/tour { StopAdvice, TourLeg }
 import ./src/vapor
 import ./src/weather
 
@@ -20,10 +21,20 @@ pub data Forecast {
   opening: Opening,
 }
 
+pub data TourPlan {
+  // The reading at index n is from n minutes after packing. Readings and breaches number the legs
+  // as the itinerary does, so a stop is one leg, its rest and its open minutes alike.
+  readings: List<Reading>,
+  // In the order that they begin.
+  breaches: List<Breach>,
+  // One for each stop, in order.
+  stops: List<StopAdvice>,
+}
+
 pub type Problem =
   // There has to be at least one leg.
   | no_legs
-  // The last leg is the rest before opening, so the crate has to be shut for it.
+  // A forecast's last leg is the rest before opening, so the crate has to be shut for it.
   | last_leg_open
   // The case at this index is too small for its contents and a milliliter of air.
   | overfull(Size)
@@ -165,11 +176,8 @@ export fn forecast(packing: Packing, packed_in: Climate, legs: [Leg], limits: Li
 
   rest = legs.last() else fail :no_legs
   if rest.is_open { fail :last_leg_open }
-  if packing.find_overfull() is some(index) { fail :overfull(index) }
 
-  mesh = Mesh(packing)
-  if not vapor.is_countable(mesh) { fail :too_large }
-
+  mesh = checked_mesh(packing)
   readings = weather.travel(mesh, packed_in, legs) catch Flooded(_) { fail :flooded }
   found = breaches.find(readings, limits)
   prove every breach in found { names_its_legs(breach, legs) } by {
@@ -185,6 +193,42 @@ export fn forecast(packing: Packing, packed_in: Climate, legs: [Leg], limits: Li
   }
 
   Forecast { readings, breaches: found, opening: advice }
+}
+
+// Plans a tour whose legs are ordinary ones or stops, in any order. The crate starts as it does for
+// `forecast`, and the same journeys are refused, except that a tour may end open.
+//
+// At a stop, the crate rests shut, is open for the stop's minutes, and goes straight on. The rest
+// is the fewest minutes, no fewer than the stop's least, after which opening is acceptable and
+// would stay so if the crate were left shut there until 10,080 minutes after it arrived.
+export fn plan_tour(
+  packing: Packing,
+  packed_in: Climate,
+  itinerary: [TourLeg],
+  limits: Limits,
+) -> TourPlan fails Problem {
+  if itinerary.is_empty() { fail :no_legs }
+
+  mesh = checked_mesh(packing)
+  plan = tour.schedule(mesh, packed_in, itinerary, limits)
+  var readings = weather.travel(mesh, packed_in, plan.legs) catch Flooded(_) { fail :flooded }
+  for edit reading in readings { reading.leg = plan.sources[reading.leg] }
+
+  stops = plan.stops.map(stop => StopAdvice {
+    ..stop,
+    is_wet_at_opening: stop.opening is :ready(time)
+      and readings[time.minute].water.condensed_on_panel > 0,
+  })
+
+  TourPlan { breaches: breaches.find(readings, limits), readings, stops }
+}
+
+fn checked_mesh(packing: Packing) -> Mesh fails Problem {
+  if packing.find_overfull() is some(index) { fail :overfull(index) }
+
+  mesh = Mesh(packing)
+  if not vapor.is_countable(mesh) { fail :too_large }
+  mesh
 }
 
 spec fn names_its_legs(breach: Breach, legs: [Leg]) -> Bool {

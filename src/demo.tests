@@ -42,6 +42,21 @@ pub fn packing() -> Packing {
   Packing { cases: [outer, inner], panel: samples.panel }
 }
 
+// A tight case, in which a panel that has been wetted is slow to dry.
+pub fn foil_lined() -> Packing {
+  case = Case {
+    width_mm: 560.0,
+    height_mm: 760.0,
+    depth_mm: 60.0,
+    layers: [plywood(12.0), foam(50.0), Layer { material: samples.foil, thickness_mm: 0.02 }],
+    seal: Seal { air_changes_per_day: 0.1, liters_per_hour_per_hpa: 2.0 },
+  }
+
+  var packing = Packing { cases: [case], panel: samples.panel }
+  packing.panel.backing_air_meters = 2.0
+  packing
+}
+
 pub const packed_in = Climate { celsius: 20.0, humidity_percent: 50.0, pressure_hpa: 1010.0 }
 
 // Returns the truck, the flight, the apron, the van and the gallery.

@@ -35,6 +35,9 @@ pub data StopAdvice {
   // A time would hold, and a reason is judged, as if the crate were left shut until 10,080 minutes
   // after it arrived. With a reason, it has no rest and isn't opened.
   opening: Opening,
+  // Whether the panel has dew on it at the opening minute, which doesn't delay the opening. It's
+  // false if the crate isn't opened.
+  is_wet_at_opening: Bool = false,
 }
 
 pub data Schedule {

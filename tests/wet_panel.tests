@@ -2,9 +2,9 @@
 
 import ../crate { Forecast }
 import ../src/breaches { Breach }
-import ../src/demo { climate, foam, limits, packed_in, plywood }
+import ../src/demo { climate, limits, packed_in }
 import ../src/journey { Leg, Reading }
-import ../src/packing { Case, Layer, Packing, Seal }
+import ../src/packing { Packing }
 import ../src/samples { stay }
 
 // The crate is opened for minutes 1201 to 1215, straight from the apron.
@@ -30,17 +30,7 @@ test "a panel that's wetted at customs is in breach until it's dry" {
 }
 
 test "a panel that can't dry is in breach to the end, and can still be opened" {
-  case = Case {
-    width_mm: 560.0,
-    height_mm: 760.0,
-    depth_mm: 60.0,
-    layers: [plywood(12.0), foam(50.0), Layer { material: samples.foil, thickness_mm: 0.02 }],
-    seal: Seal { air_changes_per_day: 0.1, liters_per_hour_per_hpa: 2.0 },
-  }
-
-  var packing = Packing { cases: [case], panel: samples.panel }
-  packing.panel.backing_air_meters = 2.0
-  found = through_customs(packing)
+  found = through_customs(demo.foil_lined())
   expect wettings(found).any(breach => {
     breach.first_minute <= 1201 and breach.last_minute == 3495 and breach.last_leg == 5
   })
