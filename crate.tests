@@ -18,6 +18,7 @@ test "a crate with too much water to count is refused" {
   (case.width_mm, case.height_mm, case.depth_mm) = (20_000.0, 20_000.0, 20_000.0)
   case.layers[0].thickness_mm = 1000.0
   expect forecast(packing, gallery, [stay(1, gallery)], limits) fails :too_large
+  expect plan_tour(packing, gallery, [:ordinary(stay(1, gallery))], limits) fails :too_large
 }
 
 // Returns a crate in which only its wall, its packs or its panel absorbs, by this many tonnes.
