@@ -210,6 +210,7 @@ export fn plan_tour(
   if itinerary.is_empty() { fail :no_legs }
 
   mesh = checked_mesh(packing)
+  tour.check_memory(itinerary)
   plan = tour.schedule(mesh, packed_in, itinerary, limits)
   var readings = weather.travel(mesh, packed_in, plan.legs) catch Flooded(_) { fail :flooded }
   for edit reading in readings { reading.leg = plan.sources[reading.leg] }

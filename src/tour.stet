@@ -6,7 +6,7 @@
 import ./air { Climate }
 import ./breaches { Limits }
 import ./heat { Exposure }
-import ./journey { Leg, Minutes }
+import ./journey { Leg, Minutes, Reading }
 import ./mesh { Mesh, ends_with_panel }
 import ./opening { Opening, OpeningTime }
 
@@ -27,6 +27,14 @@ pub type TourLeg =
   // If this is open, it's opened regardless, with no advice.
   | ordinary(Leg)
   | stop(Stop)
+
+// Returns a leg's minutes, without any rest.
+fn TourLeg.given_minutes(self) -> Int {
+  match self {
+    :ordinary(leg) => leg.minutes
+    :stop(stop) => stop.minutes
+  }
+}
 
 pub data StopAdvice {
   // The stop's index in the itinerary.
@@ -65,6 +73,13 @@ fn Stop.legs(self, advice: Opening) -> List<Leg> {
   opened = Leg { ..stay, is_open: true }
   if time.rest_minutes == 0 { return [opened] }
   [Leg { ..stay, minutes: u32(time.rest_minutes) }, opened]
+}
+
+// Stops the call if memory can't hold a reading for each minute that the tour is sure to have. A
+// forecast finds that out at once, and scheduling such a tour first could take hours.
+pub fn check_memory(itinerary: [TourLeg]) {
+  var readings = List<Reading>()
+  readings.reserve(itinerary.sum(tour_leg => tour_leg.given_minutes()))
 }
 
 pub fn schedule(mesh: Mesh, packed_in: Climate, itinerary: [TourLeg], limits: Limits) -> Schedule {

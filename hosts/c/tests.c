@@ -3,6 +3,7 @@
 #include <stdio.h>
 #include <stdlib.h>
 #include <string.h>
+#include <time.h>
 
 #include "crate.h"
 
@@ -247,6 +248,117 @@ static void test_a_year_on_tour(void) {
   crate_free_heap(&heap);
 }
 
+// Plans a tour for the demo's crate, with the demo's limits.
+static crate_TryStatus plan(crate_Heap *heap, const crate_TourLeg *legs, size_t leg_count,
+                            crate_TourPlanOrProblem *result) {
+  crate_Material oak = {
+    .density = 650, .conductivity = 0.17, .specific_heat = 1700,
+    .vapor_resistance = 50, .buffering = 1.8, .humidity_drift = 0.35,
+  };
+  crate_Material plywood = {
+    .density = 550, .conductivity = 0.13, .specific_heat = 1600,
+    .vapor_resistance = 150, .buffering = 1.6, .humidity_drift = 0.35,
+  };
+  crate_Layer shell[] = {
+    {.material = plywood, .thickness_mm = 12},
+    {.material = foam, .thickness_mm = 100},
+  };
+  crate_Layer lining = {.material = plywood, .thickness_mm = 9};
+  crate_Pack gel = {
+    .dry_grams = 500, .buffering = 4, .conditioned_percent = 50, .half_time_minutes = 240,
+  };
+  crate_Case cases[] = {
+    {.width_mm = 660, .height_mm = 860, .depth_mm = 160, .layers = {.data = shell, .size = 2},
+     .seal = {.air_changes_per_day = 2, .liters_per_hour_per_hpa = 20}},
+    {.width_mm = 600, .height_mm = 800, .depth_mm = 100, .layers = {.data = &lining, .size = 1},
+     .seal = {.air_changes_per_day = 0.5, .liters_per_hour_per_hpa = 2},
+     .packs = {.data = &gel, .size = 1}},
+  };
+  crate_Packing packing = {
+    .cases = {.data = cases, .size = 2},
+    .panel = {.width_mm = 500, .height_mm = 700, .thickness_mm = 10,
+              .wood = oak, .swelling_ratio = 0.2, .paint_air_meters = 2},
+  };
+  crate_Climate packed_in = {.celsius = 20, .humidity_percent = 50, .pressure_hpa = 1010};
+  crate_Limits lender = {
+    .min_celsius = 15, .max_celsius = 25,
+    .min_humidity_percent = 45, .max_humidity_percent = 55,
+    .max_hourly_swing_degrees = 3, .max_daily_swing_percent = 5,
+    .max_swelling_percent = 0.05, .max_bow_mm = 0.5,
+    .dew_margin_degrees = 3, .max_opening_gap_degrees = 2,
+  };
+  crate_TourLegSlice itinerary = {.data = legs, .size = leg_count};
+  return crate_try_plan_tour(heap, &packing, &packed_in, itinerary, &lender, result);
+}
+
+static crate_TourLeg shut(uint32_t minutes, crate_Climate climate, double wind_m_per_s) {
+  crate_Leg leg = {.minutes = minutes, .climate = climate, .wind_m_per_s = wind_m_per_s};
+  return (crate_TourLeg){.kind = crate_TourLeg_ordinary, .ordinary = leg};
+}
+
+static crate_TourLeg stop(uint32_t minutes, crate_Climate climate, uint32_t least_rest) {
+  crate_Stop room = {.minutes = minutes, .climate = climate, .least_rest_minutes = least_rest};
+  return (crate_TourLeg){.kind = crate_TourLeg_stop, .stop = room};
+}
+
+static crate_Climate air(double celsius, double percent, double hpa) {
+  return (crate_Climate){.celsius = celsius, .humidity_percent = percent, .pressure_hpa = hpa};
+}
+
+static void expect_tour_stops(crate_TourLeg leg, const char *reason) {
+  crate_TourLeg legs[] = {leg, stop(HOUR, gallery, 0)};
+  crate_Heap heap = {.limit = 64 << 20};
+  crate_TourPlanOrProblem result;
+  EXPECT(plan(&heap, legs, 2, &result) != crate_RETURNED);
+  EXPECT(strstr(crate_stopped(), reason));
+  crate_free_heap(&heap);
+}
+
+static void test_bad_values_stop_a_tour(void) {
+  expect_tour_stops(stop(0, gallery, 0), "valid Minutes");
+  expect_tour_stops(stop(HOUR, gallery, 10081), "valid LeastRest");
+  expect_tour_stops(stop(HOUR, gallery, (uint32_t)-1), "valid LeastRest");
+  expect_tour_stops(stop(HOUR, air(NAN, 50, 1013), 0), "valid Celsius");
+  expect_tour_stops(stop(HOUR, air(20, 101, 1013), 0), "valid Percent");
+  expect_tour_stops(stop(HOUR, air(20, 50, 99), 0), "valid Hectopascals");
+  expect_tour_stops(shut(HOUR, gallery, -1), "valid WindSpeed");
+  expect_tour_stops((crate_TourLeg){0}, "valid");
+
+  // These have to stop at once, as a forecast does, and not after an hour of planning.
+  expect_tour_stops(stop(UINT32_MAX, gallery, 0), "Memory");
+  expect_tour_stops(shut(UINT32_MAX, gallery, 0), "Memory");
+}
+
+static void test_a_year_with_24_stops(void) {
+  enum { VENUES = 24, LEGS_PER_VENUE = 5 };
+  crate_TourLeg legs[VENUES * LEGS_PER_VENUE], *next = legs;
+  for (int venue = 0; venue < VENUES; venue++) {
+    *next++ = shut(4 * HOUR, air(19, 40, 1010), 0);
+    *next++ = shut(8 * HOUR, air(15, 10, 760), 0);
+    *next++ = shut(4 * HOUR, air(-15, 75, 1020), 6);
+    *next++ = shut(2 * HOUR, air(18, 30, 1020), 0);
+    *next++ = stop(20000, air(21, 50, 1020), DAY);
+  }
+
+  crate_Heap heap = {.limit = 100 << 20};
+  crate_TourPlanOrProblem result;
+  clock_t start = clock();
+  EXPECT(plan(&heap, legs, VENUES * LEGS_PER_VENUE, &result) == crate_RETURNED);
+  EXPECT(clock() - start < 10 * CLOCKS_PER_SEC);
+  EXPECT(result.kind == crate_TourPlanOrProblem_ok && result.ok.readings.size == 540480 + 1);
+  expect_water_balances(result.ok.readings);
+
+  EXPECT(result.ok.stops.size == VENUES);
+  for (int venue = 0; venue < VENUES; venue++) {
+    crate_StopAdvice advice = result.ok.stops.data[venue];
+    EXPECT(advice.opening.kind == crate_Opening_ready && advice.opening.ready.rest_minutes == DAY);
+    EXPECT(!advice.is_wet_at_opening);
+  }
+  crate_StopAdvice last = result.ok.stops.data[VENUES - 1];
+  EXPECT(last.leg == 119 && last.opening.ready.minute == 520480);
+  crate_free_heap(&heap);
+}
+
 int main(void) {
   test_dew_point();
   test_cold_apron();
@@ -256,5 +368,7 @@ int main(void) {
   test_bad_values_stop_only_the_call();
   test_every_number_is_checked();
   test_a_year_on_tour();
+  test_bad_values_stop_a_tour();
+  test_a_year_with_24_stops();
   puts("The C tests passed.");
 }
