@@ -18,6 +18,29 @@ grep -Fx 'too cold from 13:40 to 26:44, by up to 10.1, during: apron van gallery
 grep -Fx 'Rest the crate for 17:45 before opening it.' dist/report.txt
 dist/courier 24 | grep -Fx 'Rest the crate for 23:10 before opening it.'
 
+dist/courier tour > dist/tour.txt
+diff - dist/tour.txt << 'END'
+too cold from 13:40 to 30:29, by up to 10.1, during: apron customs
+temperature swing from 14:10 to 15:47, by up to 0.207, during: apron
+bowing from 16:37 to 44:44, by up to 0.854, during: customs van gallery
+too warm from 111:37 to 118:34, by up to 2.98, during: summer-apron home
+bowing from 111:47 to 125:39, by up to 0.6, during: summer-apron home
+bowing from 126:06 to 127:05, by up to 0.307, during: home
+
+customs: arrives at 16:00, rests for 17:49, opens at 33:49.
+gallery: arrives at 36:19, rests for 24:00, opens at 60:19.
+home: arrives at 112:19, rests for 13:46, opens at 126:05.
+END
+
+compile hosts/c/courier_tests.c -o dist/courier_tests
+dist/courier_tests > dist/stops.txt
+diff - dist/stops.txt << 'END'
+customs: arrives at 22:15, rests for 3:23, opens at 25:38. Warning: the panel will be wet.
+customs: arrives at 22:15, stays shut: the room is outside the lender's limits.
+customs: arrives at 22:15, stays shut: after a week the panel would be near or below the dew point.
+customs: arrives at 22:15, stays shut: after a week the panel wouldn't have reached the room's temperature.
+END
+
 # A report that couldn't be written isn't a success.
 if dist/courier >&- 2> /dev/null; then
   echo "The courier's report was lost, but it exited with 0."

@@ -1,9 +1,11 @@
 // Forecasts a winter loan of an oak panel, and tells its courier how long to rest the crate.
-// The argument, if there is one, is the hours that the crate is left on the apron.
+// The argument, if there is one, is the hours that the crate is left on the apron. Given the word
+// `tour` instead, it plans the whole loan, with a rest at every stop.
 #include <inttypes.h>
 #include <math.h>
 #include <stdio.h>
 #include <stdlib.h>
+#include <string.h>
 
 #include "crate.h"
 
@@ -30,6 +32,23 @@ static const crate_Limits limits = {
   .max_hourly_swing_degrees = 3, .max_daily_swing_percent = 5,
   .max_swelling_percent = 0.05, .max_bow_mm = 0.5,
   .dew_margin_degrees = 3, .max_opening_gap_degrees = 2,
+};
+
+static const crate_Climate packed_in = {.celsius = 20, .humidity_percent = 50, .pressure_hpa = 1010};
+static const crate_Climate gallery = {.celsius = 21, .humidity_percent = 50, .pressure_hpa = 1020};
+
+static const crate_Leg truck = {
+  .minutes = 4 * HOUR, .climate = {.celsius = 19, .humidity_percent = 40, .pressure_hpa = 1010},
+};
+static const crate_Leg flight = {
+  .minutes = 8 * HOUR, .climate = {.celsius = 15, .humidity_percent = 10, .pressure_hpa = 760},
+};
+static const crate_Leg apron = {
+  .minutes = 4 * HOUR, .climate = {.celsius = -15, .humidity_percent = 75, .pressure_hpa = 1020},
+  .wind_m_per_s = 6,
+};
+static const crate_Leg van = {
+  .minutes = 2 * HOUR, .climate = {.celsius = 18, .humidity_percent = 30, .pressure_hpa = 1020},
 };
 
 static const char *const breach_names[] = {
@@ -90,6 +109,106 @@ static void print_advice(crate_Opening opening) {
   }
 }
 
+static void print_stop(const crate_StopAdvice *stop, const char *const *leg_names) {
+  printf("%s: arrives at ", leg_names[stop->leg]);
+  print_time(stop->arrival_minute);
+  switch (stop->opening.kind) {
+    case crate_Opening_ready:
+      printf(", rests for ");
+      print_time(stop->opening.ready.rest_minutes);
+      printf(", opens at ");
+      print_time(stop->opening.ready.minute);
+      break;
+    case crate_Opening_room_outside_limits:
+      printf(", stays shut: the room is outside the lender's limits");
+      break;
+    case crate_Opening_near_dew_point:
+      printf(", stays shut: after a week the panel would be near or below the dew point");
+      break;
+    case crate_Opening_unsettled:
+      printf(", stays shut: after a week the panel wouldn't have reached the room's temperature");
+      break;
+  }
+  puts(stop->is_wet_at_opening ? ". Warning: the panel will be wet." : ".");
+}
+
+// Prints a chart, the breaches and the rest for one journey. Returns false if there's no forecast.
+static bool forecast(const crate_Packing *packing, uint32_t apron_minutes) {
+  crate_Leg wait = apron;
+  wait.minutes = apron_minutes;
+
+  // The last leg is the rest, in the room where the crate will be opened.
+  crate_Leg legs[] = {truck, flight, wait, van, {.minutes = 36 * HOUR, .climate = gallery}};
+  const char *const leg_names[] = {"truck", "flight", "apron", "van", "gallery"};
+
+  // With the try_ form, a value that's out of range stops the call and not the program.
+  crate_Heap heap = {.limit = 256 << 20};
+  crate_ForecastOrProblem result;
+  crate_LegSlice journey = {.data = legs, .size = COUNT(legs)};
+  if (crate_try_forecast(&heap, packing, &packed_in, journey, &limits, &result) != crate_RETURNED) {
+    fprintf(stderr, "The forecast stopped: %s\n", crate_stopped());
+    return false;
+  }
+  if (result.kind == crate_ForecastOrProblem_failed) {
+    fprintf(stderr, "The journey was refused, with crate_Problem %d.\n", result.failed.kind);
+    crate_free_heap(&heap);
+    return false;
+  }
+
+  print_chart(result.ok.readings, leg_names);
+  putchar('\n');
+  for (size_t at = 0; at < result.ok.breaches.size; at++) {
+    print_breach(&result.ok.breaches.data[at], leg_names);
+  }
+  print_advice(result.ok.opening);
+  crate_free_heap(&heap);  // This frees the forecast too.
+  return true;
+}
+
+// Prints the breaches and the stops of a whole loan. Returns false if there's no plan.
+static bool plan_tour(const crate_Packing *packing) {
+  crate_Climate customs = {.celsius = 18, .humidity_percent = 52, .pressure_hpa = 1020};
+  crate_Climate summer = {.celsius = 40, .humidity_percent = 60, .pressure_hpa = 1013};
+  crate_TourLeg legs[] = {
+    {.kind = crate_TourLeg_ordinary, .ordinary = truck},
+    {.kind = crate_TourLeg_ordinary, .ordinary = flight},
+    {.kind = crate_TourLeg_ordinary, .ordinary = apron},
+    {.kind = crate_TourLeg_stop, .stop = {.minutes = 30, .climate = customs}},
+    {.kind = crate_TourLeg_ordinary, .ordinary = van},
+    {.kind = crate_TourLeg_stop,
+     .stop = {.minutes = 48 * HOUR, .climate = gallery, .least_rest_minutes = 24 * HOUR}},
+    {.kind = crate_TourLeg_ordinary,
+     .ordinary = {.minutes = 4 * HOUR, .climate = summer, .wind_m_per_s = 3}},
+    {.kind = crate_TourLeg_stop, .stop = {.minutes = HOUR, .climate = packed_in}},
+  };
+  const char *const leg_names[] = {
+    "truck", "flight", "apron", "customs", "van", "gallery", "summer-apron", "home",
+  };
+
+  crate_Heap heap = {.limit = 256 << 20};
+  crate_TourPlanOrProblem result;
+  crate_TourLegSlice tour = {.data = legs, .size = COUNT(legs)};
+  if (crate_try_plan_tour(&heap, packing, &packed_in, tour, &limits, &result) != crate_RETURNED) {
+    fprintf(stderr, "The plan stopped: %s\n", crate_stopped());
+    return false;
+  }
+  if (result.kind == crate_TourPlanOrProblem_failed) {
+    fprintf(stderr, "The tour was refused, with crate_Problem %d.\n", result.failed.kind);
+    crate_free_heap(&heap);
+    return false;
+  }
+
+  for (size_t at = 0; at < result.ok.breaches.size; at++) {
+    print_breach(&result.ok.breaches.data[at], leg_names);
+  }
+  putchar('\n');
+  for (size_t at = 0; at < result.ok.stops.size; at++) {
+    print_stop(&result.ok.stops.data[at], leg_names);
+  }
+  crate_free_heap(&heap);
+  return true;
+}
+
 // Returns the minutes in a number of hours, or 0 if the text isn't one that a leg could last.
 static uint32_t parse_hours(const char *text) {
   char *end;
@@ -98,9 +217,10 @@ static uint32_t parse_hours(const char *text) {
 }
 
 int main(int argc, char **argv) {
-  uint32_t apron_minutes = argc > 1 ? parse_hours(argv[1]) : 4 * HOUR;
+  bool is_tour = argc > 1 && strcmp(argv[1], "tour") == 0;
+  uint32_t apron_minutes = argc > 1 && !is_tour ? parse_hours(argv[1]) : apron.minutes;
   if (argc > 2 || apron_minutes == 0) {
-    fputs("Usage: courier [HOURS_ON_THE_APRON]\n", stderr);
+    fputs("Usage: courier [HOURS_ON_THE_APRON | tour]\n", stderr);
     return 2;
   }
 
@@ -127,42 +247,12 @@ int main(int argc, char **argv) {
               .wood = oak, .swelling_ratio = 0.2, .paint_air_meters = 2},
   };
 
-  crate_Climate packed_in = {.celsius = 20, .humidity_percent = 50, .pressure_hpa = 1010};
-  const char *const leg_names[] = {"truck", "flight", "apron", "van", "gallery"};
-  crate_Leg legs[] = {
-    {.minutes = 4 * HOUR, .climate = {.celsius = 19, .humidity_percent = 40, .pressure_hpa = 1010}},
-    {.minutes = 8 * HOUR, .climate = {.celsius = 15, .humidity_percent = 10, .pressure_hpa = 760}},
-    {.minutes = apron_minutes, .wind_m_per_s = 6,
-     .climate = {.celsius = -15, .humidity_percent = 75, .pressure_hpa = 1020}},
-    {.minutes = 2 * HOUR, .climate = {.celsius = 18, .humidity_percent = 30, .pressure_hpa = 1020}},
-    // The last leg is the rest, in the room where the crate will be opened.
-    {.minutes = 36 * HOUR, .climate = {.celsius = 21, .humidity_percent = 50, .pressure_hpa = 1020}},
-  };
-
-  // With the try_ form, a value that's out of range stops the call and not the program.
-  crate_Heap heap = {.limit = 256 << 20};
-  crate_ForecastOrProblem result;
-  crate_LegSlice journey = {.data = legs, .size = COUNT(legs)};
-  if (crate_try_forecast(&heap, &packing, &packed_in, journey, &limits, &result) != crate_RETURNED) {
-    fprintf(stderr, "The forecast stopped: %s\n", crate_stopped());
-    return 1;
-  }
-  if (result.kind == crate_ForecastOrProblem_failed) {
-    fprintf(stderr, "The journey was refused, with crate_Problem %d.\n", result.failed.kind);
-    crate_free_heap(&heap);
-    return 1;
-  }
-
-  print_chart(result.ok.readings, leg_names);
-  putchar('\n');
-  for (size_t at = 0; at < result.ok.breaches.size; at++) {
-    print_breach(&result.ok.breaches.data[at], leg_names);
-  }
-  print_advice(result.ok.opening);
-  crate_free_heap(&heap);  // This frees the forecast too.
+  bool is_done = is_tour ? plan_tour(&packing) : forecast(&packing, apron_minutes);
+  if (!is_done) return 1;
 
   if (fflush(stdout) != 0 || ferror(stdout)) {
     perror("The report couldn't be written");
     return 1;
   }
+  return 0;
 }

@@ -1,0 +1,20 @@
+// Prints the demo's line for each kind of stop that its own tour doesn't have.
+#define main courier_main
+#include "courier.c"
+#undef main
+
+int main(void) {
+  const char *const leg_names[] = {"truck", "customs"};
+  crate_Opening openings[] = {
+    {.kind = crate_Opening_ready, .ready = {.minute = 1538, .rest_minutes = 203}},
+    {.kind = crate_Opening_room_outside_limits},
+    {.kind = crate_Opening_near_dew_point},
+    {.kind = crate_Opening_unsettled},
+  };
+  for (size_t at = 0; at < COUNT(openings); at++) {
+    crate_StopAdvice stop = {
+      .leg = 1, .arrival_minute = 1335, .opening = openings[at], .is_wet_at_opening = at == 0,
+    };
+    print_stop(&stop, leg_names);
+  }
+}
