@@ -3,12 +3,14 @@
 // A rest depends only on the panel's temperatures, so only heat is followed here. Looking ahead
 // then can't move any water, or flood the crate in a minute that it never spends.
 
+part proofs/tour
+
 import ./air { Climate }
 import ./breaches { Limits }
-import ./heat { Exposure }
-import ./journey { Leg, Minutes, Reading }
+import ./heat { Exposure, after_legs, after_minutes, extremes_of }
+import ./journey { Extremes, Leg, Minutes, Reading }
 import ./mesh { Mesh, ends_with_panel }
-import ./opening { Opening, OpeningTime }
+import ./opening { Opening, OpeningTime, has_true_reason, is_acceptable }
 
 // How long after its arrival a crate has to stay fit to open, which is a week.
 const look_ahead_minutes = 10_080
@@ -55,9 +57,43 @@ pub data Schedule {
   stops: List<StopAdvice> = [],
 }
 
+// Returns the panel's extremes if the crate came with these temperatures, and was left shut.
+spec fn Stop.panel_after(self, minutes: Int, mesh: Mesh, celsius: [F64]) -> Extremes {
+  extremes_of(mesh, after_minutes(mesh, celsius, Exposure { celsius: @climate.celsius }, minutes))
+}
+
+// Says that the rest is the fewest minutes, no fewer than the least, from which opening stays
+// acceptable until 10,080 minutes after arrival. Or else there's no such rest, for the given
+// reason.
+spec fn Stop.is_best(
+  self,
+  advice: Opening,
+  arrival: Int,
+  mesh: Mesh,
+  celsius: [F64],
+  limits: Limits,
+) -> Bool {
+  opaque
+
+  if advice is :ready(time) {
+    rest = time.rest_minutes
+    @least_rest_minutes <= rest <= 10_080
+      and time.minute == arrival + rest
+      and (every later in rest..=10_080 {
+        is_acceptable(@panel_after(later, mesh, celsius), @climate, limits)
+      })
+      and (rest == @least_rest_minutes
+        or not is_acceptable(@panel_after(rest - 1, mesh, celsius), @climate, limits))
+  } else {
+    has_true_reason(advice, @panel_after(10_080, mesh, celsius), @climate, limits)
+  }
+}
+
 // `celsius` has each cell's temperature as the crate arrives.
 fn Stop.advise(self, arrival: Size, mesh: Mesh, celsius: [F64], limits: Limits) -> Opening {
   proved require ends_with_panel(mesh.cells) and celsius.size == mesh.cells.size
+  claim @is_best(result, arrival, mesh, celsius, limits)
+  claim if result is :ready(time) { time.rest_minutes <= 10_080 }
 
   outlook = heat.outlook(mesh, celsius, Exposure { celsius: @climate.celsius }, look_ahead_minutes)
   advice = opening.advise(outlook, @least_rest_minutes, @climate, limits)
@@ -67,7 +103,26 @@ fn Stop.advise(self, arrival: Size, mesh: Mesh, celsius: [F64], limits: Limits) 
   :ready(OpeningTime { minute: arrival + time.minute, rest_minutes: time.minute })
 }
 
+// Returns a stop as the shipper would write it out for `forecast`.
+spec fn Stop.written_out(self, advice: Opening) -> [Leg] {
+  claim 1 <= result.size <= 2
+
+  if advice is :ready(time) {
+    opened = Leg { minutes: @minutes, climate: @climate, wind_m_per_s: 0.0, is_open: true }
+    if 1 <= time.rest_minutes <= 10_080 {
+      [Leg { ..opened, minutes: u32(time.rest_minutes), is_open: false }, opened]
+    } else {
+      [opened]
+    }
+  } else {
+    [Leg { minutes: @minutes, climate: @climate, wind_m_per_s: 0.0, is_open: false }]
+  }
+}
+
 fn Stop.legs(self, advice: Opening) -> List<Leg> {
+  proved require if advice is :ready(time) { time.rest_minutes <= 10_080 }
+  claim identical(result, @written_out(advice))
+
   stay = Leg { minutes: @minutes, climate: @climate }
   :ready(time) = advice else return [stay]
   opened = Leg { ..stay, is_open: true }
@@ -82,12 +137,90 @@ pub fn check_memory(itinerary: [TourLeg]) {
   readings.reserve(itinerary.sum(tour_leg => tour_leg.given_minutes()))
 }
 
+spec fn stops_before(itinerary: [TourLeg], end: Int) -> Int {
+  claim result >= 0
+
+  if not (0 < end <= itinerary.size) { return 0 }
+  stops_before(itinerary, end - 1) + if itinerary[end - 1] is :stop(_) { 1 } else { 0 }
+}
+
+// Returns the ordinary legs that one leg of the itinerary comes to, if the advice is followed.
+spec fn parts_of(itinerary: [TourLeg], stops: [StopAdvice], index: Int) -> [Leg] {
+  require 0 <= index < itinerary.size
+  claim result.size >= 1
+
+  match itinerary[index] {
+    :ordinary(leg) => [leg]
+    :stop(stop) =>
+      stop.written_out(stops.get(stops_before(itinerary, index))?.opening else :unsettled)
+  }
+}
+
+// Returns those for all of the itinerary's legs before `end`.
+pub spec fn written_out(itinerary: [TourLeg], stops: [StopAdvice], end: Int) -> [Leg] {
+  if not (0 < end <= itinerary.size) { return [] }
+  written_out(itinerary, stops, end - 1) + parts_of(itinerary, stops, end - 1)
+}
+
+// Returns the minute at which a leg of the itinerary starts.
+pub spec fn arrival_at(itinerary: [TourLeg], stops: [StopAdvice], index: Int) -> Int {
+  written_out(itinerary, stops, index).sum(leg => Int(leg.minutes))
+}
+
+// Says that the stops before `end` have advice in order, and that each one's is the best for the
+// crate as the legs before it left it.
+pub spec fn is_advised(
+  itinerary: [TourLeg],
+  stops: [StopAdvice],
+  end: Int,
+  mesh: Mesh,
+  packed_in: Climate,
+  limits: Limits,
+) -> Bool {
+  0 <= end <= itinerary.size
+    and stops.size == stops_before(itinerary, end)
+    and every nth, advice in stops {
+      before = written_out(itinerary, stops, advice.leg)
+      celsius = after_legs(mesh, heat.as_packed(mesh, packed_in), before)
+      advice.leg < end
+        and stops_before(itinerary, advice.leg) == nth
+        and advice.arrival_minute == arrival_at(itinerary, stops, advice.leg)
+        and itinerary[advice.leg] is :stop(stop)
+        and stop.is_best(advice.opening, advice.arrival_minute, mesh, celsius, limits)
+    }
+}
+
+// Says that each written leg's source is the leg of the itinerary that it's a part of.
+pub spec fn are_sources(
+  sources: [Size],
+  itinerary: [TourLeg],
+  stops: [StopAdvice],
+  end: Int,
+) -> Bool {
+  sources.size == written_out(itinerary, stops, end).size and every at, index in sources {
+    index < end
+      and written_out(itinerary, stops, index).size <= at
+      and at < written_out(itinerary, stops, index + 1).size
+  }
+}
+
 pub fn schedule(mesh: Mesh, packed_in: Climate, itinerary: [TourLeg], limits: Limits) -> Schedule {
   proved require ends_with_panel(mesh.cells)
+  claim is_advised(itinerary, result.stops, itinerary.size, mesh, packed_in, limits)
+  claim identical(result.legs, written_out(itinerary, result.stops, itinerary.size))
+  claim are_sources(result.sources, itinerary, result.stops, itinerary.size)
 
   var plan = Schedule {}, minute = 0
   var celsius = List.filled(mesh.cells.size, F64(packed_in.celsius))
   for index, tour_leg in itinerary {
+    invariant identical(plan.legs, written_out(itinerary, plan.stops, index))
+    invariant minute == plan.legs.sum(leg => Int(leg.minutes))
+    invariant celsius.size == mesh.cells.size
+    invariant identical(celsius, after_legs(mesh, heat.as_packed(mesh, packed_in), plan.legs))
+    invariant is_advised(itinerary, plan.stops, index, mesh, packed_in, limits)
+    invariant are_sources(plan.sources, itinerary, plan.stops, index)
+
+    spec earlier = plan.stops
     legs: List<Leg> = match tour_leg {
       :ordinary(leg) => [leg]
       :stop(stop) => {
@@ -97,6 +230,10 @@ pub fn schedule(mesh: Mesh, packed_in: Climate, itinerary: [TourLeg], limits: Li
       }
     }
 
+    proof same_so_far(itinerary, earlier, plan.stops, index)
+    prove identical(legs, parts_of(itinerary, plan.stops, index))
+    prove is_advised(itinerary, plan.stops, index + 1, mesh, packed_in, limits)
+    proof heat.legs_add_up(mesh, heat.as_packed(mesh, packed_in), plan.legs, legs)
     celsius = heat.follow(mesh, celsius, legs)
     minute += legs.sum(leg => Int(leg.minutes))
     plan.sources.grow_by(legs.size, index)

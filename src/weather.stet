@@ -89,7 +89,7 @@ pub spec fn celsius_at(
   decreases (index, minute)
 
   if minute <= 0 or not (0 <= index < legs.size) {
-    mesh.cells.map(_ => F64(packed_in.celsius))
+    heat.as_packed(mesh, packed_in)
   } else if index > 0 and minute <= start_of(legs, index) {
     celsius_at(mesh, packed_in, legs, index - 1, minute)
   } else {
