@@ -9,7 +9,7 @@ import ./src/ledger { Flooded }
 import ./src/mesh { Mesh }
 import ./src/opening { Opening, is_earliest }
 import ./src/packing { Packing }
-import ./src/tour { StopAdvice, TourLeg }
+import ./src/tour { StopAdvice, TourLeg, written_out }
 import ./src/vapor
 import ./src/weather
 
@@ -82,6 +82,11 @@ export fn forecast(packing: Packing, packed_in: Climate, legs: [Leg], limits: Li
   claim if succeeds { result.readings.size == 1 + start_of(legs, legs.size) }
   claim if succeeds {
     every minute, reading in result.readings { is_during(legs, reading.leg, minute) }
+  }
+
+  // A tour's readings come from `travel` too, which is what makes its plan a real journey.
+  claim if succeeds {
+    identical(result.readings, weather.travel(Mesh(packing), packed_in, legs))
   }
 
   // A reading's coldest and warmest are those of all the panel's slices at that minute.
@@ -207,13 +212,99 @@ export fn plan_tour(
   itinerary: [TourLeg],
   limits: Limits,
 ) -> TourPlan fails Problem {
+  // A tour is refused only for a problem that it has, and never for ending open.
+  claim (fails and not fails :flooded)
+    == (itinerary.is_empty()
+      or packing.find_overfull() is not none
+      or not vapor.is_within_size_limits(Mesh(packing)))
+
+  claim never fails :last_leg_open
+  claim if fails :no_legs { itinerary.is_empty() }
+  claim if fails :overfull(index) {
+    index < packing.cases.size and not packing.has_room(index, :strict)
+  }
+
+  claim if fails :too_large { not vapor.is_within_size_limits(Mesh(packing)) }
+  claim if succeeds {
+    every index in 0..packing.cases.size { packing.has_room(index, :lenient) }
+  }
+
+  // Each stop has its advice, which is the best for the crate as everything before it left it.
+  claim if succeeds {
+    tour.is_advised(itinerary, result.stops, itinerary.size, Mesh(packing), packed_in, limits)
+  }
+
+  // The tour's own readings bear the advice out.
+  claim if succeeds {
+    every advice in result.stops {
+      tour.opens_on_time(advice, result.readings, itinerary, limits)
+    }
+  }
+
+  // No stop opens the crate while any part of the panel is colder than that room's dew point.
+  claim if succeeds {
+    legs = written_out(itinerary, result.stops, itinerary.size)
+    every advice in result.stops {
+      tour.opens_above_dew(advice, itinerary, legs, Mesh(packing), packed_in)
+    }
+  }
+
+  // A wet panel is never opened without a warning, and a dry one gets none.
+  claim if succeeds {
+    every advice in result.stops {
+      advice.is_wet_at_opening
+        == (advice.opening is :ready(time)
+          and result.readings[time.minute].water.condensed_on_panel > 0)
+    }
+  }
+
+  // The plan is a real journey: `forecast` gets its readings from `travel` too.
+  claim if succeeds {
+    legs = written_out(itinerary, result.stops, itinerary.size)
+    tour.is_same_but_for_legs(result.readings, weather.travel(Mesh(packing), packed_in, legs))
+  }
+
+  claim if succeeds { tour.is_numbered(result.readings, itinerary, result.stops) }
+
+  // Water enters or leaves only through leaks or opening.
+  claim if succeeds {
+    tour.is_water_kept(result.readings, itinerary, result.stops, packing.cases[0].seal)
+  }
+
+  claim if succeeds { weather.is_water_accounted_for(result.readings) }
+
+  // The breaches cover the minutes that are outside a limit, and no others.
+  claim if succeeds {
+    every breach in result.breaches { is_true_breach(breach, result.readings, limits) }
+  }
+
+  claim if succeeds {
+    every minute, reading in result.readings {
+      every kind: BreachKind {
+        if is_outside(kind, reading, limits) { is_reported(result.breaches, kind, minute) }
+      }
+    }
+  }
+
+  // Each breach is listed once, in order, with its worst moment.
+  claim if succeeds { breaches.is_in_order(result.breaches) }
+  claim if succeeds {
+    every breach in result.breaches { breaches.has_its_worst(breach, result.readings, limits) }
+  }
+
+  // Each breach names just the legs of the itinerary during which it occurred.
+  claim if succeeds {
+    every breach in result.breaches { tour.names_its_legs(breach, itinerary, result.stops) }
+  }
+
   if itinerary.is_empty() { fail :no_legs }
 
   mesh = checked_mesh(packing)
   tour.check_memory(itinerary)
   plan = tour.schedule(mesh, packed_in, itinerary, limits)
   var readings = weather.travel(mesh, packed_in, plan.legs) catch Flooded(_) { fail :flooded }
-  for edit reading in readings { reading.leg = plan.sources[reading.leg] }
+  spec real = readings
+  plan.renumber(edit readings)
 
   stops = plan.stops.map(stop => StopAdvice {
     ..stop,
@@ -221,7 +312,32 @@ export fn plan_tour(
       and readings[time.minute].water.condensed_on_panel > 0,
   })
 
-  TourPlan { breaches: breaches.find(readings, limits), readings, stops }
+  proof tour.wetness_is_ignored(plan, stops, itinerary, mesh, packed_in, limits)
+  proof tour.renumbering_is_right(
+    readings,
+    real,
+    plan.sources,
+    itinerary,
+    stops,
+    packing.cases[0].seal,
+    mesh,
+    packed_in,
+    limits,
+  )
+
+  prove every nth, advice in stops {
+    tour.opens_on_time(advice, real, itinerary, limits)
+      and tour.opens_above_dew(advice, itinerary, plan.legs, mesh, packed_in)
+  } by {
+    tour.rest_is_as_foreseen(nth, real, itinerary, stops, mesh, packed_in, limits)
+  }
+
+  found = breaches.find(readings, limits)
+  prove every breach in found { tour.names_its_legs(breach, itinerary, stops) } by {
+    tour.legs_between(breach, itinerary, stops)
+  }
+
+  TourPlan { readings, breaches: found, stops }
 }
 
 fn checked_mesh(packing: Packing) -> Mesh fails Problem {

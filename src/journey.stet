@@ -34,7 +34,7 @@ pub spec fn is_during(legs: [Leg], index: Int, minute: Int) -> Bool {
   overlaps(legs, index, minute, minute)
 }
 
-proof fn starts_rise(legs: [Leg], earlier: Int, later: Int) {
+pub proof fn starts_rise(legs: [Leg], earlier: Int, later: Int) {
   require 0 <= earlier <= later <= legs.size
   claim start_of(legs, earlier) + (later - earlier) <= start_of(legs, later)
 

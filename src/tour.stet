@@ -5,12 +5,14 @@
 
 part proofs/tour
 
-import ./air { Climate }
-import ./breaches { Limits }
-import ./heat { Exposure, after_legs, after_minutes, extremes_of }
-import ./journey { Extremes, Leg, Minutes, Reading }
+import ./air { Climate, published_dew_point }
+import ./breaches { Breach, Limits }
+import ./heat { Exposure, after_legs, after_minutes, extremes_of, has_extremes }
+import ./journey { Extremes, Leg, Minutes, Reading, is_during, start_of }
 import ./mesh { Mesh, ends_with_panel }
 import ./opening { Opening, OpeningTime, has_true_reason, is_acceptable }
+import ./packing { Seal }
+import ./weather
 
 // How long after its arrival a crate has to stay fit to open, which is a week.
 const look_ahead_minutes = 10_080
@@ -89,15 +91,31 @@ spec fn Stop.is_best(
   }
 }
 
+// Says that when the rest ends, each slice of the panel is above the room's dew point, even if
+// that's 0.04 °C above the formula's.
+spec fn Stop.opens_dry(self, advice: Opening, mesh: Mesh, celsius: [F64]) -> Bool {
+  opaque
+
+  if advice is :ready(time) {
+    rested = after_minutes(mesh, celsius, Exposure { celsius: @climate.celsius }, time.rest_minutes)
+    weather.is_panel_above(published_dew_point(@climate) + 0.04, mesh, rested)
+  } else {
+    true
+  }
+}
+
 // `celsius` has each cell's temperature as the crate arrives.
 fn Stop.advise(self, arrival: Size, mesh: Mesh, celsius: [F64], limits: Limits) -> Opening {
   proved require ends_with_panel(mesh.cells) and celsius.size == mesh.cells.size
-  claim @is_best(result, arrival, mesh, celsius, limits)
+  claim @is_best(result, arrival, mesh, celsius, limits) and @opens_dry(result, mesh, celsius)
   claim if result is :ready(time) { time.rest_minutes <= 10_080 }
 
   outlook = heat.outlook(mesh, celsius, Exposure { celsius: @climate.celsius }, look_ahead_minutes)
   advice = opening.advise(outlook, @least_rest_minutes, @climate, limits)
   :ready(time) = advice else return advice
+  spec rested = after_minutes(mesh, celsius, Exposure { celsius: @climate.celsius }, time.minute)
+  prove has_extremes(outlook[time.minute], mesh, rested) by { unfold extremes_of(mesh, rested) }
+  proof weather.slices_are_clear(published_dew_point(@climate), outlook[time.minute], mesh, rested)
 
   // The outlook's minutes count from the arrival.
   :ready(OpeningTime { minute: arrival + time.minute, rest_minutes: time.minute })
@@ -187,6 +205,7 @@ pub spec fn is_advised(
         and advice.arrival_minute == arrival_at(itinerary, stops, advice.leg)
         and itinerary[advice.leg] is :stop(stop)
         and stop.is_best(advice.opening, advice.arrival_minute, mesh, celsius, limits)
+        and stop.opens_dry(advice.opening, mesh, celsius)
     }
 }
 
@@ -201,6 +220,110 @@ pub spec fn are_sources(
     index < end
       and written_out(itinerary, stops, index).size <= at
       and at < written_out(itinerary, stops, index + 1).size
+  }
+}
+
+// Says that a leg of the itinerary includes the end of any minute from `first` to `last`. The
+// moment of packing belongs to the first leg.
+pub spec fn overlaps(
+  itinerary: [TourLeg],
+  stops: [StopAdvice],
+  index: Int,
+  first: Int,
+  last: Int,
+) -> Bool {
+  0 <= index < itinerary.size
+    and (arrival_at(itinerary, stops, index) < last or index == 0)
+    and first <= arrival_at(itinerary, stops, index + 1)
+}
+
+pub spec fn names_its_legs(breach: Breach, itinerary: [TourLeg], stops: [StopAdvice]) -> Bool {
+  breach.first_leg <= breach.last_leg < itinerary.size and every index in 0..itinerary.size {
+    (breach.first_leg <= index <= breach.last_leg)
+      == overlaps(itinerary, stops, index, breach.first_minute, breach.last_minute)
+  }
+}
+
+// Says that there's a reading for every minute, which knows its leg of the itinerary.
+pub spec fn is_numbered(readings: [Reading], itinerary: [TourLeg], stops: [StopAdvice]) -> Bool {
+  readings.size == 1 + arrival_at(itinerary, stops, itinerary.size)
+    and every minute, reading in readings {
+      overlaps(itinerary, stops, reading.leg, minute, minute)
+    }
+}
+
+pub spec fn is_same_but_for_legs(readings: [Reading], real: [Reading]) -> Bool {
+  readings.size == real.size and every minute, reading in readings {
+    identical(reading, Reading { ..real[minute], leg: reading.leg })
+  }
+}
+
+// Says that a minute of this leg is spent open, which at a stop is only after the advised minute.
+spec fn is_open_at(itinerary: [TourLeg], stops: [StopAdvice], index: Int, minute: Int) -> Bool {
+  require 0 <= index < itinerary.size
+
+  match itinerary[index] {
+    :ordinary(leg) => leg.is_open
+    :stop(_) => stops.get(stops_before(itinerary, index)) is some(advice)
+      and advice.opening is :ready(time)
+      and time.minute < minute
+  }
+}
+
+// As `weather.is_water_kept`, but by the shipper's own itinerary and the advice that's given.
+pub spec fn is_water_kept(
+  readings: [Reading],
+  itinerary: [TourLeg],
+  stops: [StopAdvice],
+  outer_seal: Seal,
+) -> Bool {
+  every minute in 1..readings.size {
+    (before, after) = (readings[minute - 1], readings[minute])
+    after.leg < itinerary.size
+      and weather.is_fair_change(
+        before.water,
+        after.water,
+        is_open_at(itinerary, stops, after.leg, minute),
+        outer_seal,
+      )
+  }
+}
+
+// Says that by the tour's own readings, a stop's opening is acceptable, and that a minute sooner
+// would be unacceptable or would cut the least rest short.
+pub spec fn opens_on_time(
+  advice: StopAdvice,
+  readings: [Reading],
+  itinerary: [TourLeg],
+  limits: Limits,
+) -> Bool {
+  :ready(time) = advice.opening else return true
+  itinerary.get(advice.leg) is some(:stop(stop))
+    and time.minute < readings.size
+    and is_acceptable(readings[time.minute].extremes(), stop.climate, limits)
+    and (time.rest_minutes == stop.least_rest_minutes
+      or (time.minute > 0
+        and not is_acceptable(readings[time.minute - 1].extremes(), stop.climate, limits)))
+}
+
+// Says that on the journey through `legs`, each slice of the panel is over 0.04 °C above the room's
+// dew point at a stop's opening minute.
+pub spec fn opens_above_dew(
+  advice: StopAdvice,
+  itinerary: [TourLeg],
+  legs: [Leg],
+  mesh: Mesh,
+  packed_in: Climate,
+) -> Bool {
+  :ready(time) = advice.opening else return true
+  itinerary.get(advice.leg) is some(:stop(stop)) and every at in 0..legs.size {
+    if is_during(legs, at, time.minute) {
+      weather.is_panel_above(
+        published_dew_point(stop.climate) + 0.04,
+        mesh,
+        weather.celsius_at(mesh, packed_in, legs, at, time.minute),
+      )
+    }
   }
 }
 
@@ -241,4 +364,14 @@ pub fn schedule(mesh: Mesh, packed_in: Climate, itinerary: [TourLeg], limits: Li
   }
 
   plan
+}
+
+// Numbers the readings of the written legs as the itinerary does.
+pub fn Schedule.renumber(self, edit readings: List<Reading>) {
+  claim is_same_but_for_legs(readings, old readings)
+  claim every minute, reading in readings {
+    @sources.get((old readings)[minute].leg) == reading.leg
+  }
+
+  for edit reading in readings { reading.leg = @sources[reading.leg] }
 }

@@ -4,7 +4,7 @@ part proofs/weather
 
 import ./air { Climate }
 import ./breathing { Lungs }
-import ./heat { Exposure, after_minute, has_extremes }
+import ./heat { Exposure, after_legs, after_minute, after_minutes, extremes_of, has_extremes }
 import ./journey { Extremes, Leg, Reading, Water, climate_places, is_during, start_of }
 import ./ledger { Ledger, Nanograms, Route }
 import ./mesh { Mesh, Part, ends_with_panel }
@@ -169,6 +169,7 @@ fn Weather.reading(self, leg: Size) -> Reading {
   proved require ends_with_panel(@mesh.cells) and @celsius.size == @mesh.cells.size
   claim result.leg == leg and @has_water(result.water) and is_possible(result.water)
   claim has_extremes(result.extremes(), @mesh, @celsius)
+  claim identical(result.extremes(), extremes_of(@mesh, @celsius))
 
   panel = heat.extremes(@mesh, @celsius)
   humidity = @humidity(@mesh.inner_air())
@@ -194,17 +195,22 @@ pub spec fn is_water_kept(readings: [Reading], legs: [Leg], outer_seal: Seal) ->
   every minute in 1..readings.size {
     leg = readings[minute].leg
     leg < legs.size
-      and is_fair_change(readings[minute - 1].water, readings[minute].water, legs[leg], outer_seal)
+      and is_fair_change(
+        readings[minute - 1].water,
+        readings[minute].water,
+        legs[leg].is_open,
+        outer_seal,
+      )
   }
 }
 
-spec fn is_fair_change(before: Water, after: Water, leg: Leg, outer_seal: Seal) -> Bool {
+pub spec fn is_fair_change(before: Water, after: Water, is_open: Bool, outer_seal: Seal) -> Bool {
   leaked = after.through_leaks - before.through_leaks
   let_in = after.through_opening - before.through_opening
   can_leak = outer_seal.air_changes_per_day != 0.0 or outer_seal.liters_per_hour_per_hpa != 0.0
   after.total == before.total + leaked + let_in
-    and (let_in == 0 or leg.is_open)
-    and (leaked == 0 or (can_leak and not leg.is_open))
+    and (let_in == 0 or is_open)
+    and (leaked == 0 or (can_leak and not is_open))
 }
 
 // Says that the water is always what was packed, plus what has come in by the two routes.
@@ -224,7 +230,9 @@ pub spec fn follows_the_panel(
   legs: [Leg],
 ) -> Bool {
   every minute, reading in readings {
-    has_extremes(reading.extremes(), mesh, celsius_at(mesh, packed_in, legs, reading.leg, minute))
+    celsius = celsius_at(mesh, packed_in, legs, reading.leg, minute)
+    has_extremes(reading.extremes(), mesh, celsius)
+      and identical(reading.extremes(), extremes_of(mesh, celsius))
   }
 }
 

@@ -12,3 +12,233 @@ proof fn same_so_far(itinerary: [TourLeg], a: [StopAdvice], b: [StopAdvice], end
 
   if end > 0 { same_so_far(itinerary, a, b, end - 1) }
 }
+
+proof fn only_grows(itinerary: [TourLeg], stops: [StopAdvice], earlier: Int, later: Int) {
+  require 0 <= earlier <= later <= itinerary.size
+
+  spec first = written_out(itinerary, stops, earlier)
+  spec all = written_out(itinerary, stops, later)
+  claim first.size + (later - earlier) <= all.size and identical(first, all[..first.size])
+  claim stops_before(itinerary, earlier) <= stops_before(itinerary, later)
+  claim arrival_at(itinerary, stops, earlier) + (later - earlier)
+    <= arrival_at(itinerary, stops, later)
+
+  if earlier < later { only_grows(itinerary, stops, earlier, later - 1) }
+}
+
+// A leg of the itinerary has its parts in the whole tour, from its arrival to the next one's.
+proof fn is_placed(itinerary: [TourLeg], stops: [StopAdvice], index: Int) {
+  require 0 <= index < itinerary.size
+
+  spec legs = written_out(itinerary, stops, itinerary.size)
+  spec first = written_out(itinerary, stops, index).size
+  spec next = written_out(itinerary, stops, index + 1).size
+  claim index <= first < next <= legs.size
+  claim identical(legs[..first], written_out(itinerary, stops, index))
+  claim identical(legs[first..next], parts_of(itinerary, stops, index))
+  claim start_of(legs, first) == arrival_at(itinerary, stops, index)
+  claim start_of(legs, next) == arrival_at(itinerary, stops, index + 1)
+
+  only_grows(itinerary, stops, 0, index)
+  only_grows(itinerary, stops, index, itinerary.size)
+  only_grows(itinerary, stops, index + 1, itinerary.size)
+}
+
+// Each stop has its own advice.
+proof fn has_advice(
+  itinerary: [TourLeg],
+  stops: [StopAdvice],
+  index: Int,
+  mesh: Mesh,
+  packed_in: Climate,
+  limits: Limits,
+) {
+  require is_advised(itinerary, stops, itinerary.size, mesh, packed_in, limits)
+  require 0 <= index < itinerary.size, itinerary[index] is :stop(_)
+
+  spec nth = stops_before(itinerary, index)
+  claim nth < stops.size and stops[nth].leg == index
+  claim if stops[nth].opening is :ready(time) {
+    time.rest_minutes <= 10_080
+      and time.minute == arrival_at(itinerary, stops, index) + time.rest_minutes
+  }
+
+  only_grows(itinerary, stops, index + 1, itinerary.size)
+  other = stops[nth].leg
+  if other < index { only_grows(itinerary, stops, other + 1, index) }
+  if other > index { only_grows(itinerary, stops, index + 1, other) }
+}
+
+// A minute of a written leg is in the leg that it's a part of, and is open just when that is.
+proof fn is_in_source(
+  itinerary: [TourLeg],
+  stops: [StopAdvice],
+  index: Int,
+  at: Int,
+  minute: Int,
+  mesh: Mesh,
+  packed_in: Climate,
+  limits: Limits,
+) {
+  spec legs = written_out(itinerary, stops, itinerary.size)
+
+  require is_advised(itinerary, stops, itinerary.size, mesh, packed_in, limits)
+  require 0 <= index < itinerary.size, is_during(legs, at, minute)
+  require written_out(itinerary, stops, index).size <= at
+  require at < written_out(itinerary, stops, index + 1).size
+
+  claim overlaps(itinerary, stops, index, minute, minute)
+  claim if minute > 0 {
+    legs[at].is_open == is_open_at(itinerary, stops, index, minute)
+  }
+
+  is_placed(itinerary, stops, index)
+  first = written_out(itinerary, stops, index).size
+  journey.starts_rise(legs, first, at)
+  journey.starts_rise(legs, at + 1, written_out(itinerary, stops, index + 1).size)
+  prove identical(legs[at], parts_of(itinerary, stops, index)[at - first])
+  prove identical(legs[first], parts_of(itinerary, stops, index)[0])
+  if itinerary[index] is :stop(_) { has_advice(itinerary, stops, index, mesh, packed_in, limits) }
+}
+
+// What's true of a journey's readings is true of the tour's, once they're numbered by its legs.
+pub proof fn renumbering_is_right(
+  readings: [Reading],
+  real: [Reading],
+  sources: [Size],
+  itinerary: [TourLeg],
+  stops: [StopAdvice],
+  outer_seal: Seal,
+  mesh: Mesh,
+  packed_in: Climate,
+  limits: Limits,
+) {
+  spec legs = written_out(itinerary, stops, itinerary.size)
+
+  require is_advised(itinerary, stops, itinerary.size, mesh, packed_in, limits)
+  require are_sources(sources, itinerary, stops, itinerary.size)
+  require real.size == 1 + start_of(legs, legs.size), is_same_but_for_legs(readings, real)
+  require every minute, reading in real {
+    is_during(legs, reading.leg, minute) and readings[minute].leg == sources[reading.leg]
+  }
+
+  require weather.is_water_kept(real, legs, outer_seal)
+
+  claim is_numbered(readings, itinerary, stops)
+  claim is_water_kept(readings, itinerary, stops, outer_seal)
+
+  prove every minute, reading in readings {
+    overlaps(itinerary, stops, reading.leg, minute, minute)
+      and (minute == 0
+        or legs[real[minute].leg].is_open == is_open_at(itinerary, stops, reading.leg, minute))
+  } by {
+    is_in_source(itinerary, stops, reading.leg, real[minute].leg, minute, mesh, packed_in, limits)
+  }
+}
+
+// A period overlaps the legs of its two ends, those between them, and no others.
+pub proof fn legs_between(breach: Breach, itinerary: [TourLeg], stops: [StopAdvice]) {
+  spec first = breach.first_minute
+  spec last = breach.last_minute
+
+  require overlaps(itinerary, stops, breach.first_leg, first, first), first <= last
+  require overlaps(itinerary, stops, breach.last_leg, last, last)
+
+  claim names_its_legs(breach, itinerary, stops)
+
+  if breach.last_leg < breach.first_leg {
+    only_grows(itinerary, stops, breach.last_leg + 1, breach.first_leg)
+  }
+
+  prove every index in 0..itinerary.size {
+    (breach.first_leg <= index <= breach.last_leg) == overlaps(itinerary, stops, index, first, last)
+  } by {
+    if index < breach.first_leg {
+      only_grows(itinerary, stops, index + 1, breach.first_leg)
+    } else {
+      only_grows(itinerary, stops, breach.first_leg + 1, index + 1)
+    }
+
+    if index > breach.last_leg {
+      only_grows(itinerary, stops, breach.last_leg + 1, index)
+    } else {
+      only_grows(itinerary, stops, index, breach.last_leg)
+    }
+  }
+}
+
+// Noting which panels are wet changes nothing else.
+pub proof fn wetness_is_ignored(
+  plan: Schedule,
+  stops: [StopAdvice],
+  itinerary: [TourLeg],
+  mesh: Mesh,
+  packed_in: Climate,
+  limits: Limits,
+) {
+  require is_advised(itinerary, plan.stops, itinerary.size, mesh, packed_in, limits)
+  require are_sources(plan.sources, itinerary, plan.stops, itinerary.size)
+  require identical(plan.legs, written_out(itinerary, plan.stops, itinerary.size))
+  require stops.size == plan.stops.size and every nth, advice in stops {
+    advice == StopAdvice { ..plan.stops[nth], is_wet_at_opening: advice.is_wet_at_opening }
+  }
+
+  claim is_advised(itinerary, stops, itinerary.size, mesh, packed_in, limits)
+  claim are_sources(plan.sources, itinerary, stops, itinerary.size)
+  claim identical(plan.legs, written_out(itinerary, stops, itinerary.size))
+
+  same_so_far(itinerary, plan.stops, stops, itinerary.size)
+}
+
+// What was foreseen for a rest is what the readings then show.
+pub proof fn rest_is_as_foreseen(
+  nth: Int,
+  real: [Reading],
+  itinerary: [TourLeg],
+  stops: [StopAdvice],
+  mesh: Mesh,
+  packed_in: Climate,
+  limits: Limits,
+) {
+  spec legs = written_out(itinerary, stops, itinerary.size)
+
+  require is_advised(itinerary, stops, itinerary.size, mesh, packed_in, limits)
+  require 0 <= nth < stops.size, real.size == 1 + start_of(legs, legs.size)
+  require every minute, reading in real { is_during(legs, reading.leg, minute) }
+  require weather.follows_the_panel(real, mesh, packed_in, legs)
+
+  claim opens_on_time(stops[nth], real, itinerary, limits)
+  claim opens_above_dew(stops[nth], itinerary, legs, mesh, packed_in)
+
+  advice = stops[nth]
+  if advice.opening is :ready(time) and itinerary[advice.leg] is :stop(stop) {
+    is_placed(itinerary, stops, advice.leg)
+    first = written_out(itinerary, stops, advice.leg).size
+    arrived = after_legs(mesh, heat.as_packed(mesh, packed_in), legs[..first])
+    rest = time.rest_minutes
+    prove stop.is_best(advice.opening, advice.arrival_minute, mesh, arrived, limits)
+    prove stop.opens_dry(advice.opening, mesh, arrived)
+    prove rest <= 10_080 and time.minute == start_of(legs, first) + rest
+    prove identical(legs[first], stop.written_out(advice.opening)[0])
+    prove rest <= legs[first].minutes
+    prove rest == 0 or identical(Exposure(legs[first]), Exposure { celsius: stop.climate.celsius })
+    journey.starts_rise(legs, first + 1, legs.size)
+    journey.starts_rise(legs, 0, first)
+    prove every at in 0..legs.size {
+      if is_during(legs, at, time.minute) {
+        identical(
+          weather.celsius_at(mesh, packed_in, legs, at, time.minute),
+          after_minutes(mesh, arrived, Exposure { celsius: stop.climate.celsius }, rest),
+        )
+      }
+    } by {
+      weather.at_reading(mesh, packed_in, legs, first, rest, at)
+    }
+
+    prove identical(real[time.minute].extremes(), stop.panel_after(rest, mesh, arrived))
+    if rest > 0 {
+      weather.at_reading(mesh, packed_in, legs, first, rest - 1, real[time.minute - 1].leg)
+      prove identical(real[time.minute - 1].extremes(), stop.panel_after(rest - 1, mesh, arrived))
+    }
+  }
+}

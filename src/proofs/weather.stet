@@ -36,7 +36,7 @@ pub proof fn rounding_hides_no_dew(
   }
 }
 
-proof fn slices_are_clear(dew_point: F64, panel: Extremes, mesh: Mesh, celsius: [F64]) {
+pub proof fn slices_are_clear(dew_point: F64, panel: Extremes, mesh: Mesh, celsius: [F64]) {
   require -274.0 <= dew_point <= 71.0, has_extremes(panel, mesh, celsius)
   require panel.coldest_celsius > dew_point + 0.05
   claim is_panel_above(dew_point + 0.04, mesh, celsius)
@@ -46,4 +46,47 @@ proof fn slices_are_clear(dew_point: F64, panel: Extremes, mesh: Mesh, celsius: 
   } by {
     cases -300.0 <= slice <= 100.0
   }
+}
+
+// Some minutes into a leg, the crate is as the earlier legs and those minutes leave it.
+proof fn within_leg(mesh: Mesh, packed_in: Climate, legs: [Leg], index: Int, minutes: Int) {
+  require 0 <= index < legs.size, 0 <= minutes
+  decreases (index, minutes)
+
+  spec arrived = after_legs(mesh, heat.as_packed(mesh, packed_in), legs[..index])
+  claim identical(
+    celsius_at(mesh, packed_in, legs, index, start_of(legs, index) + minutes),
+    after_minutes(mesh, arrived, Exposure(legs[index]), minutes),
+  )
+
+  journey.starts_rise(legs, 0, index)
+  if minutes > 0 {
+    within_leg(mesh, packed_in, legs, index, minutes - 1)
+  } else if index > 0 {
+    within_leg(mesh, packed_in, legs, index - 1, legs[index - 1].minutes)
+  }
+}
+
+// The same, by the leg of that minute's reading, which at a leg's start is the one before it.
+pub proof fn at_reading(
+  mesh: Mesh,
+  packed_in: Climate,
+  legs: [Leg],
+  index: Int,
+  minutes: Int,
+  reading_leg: Int,
+) {
+  require 0 <= index < legs.size, 0 <= minutes <= legs[index].minutes
+  require is_during(legs, reading_leg, start_of(legs, index) + minutes)
+
+  spec arrived = after_legs(mesh, heat.as_packed(mesh, packed_in), legs[..index])
+  claim identical(
+    celsius_at(mesh, packed_in, legs, reading_leg, start_of(legs, index) + minutes),
+    after_minutes(mesh, arrived, Exposure(legs[index]), minutes),
+  )
+
+  if reading_leg > index { journey.starts_rise(legs, index + 1, reading_leg) }
+  if reading_leg < index { journey.starts_rise(legs, reading_leg + 1, index) }
+  prove reading_leg == index or (reading_leg == index - 1 and minutes == 0)
+  within_leg(mesh, packed_in, legs, index, minutes)
 }
