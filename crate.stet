@@ -229,6 +229,12 @@ export fn plan_tour(
     every index in 0..packing.cases.size { packing.has_room(index, :lenient) }
   }
 
+  // Looking ahead floods nothing. A flood is one on the journey that's planned.
+  claim if fails :flooded {
+    plan = tour.schedule(Mesh(packing), packed_in, itinerary, limits)
+    weather.travel(Mesh(packing), packed_in, plan.legs) fails Flooded {}
+  }
+
   // Each stop has its advice, which is the best for the crate as everything before it left it.
   claim if succeeds {
     tour.is_advised(itinerary, result.stops, itinerary.size, Mesh(packing), packed_in, limits)
