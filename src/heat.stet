@@ -117,9 +117,7 @@ pub fn follow(mesh: Mesh, start: [F64], legs: [Leg]) -> List<F64> {
   claim if start.size == mesh.cells.size { result.size == mesh.cells.size }
 
   var celsius = copy start
-  for at, leg in legs {
-    invariant identical(celsius, after_legs(mesh, start, legs[..at]))
-
+  for leg in legs {
     spec before = celsius
     for minute in 0..leg.minutes {
       invariant identical(celsius, after_minutes(mesh, before, Exposure(leg), minute))

@@ -34,7 +34,7 @@ pub spec fn is_during(legs: [Leg], index: Int, minute: Int) -> Bool {
   overlaps(legs, index, minute, minute)
 }
 
-pub proof fn starts_rise(legs: [Leg], earlier: Int, later: Int) {
+proof fn starts_rise(legs: [Leg], earlier: Int, later: Int) {
   require 0 <= earlier <= later <= legs.size
   claim start_of(legs, earlier) + (later - earlier) <= start_of(legs, later)
 

@@ -341,7 +341,6 @@ pub fn schedule(mesh: Mesh, packed_in: Climate, itinerary: [TourLeg], limits: Li
     invariant celsius.size == mesh.cells.size
     invariant identical(celsius, after_legs(mesh, heat.as_packed(mesh, packed_in), plan.legs))
     invariant is_advised(itinerary, plan.stops, index, mesh, packed_in, limits)
-    invariant are_sources(plan.sources, itinerary, plan.stops, index)
 
     spec earlier = plan.stops
     legs: List<Leg> = match tour_leg {
@@ -354,8 +353,6 @@ pub fn schedule(mesh: Mesh, packed_in: Climate, itinerary: [TourLeg], limits: Li
     }
 
     proof same_so_far(itinerary, earlier, plan.stops, index)
-    prove identical(legs, parts_of(itinerary, plan.stops, index))
-    prove is_advised(itinerary, plan.stops, index + 1, mesh, packed_in, limits)
     proof heat.legs_add_up(mesh, heat.as_packed(mesh, packed_in), plan.legs, legs)
     celsius = heat.follow(mesh, celsius, legs)
     minute += legs.sum(leg => Int(leg.minutes))

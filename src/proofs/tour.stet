@@ -39,8 +39,6 @@ proof fn is_placed(itinerary: [TourLeg], stops: [StopAdvice], index: Int) {
   claim start_of(legs, first) == arrival_at(itinerary, stops, index)
   claim start_of(legs, next) == arrival_at(itinerary, stops, index + 1)
 
-  only_grows(itinerary, stops, 0, index)
-  only_grows(itinerary, stops, index, itinerary.size)
   only_grows(itinerary, stops, index + 1, itinerary.size)
 }
 
@@ -62,11 +60,6 @@ proof fn has_advice(
     time.rest_minutes <= 10_080
       and time.minute == arrival_at(itinerary, stops, index) + time.rest_minutes
   }
-
-  only_grows(itinerary, stops, index + 1, itinerary.size)
-  other = stops[nth].leg
-  if other < index { only_grows(itinerary, stops, other + 1, index) }
-  if other > index { only_grows(itinerary, stops, index + 1, other) }
 }
 
 // A minute of a written leg is in the leg that it's a part of, and is open just when that is.
@@ -93,11 +86,6 @@ proof fn is_in_source(
   }
 
   is_placed(itinerary, stops, index)
-  first = written_out(itinerary, stops, index).size
-  journey.starts_rise(legs, first, at)
-  journey.starts_rise(legs, at + 1, written_out(itinerary, stops, index + 1).size)
-  prove identical(legs[at], parts_of(itinerary, stops, index)[at - first])
-  prove identical(legs[first], parts_of(itinerary, stops, index)[0])
   if itinerary[index] is :stop(_) { has_advice(itinerary, stops, index, mesh, packed_in, limits) }
 }
 
@@ -145,10 +133,6 @@ pub proof fn legs_between(breach: Breach, itinerary: [TourLeg], stops: [StopAdvi
   require overlaps(itinerary, stops, breach.last_leg, last, last)
 
   claim names_its_legs(breach, itinerary, stops)
-
-  if breach.last_leg < breach.first_leg {
-    only_grows(itinerary, stops, breach.last_leg + 1, breach.first_leg)
-  }
 
   prove every index in 0..itinerary.size {
     (breach.first_leg <= index <= breach.last_leg) == overlaps(itinerary, stops, index, first, last)
@@ -217,13 +201,7 @@ pub proof fn rest_is_as_foreseen(
     arrived = after_legs(mesh, heat.as_packed(mesh, packed_in), legs[..first])
     rest = time.rest_minutes
     prove stop.is_best(advice.opening, advice.arrival_minute, mesh, arrived, limits)
-    prove stop.opens_dry(advice.opening, mesh, arrived)
     prove rest <= 10_080 and time.minute == start_of(legs, first) + rest
-    prove identical(legs[first], stop.written_out(advice.opening)[0])
-    prove rest <= legs[first].minutes
-    prove rest == 0 or identical(Exposure(legs[first]), Exposure { celsius: stop.climate.celsius })
-    journey.starts_rise(legs, first + 1, legs.size)
-    journey.starts_rise(legs, 0, first)
     prove every at in 0..legs.size {
       if is_during(legs, at, time.minute) {
         identical(
@@ -238,7 +216,6 @@ pub proof fn rest_is_as_foreseen(
     prove identical(real[time.minute].extremes(), stop.panel_after(rest, mesh, arrived))
     if rest > 0 {
       weather.at_reading(mesh, packed_in, legs, first, rest - 1, real[time.minute - 1].leg)
-      prove identical(real[time.minute - 1].extremes(), stop.panel_after(rest - 1, mesh, arrived))
     }
   }
 }

@@ -59,7 +59,6 @@ proof fn within_leg(mesh: Mesh, packed_in: Climate, legs: [Leg], index: Int, min
     after_minutes(mesh, arrived, Exposure(legs[index]), minutes),
   )
 
-  journey.starts_rise(legs, 0, index)
   if minutes > 0 {
     within_leg(mesh, packed_in, legs, index, minutes - 1)
   } else if index > 0 {
@@ -85,8 +84,5 @@ pub proof fn at_reading(
     after_minutes(mesh, arrived, Exposure(legs[index]), minutes),
   )
 
-  if reading_leg > index { journey.starts_rise(legs, index + 1, reading_leg) }
-  if reading_leg < index { journey.starts_rise(legs, reading_leg + 1, index) }
-  prove reading_leg == index or (reading_leg == index - 1 and minutes == 0)
   within_leg(mesh, packed_in, legs, index, minutes)
 }
