@@ -1,5 +1,5 @@
 # Weather Inside the Crate
-A library for C that steps heat and moisture through a painting's packing, a minute at a time. It shows the wooden panel's delayed swelling, the periods outside the lender's limits, and how long the crate has to rest before it's opened.
+A library for C that steps heat and moisture through a painting's packing, a minute at a time. It shows the wooden panel's delayed swelling, the periods outside the lender's limits, and how long the crate has to rest before it's opened, whether that's once or at every stop of a tour.
 
 ## Try it
     stet release crate.stet --lib c -o out
@@ -13,9 +13,28 @@ That flies an oak panel in a double crate, and leaves it for 4 hours on an apron
     bowing from 16:37 to 32:43, by up to 0.683, during: van gallery
     Rest the crate for 17:45 before opening it.
 
-## Call it
-Start from [hosts/c/courier.c](hosts/c/courier.c). One call does everything, and out/crate.h gives each field's meaning, unit and range.
+`out/courier tour` plans the whole loan, which is opened at customs, in the gallery and back home:
 
+    too cold from 13:40 to 30:29, by up to 10.1, during: apron customs
+    temperature swing from 14:10 to 15:47, by up to 0.207, during: apron
+    bowing from 16:37 to 44:44, by up to 0.854, during: customs van gallery
+    too warm from 111:37 to 118:34, by up to 2.98, during: summer-apron home
+    bowing from 111:47 to 125:39, by up to 0.6, during: summer-apron home
+    bowing from 126:06 to 127:05, by up to 0.307, during: home
+
+    customs: arrives at 16:00, rests for 17:49, opens at 33:49.
+    gallery: arrives at 36:19, rests for 24:00, opens at 60:19.
+    home: arrives at 112:19, rests for 13:46, opens at 126:05.
+
+A stop with no time gives its reason instead, and one that opens on a wet panel adds a warning.
+
+## Call it
+Start from [hosts/c/courier.c](hosts/c/courier.c), which makes both calls. out/crate.h gives each field's meaning, unit and range.
+
+- **Use `plan_tour` to learn when to open the crate,** at one stop or at many. It chooses each rest, so there's no length to guess, and its readings include the openings.
+- **Use `forecast` for a journey whose times are all fixed,** and that ends shut. Its advice looks no further than the end of the last leg, so a last leg of 5 minutes can say "open now" while the cold is still on its way in. It's also the one to use for a rest of over a week.
+
+### A forecast
     crate_try_forecast(&heap, &packing, &packed_in, journey, &limits, &result)
 
 | You give | |
@@ -36,6 +55,20 @@ Opening is *acceptable* when the room is within the lender's temperature and hum
 **Dew on the panel doesn't delay the opening,** since in a tight case it may never dry, and a conservator should see it. So look for a breach that's still running at the advised minute: one with `first_minute <= opening.ready.minute` and `opening.ready.minute <= last_minute`. If it's `condensation`, expect a wet panel.
 
 A journey that can't be made, such as one whose panel doesn't fit, comes back as a `crate_Problem`. A number that's out of range stops the call, and `crate_stopped()` says why. Plain `crate_forecast` aborts the process on such a number, so use the `try` form for numbers that people enter. A year's journey takes about 2.5 seconds and 85 MB.
+
+### A tour
+    crate_try_plan_tour(&heap, &packing, &packed_in, itinerary, &limits, &result)
+
+The packing, its climate and the limits are the same. Each leg of the `itinerary` is `ordinary` or a `stop`, in any order. An ordinary leg that's open is opened regardless, with no advice.
+
+A stop gives a room's `climate`, the `minutes` for which the crate is to be open, and `least_rest_minutes`, from 0 to 10,080. The room's air is still. The crate rests there shut, is open for those minutes, and goes straight on. Its rest is the fewest minutes, no fewer than the least, after which opening is acceptable and would stay so if it were left shut until 10,080 minutes (a week) after it arrived. If there's no such rest, it has none and isn't opened. It stands shut for the stop's minutes, and the tour goes on.
+
+| You get | |
+|-|-|
+| `stops` | For each stop in order, its `leg`, its `arrival_minute` and its `opening`. That's the opening minute and the rest's length, or else a reason, judged at the end of that week. `is_wet_at_opening` says that the panel has dew on it at that minute, which doesn't delay the opening. |
+| `readings`, `breaches` | As in a forecast, for the tour as planned. They number the legs as the itinerary does, so a stop is one leg. The first open reading is the one after the opening minute. |
+
+Refusals and ranges are a forecast's, except that a tour may end open. A year's tour with 24 stops takes about 3.5 seconds and 90 MB. Each stop takes 10 ms of that, however short it is.
 
 ## The model
 Each layer is cut into 8 slices and the panel into 16. Heat and vapor diffuse through them, air flows through each seal in proportion to the pressure across it, and water above saturation condenses, whether that's in the air, in a slice or on a face of a wall or the panel. The panel's width and bow follow from the water at each depth.
@@ -65,7 +98,7 @@ The tests also draw single and double crates, with panels of 200 to 1500 mm a si
 **Beyond those crates the rule is a guess,** as it is for vapor in all of them.
 
 ## What's proved
-These hold for every forecast that's returned. They're about the model, whose physics is only tested.
+These hold for every forecast that's returned, and tours have their own list below. They're about the model, whose physics is only tested.
 
 **Opening**
 - Opening is never advised while any of the panel's 16 slices is below the room's dew point or within 0.04 °C of it, at the advised minute or any later one of the rest. That holds before rounding.
@@ -89,14 +122,24 @@ These hold for every forecast that's returned. They're about the model, whose ph
 - Too large means that the slices and packs could absorb over 100 tonnes of water, or that they and the air come to over 500,000 m³. What each absorbs and its volume are only tested.
 - The only other refusal is `flooded`, which a crate that's airtight and stays shut never gets. For other crates, it's only tested that it takes 1,000 tonnes of water.
 
+**Tours**
+- Each stop has one piece of advice, in order, with its own index and the minute at which the leg before it ends.
+- No stop opens the crate while any of the panel's 16 slices is below that room's dew point or within 0.04 °C of it, before rounding. That's at the opening minute. That it stays above the dew point while it's open is only tested.
+- A stop's rest is the fewest minutes, no fewer than its least, from which opening would stay acceptable until 10,080 minutes after arrival, for the crate as the earlier legs and rests left it. No time is given only if it would be unacceptable then, and the reason is true.
+- A stop says that the panel is wet just when it opens the crate and that minute's reading has dew on the panel.
+- The readings are those of a forecast of the tour written out as shut and open legs, but for the legs' numbers. There's one for each minute, with its leg of the itinerary.
+- All that's said above of water and of breaches holds, by the itinerary's legs. At a stop, water goes through the opening only after the advised minute, and never if there's no time. That the breaches are also listed just as that forecast lists them is only tested.
+- A tour is refused if it has no legs, doesn't fit or is too large, and the `crate_Problem` is one that it has. The only other refusal is `flooded`, and then the journey as planned floods.
+
 ## What's only tested
 - Cooling, wind, vapor diffusion, coatings, leaks, breathing, packs, opening, dew and bowing are compared with textbook solutions.
 - Heat through edges and corners is compared with three dimensions, as above. The model for the drawn crates is src/solid.tests.
 - Whole forecasts are compared with a plain model, src/plain.tests, on short journeys in which every number of the packing and the climates is drawn from a realistic range. It's written separately, but assumes the same physics.
+- Drawn tours are compared with a slow planner, which asks `forecast` about a week at every stop.
 - Crates from anywhere in the allowed ranges are checked for impossible readings, including NaN.
 - The swings are compared with a plain search of the readings.
 - Against Murphy and Koop's formulas, the dew point is at most 0.04 °C too low or 0.2 °C too high, at each whole degree and each whole percent from 1. The advice is judged by them too, in generated rooms. A `dew_margin_degrees` of 0 allows for that error, but not for the model's own.
-- The C tests are in hosts/c/tests.c, and include a year's tour and bad values for each kind of input. test/hosts.sh runs them and the demo.
+- The C tests are in hosts/c/tests.c, and include a year's journey, a year's tour with 24 stops, and bad values for each kind of input. test/hosts.sh runs them and the demo.
 
 ## What's checked as it runs
 Input ranges are checked on every call. So are indexes, overflow, that no cell of the crate holds less than no water, and that the room's dew point is from -274 to 71 °C, wherever the compiler hasn't ruled them out. A check that fails stops the call, and it isn't proved that none does.

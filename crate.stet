@@ -255,7 +255,7 @@ export fn plan_tour(
     }
   }
 
-  // A wet panel is never opened without a warning, and a dry one gets none.
+  // No stop opens on a wet panel without a warning, and a dry one gets none.
   claim if succeeds {
     every advice in result.stops {
       advice.is_wet_at_opening
