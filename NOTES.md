@@ -16,8 +16,7 @@ None.
 ## Other rules
 - The crate's outermost face is vapor-tight, though vapor that has leaked in moves through every layer. For a bare crate, count the seepage in the outer seal's air changes.
 - An opening is acceptable as README.md says, and only if it stays so for the remainder of the rest. At a stop, that's until 10,080 minutes after arrival, as if the crate were left shut.
-- A stop's rest is the fewest such minutes, and no fewer than its least rest. If there's none, the reason is judged at those 10,080 minutes, and the crate stands shut for the stop's minutes with no rest, not even its least.
-- A stop's rest counts from its own arrival, even if the leg before was in the same room.
+- A stop's rest counts from its own arrival, even if the leg before was in the same room. A stop with no time doesn't get even its least rest.
 - A stop reports a wet panel only when it opens the crate. At a stop with no time, dew shows in the readings and as a breach.
 - In a forecast, the last leg is the rest, and a breach during it names it like any other. A rest that's given as two legs counts only the last.
 - A leg's climate is steady, and changes at once when the next leg starts. To show a gradual climb, use several legs.
