@@ -1,22 +1,26 @@
 # Notes
 
 ## Open questions
-None.
+- **What should a stop do if its longest rest ends while the panel is below the room's dew point?** The ticket would open the crate, which rule 1 and SPEC.md forbid, and rule 9 forbids waiting. So the stop gets no time, with the reason `near_dew_point`, and says that it needs a longer rest. If customs will open it anyway, write that stop as a shut leg and an open one.
+- **Should a cut rest keep the lender's dew margin?** The ticket cuts it regardless, so it keeps only the least margin of 0.05 °C. That leaves nothing to cover the model's own error.
+- **Should a cut rest allow for opening late?** I took the longest rest as the end of the rest, so rule 1 is kept at that minute. If cold is still on its way in, a crate that's left shut any longer can fall below the dew point.
 
 ## Rules that must always hold
 1. I'm never told to open the crate while any part of the panel is colder than the room's dew point, even if I open it later in the rest than I was told. No stop of a tour opens it then either.
-2. I'm not kept waiting: the time that I'm given is the earliest that's acceptable, and at a stop it's the earliest that my least rest allows.
+2. I'm not kept waiting: the time that I'm given is the earliest that's acceptable, and at a stop it's the earliest that my least rest allows. Only my longest rest makes it any earlier.
 3. Water is counted in whole units, and enters or leaves only through leaks or opening. No part of the crate holds less than none.
 4. Every minute outside the lender's limits is in a breach, and no other minute is.
 5. Every breach names exactly the legs during which it occurred. In a tour those are the legs of my itinerary, where a stop is one leg.
 6. Every minute at which the panel is wet is in a condensation breach.
 7. The dew on the panel is never less than none, or more than the crate's dew.
 8. A tour's plan is a real journey. Written out as ordinary shut and open legs, it gets the same readings and breaches from `forecast`, but for the legs' numbers. So looking ahead leaves no reading, water, swing, breach or refusal.
+9. The crate never rests at a stop for longer than that stop's longest rest, and I'm told whenever a rest was cut short.
 
 ## Other rules
 - The crate's outermost face is vapor-tight, though vapor that has leaked in moves through every layer. For a bare crate, count the seepage in the outer seal's air changes.
 - An opening is acceptable as README.md says, and only if it stays so for the remainder of the rest. At a stop, that's until 10,080 minutes after arrival, as if the crate were left shut.
-- A stop's rest counts from its own arrival, even if the leg before was in the same room. A stop with no time doesn't get even its least rest.
+- A rest that's longer than its stop's longest rest is cut to that, and ends there. The crate is opened though that isn't acceptable, so long as all of the panel is then more than 0.05 °C above the dew point. A cut rest isn't a breach in itself.
+- A stop's rest counts from its own arrival, even if the leg before was in the same room. A stop with no time doesn't get even its least rest, and is cut short by 0. Standing shut there isn't a rest, so it may outlast the longest rest.
 - A stop reports a wet panel only when it opens the crate. At a stop with no time, dew shows in the readings and as a breach.
 - In a forecast, the last leg is the rest, and a breach during it names it like any other. A rest that's given as two legs counts only the last.
 - A leg's climate is steady, and changes at once when the next leg starts. To show a gradual climb, use several legs.
