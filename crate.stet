@@ -206,6 +206,9 @@ export fn forecast(packing: Packing, packed_in: Climate, legs: [Leg], limits: Li
 // At a stop, the crate rests shut, is open for the stop's minutes, and goes straight on. The rest
 // is the fewest minutes, no fewer than the stop's least, after which opening is acceptable and
 // would stay so if the crate were left shut there until 10,080 minutes after it arrived.
+//
+// A rest that's longer than the stop's longest is cut to that. But if the panel would then be below
+// the room's dew point, or within 0.05 °C of it, the stop gets no time and the crate stays shut.
 export fn plan_tour(
   packing: Packing,
   packed_in: Climate,

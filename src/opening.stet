@@ -92,10 +92,15 @@ fn is_within(room: Climate, limits: Limits) -> Bool {
 // 0.04 °C too low, and a reading can be rounded up.
 const min_dew_margin = 0.05
 
+// No advice goes without this, whatever the lender's limits.
+pub fn has_least_margin(panel: Extremes, dew_point: F64) -> Bool {
+  panel.coldest_celsius > dew_point + min_dew_margin
+}
+
 fn is_clear_of_dew(panel: Extremes, dew_point: F64, limits: Limits) -> Bool {
   claim if result { panel.coldest_celsius > dew_point }
 
-  panel.coldest_celsius > dew_point + min_dew_margin
+  has_least_margin(panel, dew_point)
     and panel.coldest_celsius >= dew_point + limits.dew_margin_degrees
 }
 

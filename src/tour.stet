@@ -18,6 +18,7 @@ import ./weather
 const look_ahead_minutes = 10_080
 
 pub type LeastRest = u32 where it <= 10_080
+pub type LongestRest = u32 where it <= 10_080
 
 // A room with still air, where the crate rests shut for as long as it needs and is then opened.
 pub data Stop {
@@ -25,7 +26,11 @@ pub data Stop {
   minutes: Minutes,
   climate: Climate,
   least_rest_minutes: LeastRest = 0,
+  // A rest that would be longer is cut to this. With 0, there's no longest rest.
+  longest_rest_minutes: LongestRest = 0,
 }
+  where longest_rest_minutes == 0 or least_rest_minutes <= longest_rest_minutes,
+    "the longest rest is shorter than the least"
 
 pub type TourLeg =
   // If this is open, it's opened regardless, with no advice.
@@ -45,11 +50,18 @@ pub data StopAdvice {
   leg: Size,
   arrival_minute: Size,
   // A time would hold, and a reason is judged, as if the crate were left shut until 10,080 minutes
-  // after it arrived. With a reason, it has no rest and isn't opened.
+  // after it arrived, unless one of the last two fields is set. With a reason, it has no rest and
+  // isn't opened.
   opening: Opening,
   // Whether the panel has dew on it at the opening minute, which doesn't delay the opening. It's
   // false if the crate isn't opened.
   is_wet_at_opening: Bool = false,
+  // How much longer the rest would have been, but for the stop's longest rest. It's 0 if the crate
+  // isn't opened. A rest that's cut ends at its opening minute, so don't open the crate any later.
+  cut_short_minutes: Size = 0,
+  // Whether the crate stays shut only because of the longest rest, which would end with the panel
+  // below the room's dew point or within 0.05 °C of it. The reason is then `near_dew_point`.
+  needs_longer_rest: Bool = false,
 }
 
 pub data Schedule {
@@ -105,20 +117,42 @@ spec fn Stop.opens_dry(self, advice: Opening, mesh: Mesh, celsius: [F64]) -> Boo
 }
 
 // `celsius` has each cell's temperature as the crate arrives.
-fn Stop.advise(self, arrival: Size, mesh: Mesh, celsius: [F64], limits: Limits) -> Opening {
+fn Stop.advise(
+  self,
+  leg: Size,
+  arrival: Size,
+  mesh: Mesh,
+  celsius: [F64],
+  limits: Limits,
+) -> StopAdvice {
   proved require ends_with_panel(mesh.cells) and celsius.size == mesh.cells.size
-  claim @is_best(result, arrival, mesh, celsius, limits) and @opens_dry(result, mesh, celsius)
-  claim if result is :ready(time) { time.rest_minutes <= 10_080 }
+  claim @is_best(result.opening, arrival, mesh, celsius, limits)
+  claim @opens_dry(result.opening, mesh, celsius)
+  claim if result.opening is :ready(time) { time.rest_minutes <= 10_080 }
 
   outlook = heat.outlook(mesh, celsius, Exposure { celsius: @climate.celsius }, look_ahead_minutes)
-  advice = opening.advise(outlook, @least_rest_minutes, @climate, limits)
-  :ready(time) = advice else return advice
-  spec rested = after_minutes(mesh, celsius, Exposure { celsius: @climate.celsius }, time.minute)
-  prove has_extremes(outlook[time.minute], mesh, rested) by { unfold extremes_of(mesh, rested) }
-  proof weather.slices_are_clear(published_dew_point(@climate), outlook[time.minute], mesh, rested)
+  uncut = opening.advise(outlook, @least_rest_minutes, @climate, limits)
+  advice = StopAdvice { leg, arrival_minute: arrival, opening: uncut }
+  :ready(time) = uncut else return advice
 
   // The outlook's minutes count from the arrival.
-  :ready(OpeningTime { minute: arrival + time.minute, rest_minutes: time.minute })
+  needed = time.minute
+  rest = if @longest_rest_minutes == 0 { needed } else { min(needed, @longest_rest_minutes) }
+
+  // A cut rest may give up the lender's margin and gap, but never opens below the dew point.
+  if not opening.has_least_margin(outlook[rest], @climate.dew_point()) {
+    return StopAdvice { ..advice, opening: :near_dew_point, needs_longer_rest: true }
+  }
+
+  spec rested = after_minutes(mesh, celsius, Exposure { celsius: @climate.celsius }, rest)
+  prove has_extremes(outlook[rest], mesh, rested) by { unfold extremes_of(mesh, rested) }
+  proof weather.slices_are_clear(published_dew_point(@climate), outlook[rest], mesh, rested)
+
+  StopAdvice {
+    ..advice,
+    opening: :ready(OpeningTime { minute: arrival + rest, rest_minutes: rest }),
+    cut_short_minutes: needed - rest,
+  }
 }
 
 // Returns a stop as the shipper would write it out for `forecast`.
@@ -346,9 +380,9 @@ pub fn schedule(mesh: Mesh, packed_in: Climate, itinerary: [TourLeg], limits: Li
     legs: List<Leg> = match tour_leg {
       :ordinary(leg) => [leg]
       :stop(stop) => {
-        advice = stop.advise(minute, mesh, celsius, limits)
-        plan.stops.push(StopAdvice { leg: index, arrival_minute: minute, opening: advice })
-        stop.legs(advice)
+        advice = stop.advise(index, minute, mesh, celsius, limits)
+        plan.stops.push(advice)
+        stop.legs(advice.opening)
       }
     }
 

@@ -1,4 +1,4 @@
-// The owner's cases for planning a tour.
+// The owner's cases for planning a tour, and what happens where a longest rest meets the dew point.
 
 import ../crate { TourPlan, plan_tour }
 import ../src/air { Climate }
@@ -8,25 +8,34 @@ import ../src/journey { Leg, Minutes }
 import ../src/opening { OpeningTime }
 import ../src/packing { Packing }
 import ../src/samples
-import ../src/tour { LeastRest, Stop, StopAdvice, TourLeg }
+import ../src/tour { LeastRest, LongestRest, Stop, StopAdvice, TourLeg }
 
 const gallery = Climate { celsius: 21.0, humidity_percent: 50.0, pressure_hpa: 1020.0 }
 const truck = TourLeg.ordinary(demo.journey(4)[0])
 const flight = TourLeg.ordinary(demo.journey(4)[1])
 const apron = TourLeg.ordinary(demo.journey(4)[2])
 const van = TourLeg.ordinary(demo.journey(4)[3])
+const customs_hall = Climate { celsius: 18.0, humidity_percent: 52.0, pressure_hpa: 1020.0 }
 
-fn stop(minutes: Minutes, room: Climate, least_rest_minutes: LeastRest = 0) -> TourLeg {
-  :stop(Stop { minutes, climate: room, least_rest_minutes })
+const summer =
+  TourLeg.ordinary(Leg { minutes: 240, climate: climate(40.0, 60.0), wind_m_per_s: 3.0 })
+
+fn stop(
+  minutes: Minutes,
+  room: Climate,
+  least: LeastRest = 0,
+  longest: LongestRest = 0,
+) -> TourLeg {
+  :stop(Stop { minutes, climate: room, least_rest_minutes: least, longest_rest_minutes: longest })
 }
 
 fn planned(itinerary: [TourLeg]) -> TourPlan {
   plan_tour(demo.packing(), packed_in, itinerary, limits)
 }
 
-fn opens(leg: Size, arrival_minute: Size, minute: Size) -> StopAdvice {
+fn opens(leg: Size, arrival_minute: Size, minute: Size, cut_short: Size = 0) -> StopAdvice {
   time = OpeningTime { minute, rest_minutes: minute - arrival_minute }
-  StopAdvice { leg, arrival_minute, opening: :ready(time) }
+  StopAdvice { leg, arrival_minute, opening: :ready(time), cut_short_minutes: cut_short }
 }
 
 // Returns each breach's kind, its first and last minutes, and its first and last legs.
@@ -79,8 +88,7 @@ test "a short stop waits for the cold that's on its way in" {
 }
 
 test "a tour has a rest at customs, at the gallery and at home" {
-  customs = stop(30, Climate { celsius: 18.0, humidity_percent: 52.0, pressure_hpa: 1020.0 })
-  summer = TourLeg.ordinary(Leg { minutes: 240, climate: climate(40.0, 60.0), wind_m_per_s: 3.0 })
+  customs = stop(30, customs_hall)
   plan = planned([
     truck,
     flight,
@@ -163,4 +171,102 @@ test "a tour with no legs, or whose panel doesn't fit, is refused" {
   expect plan_tour(packing, packed_in, [], limits) fails :no_legs
   packing.panel.width_mm = 601.0
   expect plan_tour(packing, packed_in, to_gallery(0), limits) fails :overfull(1)
+}
+
+fn to_customs(longest: LongestRest) -> List<TourLeg> {
+  [truck, flight, apron, stop(30, customs_hall, longest: longest)]
+}
+
+test "a rest at customs is cut to ten hours" {
+  plan = planned(to_customs(600))
+  expect plan.stops == [opens(3, 960, 1560, cut_short: 469)] and last_minute(plan) == 1590
+  expect open_minutes(plan) == List.filled_by(30, at => 1561 + at)
+  expect periods(plan) == [
+    (:too_cold, 820, 1567, 2, 3),
+    (:temperature_swing, 850, 947, 2, 2),
+    (:bowing, 997, 1590, 3, 3),
+    (:temperature_swing, 1561, 1590, 3, 3),
+  ]
+}
+
+test "a longest rest that's just long enough changes nothing" {
+  plan = planned(to_customs(0))
+  expect plan.stops == [opens(3, 960, 2029)]
+  expect planned(to_customs(1069)) == plan and planned(to_customs(10_080)) == plan
+  expect planned(to_customs(1068)).stops == [opens(3, 960, 2028, cut_short: 1)]
+}
+
+test "later stops find the crate as a cut rest left it" {
+  home = stop(60, packed_in, longest: 240)
+  plan = planned(to_customs(600) + [van, stop(2880, gallery), summer, home])
+  expect plan.stops == [
+    opens(3, 960, 1560, cut_short: 469),
+    opens(5, 1710, 2059),
+    opens(7, 5179, 5419, cut_short: 586),
+  ]
+
+  expect last_minute(plan) == 5479
+}
+
+test "a longest rest may be the same as the least" {
+  (rest, minute, cut_short): (LeastRest, Size, Size) = each((1440, 2520, 0), (720, 1800, 345))
+  plan = planned([truck, flight, apron, van, stop(60, gallery, rest, rest)])
+  expect plan.stops == [opens(4, 1080, minute, cut_short)]
+}
+
+test "a room that's outside the limits keeps its reason, despite a longest rest" {
+  plan = planned([summer, stop(15, climate(28.0, 40.0), longest: 60)])
+  expect plan.stops == [StopAdvice { leg: 1, arrival_minute: 240, opening: :room_outside_limits }]
+  expect last_minute(plan) == 255 and open_minutes(plan) == []
+}
+
+test "a crate that needs more than a week is still unsettled, despite a longest rest" {
+  packing = Packing { cases: [samples.case_of([demo.plywood(1000.0)])], panel: samples.panel }
+  cool = Climate { ..packed_in, celsius: 16.0 }
+  plan = plan_tour(packing, cool, [stop(60, gallery, longest: 120)], limits)
+  expect plan.stops == [StopAdvice { leg: 0, arrival_minute: 0, opening: :unsettled }]
+  expect last_minute(plan) == 60
+}
+
+test "a margin that the room can't give isn't blamed on the longest rest" {
+  lender = Limits { ..limits, dew_margin_degrees: 12.0 }
+  plan = plan_tour(demo.packing(), packed_in, to_customs(each(60, 600)), lender)
+  expect plan.stops == [StopAdvice { leg: 3, arrival_minute: 960, opening: :near_dew_point }]
+}
+
+test "a cut rest warns of a panel that's wet as it ends" {
+  long_apron = TourLeg.ordinary(demo.journey(8)[2])
+  customs = TourLeg.ordinary(Leg { minutes: 15, climate: climate(25.0, 80.0), is_open: true })
+  itinerary = [truck, flight, long_apron, customs, van, stop(60, gallery, longest: 120)]
+  plan = plan_tour(demo.foil_lined(), packed_in, itinerary, limits)
+  advice = StopAdvice { ..opens(5, 1335, 1455, cut_short: 83), is_wet_at_opening: true }
+  expect plan.stops == [advice] and last_minute(plan) == 1515
+}
+
+fn kept_shut(leg: Size, arrival_minute: Size) -> StopAdvice {
+  StopAdvice { leg, arrival_minute, opening: :near_dew_point, needs_longer_rest: true }
+}
+
+// The hall's dew point is 8.0 °C. The panel reaches that after 277 minutes, and is 0.05 °C above it
+// after 280.
+test "a rest isn't cut to open below the dew point, and the tour goes on" {
+  plan = planned(to_customs(each(1, 120, 277, 279)) + [van, stop(60, gallery)])
+  standing = TourLeg.ordinary(Leg { minutes: 30, climate: customs_hall })
+  by_hand = planned([truck, flight, apron, standing, van, stop(60, gallery)])
+  expect plan == TourPlan { ..by_hand, stops: [kept_shut(3, 960), by_hand.stops[0]] }
+}
+
+test "a cut rest gives up the lender's dew margin, and the panel stays dry" {
+  plan = planned(to_customs(280))
+  expect plan.stops == [opens(3, 960, 1240, cut_short: 789)]
+  expect plan.breaches.all(breach => breach.kind != :condensation)
+}
+
+test "with cold on its way in, a cut rest is judged at the minute that it ends" {
+  cold = TourLeg.ordinary(Leg { minutes: 180, climate: climate(-25.0, 70.0), wind_m_per_s: 8.0 })
+  expect planned([cold, stop(300, packed_in, longest: 120)]).stops == [kept_shut(1, 180)]
+
+  plan = planned([cold, stop(300, packed_in, longest: 5)])
+  expect plan.stops[0].opening == opens(1, 180, 185).opening
+  expect plan.readings.all(reading => reading.coldest_celsius > packed_in.dew_point())
 }
