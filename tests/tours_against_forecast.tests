@@ -31,10 +31,19 @@ fn plan_slowly(packing: Packing, itinerary: [TourLeg], limits: Limits) -> SlowPl
         left_shut = crate.forecast(packing, packed_in, plan.legs + [week], limits)
         var advice = StopAdvice { leg: number, arrival_minute: arrival, opening: left_shut.opening }
         if left_shut.opening is :ready(time) {
-          rest = max(time.rest_minutes, stop.least_rest_minutes)
-          advice.opening = :ready(OpeningTime { minute: arrival + rest, rest_minutes: rest })
-          advice.is_wet_at_opening = left_shut.readings[arrival + rest].water.condensed_on_panel > 0
-          plan.add(number, rest, week)
+          needed = max(time.rest_minutes, stop.least_rest_minutes)
+          is_cut = 0 < stop.longest_rest_minutes < needed
+          rest: Int = if is_cut { stop.longest_rest_minutes } else { needed }
+          rested = left_shut.readings[arrival + rest]
+          if is_cut and rested.coldest_celsius <= crate.dew_point(stop.climate) + 0.05 {
+            advice.opening = :near_dew_point
+            advice.needs_longer_rest = true
+          } else {
+            advice.opening = :ready(OpeningTime { minute: arrival + rest, rest_minutes: rest })
+            advice.is_wet_at_opening = rested.water.condensed_on_panel > 0
+            advice.cut_short_minutes = needed - rest
+            plan.add(number, rest, week)
+          }
         }
 
         plan.add(number, stop.minutes, Leg { ..week, is_open: advice.opening is :ready(_) })
@@ -48,12 +57,19 @@ fn plan_slowly(packing: Packing, itinerary: [TourLeg], limits: Limits) -> SlowPl
 
 fn between(edit rng: Rng, low: F64, high: F64) -> F64 { low + (high - low) * rng.float() }
 
-fn any_leg(edit rng: Rng) -> TourLeg {
+fn any_leg(edit rng: Rng, has_longest_rests: Bool) -> TourLeg {
   minutes = u32(1 + rng.below(120))
   if rng.below(2) == 0 {
     room = climate(between(edit rng, 14.0, 26.0), between(edit rng, 44.0, 56.0))
     least_rest_minutes = u32([0, 0, 1, rng.below(300)][rng.below(4)])
-    return :stop(Stop { minutes, climate: room, least_rest_minutes })
+    longest = if has_longest_rests {
+      [0, 1, 1 + rng.below(30), 1 + rng.below(300)][rng.below(4)]
+    } else {
+      0
+    }
+
+    longest_rest_minutes = if longest == 0 { 0 } else { max(u32(longest), least_rest_minutes) }
+    return :stop(Stop { minutes, climate: room, least_rest_minutes, longest_rest_minutes })
   }
 
   :ordinary(Leg {
@@ -70,7 +86,23 @@ fn any_leg(edit rng: Rng) -> TourLeg {
 
 test "a tour is planned as it would be by a forecast at every stop" (seed: u64) {
   set_time_limit(120s)
-  var rng = random.new(seed), packing = demo.foil_lined()
+  var rng = random.new(seed)
+  legs = List.filled_by(1 + rng.below(5), _ => any_leg(edit rng, has_longest_rests: false))
+  compare(edit rng, legs)
+}
+
+test "so is a tour with longest rests, for a crate that sets out cold" (seed: u64) {
+  set_time_limit(120s)
+  var rng = random.new(seed)
+  frost = climate(between(edit rng, -30.0, 5.0), 70.0)
+  cold = TourLeg.ordinary(Leg { minutes: u32(1 + rng.below(240)), climate: frost })
+  legs = List.filled_by(1 + rng.below(4), _ => any_leg(edit rng, has_longest_rests: true))
+  compare(edit rng, [cold] + legs)
+}
+
+// Draws a crate and its limits, and plans the itinerary both ways.
+fn compare(edit rng: Rng, itinerary: [TourLeg]) {
+  var packing = demo.foil_lined()
   packing.cases[0].layers = [demo.plywood(between(edit rng, 1.0, 60.0))]
   limits = Limits {
     ..demo.limits,
@@ -78,7 +110,6 @@ test "a tour is planned as it would be by a forecast at every stop" (seed: u64) 
     max_opening_gap_degrees: [0.5, 2.0, F64.infinity()][rng.below(3)],
   }
 
-  itinerary = List.filled_by(1 + rng.below(5), _ => any_leg(edit rng))
   plan = crate.plan_tour(packing, packed_in, itinerary, limits)
   slow = plan_slowly(packing, itinerary, limits)
   expect plan.stops == slow.stops
