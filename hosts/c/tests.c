@@ -301,6 +301,11 @@ static crate_TourLeg stop(uint32_t minutes, crate_Climate climate, uint32_t leas
   return (crate_TourLeg){.kind = crate_TourLeg_stop, .stop = room};
 }
 
+static crate_TourLeg with_longest_rest(crate_TourLeg leg, uint32_t minutes) {
+  leg.stop.longest_rest_minutes = minutes;
+  return leg;
+}
+
 static crate_Climate air(double celsius, double percent, double hpa) {
   return (crate_Climate){.celsius = celsius, .humidity_percent = percent, .pressure_hpa = hpa};
 }
@@ -318,6 +323,9 @@ static void test_bad_values_stop_a_tour(void) {
   expect_tour_stops(stop(0, gallery, 0), "valid Minutes");
   expect_tour_stops(stop(HOUR, gallery, 10081), "valid LeastRest");
   expect_tour_stops(stop(HOUR, gallery, (uint32_t)-1), "valid LeastRest");
+  expect_tour_stops(with_longest_rest(stop(HOUR, gallery, 0), 10081), "valid LongestRest");
+  expect_tour_stops(with_longest_rest(stop(HOUR, gallery, 0), (uint32_t)-1), "valid LongestRest");
+  expect_tour_stops(with_longest_rest(stop(HOUR, gallery, 721), 720), "valid Stop");
   expect_tour_stops(stop(HOUR, air(NAN, 50, 1013), 0), "valid Celsius");
   expect_tour_stops(stop(HOUR, air(20, 101, 1013), 0), "valid Percent");
   expect_tour_stops(stop(HOUR, air(20, 50, 99), 0), "valid Hectopascals");
@@ -327,6 +335,38 @@ static void test_bad_values_stop_a_tour(void) {
   // These have to stop at once, as a forecast does, and not after an hour of planning.
   expect_tour_stops(stop(UINT32_MAX, gallery, 0), "Memory");
   expect_tour_stops(shut(UINT32_MAX, gallery, 0), "Memory");
+}
+
+// Returns the advice for an hour in the demo's gallery, after the demo's journey.
+static crate_StopAdvice advice_in_gallery(uint32_t least_rest, uint32_t longest_rest) {
+  crate_TourLeg legs[] = {
+    shut(4 * HOUR, air(19, 40, 1010), 0),
+    shut(8 * HOUR, air(15, 10, 760), 0),
+    shut(4 * HOUR, air(-15, 75, 1020), 6),
+    shut(2 * HOUR, air(18, 30, 1020), 0),
+    with_longest_rest(stop(HOUR, air(21, 50, 1020), least_rest), longest_rest),
+  };
+  crate_Heap heap = {0};
+  crate_TourPlanOrProblem result;
+  EXPECT(plan(&heap, legs, 5, &result) == crate_RETURNED);
+  EXPECT(result.kind == crate_TourPlanOrProblem_ok && result.ok.stops.size == 1);
+  crate_StopAdvice advice = result.ok.stops.data[0];
+  crate_free_heap(&heap);
+  return advice;
+}
+
+static void test_longest_rest(void) {
+  crate_StopAdvice uncut = advice_in_gallery(DAY, 0);
+  EXPECT(uncut.opening.kind == crate_Opening_ready && uncut.opening.ready.minute == 2520);
+  EXPECT(uncut.cut_short_minutes == 0 && !uncut.needs_longer_rest);
+
+  crate_StopAdvice cut = advice_in_gallery(720, 720);
+  EXPECT(cut.opening.kind == crate_Opening_ready && cut.opening.ready.minute == 1800);
+  EXPECT(cut.cut_short_minutes == 345 && !cut.needs_longer_rest);
+
+  crate_StopAdvice too_cold = advice_in_gallery(0, HOUR);
+  EXPECT(too_cold.opening.kind == crate_Opening_near_dew_point);
+  EXPECT(too_cold.cut_short_minutes == 0 && too_cold.needs_longer_rest);
 }
 
 static void test_a_year_with_24_stops(void) {
@@ -369,6 +409,7 @@ int main(void) {
   test_every_number_is_checked();
   test_a_year_on_tour();
   test_bad_values_stop_a_tour();
+  test_longest_rest();
   test_a_year_with_24_stops();
   puts("The C tests passed.");
 }
