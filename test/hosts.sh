@@ -39,6 +39,9 @@ customs: arrives at 22:15, rests for 3:23, opens at 25:38. Warning: the panel wi
 customs: arrives at 22:15, stays shut: the room is outside the lender's limits.
 customs: arrives at 22:15, stays shut: after a week the panel would be near or below the dew point.
 customs: arrives at 22:15, stays shut: after a week the panel wouldn't have reached the room's temperature.
+customs: arrives at 16:00, rests for 10:00, cut short by 7:49, opens at 26:00.
+customs: arrives at 22:15, rests for 2:00, cut short by 1:23, opens at 24:15. Warning: the panel will be wet.
+customs: arrives at 16:00, stays shut: after its longest rest the panel would be near or below the dew point.
 END
 
 # A report that couldn't be written isn't a success.

@@ -116,6 +116,10 @@ static void print_stop(const crate_StopAdvice *stop, const char *const *leg_name
     case crate_Opening_ready:
       printf(", rests for ");
       print_time(stop->opening.ready.rest_minutes);
+      if (stop->cut_short_minutes > 0) {
+        printf(", cut short by ");
+        print_time(stop->cut_short_minutes);
+      }
       printf(", opens at ");
       print_time(stop->opening.ready.minute);
       break;
@@ -123,7 +127,8 @@ static void print_stop(const crate_StopAdvice *stop, const char *const *leg_name
       printf(", stays shut: the room is outside the lender's limits");
       break;
     case crate_Opening_near_dew_point:
-      printf(", stays shut: after a week the panel would be near or below the dew point");
+      printf(", stays shut: after %s the panel would be near or below the dew point",
+             stop->needs_longer_rest ? "its longest rest" : "a week");
       break;
     case crate_Opening_unsettled:
       printf(", stays shut: after a week the panel wouldn't have reached the room's temperature");

@@ -17,4 +17,16 @@ int main(void) {
     };
     print_stop(&stop, leg_names);
   }
+
+  crate_StopAdvice with_longest_rest[] = {
+    {.leg = 1, .arrival_minute = 960, .cut_short_minutes = 469,
+     .opening = {.kind = crate_Opening_ready, .ready = {.minute = 1560, .rest_minutes = 600}}},
+    {.leg = 1, .arrival_minute = 1335, .cut_short_minutes = 83, .is_wet_at_opening = true,
+     .opening = {.kind = crate_Opening_ready, .ready = {.minute = 1455, .rest_minutes = 120}}},
+    {.leg = 1, .arrival_minute = 960, .needs_longer_rest = true,
+     .opening = {.kind = crate_Opening_near_dew_point}},
+  };
+  for (size_t at = 0; at < COUNT(with_longest_rest); at++) {
+    print_stop(&with_longest_rest[at], leg_names);
+  }
 }
