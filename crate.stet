@@ -250,6 +250,11 @@ export fn plan_tour(
     }
   }
 
+  // No stop holds the crate for longer than its longest rest allows.
+  claim if succeeds {
+    every advice in result.stops { tour.keeps_longest_rest(advice, itinerary, result.stops) }
+  }
+
   // No stop opens the crate while any part of the panel is colder than that room's dew point.
   claim if succeeds {
     legs = written_out(itinerary, result.stops, itinerary.size)
@@ -337,6 +342,7 @@ export fn plan_tour(
   prove every nth, advice in stops {
     tour.opens_on_time(advice, real, itinerary, limits)
       and tour.opens_above_dew(advice, itinerary, plan.legs, mesh, packed_in)
+      and tour.keeps_longest_rest(advice, itinerary, stops)
   } by {
     tour.rest_is_as_foreseen(nth, real, itinerary, stops, mesh, packed_in, limits)
   }

@@ -76,30 +76,46 @@ spec fn Stop.panel_after(self, minutes: Int, mesh: Mesh, celsius: [F64]) -> Extr
   extremes_of(mesh, after_minutes(mesh, celsius, Exposure { celsius: @climate.celsius }, minutes))
 }
 
-// Says that the rest is the fewest minutes, no fewer than the least, from which opening stays
-// acceptable until 10,080 minutes after arrival. Or else there's no such rest, for the given
-// reason.
-spec fn Stop.is_best(
-  self,
-  advice: Opening,
-  arrival: Int,
-  mesh: Mesh,
-  celsius: [F64],
-  limits: Limits,
-) -> Bool {
+// Says that this is the fewest minutes, no fewer than the least, from which opening stays
+// acceptable until 10,080 minutes after arrival.
+spec fn Stop.needs(self, rest: Int, mesh: Mesh, celsius: [F64], limits: Limits) -> Bool {
+  @least_rest_minutes <= rest <= 10_080
+    and (every later in rest..=10_080 {
+      is_acceptable(@panel_after(later, mesh, celsius), @climate, limits)
+    })
+    and (rest == @least_rest_minutes
+      or not is_acceptable(@panel_after(rest - 1, mesh, celsius), @climate, limits))
+}
+
+// Says that the panel is more than 0.05 °C above the room's dew point.
+spec fn Stop.is_clear_of_dew(self, panel: Extremes) -> Bool {
+  panel.coldest_celsius > published_dew_point(@climate) + 0.05
+}
+
+// Says that the rest is the one that the crate needs, less the minutes that it's said to be cut
+// short by, and that it's only cut to the longest rest. Or else the longest rest would open it too
+// near the dew point, or no rest would do, for the given reason.
+spec fn Stop.is_best(self, advice: StopAdvice, mesh: Mesh, celsius: [F64], limits: Limits) -> Bool {
   opaque
 
-  if advice is :ready(time) {
+  (longest, cut) = (@longest_rest_minutes, advice.cut_short_minutes)
+  after_week = @panel_after(10_080, mesh, celsius)
+  if advice.opening is :ready(time) {
     rest = time.rest_minutes
-    @least_rest_minutes <= rest <= 10_080
-      and time.minute == arrival + rest
-      and (every later in rest..=10_080 {
-        is_acceptable(@panel_after(later, mesh, celsius), @climate, limits)
-      })
-      and (rest == @least_rest_minutes
-        or not is_acceptable(@panel_after(rest - 1, mesh, celsius), @climate, limits))
+    @needs(rest + cut, mesh, celsius, limits)
+      and time.minute == advice.arrival_minute + rest
+      and (longest == 0 or rest <= longest)
+      and (cut == 0 or 0 < longest == rest)
+      and @is_clear_of_dew(@panel_after(rest, mesh, celsius))
+      and not advice.needs_longer_rest
+  } else if advice.needs_longer_rest {
+    advice.opening is :near_dew_point
+      and is_acceptable(after_week, @climate, limits)
+      and longest > 0
+      and not @is_clear_of_dew(@panel_after(longest, mesh, celsius))
+      and cut == 0
   } else {
-    has_true_reason(advice, @panel_after(10_080, mesh, celsius), @climate, limits)
+    has_true_reason(advice.opening, after_week, @climate, limits) and cut == 0
   }
 }
 
@@ -126,8 +142,8 @@ fn Stop.advise(
   limits: Limits,
 ) -> StopAdvice {
   proved require ends_with_panel(mesh.cells) and celsius.size == mesh.cells.size
-  claim @is_best(result.opening, arrival, mesh, celsius, limits)
-  claim @opens_dry(result.opening, mesh, celsius)
+  claim result.leg == leg and result.arrival_minute == arrival
+  claim @is_best(result, mesh, celsius, limits) and @opens_dry(result.opening, mesh, celsius)
   claim if result.opening is :ready(time) { time.rest_minutes <= 10_080 }
 
   outlook = heat.outlook(mesh, celsius, Exposure { celsius: @climate.celsius }, look_ahead_minutes)
@@ -238,7 +254,7 @@ pub spec fn is_advised(
         and stops_before(itinerary, advice.leg) == nth
         and advice.arrival_minute == arrival_at(itinerary, stops, advice.leg)
         and itinerary[advice.leg] is :stop(stop)
-        and stop.is_best(advice.opening, advice.arrival_minute, mesh, celsius, limits)
+        and stop.is_best(advice, mesh, celsius, limits)
         and stop.opens_dry(advice.opening, mesh, celsius)
     }
 }
@@ -324,7 +340,8 @@ pub spec fn is_water_kept(
 }
 
 // Says that by the tour's own readings, a stop's opening is acceptable, and that a minute sooner
-// would be unacceptable or would cut the least rest short.
+// would be unacceptable or would cut the least rest short. Or else the rest is said to be cut, is
+// the longest rest, and ends clear of the dew point.
 pub spec fn opens_on_time(
   advice: StopAdvice,
   readings: [Reading],
@@ -334,10 +351,31 @@ pub spec fn opens_on_time(
   :ready(time) = advice.opening else return true
   itinerary.get(advice.leg) is some(:stop(stop))
     and time.minute < readings.size
-    and is_acceptable(readings[time.minute].extremes(), stop.climate, limits)
-    and (time.rest_minutes == stop.least_rest_minutes
-      or (time.minute > 0
-        and not is_acceptable(readings[time.minute - 1].extremes(), stop.climate, limits)))
+    and if advice.cut_short_minutes > 0 {
+      0 < stop.longest_rest_minutes == time.rest_minutes
+        and stop.is_clear_of_dew(readings[time.minute].extremes())
+    } else {
+      is_acceptable(readings[time.minute].extremes(), stop.climate, limits)
+        and (time.rest_minutes == stop.least_rest_minutes
+          or (time.minute > 0
+            and not is_acceptable(readings[time.minute - 1].extremes(), stop.climate, limits)))
+    }
+}
+
+// Says that a stop lasts no longer than its longest rest and its own minutes. One that has no
+// longest rest is never cut short, or kept shut for a longer one.
+pub spec fn keeps_longest_rest(
+  advice: StopAdvice,
+  itinerary: [TourLeg],
+  stops: [StopAdvice],
+) -> Bool {
+  stay = arrival_at(itinerary, stops, advice.leg + 1) - arrival_at(itinerary, stops, advice.leg)
+  itinerary.get(advice.leg) is some(:stop(stop))
+    and if stop.longest_rest_minutes == 0 {
+      advice.cut_short_minutes == 0 and not advice.needs_longer_rest
+    } else {
+      stay <= stop.longest_rest_minutes + stop.minutes
+    }
 }
 
 // Says that on the journey through `legs`, each slice of the panel is over 0.04 °C above the room's

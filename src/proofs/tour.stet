@@ -193,6 +193,7 @@ pub proof fn rest_is_as_foreseen(
 
   claim opens_on_time(stops[nth], real, itinerary, limits)
   claim opens_above_dew(stops[nth], itinerary, legs, mesh, packed_in)
+  claim keeps_longest_rest(stops[nth], itinerary, stops)
 
   advice = stops[nth]
   if advice.opening is :ready(time) and itinerary[advice.leg] is :stop(stop) {
@@ -200,7 +201,7 @@ pub proof fn rest_is_as_foreseen(
     first = written_out(itinerary, stops, advice.leg).size
     arrived = after_legs(mesh, heat.as_packed(mesh, packed_in), legs[..first])
     rest = time.rest_minutes
-    prove stop.is_best(advice.opening, advice.arrival_minute, mesh, arrived, limits)
+    prove stop.is_best(advice, mesh, arrived, limits)
     prove rest <= 10_080 and time.minute == start_of(legs, first) + rest
     prove every at in 0..legs.size {
       if is_during(legs, at, time.minute) {
