@@ -410,7 +410,6 @@ pub fn schedule(mesh: Mesh, packed_in: Climate, itinerary: [TourLeg], limits: Li
   for index, tour_leg in itinerary {
     invariant identical(plan.legs, written_out(itinerary, plan.stops, index))
     invariant minute == plan.legs.sum(leg => Int(leg.minutes))
-    invariant celsius.size == mesh.cells.size
     invariant identical(celsius, after_legs(mesh, heat.as_packed(mesh, packed_in), plan.legs))
     invariant is_advised(itinerary, plan.stops, index, mesh, packed_in, limits)
 

@@ -171,6 +171,7 @@ pub proof fn wetness_is_ignored(
   claim are_sources(plan.sources, itinerary, stops, itinerary.size)
   claim identical(plan.legs, written_out(itinerary, stops, itinerary.size))
 
+  // The openings are the same, so the tour is written out the same way.
   same_so_far(itinerary, plan.stops, stops, itinerary.size)
 }
 
