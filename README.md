@@ -26,7 +26,9 @@ That flies an oak panel in a double crate, and leaves it for 4 hours on an apron
     gallery: arrives at 36:19, rests for 24:00, opens at 60:19.
     home: arrives at 112:19, rests for 13:46, opens at 126:05.
 
-A stop with no time gives its reason instead, and one that opens on a wet panel adds a warning.
+A stop with no time gives its reason instead, and one that opens on a wet panel adds a warning. The demo's stops have no longest rest. With one of 10 hours at customs, that line would be:
+
+    customs: arrives at 16:00, rests for 10:00, cut short by 7:49, opens at 26:00.
 
 ## Call it
 Start from [hosts/c/courier.c](hosts/c/courier.c), which makes both calls. out/crate.h gives each field's meaning, unit and range.
@@ -63,9 +65,14 @@ The packing, its climate and the limits are the same. Each leg of the `itinerary
 
 A stop gives a room's `climate`, the `minutes` for which the crate is to be open, and `least_rest_minutes`, from 0 to 10,080. The room's air is still. The crate rests there shut, is open for those minutes, and goes straight on. Its rest is the fewest minutes, no fewer than the least, after which opening is acceptable and would stay so if it were left shut until 10,080 minutes (a week) after it arrived. If there's no such rest, it has none and isn't opened. It stands shut for the stop's minutes, and the tour goes on.
 
+A stop may also give `longest_rest_minutes`, from 1 to 10,080 and no shorter than its least rest. Left out, or 0, it has none. A rest that would be longer is cut to it, and later legs find the crate as that shorter rest left it. A cut rest isn't a breach in itself, and a stop that would get no time anyway keeps its reason.
+
+- **A cut rest gives up the lender's gap and dew margin,** so it may leave nothing to cover the model's error. The opening minute's reading has the panel's temperature. Don't open the crate any later than that, since cold may still be on its way in.
+- **It never opens the crate below the dew point.** If the longest rest would end with any of the panel below the room's dew point, or within 0.05 °C of it, the stop gets no time. Its reason is `near_dew_point`, and `needs_longer_rest` is true. At the demo's customs, that's any longest rest under 280 minutes. To see what opening it regardless would do, write the stop as a shut leg and an open one.
+
 | You get | |
 |-|-|
-| `stops` | For each stop in order, its `leg`, its `arrival_minute` and its `opening`. That's the opening minute and the rest's length, or else a reason, judged at the end of that week. `is_wet_at_opening` says that the panel has dew on it at that minute, which doesn't delay the opening. |
+| `stops` | For each stop in order, its `leg`, its `arrival_minute` and its `opening`. That's the opening minute and the rest's length, or else a reason, judged at the end of that week unless `needs_longer_rest` is true. `is_wet_at_opening` says that the panel has dew on it at the opening minute, which doesn't delay the opening. `cut_short_minutes` is how much rest was given up, which is 0 for a rest that wasn't cut and for a stop with no time. |
 | `readings`, `breaches` | As in a forecast, for the tour as planned. They number the legs as the itinerary does, so a stop is one leg. The first open reading is the one after the opening minute. |
 
 Refusals and ranges are a forecast's, except that a tour may end open. A year's tour with 24 stops takes about 3.5 seconds and 90 MB. Each stop takes 10 ms of that, however short it is.
@@ -124,8 +131,10 @@ These hold for every forecast that's returned, and tours have their own list bel
 
 **Tours**
 - Each stop has one piece of advice, in order, with its own index and the minute at which the leg before it ends.
-- No stop opens the crate while any of the panel's 16 slices is below that room's dew point or within 0.04 °C of it, before rounding. That's at the opening minute. That it stays above the dew point while it's open is only tested.
-- A stop's rest is the fewest minutes, no fewer than its least, from which opening would stay acceptable until 10,080 minutes after arrival, for the crate as the earlier legs and rests left it. No time is given only if it would be unacceptable then, and the reason is true.
+- No stop opens the crate while any of the panel's 16 slices is below that room's dew point or within 0.04 °C of it, before rounding. That's at the opening minute, even of a rest that's cut short. That it stays above the dew point while it's open is only tested.
+- The rest that a stop needs is the fewest minutes, no fewer than its least, from which opening would stay acceptable until 10,080 minutes after arrival, for the crate as the earlier legs and rests left it. A stop that opens the crate gets that rest, or its longest rest if that's shorter, and says that it was cut short by exactly the difference.
+- No stop lasts longer than its longest rest and its own minutes together. One with no longest rest is never cut short, and never says that it needs a longer rest.
+- No time is given only if opening would be unacceptable after those 10,080 minutes, and then the reason is true, or else if the longest rest would end with the panel no more than 0.05 °C above the dew point. The stop says that it needs a longer rest in just that second case. Either way it's cut short by 0.
 - A stop says that the panel is wet just when it opens the crate and that minute's reading has dew on the panel.
 - The readings are those of a forecast of the tour written out as shut and open legs, but for the legs' numbers. There's one for each minute, with its leg of the itinerary.
 - All that's said above of water and of breaches holds, by the itinerary's legs. At a stop, water goes through the opening only after the advised minute, and never if there's no time. That the breaches are also listed just as that forecast lists them is only tested.
@@ -135,7 +144,7 @@ These hold for every forecast that's returned, and tours have their own list bel
 - Cooling, wind, vapor diffusion, coatings, leaks, breathing, packs, opening, dew and bowing are compared with textbook solutions.
 - Heat through edges and corners is compared with three dimensions, as above. The model for the drawn crates is src/solid.tests.
 - Whole forecasts are compared with a plain model, src/plain.tests, on short journeys in which every number of the packing and the climates is drawn from a realistic range. It's written separately, but assumes the same physics.
-- Drawn tours are compared with a slow planner, which asks `forecast` about a week at every stop.
+- Drawn tours, with and without longest rests, are compared with a slow planner, which asks `forecast` about a week at every stop.
 - Crates from anywhere in the allowed ranges are checked for impossible readings, including NaN.
 - The swings are compared with a plain search of the readings.
 - Against Murphy and Koop's formulas, the dew point is at most 0.04 °C too low or 0.2 °C too high, at each whole degree and each whole percent from 1. The advice is judged by them too, in generated rooms. A `dew_margin_degrees` of 0 allows for that error, but not for the model's own.
