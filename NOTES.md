@@ -19,8 +19,7 @@
 ## Other rules
 - The crate's outermost face is vapor-tight, though vapor that has leaked in moves through every layer. For a bare crate, count the seepage in the outer seal's air changes.
 - An opening is acceptable as README.md says, and only if it stays so for the remainder of the rest. At a stop, that's until 10,080 minutes after arrival, as if the crate were left shut.
-- A rest that's longer than its stop's longest rest is cut to that, and ends there. The crate is opened though that isn't acceptable, so long as all of the panel is then more than 0.05 °C above the dew point. A cut rest isn't a breach in itself.
-- A stop's rest counts from its own arrival, even if the leg before was in the same room. A stop with no time doesn't get even its least rest, and is cut short by 0. Standing shut there isn't a rest, so it may outlast the longest rest.
+- A stop's rest counts from its own arrival, even if the leg before was in the same room. A stop with no time doesn't get even its least rest. Standing shut there isn't a rest, so it may outlast the longest rest.
 - A stop reports a wet panel only when it opens the crate. At a stop with no time, dew shows in the readings and as a breach.
 - In a forecast, the last leg is the rest, and a breach during it names it like any other. A rest that's given as two legs counts only the last.
 - A leg's climate is steady, and changes at once when the next leg starts. To show a gradual climb, use several legs.
