@@ -105,21 +105,22 @@ The tests also draw single and double crates, with panels of 200 to 1500 mm a si
 **Beyond those crates the rule is a guess,** as it is for vapor in all of them.
 
 ## What's proved
-These hold for every forecast that's returned, and tours have their own list below. They're about the model, whose physics is only tested.
+These hold for every forecast that's returned, and tours have their own list below. They're about the model, whose physics is only tested. So is working out a reading's humidity, dew point, swings, shape and dew, on which the breaches and the warning of a wet panel rely.
 
 **Opening**
-- Opening is never advised while any of the panel's 16 slices is below the room's dew point or within 0.04 °C of it, at the advised minute or any later one of the rest. That holds before rounding.
-- The dew point is the one that Alduchov and Eskridge's formulas give. How near those are to nature is only tested, below.
+- Opening is never advised while any of the panel's 16 slices is below the room's dew point or within 0.04 °C of it, from the advised minute until the last leg ends. That holds before rounding.
+- The room's dew point is the one that Alduchov and Eskridge's formulas give. How near those are to nature is only tested, below.
 - Each reading's coldest and warmest are those of all 16 slices at that minute, rounded.
-- The advised minute is the first since arrival from which opening stays acceptable. No time is given only if it's still unacceptable when the rest ends, and then the reason is true.
+- The advised minute is the first since arrival from which opening stays acceptable. There's always such advice unless opening is still unacceptable when the last leg ends, and then the reason that's given is true.
 
 **Water**
-- Each minute, the whole nanograms in the crate change by exactly what went through leaks or the opening. None goes through the opening while the crate is shut, and none leaks if its outer seal is airtight. How much should go through is only tested.
+- Each minute, the whole nanograms in the crate change by exactly what went through leaks or the opening. None goes through the opening while the crate is shut, and none leaks if its outer seal is airtight. How much should go through is only tested, and the model lets no vapor seep through the outermost wall, even if it's bare wood.
 - No reading has less than no water in the panel, in the packs or as dew. The panel and the packs together never have more than the total.
-- The dew on the panel is never less than none, or more than the crate's dew. How much of it is the panel's is only tested.
+- The dew on the panel is never less than none, or more than the crate's dew.
 
 **Breaches**
-- Every minute whose reading is outside a limit is in a breach of that limit. Outside means past it by more than rounding could add, which is taken as 0.0006, or 0.000006 for the shape and 0 for condensation. A NaN counts as outside. Each breach is outside its limit throughout, and isn't part of a longer one. Working out a reading's humidity, dew point, swings and shape is only tested.
+- Every minute whose reading is outside a limit is in a breach of that limit. Outside means past it by more than rounding could add, which is taken as 0.0006, or 0.000006 for the shape and 0 for condensation. A NaN counts as outside.
+- Each breach is outside its limit throughout, and isn't part of a longer one.
 - Every minute whose reading has any dew on the panel is in a condensation breach. The only other minutes in one are those when the panel is below the air's dew point, or either is NaN.
 - Every breach names all the legs during which it occurred, and no others.
 - Breaches are listed once each, in the order that they begin, with their first worst minute and its excess.
@@ -131,10 +132,13 @@ These hold for every forecast that's returned, and tours have their own list bel
 
 **Tours**
 - Each stop has one piece of advice, in order, with its own index and the minute at which the leg before it ends.
-- No stop opens the crate while any of the panel's 16 slices is below that room's dew point or within 0.04 °C of it, before rounding. That's at the opening minute, even of a rest that's cut short. That it stays above the dew point while it's open is only tested.
-- The rest that a stop needs is the fewest minutes, no fewer than its least, from which opening would stay acceptable until 10,080 minutes after arrival, for the crate as the earlier legs and rests left it. A stop that opens the crate gets that rest, or its longest rest if that's shorter, and says that it was cut short by exactly the difference.
-- No stop lasts longer than its longest rest and its own minutes together. One with no longest rest is never cut short, and never says that it needs a longer rest.
-- No time is given only if opening would be unacceptable after those 10,080 minutes, and then the reason is true, or else if the longest rest would end with the panel no more than 0.05 °C above the dew point. The stop says that it needs a longer rest in just that second case. Either way it's cut short by 0.
+- No stop opens the crate while any of the panel's 16 slices is below that room's dew point or within 0.04 °C of it, before rounding. That's at the opening minute, even of a rest that's cut short. That the panel stays above the dew point while the crate is open is only tested, in rooms of about 50% humidity. In saturated air it may not.
+- The rest that a stop needs is the fewest minutes, no fewer than its least, from which opening would stay acceptable until 10,080 minutes after arrival, for the crate as the earlier legs and rests left it.
+- A stop that opens the crate gets the rest that it needs, or its longest rest if that's shorter, and says that it was cut short by exactly the difference. After a cut rest, the lender's margin and gap may not be met, and opening later than advised may be below the dew point.
+- A stop with a longest rest lasts no longer than that rest and its own minutes together. One without is never cut short, and never says that it needs a longer rest.
+- A stop opens the crate except in two cases, and in both it's cut short by 0:
+  - Opening would still be unacceptable after those 10,080 minutes. The reason that's given is true.
+  - Opening would be acceptable by then, but the longest rest would end with the panel no more than 0.05 °C above the dew point. The stop says that it needs a longer rest, which it does in no other case.
 - A stop says that the panel is wet just when it opens the crate and that minute's reading has dew on the panel.
 - The readings are those of a forecast of the tour written out as shut and open legs, but for the legs' numbers. There's one for each minute, with its leg of the itinerary.
 - All that's said above of water and of breaches holds, by the itinerary's legs. At a stop, water goes through the opening only after the advised minute, and never if there's no time. That the breaches are also listed just as that forecast lists them is only tested.
