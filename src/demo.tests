@@ -2,8 +2,8 @@
 
 import ./air { Celsius, Climate, Percent }
 import ./breaches { Limits }
-import ./journey { Leg }
-import ./packing { Case, Layer, Material, Pack, Packing, Seal, Thickness }
+import ./journey { Leg, Minutes }
+import ./packing { Block, Case, Layer, Material, Pack, Packing, Seal, Thickness }
 import ./samples { stay }
 
 pub fn plywood(thickness_mm: Thickness) -> Layer {
@@ -24,18 +24,21 @@ pub fn climate(celsius: Celsius, humidity_percent: Percent) -> Climate {
   Climate { celsius, humidity_percent, pressure_hpa: 1013.0 }
 }
 
+pub const outer_seal = Seal { air_changes_per_day: 2.0, liters_per_hour_per_hpa: 20.0 }
+const inner_seal = Seal { air_changes_per_day: 0.5, liters_per_hour_per_hpa: 2.0 }
+
 pub fn packing() -> Packing {
   outer = Case {
     width_mm: 660.0,
     height_mm: 860.0,
     depth_mm: 160.0,
     layers: [plywood(12.0), foam(100.0)],
-    seal: Seal { air_changes_per_day: 2.0, liters_per_hour_per_hpa: 20.0 },
+    seal: outer_seal,
   }
 
   inner = Case {
     ..samples.case_of([plywood(9.0)]),
-    seal: Seal { air_changes_per_day: 0.5, liters_per_hour_per_hpa: 2.0 },
+    seal: inner_seal,
     packs: [Pack { ..samples.gel(50.0), dry_grams: 500.0 }],
   }
 
@@ -57,7 +60,30 @@ pub fn foil_lined() -> Packing {
   packing
 }
 
+const polythene = Material {
+  ..samples.foam,
+  density: 930.0,
+  conductivity: 0.35,
+  specific_heat: 2000.0,
+  vapor_resistance: 1e5,
+}
+
+// Returns a wrap that leaves this much air at each edge of its contents, and at each face.
+pub fn wrap(contents: Block, edge_mm: F64, face_mm: F64) -> Case {
+  Case {
+    width_mm: 1000.0 * contents.width + 2.0 * edge_mm,
+    height_mm: 1000.0 * contents.height + 2.0 * edge_mm,
+    depth_mm: 1000.0 * contents.depth + 2.0 * face_mm,
+    layers: [Layer { material: polythene, thickness_mm: 0.05 }],
+    seal: inner_seal,
+  }
+}
+
 pub const packed_in = Climate { celsius: 20.0, humidity_percent: 50.0, pressure_hpa: 1010.0 }
+
+pub const gallery = Climate { celsius: 21.0, humidity_percent: 50.0, pressure_hpa: 1020.0 }
+
+pub fn on_apron(minutes: Minutes) -> Leg { Leg { ..journey(1)[2], minutes } }
 
 // Returns the truck, the flight, the apron, the van and the gallery.
 pub fn journey(hours_on_apron: u16) -> List<Leg> {
@@ -67,6 +93,6 @@ pub fn journey(hours_on_apron: u16) -> List<Leg> {
     stay(8, Climate { celsius: 15.0, humidity_percent: 10.0, pressure_hpa: 760.0 }),
     Leg { ..stay(hours_on_apron, apron), wind_m_per_s: 6.0 },
     stay(2, Climate { celsius: 18.0, humidity_percent: 30.0, pressure_hpa: 1020.0 }),
-    stay(36, Climate { celsius: 21.0, humidity_percent: 50.0, pressure_hpa: 1020.0 }),
+    stay(36, gallery),
   ]
 }

@@ -3,14 +3,13 @@
 import ../crate { TourPlan, plan_tour }
 import ../src/air { Climate }
 import ../src/breaches { BreachKind, Limits }
-import ../src/demo { climate, limits, packed_in }
+import ../src/demo { climate, gallery, limits, packed_in }
 import ../src/journey { Leg, Minutes }
 import ../src/opening { OpeningTime }
 import ../src/packing { Packing }
 import ../src/samples
 import ../src/tour { LeastRest, LongestRest, Stop, StopAdvice, TourLeg }
 
-const gallery = Climate { celsius: 21.0, humidity_percent: 50.0, pressure_hpa: 1020.0 }
 const truck = TourLeg.ordinary(demo.journey(4)[0])
 const flight = TourLeg.ordinary(demo.journey(4)[1])
 const apron = TourLeg.ordinary(demo.journey(4)[2])
