@@ -30,6 +30,8 @@ pub data Crate {
   packing: Packing,
   lumps: List<Lump> = [],
   heat_paths: List<Path> = [],
+  // What a narrow gap adds to those while the crate is shut.
+  gap_paths: List<Path> = [],
   vapor_paths: List<Path> = [],
   // Each case's first slice, the lump of its air, and that air's pressure times volume over
   // temperature.
@@ -102,12 +104,30 @@ fn Crate.add_sheet(
 }
 
 // Joins a slice to the air, by way of a micron of air on its face, where dew can settle. Returns
-// the face's lump.
-fn Crate.expose(edit self, sheet: Sheet, air: Size, coating: F64 = 0.0) -> Size {
+// the face's lump. It has half of the gap's resistance, which is for a square meter.
+fn Crate.expose(edit self, sheet: Sheet, air: Size, gap: F64, coating: F64 = 0.0) -> Size {
   face = @add(Lump { joules_per_degree: 0.0, volume: sheet.area / 1e6 })
   @join(sheet.at, face, sheet.heat, sheet.vapor + coating / (2e-10 * sheet.area))
   @join(face, air, 1.0 / (8.0 * sheet.area), 0.01 / (2e-10 * sheet.area))
+  @gap_paths.push(Path { a: face, b: air, conductance: (2.0 / gap - 8.0) * sheet.area })
   face
+}
+
+// Returns a square meter's resistance to heat between a case and what's centered in it. That's the
+// mean over the six sides of an inner case, or the two faces of the panel.
+fn gap_resistance(packing: Packing, index: Size) -> F64 {
+  case = packing.cases[index]
+  inner = packing.cases.get(index + 1) else return across(case.depth_mm, packing.panel.thickness_mm)
+
+  walls = 2.0 * inner.layers.sum(layer => layer.thickness_mm)
+  (w, h, d) = (inner.width_mm + walls, inner.height_mm + walls, inner.depth_mm + walls)
+  (across(case.width_mm, w) / w + across(case.height_mm, h) / h + across(case.depth_mm, d) / d)
+    / (1.0 / w + 1.0 / h + 1.0 / d)
+}
+
+// One side has the resistance of its still air, but never more than two films have.
+fn across(space_mm: F64, contents_mm: F64) -> F64 {
+  min((space_mm - contents_mm) / 2000.0 / 0.025, 0.25)
 }
 
 // Returns the depths of a slice's two faces, in a layer that's cut into this many.
@@ -146,8 +166,11 @@ pub fn Crate.new(packing: Packing, packed_in: Climate) -> Crate {
       }
     }
 
-    if crate.airs.last() is some(around) { _ = crate.expose(wall[0], around) }
-    _ = crate.expose(wall[wall.size - 1], air)
+    if crate.airs.last() is some(around) {
+      _ = crate.expose(wall[0], around, gap_resistance(packing, index - 1))
+    }
+
+    _ = crate.expose(wall[wall.size - 1], air, gap_resistance(packing, index))
     crate.skins.push(wall[0])
     crate.airs.push(air)
 
@@ -172,8 +195,9 @@ pub fn Crate.new(packing: Packing, packed_in: Climate) -> Crate {
     crate.add_sheet(edit sheets, panel.wood, far - near, panel.width_mm * panel.height_mm / 1e6)
   }
 
-  front = crate.expose(sheets[0], crate.airs[crate.airs.size - 1], panel.paint_air_meters)
-  back = crate.expose(sheets[15], crate.airs[crate.airs.size - 1], panel.backing_air_meters)
+  (air, gap) = (crate.airs[crate.airs.size - 1], gap_resistance(packing, packing.cases.size - 1))
+  front = crate.expose(sheets[0], air, gap, panel.paint_air_meters)
+  back = crate.expose(sheets[15], air, gap, panel.backing_air_meters)
   (crate.panel, crate.panel_faces) = (sheets, [front, back])
   for at, edit lump in crate.lumps {
     lump.celsius = packed_in.celsius
@@ -257,7 +281,8 @@ fn Crate.conduct(edit self, leg: Leg) {
   }
 
   joules = @lumps.map(lump => lump.joules_per_degree * lump.celsius)
-  celsius = solve(@lumps.map(lump => lump.joules_per_degree), joules, @heat_paths, sources)
+  paths = if leg.is_open { copy @heat_paths } else { @heat_paths + @gap_paths }
+  celsius = solve(@lumps.map(lump => lump.joules_per_degree), joules, paths, sources)
   for at, edit lump in @lumps { lump.celsius = celsius[at] }
 }
 

@@ -4,11 +4,24 @@
 //
 // A crate is symmetric, so this is the eighth of it around one corner. Everything is in SI units.
 
+import arrays
 import math { pi }
-import ./packing { Case, Material, Packing }
+import ./packing { Block, Case, Material, Packing }
 
 // The resistance of a square meter's film of still air.
 const film = 1.0 / 8.0
+
+// Returns that of each film across a case's width, height and depth. In a narrow gap, a film has
+// only half of the still air that's there.
+fn films_in(case: Case, contents: Block) -> [F64; 3] {
+  space = case.inside()
+  spare = [
+    space.width - contents.width,
+    space.height - contents.height,
+    space.depth - contents.depth,
+  ]
+  arrays.map(spare, meters => min(meters / 4.0 / 0.025, film))
+}
 
 data Path { a: Size, b: Size, watts_per_degree: F64 }
 
@@ -48,20 +61,29 @@ fn spans_across(case: Case, inside_mm: F64) -> List<Span> {
 // A brick of a wall is a lump of its own, while one of air is a part of its case's.
 data Brick { lump: Size, sides: [F64; 3], material: Material? }
 
+// The lump of the air on one side of a wall, and its films.
+data Air { lump: Size, films: [F64; 3] }
+
 fn Brick.volume(self) -> F64 { @sides[0] * @sides[1] * @sides[2] }
 
 // Returns a square meter's resistance from the brick's lump to its face along this axis.
-fn Brick.resistance(self, axis: Size) -> F64 {
-  if @material is some(material) { @sides[axis] / 2.0 / material.conductivity } else { film }
+fn Brick.resistance(self, axis: Size, air: Air) -> F64 {
+  material = @material else return air.films[axis]
+  @sides[axis] / 2.0 / material.conductivity
 }
 
-fn Solid.add_wall(edit self, case: Case, inner_air: Size, outer_air: Size) {
+fn Solid.add_wall(edit self, case: Case, inner: Air, outer: Air) {
   axes = [case.width_mm, case.height_mm, case.depth_mm].map(mm => spans_across(case, mm))
   var bricks = List<Brick>()
   for x in axes[0] {
     for y in axes[1] {
       for z in axes[2] {
-        var brick = Brick { lump: inner_air, sides: [x.meters, y.meters, z.meters], material: none }
+        var brick = Brick {
+          lump: inner.lump,
+          sides: [x.meters, y.meters, z.meters],
+          material: none,
+        }
+
         if case.layers.get(min(x.layer, min(y.layer, z.layer))) is some(layer) {
           brick.material = layer.material
           brick.lump = @add(brick.volume() * layer.material.density * layer.material.specific_heat)
@@ -78,12 +100,12 @@ fn Solid.add_wall(edit self, case: Case, inner_air: Size, outer_air: Size) {
       next = if at / stride % n < n - 1 {
         bricks[at + stride]
       } else {
-        Brick { ..brick, lump: outer_air, material: none }
+        Brick { ..brick, lump: outer.lump, material: none }
       }
 
       if next.lump == brick.lump { continue }
       area = brick.volume() / brick.sides[axis]
-      watts_per_degree = area / (brick.resistance(axis) + next.resistance(axis))
+      watts_per_degree = area / (brick.resistance(axis, inner) + next.resistance(axis, outer))
       @paths.push(Path { a: brick.lump, b: next.lump, watts_per_degree })
     }
   }
@@ -142,9 +164,11 @@ fn Solid.lags(self) -> List<F64> {
 
 // Returns how long a change in a still room takes, on average, to reach the panel.
 pub fn lag_minutes(packing: Packing) -> F64 {
-  var solid = Solid {}, around: Size = 0
+  var solid = Solid {}, around = Air { lump: 0, films: [film; 3] }
   for index, case in packing.cases {
-    air = solid.add(1200.0 * packing.air_volume(index) / 8.0)
+    contents = packing.cases.get(index + 1)?.outside() else packing.panel.block()
+    lump = solid.add(1200.0 * packing.air_volume(index) / 8.0)
+    air = Air { lump, films: films_in(case, contents) }
     solid.add_wall(case, air, around)
     around = air
   }
@@ -152,6 +176,11 @@ pub fn lag_minutes(packing: Packing) -> F64 {
   (block, wood) = (packing.panel.block(), packing.panel.wood)
   panel = solid.add(block.volume() / 8.0 * wood.density * wood.specific_heat)
   both_faces = 2.0 * block.width * block.height / 8.0
-  solid.paths.push(Path { a: panel, b: around, watts_per_degree: both_faces / film })
+  solid.paths.push(Path {
+    a: panel,
+    b: around.lump,
+    watts_per_degree: both_faces / around.films[2],
+  })
+
   solid.lags()[panel] / 60.0
 }

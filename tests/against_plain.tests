@@ -52,9 +52,9 @@ fn any_packing(edit rng: Rng) -> Packing {
   var cases = List<Case>(), contents = panel.block()
   for _ in 0..=rng.below(3) {
     case = Case {
-      width_mm: 1000.0 * contents.width + between(edit rng, 10.0, 100.0),
-      height_mm: 1000.0 * contents.height + between(edit rng, 10.0, 100.0),
-      depth_mm: 1000.0 * contents.depth + between(edit rng, 10.0, 100.0),
+      width_mm: 1000.0 * contents.width + scaled(edit rng, 2.0, 100.0),
+      height_mm: 1000.0 * contents.height + scaled(edit rng, 2.0, 100.0),
+      depth_mm: 1000.0 * contents.depth + scaled(edit rng, 2.0, 100.0),
       layers: List.filled_by(1 + rng.below(2), _ => Layer {
         material: any_material(edit rng),
         thickness_mm: scaled(edit rng, 0.5, 30.0),

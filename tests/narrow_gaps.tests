@@ -1,7 +1,9 @@
 // Follows heat across the narrow gaps that wraps leave.
 
+import random
 import ../crate
-import ../src/demo { gallery, limits, on_apron, packed_in }
+import ../src/demo { climate, gallery, limits, on_apron, packed_in }
+import ../src/journey { Leg }
 import ../src/packing { Case, Packing }
 import ../src/samples { stay }
 import ../src/tour { Stop, StopAdvice, TourLeg }
@@ -36,4 +38,47 @@ test "wraps are poor insulation" {
 
   readings = crate.forecast(packing, packed_in, [on_apron(30), stay(10, gallery)], limits).readings
   expect low <= (readings.map(reading => reading.coldest_celsius).min() else F64.nan()) <= high
+}
+
+// Returns how long a change in a still room takes, on average, to reach the panel.
+fn lag_seconds(packing: Packing, long_enough: F64) -> F64 {
+  minutes = u32((long_enough / 60.0).to_int() else panic("a lag is a number"))
+  legs = [Leg { minutes, climate: climate(20.0, 0.0) }]
+  readings = crate.forecast(packing, climate(0.0, 0.0), legs, limits).readings
+  60.0 * readings[1..].sum(reading => 1.0 - reading.coldest_celsius / 20.0)
+}
+
+// The panel is metal and the wraps are a micron thick, so only the air holds back heat.
+test "any gap holds back heat as its still air does, or as two films if that's less" (seed: u64) {
+  var rng = random.new(seed), panel = samples.panel
+  (panel.wood, panel.thickness_mm) = (samples.foil, 10.0)
+  var cases = List<Case>(), contents = panel.block(), area = 2.0 * 0.5 * 0.7, degrees_per_watt = 0.0
+  for _ in 0..=rng.below(4) {
+    gap_mm = 0.002 * (10_000.0).pow(rng.float())
+    var wrap = demo.wrap(contents, gap_mm, gap_mm)
+    wrap.layers[0].thickness_mm = 0.001
+    cases.insert(0, wrap)
+    contents = wrap.outside()
+
+    // Half of the gap has the area of what's inside it, and half has the wrap's.
+    resistance = min(gap_mm / 1000.0 / 0.025, 2.0 / 8.0)
+    degrees_per_watt += resistance / 2.0 * (1.0 / area + 1.0 / contents.area())
+    area = contents.area()
+  }
+
+  seconds = 0.0035 * 2700.0 * 900.0 * (degrees_per_watt + 1.0 / (8.0 * area))
+  expect (lag_seconds(Packing { cases, panel }, 8.0 * seconds) / seconds).is_near(1.0, 0.01)
+}
+
+test "wraps that touch the panel's faces, and each other's, hold back next to no heat" {
+  packing = wrapped(each(1, 3), 1.0, 0.0)
+  bare = lag_seconds(wrapped(0, 0.0, 0.0), 40_000.0)
+  expect (lag_seconds(packing, 40_000.0) / bare).is_near(1.0, 0.03)
+}
+
+test "once the crate is open, a wrap makes no difference to the panel's temperature" {
+  legs = [Leg { ..on_apron(30), is_open: true }, stay(1, gallery)]
+  bare = crate.forecast(wrapped(0, 0.0, 0.0), packed_in, legs, limits).readings[30]
+  tight = crate.forecast(wrapped(2, 0.15, 0.15), packed_in, legs, limits).readings[30]
+  expect tight.coldest_celsius.is_near(bare.coldest_celsius, 0.001)
 }
