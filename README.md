@@ -82,6 +82,13 @@ Each layer is cut into 8 slices and the panel into 16. Heat and vapor diffuse th
 
 Materials take up water in proportion to humidity, which fits wood from about 30% to 70% and understates swelling above that. Sunshine, latent heat, heat through fasteners and mounts, heat in leaking air, the panel's edges, and the restraint of a frame or cradle are left out. **It hasn't been compared with data from a real crate,** so check it against a logger before a loan depends on it.
 
+### Narrow gaps
+Each surface has a film of air that passes 8 W/(m²·K). In a shut case, the contents are taken as centered, and a gap holds back heat as its two films do or as that thickness of still air does, at 0.025 W/(m·K), whichever is less. So a gap under 6.25 mm insulates less than a wide one. Open crates, packs and vapor have whole films, whatever the gap.
+
+Where the gap differs from side to side, **a case has one resistance: the mean over the sides of what it holds, by their areas.** For the panel, only the front and back count, since its edges are left out.
+
+That rule's limit is that each wall has one temperature at each depth. So a side that's tight, or touching, makes no cold spot, and passes less heat than it should while the wide sides pass more. A panel that lies against one wall is chilled faster on that face than it's forecast to be.
+
 ### Edges and corners
 A wall's edges and corners conduct half as well as its flat sides: at each depth, heat and vapor cross the mean of the area there and the area of the case's inside. That rule was checked against heat solved in three dimensions, with the same films, one air in each case and the panel at one temperature.
 
@@ -145,7 +152,7 @@ These hold for every forecast that's returned, and tours have their own list bel
 - A tour is refused if it has no legs, doesn't fit or is too large, and the `crate_Problem` is one that it has. The only other refusal is `flooded`, and then the journey as planned floods.
 
 ## What's only tested
-- Cooling, wind, vapor diffusion, coatings, leaks, breathing, packs, opening, dew and bowing are compared with textbook solutions.
+- Cooling, wind, narrow gaps, vapor diffusion, coatings, leaks, breathing, packs, opening, dew and bowing are compared with textbook solutions.
 - Heat through edges and corners is compared with three dimensions, as above. The model for the drawn crates is src/solid.tests.
 - Whole forecasts are compared with a plain model, src/plain.tests, on short journeys in which every number of the packing and the climates is drawn from a realistic range. It's written separately, but assumes the same physics.
 - Drawn tours, with and without longest rests, are compared with a slow planner, which asks `forecast` about a week at every stop.

@@ -20,7 +20,8 @@ pub fn conduct(mesh: Mesh, celsius: [F64], outside: Exposure) -> List<F64> {
   var nodes = List.filled_by(mesh.cells.size, at => {
     cell = mesh.cells[at]
     capacity = cell.joules_per_degree
-    Node { capacity, amount: capacity * celsius[at], links: cell.heat, hub: cell.hub }
+    links = if outside.is_open { cell.heat_when_open } else { cell.heat }
+    Node { capacity, amount: capacity * celsius[at], links, hub: cell.hub }
   })
 
   nodes[0].tie(mesh.skin_conductance(outside.wind_m_per_s), outside.celsius)

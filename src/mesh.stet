@@ -20,6 +20,9 @@ const still_air_watts = 8.0
 // What each m/s of wind adds to that, as in ISO 6946.
 const wind_watts = 4.0
 
+// The heat that crosses still air, in W/(m·K).
+const air_conductivity = 0.025
+
 // The vapor that crosses still air, in kg/(m·s·Pa).
 const air_permeability = 2e-10
 
@@ -41,8 +44,9 @@ pub data Cell {
   conditioned_percent: F64? = none,
   // The cubic meters that vapor can fill, which in a solid stands for its pores.
   volume: F64,
-  // In joules for each degree.
+  // In joules for each degree. They differ where a shut case leaves only a narrow gap.
   heat: Links = Links {},
+  heat_when_open: Links = Links {},
   // In nanograms for each pascal.
   vapor: Links = Links {},
 }
@@ -135,18 +139,44 @@ fn film(area: F64) -> Barrier {
   Barrier { degrees_per_watt: 1.0 / (still_air_watts * area), air_per_area: film_meters / area }
 }
 
+// Surfaces that touch are taken to be this far apart, since a conductance has to be finite.
+const touching_meters = 1e-9
+
+// Returns the share of its two films that there's room for on each side of something centered.
+fn film_share(space_meters: F64, contents_meters: F64) -> F64 {
+  gap = max((space_meters - contents_meters) / 2.0, touching_meters)
+  min(gap / air_conductivity / (2.0 / still_air_watts), 1.0)
+}
+
+// Returns the share of a film's resistance to heat that each face has in a shut case's air. It's
+// the mean by area over the sides of what the case holds, leaving out a panel's edges.
+fn film_share_in(packing: Packing, index: Size) -> F64 {
+  (space, contents) = (packing.cases[index].inside(), packing.contents(index))
+  at_faces = film_share(space.depth, contents.depth)
+  if index == packing.cases.size - 1 { return at_faces }
+
+  at_sides = film_share(space.width, contents.width)
+  at_ends = film_share(space.height, contents.height)
+  faces = contents.width * contents.height
+  (sides, ends) = (contents.height * contents.depth, contents.width * contents.depth)
+  (at_faces * faces + at_sides * sides + at_ends * ends) / (faces + sides + ends)
+}
+
 // A coating is too thin to hold back heat.
 fn Slice.to_face(self, coating_air_meters: F64 = 0.0) -> Barrier {
   @half().then(Barrier { degrees_per_watt: 0.0, air_per_area: coating_air_meters / @area })
 }
 
-fn Cell.link_to_next(edit self, barrier: Barrier) {
-  @heat.to_next = barrier.heat_conductance()
+// While the crate is shut, only this share of the barrier holds back heat.
+fn Cell.link_to_next(edit self, barrier: Barrier, share: F64 = 1.0) {
+  @heat.to_next = barrier.heat_conductance() / share
+  @heat_when_open.to_next = barrier.heat_conductance()
   @vapor.to_next = barrier.vapor_conductance()
 }
 
-fn Cell.link_to_hub(edit self, barrier: Barrier) {
-  @heat.to_hub = barrier.heat_conductance()
+fn Cell.link_to_hub(edit self, barrier: Barrier, share: F64) {
+  @heat.to_hub = barrier.heat_conductance() / share
+  @heat_when_open.to_hub = barrier.heat_conductance()
   @vapor.to_hub = barrier.vapor_conductance()
 }
 
@@ -173,9 +203,9 @@ fn Slice.face(self, part: Part, hub: Size) -> Cell {
   Cell { part, hub, joules_per_degree: 0.0, volume: face_meters * @area }
 }
 
-fn Slice.face_to_hub(self, part: Part, hub: Size) -> Cell {
+fn Slice.face_to_hub(self, part: Part, hub: Size, share: F64) -> Cell {
   var face = @face(part, hub)
-  face.link_to_hub(film(@area))
+  face.link_to_hub(film(@area), share)
   face
 }
 
@@ -196,15 +226,15 @@ fn stack(slices: [Slice], part: Part, hub: Size, coating_air_meters: F64 = 0.0) 
   })
 }
 
-fn panel_cells(panel: Panel, hub: Size) -> List<Cell> {
+fn panel_cells(panel: Panel, hub: Size, share: F64) -> List<Cell> {
   claim result.size == slices_per_panel + 2
     and every at, cell in result { (cell.part == :panel) == (1 <= at <= slices_per_panel) }
 
   slices = slice_panel(panel)
-  var cells: List<Cell> = [slices[0].face_to_hub(:panel_face, hub)]
+  var cells: List<Cell> = [slices[0].face_to_hub(:panel_face, hub, share)]
   cells[0].link_to_next(slices[0].to_face(panel.paint_air_meters))
   cells += stack(slices, :panel, hub, panel.backing_air_meters)
-  cells.push(slices[slices_per_panel - 1].face_to_hub(:panel_face, hub))
+  cells.push(slices[slices_per_panel - 1].face_to_hub(:panel_face, hub, share))
   cells
 }
 
@@ -217,6 +247,7 @@ fn pack_cell(pack: Pack, hub: Size) -> Cell {
   volume = kilograms / gel_density
   absorbs_nanograms = absorbed_nanograms(kilograms, pack.buffering)
   share_per_step = (2.0).ln() * step_seconds / (pack.half_time_minutes * 60.0)
+  heat = Links { to_hub: film(6.0 * volume.cbrt().powi(2)).heat_conductance() }
   Cell {
     part: :pack,
     hub,
@@ -224,7 +255,8 @@ fn pack_cell(pack: Pack, hub: Size) -> Cell {
     absorbs_nanograms,
     conditioned_percent: F64(pack.conditioned_percent),
     volume,
-    heat: Links { to_hub: film(6.0 * volume.cbrt().powi(2)).heat_conductance() },
+    heat,
+    heat_when_open: heat,
     vapor: Links { to_hub: share_per_step * absorbs_nanograms / air.saturation_pascals(20.0) },
   }
 }
@@ -264,16 +296,17 @@ pub fn Mesh.new(packing: Packing) -> Mesh {
 
     if spaces.last() is some(outer) {
       cells[outer.cell].hub = hub
-      cells[outer.cell].link_to_next(film(wall[0].area))
+      cells[outer.cell].link_to_next(film(wall[0].area), film_share_in(packing, index - 1))
       var face = wall[0].face(:wall_face, hub)
       face.link_to_next(wall[0].to_face())
       cells.push(face)
     }
 
+    share = film_share_in(packing, index)
     cells += stack(wall, :wall, hub)
-    cells.push(wall[wall.size - 1].face_to_hub(:wall_face, hub))
+    cells.push(wall[wall.size - 1].face_to_hub(:wall_face, hub, share))
     cells += case.packs.map(pack => pack_cell(pack, hub))
-    if holds_panel { cells += panel_cells(packing.panel, hub) }
+    if holds_panel { cells += panel_cells(packing.panel, hub, share) }
     cells.push(air_cell(packing.air_volume(index), hub))
     spaces.push(Space { cell: hub, seal: case.seal })
   }

@@ -122,7 +122,7 @@ pub fn Case.outside(self) -> Block { @inside().padded(@wall_meters()) }
 pub fn Panel.block(self) -> Block { block_of_mm(@width_mm, @height_mm, @thickness_mm) }
 
 // Returns the size of what a case holds.
-fn Packing.contents(self, index: Size) -> Block {
+pub fn Packing.contents(self, index: Size) -> Block {
   if @cases.get(index + 1) is some(inner) { inner.outside() } else { @panel.block() }
 }
 

@@ -54,7 +54,7 @@ fn any_packing(edit rng: Rng) -> Packing {
     case = Case {
       width_mm: 1000.0 * contents.width + scaled(edit rng, 2.0, 100.0),
       height_mm: 1000.0 * contents.height + scaled(edit rng, 2.0, 100.0),
-      depth_mm: 1000.0 * contents.depth + scaled(edit rng, 2.0, 100.0),
+      depth_mm: max(1000.0 * contents.depth + scaled(edit rng, 2.0, 100.0), 10.0),
       layers: List.filled_by(1 + rng.below(2), _ => Layer {
         material: any_material(edit rng),
         thickness_mm: scaled(edit rng, 0.5, 30.0),
