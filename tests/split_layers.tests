@@ -1,11 +1,12 @@
 // Checks that a wall's moisture is right, however its layers are entered.
 
+import random { Rng }
 import ../crate { Forecast }
-import ../src/breaches { Breach, BreachKind }
 import ../src/air { Celsius, Climate }
-import ../src/demo { gallery, limits, on_apron, packed_in, plywood }
+import ../src/breaches { Breach, BreachKind }
+import ../src/demo { foam, gallery, limits, on_apron, packed_in, plywood }
 import ../src/journey { Leg }
-import ../src/packing { Layer, Packing }
+import ../src/packing { Case, Layer, Packing, Panel, Seal }
 import ../src/samples { stay }
 
 fn split(layer: Layer, parts: Size) -> List<Layer> {
@@ -30,6 +31,10 @@ fn lowest_humidity(found: Forecast) -> F64 {
   found.readings.map(reading => reading.humidity_percent).min() else F64.nan()
 }
 
+fn highest_humidity(found: Forecast) -> F64 {
+  found.readings.map(reading => reading.humidity_percent).max() else F64.nan()
+}
+
 fn breaches_of(kind: BreachKind, found: Forecast) -> List<Breach> {
   found.breaches.filter(breach => breach.kind == kind)
 }
@@ -47,4 +52,83 @@ test "plywood steadies the humidity in a chill" {
   found = in_box(layers, Leg { ..hour_at(5.0), wind_m_per_s: 3.0 })
   expect breaches_of(:humidity_swing, found) == []
   expect 39.8 <= lowest_humidity(in_box(layers, on_apron(240))) <= 40.8
+}
+
+fn between(edit rng: Rng, low: F64, high: F64) -> F64 { low + (high - low) * rng.float() }
+
+// Returns one or two cases, whose walls have plywood and foam by turns.
+fn any_packing(edit rng: Rng) -> Packing {
+  panel = Panel {
+    ..samples.panel,
+    width_mm: between(edit rng, 100.0, 1500.0),
+    height_mm: between(edit rng, 100.0, 1500.0),
+    thickness_mm: between(edit rng, 3.0, 30.0),
+  }
+
+  var cases = List<Case>(), contents = panel.block()
+  for _ in 0..=rng.below(2) {
+    first = rng.below(2)
+    case = Case {
+      width_mm: 1000.0 * contents.width + between(edit rng, 2.0, 200.0),
+      height_mm: 1000.0 * contents.height + between(edit rng, 2.0, 200.0),
+      depth_mm: 1000.0 * contents.depth + between(edit rng, 7.0, 200.0),
+      layers: List.filled_by(1 + rng.below(3), at => {
+        share = between(edit rng, 0.04, 1.0)
+        if at % 2 == first { plywood(25.0 * share) } else { foam(100.0 * share) }
+      }),
+      seal: [Seal {}, demo.outer_seal][rng.below(2)],
+    }
+
+    contents = case.outside()
+    cases.insert(0, case)
+  }
+
+  Packing { cases, panel }
+}
+
+// Returns shut legs at a steady pressure.
+fn any_legs(edit rng: Rng, coldest: Celsius, warmest: Celsius) -> List<Leg> {
+  List.filled_by(2, _ => Leg {
+    minutes: u32(1 + rng.below(180)),
+    climate: Climate {
+      ..packed_in,
+      celsius: between(edit rng, coldest, warmest),
+      humidity_percent: between(edit rng, 0.0, 100.0),
+    },
+    wind_m_per_s: between(edit rng, 0.0, 12.0),
+  })
+}
+
+// These are the owner's bounds.
+fn expect_alike(packing: Packing, other: Packing, legs: [Leg]) {
+  a = crate.forecast(packing, packed_in, legs, limits)
+  b = crate.forecast(other, packed_in, legs, limits)
+  expect largest_bow(a).is_near(largest_bow(b), max(0.1 * largest_bow(a), 0.05))
+  expect lowest_humidity(a).is_near(lowest_humidity(b), 1.0)
+  expect highest_humidity(a).is_near(highest_humidity(b), 1.0)
+}
+
+test "in any climate, a layer may be entered as up to eight equal ones" (seed: u64) {
+  var rng = random.new(seed)
+  packing = any_packing(edit rng)
+  var entered = copy packing
+  for edit case in entered.cases {
+    case.layers = case.layers.flat_map(layer => split(layer, 1 + rng.below(8)))
+  }
+
+  expect_alike(packing, entered, any_legs(edit rng, -70.0, 70.0))
+}
+
+// No two of the parts are quite the same material, so each has to get slices of its own.
+test "in an airport's weather, a wall that's cut far finer gives the same answers" (seed: u64) {
+  set_time_limit(120s)
+  var rng = random.new(seed)
+  packing = any_packing(edit rng)
+  var finer = copy packing
+  for edit case in finer.cases {
+    case.layers = case.layers.flat_map(layer => split(layer, 8))
+    for at, edit layer in case.layers { layer.material.density += 1e-6 * F64(at) }
+  }
+
+  expect_alike(packing, finer, any_legs(edit rng, -30.0, 45.0))
 }
