@@ -9,18 +9,18 @@ A library for C that steps heat and moisture through a painting's packing, a min
 That flies an oak panel in a double crate, and leaves it for 4 hours on an apron at -15 °C. It prints a chart, and then:
 
     too cold from 13:40 to 26:44, by up to 10.1, during: apron van gallery
-    temperature swing from 14:10 to 15:47, by up to 0.207, during: apron
-    bowing from 16:37 to 32:43, by up to 0.683, during: van gallery
+    temperature swing from 14:10 to 15:47, by up to 0.208, during: apron
+    bowing from 16:52 to 32:55, by up to 0.67, during: van gallery
     Rest the crate for 17:45 before opening it.
 
 `out/courier tour` plans the whole loan, which is opened at customs, in the gallery and back home:
 
     too cold from 13:40 to 30:29, by up to 10.1, during: apron customs
-    temperature swing from 14:10 to 15:47, by up to 0.207, during: apron
-    bowing from 16:37 to 44:44, by up to 0.854, during: customs van gallery
-    too warm from 111:37 to 118:34, by up to 2.98, during: summer-apron home
-    bowing from 111:47 to 125:39, by up to 0.6, during: summer-apron home
-    bowing from 126:06 to 127:05, by up to 0.307, during: home
+    temperature swing from 14:10 to 15:47, by up to 0.208, during: apron
+    bowing from 16:52 to 45:18, by up to 0.863, during: customs van gallery
+    too warm from 111:37 to 118:34, by up to 2.99, during: summer-apron home
+    bowing from 111:56 to 125:49, by up to 0.609, during: summer-apron home
+    bowing from 126:06 to 127:05, by up to 0.315, during: home
 
     customs: arrives at 16:00, rests for 17:49, opens at 33:49.
     gallery: arrives at 36:19, rests for 24:00, opens at 60:19.
@@ -78,7 +78,7 @@ A stop may also give `longest_rest_minutes`, from 1 to 10,080 and no shorter tha
 Refusals and ranges are a forecast's, except that a tour may end open. A year's tour with 24 stops takes about 3.5 seconds and 90 MB. Each stop takes 10 ms of that, however short it is.
 
 ## The model
-Each layer is cut into 8 slices and the panel into 16. Heat and vapor diffuse through them, air flows through each seal in proportion to the pressure across it, and water above saturation condenses, whether that's in the air, in a slice or on a face of a wall or the panel. The panel's width and bow follow from the water at each depth.
+The panel is cut into 16 slices, and each layer into 8 or more. Where a layer absorbs water, its slices get thinner toward each face, down to the depth that vapor reaches in a minute. So 25 mm of plywood has 20. Heat and vapor diffuse through them, air flows through each seal in proportion to the pressure across it, and water above saturation condenses, whether that's in the air, in a slice or on a face of a wall or the panel. The panel's width and bow follow from the water at each depth.
 
 Materials take up water in proportion to humidity, which fits wood from about 30% to 70% and understates swelling above that. Sunshine, latent heat, heat through fasteners and mounts, heat in leaking air, the panel's edges, and the restraint of a frame or cradle are left out. **It hasn't been compared with data from a real crate,** so check it against a logger before a loan depends on it.
 

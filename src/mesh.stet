@@ -11,7 +11,7 @@ import ./packing { Case, Material, Pack, Packing, Panel, Seal }
 
 pub const step_seconds = 60.0
 
-const slices_per_layer = 8
+const least_slices_per_layer = 8
 const slices_per_panel = 16
 
 // The heat that a surface trades with still air, by convection and radiation, in W/(m²·K).
@@ -79,12 +79,46 @@ pub fn Slice.kilograms(self) -> F64 { @material.density * @thickness * @area }
 // at the faces, where changes arrive.
 fn cut_at(slice: Int, slices: Int) -> F64 { (1.0 - (pi * F64(slice) / F64(slices)).cos()) / 2.0 }
 
+// Returns about how many meters a change of humidity gets into a material in one step, at 20 °C.
+// That's infinite if it absorbs nothing.
+fn vapor_reach(material: Material) -> F64 {
+  per_pascal =
+    absorbed_nanograms(material.density, material.buffering) / air.saturation_pascals(20.0)
+  (
+    step_seconds * nanograms_per_kg * air_permeability / material.vapor_resistance / per_pascal
+  ).sqrt()
+}
+
+// A slice may be thicker than vapor's reach by this many times its depth under the nearer face.
+const slice_growth = 1.5
+
+// Returns the thickness of each of a layer's slices.
+//
+// A few are enough for heat. But wood trades water with the air through a skin that's far thinner,
+// so the slices near each face are halved until they can follow that.
+fn cut_layer(material: Material, meters: F64) -> List<F64> {
+  var half = List.filled_by(least_slices_per_layer / 2, at => {
+    (cut_at(at + 1, least_slices_per_layer) - cut_at(at, least_slices_per_layer)) * meters
+  })
+
+  var at = 0, depth = 0.0
+  while at < half.size {
+    if half[at] > vapor_reach(material) + slice_growth * depth {
+      half[at] /= 2.0
+      half.insert(at, half[at])
+    } else {
+      depth += half[at]
+      at += 1
+    }
+  }
+
+  half + half.reversed()
+}
+
 fn slice_wall(case: Case) -> List<Slice> {
   var slices = List<Slice>(), wall_left = case.wall_meters()
   for layer in case.layers {
-    for at in 0..slices_per_layer {
-      share = cut_at(at + 1, slices_per_layer) - cut_at(at, slices_per_layer)
-      thickness = share * layer.thickness_mm / 1000.0
+    for thickness in cut_layer(layer.material, layer.thickness_mm / 1000.0) {
       area = case.inside().padded(wall_left - thickness / 2.0).area()
 
       // What a slice has beyond the area of the case's inside is its edges and corners. Heat has to

@@ -68,7 +68,7 @@ test "one stop rests for as long as the demo is told to" {
   expect plan.breaches[..3]
     == crate.forecast(demo.packing(), packed_in, demo.journey(4), limits).breaches
 
-  expect periods(plan)[3..] == [(:bowing, 2150, 2190, 4, 4)]
+  expect periods(plan)[3..] == [(:bowing, 2149, 2192, 4, 4)]
   expect planned(to_gallery(600)) == plan
 }
 
@@ -104,9 +104,9 @@ test "a tour has a rest at customs, at the gallery and at home" {
   expect periods(plan) == [
     (:too_cold, 820, 1829, 2, 3),
     (:temperature_swing, 850, 947, 2, 2),
-    (:bowing, 997, 2684, 3, 5),
+    (:bowing, 1012, 2718, 3, 5),
     (:too_warm, 6697, 7114, 6, 7),
-    (:bowing, 6707, 7539, 6, 7),
+    (:bowing, 6716, 7549, 6, 7),
     (:bowing, 7566, 7625, 7, 7),
   ]
 }
@@ -183,7 +183,7 @@ test "a rest at customs is cut to ten hours" {
   expect periods(plan) == [
     (:too_cold, 820, 1567, 2, 3),
     (:temperature_swing, 850, 947, 2, 2),
-    (:bowing, 997, 1590, 3, 3),
+    (:bowing, 1012, 1590, 3, 3),
     (:temperature_swing, 1561, 1590, 3, 3),
   ]
 }
