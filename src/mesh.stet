@@ -117,14 +117,17 @@ fn cut_layer(material: Material, meters: F64) -> List<F64> {
 
 fn slice_wall(case: Case) -> List<Slice> {
   var slices = List<Slice>(), wall_left = case.wall_meters()
-  for layer in case.layers {
-    for thickness in cut_layer(layer.material, layer.thickness_mm / 1000.0) {
+
+  // Neighbors of one material are one layer, so it doesn't matter how they were entered.
+  for parts in case.layers.chunks_by(layer => layer.material) {
+    material = parts[0].material
+    for thickness in cut_layer(material, parts.sum(layer => layer.thickness_mm) / 1000.0) {
       area = case.inside().padded(wall_left - thickness / 2.0).area()
 
       // What a slice has beyond the area of the case's inside is its edges and corners. Heat has to
       // turn there, so they carry about half as much as a flat wall would.
       conducting_area = (case.inside().area() + area) / 2.0
-      slices.push(Slice { material: layer.material, thickness, area, conducting_area })
+      slices.push(Slice { material, thickness, area, conducting_area })
       wall_left -= thickness
     }
   }

@@ -132,3 +132,10 @@ test "in an airport's weather, a wall that's cut far finer gives the same answer
 
   expect_alike(packing, finer, any_legs(edit rng, -30.0, 45.0))
 }
+
+test "a wall whose parts add up exactly gets the very same forecast" {
+  parts = each(2, 3, 8)
+  entered = split(plywood(24.0), parts) + split(foam(96.0), parts) + split(plywood(6.0), parts)
+  expect in_box(entered, on_apron(240))
+    == in_box([plywood(24.0), foam(96.0), plywood(6.0)], on_apron(240))
+}
