@@ -20,7 +20,7 @@ That flies an oak panel in a double crate, and leaves it for 4 hours on an apron
     bowing from 16:52 to 45:18, by up to 0.863, during: customs van gallery
     too warm from 111:37 to 118:34, by up to 2.99, during: summer-apron home
     bowing from 111:56 to 125:49, by up to 0.609, during: summer-apron home
-    bowing from 126:06 to 127:05, by up to 0.315, during: home
+    bowing from 126:06 to 127:05, by up to 0.316, during: home
 
     customs: arrives at 16:00, rests for 17:49, opens at 33:49.
     gallery: arrives at 36:19, rests for 24:00, opens at 60:19.
@@ -78,7 +78,7 @@ A stop may also give `longest_rest_minutes`, from 1 to 10,080 and no shorter tha
 Refusals and ranges are a forecast's, except that a tour may end open. A year's tour with 24 stops takes about 3.5 seconds and 90 MB. Each stop takes 10 ms of that, however short it is.
 
 ## The model
-The panel is cut into 16 slices, and each layer into 8 or more. Where a layer absorbs water, its slices get thinner toward each face, down to the depth that vapor reaches in a minute. So 25 mm of plywood has 20. Neighboring layers of the same material are cut as one, so splitting a layer changes nothing but rounding.
+The panel is cut into 16 slices, and each layer into 8 or more. Where a layer absorbs water, its slices get thinner toward each face that vapor crosses, down to the depth that it reaches in a minute at -15 °C. So 25 mm of plywood has up to 24. Neighboring layers of the same material are cut as one, so splitting a layer changes nothing but rounding.
 
 Heat and vapor diffuse through them, air flows through each seal in proportion to the pressure across it, and water above saturation condenses, whether that's in the air, in a slice or on a face of a wall or the panel. The panel's width and bow follow from the water at each depth.
 
@@ -156,7 +156,7 @@ These hold for every forecast that's returned, and tours have their own list bel
 ## What's only tested
 - Cooling, wind, narrow gaps, vapor diffusion, coatings, leaks, breathing, packs, opening, dew and bowing are compared with textbook solutions.
 - Heat through edges and corners is compared with three dimensions, as above. The model for the drawn crates is src/solid.tests.
-- Drawn crates with up to 25 mm of plywood and 100 mm of foam in a layer, shut and at a steady pressure, are compared with the same walls cut far finer, from -30 to 45 °C. The largest bow has to be within 10% or 0.05 mm, and the lowest and highest humidity within 1 point. In harsher climates the slices can cost a few points. The same bounds are tested in every climate for a layer that's entered as up to eight.
+- Drawn crates with up to 25 mm of plywood and 100 mm of foam in a layer, shut and at a steady pressure, are compared with the same walls cut far finer, from -30 to 45 °C. The largest bow has to be within 10% or 0.05 mm, and the lowest and highest humidity within 1 point. About 1 crate in 20,000 is a little outside those, and harsher climates can cost a few points. The same bounds are tested in every climate for a layer that's entered as up to eight.
 - Whole forecasts are compared with a plain model, src/plain.tests, on short journeys in which every number of the packing and the climates is drawn from a realistic range. It's written separately, but assumes the same physics.
 - Drawn tours, with and without longest rests, are compared with a slow planner, which asks `forecast` about a week at every stop.
 - Crates from anywhere in the allowed ranges are checked for impossible readings, including NaN.

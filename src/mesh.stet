@@ -79,49 +79,55 @@ pub fn Slice.kilograms(self) -> F64 { @material.density * @thickness * @area }
 // at the faces, where changes arrive.
 fn cut_at(slice: Int, slices: Int) -> F64 { (1.0 - (pi * F64(slice) / F64(slices)).cos()) / 2.0 }
 
-// Returns about how many meters a change of humidity gets into a material in one step, at 20 °C.
-// That's infinite if it absorbs nothing.
+// Vapor moves slowly in the cold, so the slices are made thin enough for a winter's apron.
+const apron_celsius = -15.0
+
+// Returns about how many meters a change of humidity gets into a material in one step. That's
+// infinite if it absorbs nothing.
 fn vapor_reach(material: Material) -> F64 {
-  per_pascal =
-    absorbed_nanograms(material.density, material.buffering) / air.saturation_pascals(20.0)
-  (
-    step_seconds * nanograms_per_kg * air_permeability / material.vapor_resistance / per_pascal
-  ).sqrt()
+  passes = nanograms_per_kg * air_permeability / material.vapor_resistance
+  absorbs = absorbed_nanograms(material.density, material.buffering)
+  (step_seconds * passes * air.saturation_pascals(apron_celsius) / absorbs).sqrt()
 }
 
-// A slice may be thicker than vapor's reach by this many times its depth under the nearer face.
+// A slice may be thicker than vapor's reach by this many times its depth under the face.
 const slice_growth = 1.5
 
-// Returns the thickness of each of a layer's slices.
+// Returns the thickness of each slice from one face of a layer to its middle.
 //
 // A few are enough for heat. But wood trades water with the air through a skin that's far thinner,
-// so the slices near each face are halved until they can follow that.
-fn cut_layer(material: Material, meters: F64) -> List<F64> {
-  var half = List.filled_by(least_slices_per_layer / 2, at => {
-    (cut_at(at + 1, least_slices_per_layer) - cut_at(at, least_slices_per_layer)) * meters
+// so the slices near the face are halved until they can follow that.
+fn cut_to_middle(layer_meters: F64, reach: F64) -> List<F64> {
+  var slices = List.filled_by(least_slices_per_layer / 2, at => {
+    (cut_at(at + 1, least_slices_per_layer) - cut_at(at, least_slices_per_layer)) * layer_meters
   })
 
   var at = 0, depth = 0.0
-  while at < half.size {
-    if half[at] > vapor_reach(material) + slice_growth * depth {
-      half[at] /= 2.0
-      half.insert(at, half[at])
+  while at < slices.size {
+    if slices[at] > reach + slice_growth * depth {
+      slices[at] /= 2.0
+      slices.insert(at, slices[at])
     } else {
-      depth += half[at]
+      depth += slices[at]
       at += 1
     }
   }
 
-  half + half.reversed()
+  slices
 }
 
-fn slice_wall(case: Case) -> List<Slice> {
+fn slice_wall(packing: Packing, index: Size) -> List<Slice> {
+  case = packing.cases[index]
   var slices = List<Slice>(), wall_left = case.wall_meters()
 
   // Neighbors of one material are one layer, so it doesn't matter how they were entered.
   for parts in case.layers.chunks_by(layer => layer.material) {
-    material = parts[0].material
-    for thickness in cut_layer(material, parts.sum(layer => layer.thickness_mm) / 1000.0) {
+    (material, meters) = (parts[0].material, parts.sum(layer => layer.thickness_mm) / 1000.0)
+    reach = vapor_reach(material)
+
+    // No vapor crosses the crate's outermost face.
+    outer_reach = if index == 0 and slices.is_empty() { F64.infinity() } else { reach }
+    for thickness in cut_to_middle(meters, outer_reach) + cut_to_middle(meters, reach).reversed() {
       area = case.inside().padded(wall_left - thickness / 2.0).area()
 
       // What a slice has beyond the area of the case's inside is its edges and corners. Heat has to
@@ -325,7 +331,7 @@ pub fn Mesh.new(packing: Packing) -> Mesh {
       ends_with_panel(cells)
     }
 
-    wall = slice_wall(case)
+    wall = slice_wall(packing, index)
     holds_panel = index == packing.cases.size - 1
     wall_faces = if index == 0 { 1 } else { 2 }
     panel_size = if holds_panel { slices_per_panel + 2 } else { 0 }
@@ -351,7 +357,7 @@ pub fn Mesh.new(packing: Packing) -> Mesh {
   Mesh {
     cells,
     spaces,
-    skin: slice_wall(packing.cases[0])[0],
+    skin: slice_wall(packing, 0)[0],
     panel: packing.panel,
     panel_slices: slice_panel(packing.panel),
   }

@@ -140,13 +140,15 @@ fn depth_of_cut(cut: Int, count: Int, layer_mm: F64) -> F64 {
 }
 
 // Returns the depths of the faces of a wall's slices. It starts from eight, and halves each that's
-// thicker than vapor diffuses in a minute, plus one and a half times its distance from a surface.
-fn wall_faces(material: Material, layer_mm: F64) -> List<(F64, F64)> {
-  diffusivity = 2e-10 * saturated_pascals(20.0)
+// thicker than vapor diffuses in a minute at -15 °C, plus one and a half times its distance from a
+// surface. The outer half of the crate's outermost layer is left as it is.
+fn wall_faces(material: Material, layer_mm: F64, is_outermost: Bool) -> List<(F64, F64)> {
+  diffusivity = 2e-10 * saturated_pascals(-15.0)
     / (material.vapor_resistance * material.density * material.buffering / 10.0)
   var slices = List.filled_by(8, slice => faces(slice, 8, layer_mm))
   while slices.find_where(((near, far)) => {
     far - near > (60.0 * diffusivity).sqrt() + 1.5 * min(near, layer_mm / 1000.0 - far)
+      and not (is_outermost and near + far < layer_mm / 1000.0)
   }) is some(at) {
     (near, far) = slices[at]
     slices[at] = (near, (near + far) / 2.0)
@@ -174,7 +176,7 @@ pub fn Crate.new(packing: Packing, packed_in: Climate) -> Crate {
     var wall = List<Sheet>()
     for at, layer in case.layers {
       outer_face = case.layers[at..].sum(inner => inner.thickness_mm) / 1000.0
-      for (near, far) in wall_faces(layer.material, layer.thickness_mm) {
+      for (near, far) in wall_faces(layer.material, layer.thickness_mm, index == 0 and at == 0) {
         grown = 2.0 * outer_face - near - far
         (w, h, d) = (width + grown, height + grown, depth + grown)
         edges = 4.0 * (width + height + depth) * grown + 6.0 * grown * grown

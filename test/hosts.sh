@@ -25,7 +25,7 @@ temperature swing from 14:10 to 15:47, by up to 0.208, during: apron
 bowing from 16:52 to 45:18, by up to 0.863, during: customs van gallery
 too warm from 111:37 to 118:34, by up to 2.99, during: summer-apron home
 bowing from 111:56 to 125:49, by up to 0.609, during: summer-apron home
-bowing from 126:06 to 127:05, by up to 0.315, during: home
+bowing from 126:06 to 127:05, by up to 0.316, during: home
 
 customs: arrives at 16:00, rests for 17:49, opens at 33:49.
 gallery: arrives at 36:19, rests for 24:00, opens at 60:19.

@@ -120,8 +120,7 @@ test "in any climate, a layer may be entered as up to eight equal ones" (seed: u
 }
 
 // No two of the parts are quite the same material, so each has to get slices of its own.
-test "in an airport's weather, a wall that's cut far finer gives the same answers" (seed: u64) {
-  set_time_limit(120s)
+fn compare_with_finer(seed: u64) {
   var rng = random.new(seed)
   packing = any_packing(edit rng)
   var finer = copy packing
@@ -132,6 +131,13 @@ test "in an airport's weather, a wall that's cut far finer gives the same answer
 
   expect_alike(packing, finer, any_legs(edit rng, -30.0, 45.0))
 }
+
+test "in an airport's weather, a wall that's cut far finer gives the same answers" (seed: u64) {
+  compare_with_finer(seed)
+}
+
+// A long search found this, when the slices were only thin enough for a warm wall.
+test "so does a wall in a hard frost" { compare_with_finer(783) }
 
 test "a wall whose parts add up exactly gets the very same forecast" {
   parts = each(2, 3, 8)
