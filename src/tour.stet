@@ -50,18 +50,22 @@ pub data StopAdvice {
   leg: Size,
   arrival_minute: Size,
   // A time would hold, and a reason is judged, as if the crate were left shut until 10,080 minutes
-  // after it arrived, unless one of the last two fields is set. With a reason, it has no rest and
-  // isn't opened.
+  // after it arrived, unless the rest is cut short or has to be longer. With a reason, it has no
+  // rest and isn't opened.
   opening: Opening,
   // Whether the panel has dew on it at the opening minute, which doesn't delay the opening. It's
   // false if the crate isn't opened.
   is_wet_at_opening: Bool = false,
   // How much longer the rest would have been, but for the stop's longest rest. It's 0 if the crate
-  // isn't opened. A rest that's cut ends at its opening minute, so don't open the crate any later.
+  // isn't opened.
   cut_short_minutes: Size = 0,
   // Whether the crate stays shut only because of the longest rest, which would end with the panel
   // below the room's dew point or within 0.05 °C of it. The reason is then `near_dew_point`.
   needs_longer_rest: Bool = false,
+  // The first minute after the opening minute, and up to 10,080 after arrival, at which any of the
+  // panel would be no more than 0.05 °C above the room's dew point if the crate were left shut.
+  // It's counted from packing. Only a rest that's cut short can have one.
+  first_unsafe_minute: Size? = none,
 }
 
 pub data Schedule {

@@ -269,3 +269,24 @@ test "with cold on its way in, a cut rest is judged at the minute that it ends" 
   expect plan.stops[0].opening == opens(1, 180, 185).opening
   expect plan.readings.all(reading => reading.coldest_celsius > packed_in.dew_point())
 }
+
+// The crate arrives at minute 870, with the cold still on its way in.
+fn straight_from_apron(longest: LongestRest) -> StopAdvice {
+  wait = TourLeg.ordinary(demo.on_apron(150))
+  planned([truck, flight, wait, stop(60, gallery, longest: longest)]).stops[0]
+}
+
+test "a cut rest that's safe for only minutes says when it stops being so" {
+  advice = straight_from_apron(30)
+  expect advice.opening == opens(3, 870, 900).opening
+  expect advice.first_unsafe_minute is some(minute) and 910 <= minute <= 914
+}
+
+test "a stop has no unsafe minute if it stays shut, or rests until the cold has passed" {
+  expect straight_from_apron(100) == kept_shut(3, 870)
+
+  (cut, uncut) = (straight_from_apron(300), straight_from_apron(0))
+  expect cut.opening == opens(3, 870, 1170).opening and cut.cut_short_minutes > 0
+  expect cut.first_unsafe_minute is none
+  expect uncut.opening is :ready(_) and uncut.first_unsafe_minute is none
+}
