@@ -209,6 +209,7 @@ export fn forecast(packing: Packing, packed_in: Climate, legs: [Leg], limits: Li
 //
 // A rest that's longer than the stop's longest is cut to that. But if the panel would then be below
 // the room's dew point, or within 0.05 °C of it, the stop gets no time and the crate stays shut.
+// If it would only come to that later in the week, the stop gives that as its first unsafe minute.
 export fn plan_tour(
   packing: Packing,
   packed_in: Climate,
@@ -238,7 +239,8 @@ export fn plan_tour(
     weather.travel(Mesh(packing), packed_in, plan.legs) fails Flooded {}
   }
 
-  // Each stop has its advice, which is the best for the crate as everything before it left it.
+  // Each stop has its advice, which is the best for the crate as everything before it left it. It
+  // warns of the first minute at which opening late would be too near the dew point.
   claim if succeeds {
     tour.is_advised(itinerary, result.stops, itinerary.size, Mesh(packing), packed_in, limits)
   }

@@ -136,6 +136,41 @@ spec fn Stop.opens_dry(self, advice: Opening, mesh: Mesh, celsius: [F64]) -> Boo
   }
 }
 
+// Returns how long after arrival the advice first says that it's unsafe to open, or else a minute
+// more than the week.
+spec fn StopAdvice.safe_for(self) -> Int {
+  minute = @first_unsafe_minute else return 10_081
+  minute - @arrival_minute
+}
+
+// Says that the unsafe minute is the first of the week, after the opening minute, at which the shut
+// panel isn't clear of the dew point, and that only a cut rest has one.
+spec fn Stop.warns_truly(self, advice: StopAdvice, mesh: Mesh, celsius: [F64]) -> Bool {
+  opaque
+
+  :ready(time) = advice.opening else return advice.first_unsafe_minute is none
+  (every later in time.rest_minutes..advice.safe_for() {
+    @is_clear_of_dew(@panel_after(later, mesh, celsius))
+  })
+    and if advice.first_unsafe_minute is not none {
+      advice.cut_short_minutes > 0
+        and time.rest_minutes < advice.safe_for() <= 10_080
+        and not @is_clear_of_dew(@panel_after(advice.safe_for(), mesh, celsius))
+    }
+}
+
+// Says that however late the crate is opened, in the week and before any warning, each slice of the
+// panel is above the room's dew point, even if that's 0.04 °C above the formula's.
+spec fn Stop.opens_dry_when_late(self, advice: StopAdvice, mesh: Mesh, celsius: [F64]) -> Bool {
+  opaque
+
+  :ready(time) = advice.opening else return true
+  every later in time.rest_minutes..advice.safe_for() {
+    left_shut = after_minutes(mesh, celsius, Exposure { celsius: @climate.celsius }, later)
+    weather.is_panel_above(published_dew_point(@climate) + 0.04, mesh, left_shut)
+  }
+}
+
 // `celsius` has each cell's temperature as the crate arrives.
 fn Stop.advise(
   self,
@@ -148,6 +183,7 @@ fn Stop.advise(
   proved require ends_with_panel(mesh.cells) and celsius.size == mesh.cells.size
   claim result.leg == leg and result.arrival_minute == arrival
   claim @is_best(result, mesh, celsius, limits) and @opens_dry(result.opening, mesh, celsius)
+  claim @warns_truly(result, mesh, celsius) and @opens_dry_when_late(result, mesh, celsius)
   claim if result.opening is :ready(time) { time.rest_minutes <= 10_080 }
 
   outlook = heat.outlook(mesh, celsius, Exposure { celsius: @climate.celsius }, look_ahead_minutes)
@@ -260,6 +296,8 @@ pub spec fn is_advised(
         and itinerary[advice.leg] is :stop(stop)
         and stop.is_best(advice, mesh, celsius, limits)
         and stop.opens_dry(advice.opening, mesh, celsius)
+        and stop.warns_truly(advice, mesh, celsius)
+        and stop.opens_dry_when_late(advice, mesh, celsius)
     }
 }
 

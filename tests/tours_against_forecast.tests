@@ -35,13 +35,20 @@ fn plan_slowly(packing: Packing, itinerary: [TourLeg], limits: Limits) -> SlowPl
           is_cut = 0 < stop.longest_rest_minutes < needed
           rest: Int = if is_cut { stop.longest_rest_minutes } else { needed }
           rested = left_shut.readings[arrival + rest]
-          if is_cut and rested.coldest_celsius <= crate.dew_point(stop.climate) + 0.05 {
+          too_cold = crate.dew_point(stop.climate) + 0.05
+          if is_cut and rested.coldest_celsius <= too_cold {
             advice.opening = :near_dew_point
             advice.needs_longer_rest = true
           } else {
             advice.opening = :ready(OpeningTime { minute: arrival + rest, rest_minutes: rest })
             advice.is_wet_at_opening = rested.water.condensed_on_panel > 0
             advice.cut_short_minutes = needed - rest
+            for minute in reverse arrival + rest + 1..=arrival + 10_080 {
+              if left_shut.readings[minute].coldest_celsius <= too_cold {
+                advice.first_unsafe_minute = minute
+              }
+            }
+
             plan.add(number, rest, week)
           }
         }
