@@ -1,12 +1,10 @@
 # Notes
 
 ## Open questions
-- **What should a stop do if its longest rest ends while the panel is below the room's dew point?** The ticket would open the crate, which rule 1 and SPEC.md forbid, and rule 9 forbids waiting. So the stop gets no time, with the reason `near_dew_point`, and says that it needs a longer rest. If customs will open it anyway, write that stop as a shut leg and an open one.
-- **Should a cut rest keep the lender's dew margin?** The ticket cuts it regardless, so it keeps only the least margin of 0.05 °C. That leaves nothing to cover the model's own error.
-- **Should a cut rest allow for opening late?** I took the longest rest as the end of the rest, so rule 1 is kept at that minute. If cold is still on its way in, a crate that's left shut any longer can fall below the dew point.
+- **Should a forecast warn of opening after its last leg ends?** Rule 1 asks for a warning whenever opening late would be below the dew point, but the ticket gives the first unsafe minute only to stops. So a forecast's advice still looks no further than its last leg, and a stop's no further than a week.
 
 ## Rules that must always hold
-1. I'm never told to open the crate while any part of the panel is colder than the room's dew point, even if I open it later in the rest than I was told. No stop of a tour opens it then either.
+1. I'm never told to open the crate while any part of the panel is colder than the room's dew point, and I'm warned whenever opening it later than advised would be. That's until a forecast's last leg ends, or for a week from arriving at a stop.
 2. I'm not kept waiting: the time that I'm given is the earliest that's acceptable, and at a stop it's the earliest that my least rest allows. Only my longest rest makes it any earlier.
 3. Water is counted in whole units, and enters or leaves only through leaks or opening. No part of the crate holds less than none.
 4. Every minute outside the lender's limits is in a breach, and no other minute is.

@@ -67,12 +67,13 @@ A stop gives a room's `climate`, the `minutes` for which the crate is to be open
 
 A stop may also give `longest_rest_minutes`, from 1 to 10,080 and no shorter than its least rest. Left out, or 0, it has none. A rest that would be longer is cut to it, and later legs find the crate as that shorter rest left it. A cut rest isn't a breach in itself, and a stop that would get no time anyway keeps its reason.
 
-- **A cut rest gives up the lender's gap and dew margin,** so it may leave nothing to cover the model's error. The opening minute's reading has the panel's temperature. Don't open the crate any later than that, since cold may still be on its way in.
+- **A cut rest gives up the lender's gap and dew margin,** so it may leave nothing to cover the model's error. The opening minute's reading has the panel's temperature.
+- **It may be safe for only minutes,** since cold can still be on its way in. If so, `first_unsafe_minute.is_some` is true, and its `value` is the first minute, counted from packing, at which the panel would be no more than 0.05 °C above the dew point if the crate were left shut. It looks until 10,080 minutes after arrival, and changes no rest. Uncut rests and stops with no time have none.
 - **It never opens the crate below the dew point.** If the longest rest would end with any of the panel below the room's dew point, or within 0.05 °C of it, the stop gets no time. Its reason is `near_dew_point`, and `needs_longer_rest` is true. At the demo's customs, that's any longest rest under 280 minutes. To see what opening it regardless would do, write the stop as a shut leg and an open one.
 
 | You get | |
 |-|-|
-| `stops` | For each stop in order, its `leg`, its `arrival_minute` and its `opening`. That's the opening minute and the rest's length, or else a reason, judged at the end of that week unless `needs_longer_rest` is true. `is_wet_at_opening` says that the panel has dew on it at the opening minute, which doesn't delay the opening. `cut_short_minutes` is how much rest was given up, which is 0 for a rest that wasn't cut and for a stop with no time. |
+| `stops` | For each stop in order, its `leg`, its `arrival_minute` and its `opening`. That's the opening minute and the rest's length, or else a reason, judged at the end of that week unless `needs_longer_rest` is true. `is_wet_at_opening` says that the panel has dew on it at the opening minute, which doesn't delay the opening. `cut_short_minutes` is how much rest was given up, which is 0 for a rest that wasn't cut and for a stop with no time. `first_unsafe_minute` warns against opening late. |
 | `readings`, `breaches` | As in a forecast, for the tour as planned. They number the legs as the itinerary does, so a stop is one leg. The first open reading is the one after the opening minute. |
 
 Refusals and ranges are a forecast's, except that a tour may end open. A year's tour with 24 stops takes about 3.5 seconds and 90 MB. Each stop takes 10 ms of that, however short it is.
@@ -143,7 +144,9 @@ These hold for every forecast that's returned, and tours have their own list bel
 - Each stop has one piece of advice, in order, with its own index and the minute at which the leg before it ends.
 - No stop opens the crate while any of the panel's 16 slices is below that room's dew point or within 0.04 °C of it, before rounding. That's at the opening minute, even of a rest that's cut short. That the panel stays above the dew point while the crate is open is only tested, in rooms of about 50% humidity. In saturated air it may not.
 - The rest that a stop needs is the fewest minutes, no fewer than its least, from which opening would stay acceptable until 10,080 minutes after arrival, for the crate as the earlier legs and rests left it.
-- A stop that opens the crate gets the rest that it needs, or its longest rest if that's shorter, and says that it was cut short by exactly the difference. After a cut rest, the lender's margin and gap may not be met, and opening later than advised may be below the dew point.
+- A stop that opens the crate gets the rest that it needs, or its longest rest if that's shorter, and says that it was cut short by exactly the difference. After a cut rest, the lender's margin and gap may not be met.
+- Opening late is never below the dew point without a warning. If the crate is left shut, all 16 slices stay over 0.04 °C above it, before rounding, from the opening minute until just before the first unsafe minute. If there's none, they do until 10,080 minutes after arrival.
+- A first unsafe minute is the first in that week, after the opening minute, at which the shut panel's coldest, rounded as in a reading, isn't more than 0.05 °C above the dew point. Only a cut rest has one.
 - A stop with a longest rest lasts no longer than that rest and its own minutes together. One without is never cut short, and never says that it needs a longer rest.
 - A stop opens the crate except in two cases, and in both it's cut short by 0:
   - Opening would still be unacceptable after those 10,080 minutes. The reason that's given is true.

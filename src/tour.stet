@@ -196,18 +196,35 @@ fn Stop.advise(
   rest = if @longest_rest_minutes == 0 { needed } else { min(needed, @longest_rest_minutes) }
 
   // A cut rest may give up the lender's margin and gap, but never opens below the dew point.
-  if not opening.has_least_margin(outlook[rest], @climate.dew_point()) {
+  dew_point = @climate.dew_point()
+  if not opening.has_least_margin(outlook[rest], dew_point) {
     return StopAdvice { ..advice, opening: :near_dew_point, needs_longer_rest: true }
   }
 
-  spec rested = after_minutes(mesh, celsius, Exposure { celsius: @climate.celsius }, rest)
-  prove has_extremes(outlook[rest], mesh, rested) by { unfold extremes_of(mesh, rested) }
-  proof weather.slices_are_clear(published_dew_point(@climate), outlook[rest], mesh, rested)
+  // Cold may still be on its way in when it ends.
+  var unsafe = rest + 1
+  while unsafe < outlook.size and opening.has_least_margin(outlook[unsafe], dew_point) {
+    unsafe += 1
+  }
+
+  spec outside = Exposure { celsius: @climate.celsius }
+  prove every later in rest..unsafe {
+    weather.is_panel_above(
+      published_dew_point(@climate) + 0.04,
+      mesh,
+      after_minutes(mesh, celsius, outside, later),
+    )
+  } by {
+    rested = after_minutes(mesh, celsius, outside, later)
+    prove has_extremes(outlook[later], mesh, rested) by { unfold extremes_of(mesh, rested) }
+    weather.slices_are_clear(published_dew_point(@climate), outlook[later], mesh, rested)
+  }
 
   StopAdvice {
     ..advice,
     opening: :ready(OpeningTime { minute: arrival + rest, rest_minutes: rest }),
     cut_short_minutes: needed - rest,
+    first_unsafe_minute: if unsafe < outlook.size { arrival + unsafe } else { none },
   }
 }
 
