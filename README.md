@@ -30,6 +30,10 @@ A stop with no time gives its reason instead, and one that opens on a wet panel 
 
     customs: arrives at 16:00, rests for 10:00, cut short by 7:49, opens at 26:00.
 
+If opening late would be unsafe, the line warns of that too. After 150 minutes on the apron, a gallery that allows half an hour would get:
+
+    gallery: arrives at 14:30, rests for 0:30, cut short by 16:50, opens at 15:00. Warning: unsafe to open from 15:12, when the panel would be near or below the dew point.
+
 ## Call it
 Start from [hosts/c/courier.c](hosts/c/courier.c), which makes both calls. out/crate.h gives each field's meaning, unit and range.
 

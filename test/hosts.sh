@@ -42,6 +42,8 @@ customs: arrives at 22:15, stays shut: after a week the panel wouldn't have reac
 customs: arrives at 16:00, rests for 10:00, cut short by 7:49, opens at 26:00.
 customs: arrives at 22:15, rests for 2:00, cut short by 1:23, opens at 24:15. Warning: the panel will be wet.
 customs: arrives at 16:00, stays shut: after its longest rest the panel would be near or below the dew point.
+customs: arrives at 14:30, rests for 0:30, cut short by 16:50, opens at 15:00. Warning: unsafe to open from 15:12, when the panel would be near or below the dew point.
+customs: arrives at 14:30, rests for 0:30, cut short by 16:50, opens at 15:00. Warning: the panel will be wet. Warning: unsafe to open from 15:12, when the panel would be near or below the dew point.
 END
 
 # A report that couldn't be written isn't a success.

@@ -134,7 +134,13 @@ static void print_stop(const crate_StopAdvice *stop, const char *const *leg_name
       printf(", stays shut: after a week the panel wouldn't have reached the room's temperature");
       break;
   }
-  puts(stop->is_wet_at_opening ? ". Warning: the panel will be wet." : ".");
+  printf(stop->is_wet_at_opening ? ". Warning: the panel will be wet." : ".");
+  if (stop->first_unsafe_minute.is_some) {
+    printf(" Warning: unsafe to open from ");
+    print_time(stop->first_unsafe_minute.value);
+    printf(", when the panel would be near or below the dew point.");
+  }
+  putchar('\n');
 }
 
 // Prints a chart, the breaches and the rest for one journey. Returns false if there's no forecast.

@@ -25,6 +25,12 @@ int main(void) {
      .opening = {.kind = crate_Opening_ready, .ready = {.minute = 1455, .rest_minutes = 120}}},
     {.leg = 1, .arrival_minute = 960, .needs_longer_rest = true,
      .opening = {.kind = crate_Opening_near_dew_point}},
+    {.leg = 1, .arrival_minute = 870, .cut_short_minutes = 1010,
+     .first_unsafe_minute = {.is_some = true, .value = 912},
+     .opening = {.kind = crate_Opening_ready, .ready = {.minute = 900, .rest_minutes = 30}}},
+    {.leg = 1, .arrival_minute = 870, .cut_short_minutes = 1010, .is_wet_at_opening = true,
+     .first_unsafe_minute = {.is_some = true, .value = 912},
+     .opening = {.kind = crate_Opening_ready, .ready = {.minute = 900, .rest_minutes = 30}}},
   };
   for (size_t at = 0; at < COUNT(with_longest_rest); at++) {
     print_stop(&with_longest_rest[at], leg_names);

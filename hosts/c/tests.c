@@ -369,6 +369,25 @@ static void test_longest_rest(void) {
   EXPECT(too_cold.cut_short_minutes == 0 && too_cold.needs_longer_rest);
 }
 
+static void test_first_unsafe_minute(void) {
+  EXPECT(!advice_in_gallery(DAY, 0).first_unsafe_minute.is_some);
+
+  crate_TourLeg legs[] = {
+    shut(4 * HOUR, air(19, 40, 1010), 0),
+    shut(8 * HOUR, air(15, 10, 760), 0),
+    shut(150, air(-15, 75, 1020), 6),
+    with_longest_rest(stop(HOUR, air(21, 50, 1020), 0), 30),
+  };
+  crate_Heap heap = {0};
+  crate_TourPlanOrProblem result;
+  EXPECT(plan(&heap, legs, 4, &result) == crate_RETURNED);
+  EXPECT(result.kind == crate_TourPlanOrProblem_ok && result.ok.stops.size == 1);
+  crate_StopAdvice advice = result.ok.stops.data[0];
+  EXPECT(advice.opening.ready.minute == 900 && advice.cut_short_minutes == 1010);
+  EXPECT(advice.first_unsafe_minute.is_some && advice.first_unsafe_minute.value == 912);
+  crate_free_heap(&heap);
+}
+
 static void test_a_year_with_24_stops(void) {
   enum { VENUES = 24, LEGS_PER_VENUE = 5 };
   crate_TourLeg legs[VENUES * LEGS_PER_VENUE], *next = legs;
@@ -410,6 +429,7 @@ int main(void) {
   test_a_year_on_tour();
   test_bad_values_stop_a_tour();
   test_longest_rest();
+  test_first_unsafe_minute();
   test_a_year_with_24_stops();
   puts("The C tests passed.");
 }
