@@ -29,9 +29,12 @@ pub spec fn is_acceptable(panel: Extremes, room: Climate, limits: Limits) -> Boo
     and is_near_room(panel, room, limits)
 }
 
+// A room may pass a limit by as much as a reading may.
 spec fn suits_lender(room: Climate, limits: Limits) -> Bool {
-  limits.min_celsius <= room.celsius <= limits.max_celsius
-    and limits.min_humidity_percent <= room.humidity_percent <= limits.max_humidity_percent
+  room.celsius + 0.0006 >= limits.min_celsius
+    and room.celsius <= limits.max_celsius + 0.0006
+    and room.humidity_percent + 0.0006 >= limits.min_humidity_percent
+    and room.humidity_percent <= limits.max_humidity_percent + 0.0006
 }
 
 spec fn stays_dry(panel: Extremes, room: Climate, limits: Limits) -> Bool {

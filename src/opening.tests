@@ -72,6 +72,21 @@ test "a rest that doesn't help says why" {
   expect advise(at_temperatures([20.0]), 0, room, limits) == :room_outside_limits
 }
 
+test "near any limit, a room is refused just when a reading of it would be a breach" (steps: i8) {
+  past = F64(steps) * each(1e-14, 1e-5)
+  room = each(
+    climate(limits.min_celsius - past, 50.0),
+    climate(limits.max_celsius + past, 50.0),
+    climate(20.0, limits.min_humidity_percent - past),
+    climate(20.0, limits.max_humidity_percent + past),
+  )
+
+  var readings = at_temperatures([room.celsius])
+  readings[0].humidity_percent = room.humidity_percent
+  is_refused = advise(readings, 0, room, limits) == :room_outside_limits
+  expect is_refused == (breaches.find(readings, limits).size > 0)
+}
+
 test "a crate is never opened in saturated air at its own temperature, or on a NaN" {
   expect advise(at_temperatures([20.0]), 0, climate(20.0, 100.0), lax) == :near_dew_point
   expect advise(at_temperatures([F64.nan()]), 0, gallery, lax) == :near_dew_point
