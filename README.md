@@ -56,7 +56,7 @@ Start from [hosts/c/courier.c](hosts/c/courier.c), which makes both calls. out/c
 | `breaches` | Each period outside a limit, with its worst moment and the indexes of its legs. A panel that has dew on it, or is below the dew point of the air around it, is always in a `condensation` breach. Its excess is the degrees below that dew point, or 0 if it's only wet. Dew that's only on walls or packs is no breach. |
 | `opening` | The earliest time to open, or why there's none. It holds until the last leg ends, so make that leg as long as the crate could be left. |
 
-Opening is *acceptable* when the room is within the lender's temperature and humidity, and all of the panel is above the room's dew point by the lender's margin, which is at least 0.05 °C, and within their gap of its temperature. That least margin only allows for the dew point's formula, so **a lender's margin must cover the model's error,** which is described below.
+Opening is *acceptable* when the room is within the lender's temperature and humidity, or past them by no more than 0.0006, and all of the panel is above the room's dew point by the lender's margin, which is at least 0.05 °C, and within their gap of its temperature. That least margin only allows for the dew point's formula, so **a lender's margin must cover the model's error,** which is described below.
 
 **Dew on the panel doesn't delay the opening,** since in a tight case it may never dry, and a conservator should see it. So look for a breach that's still running at the advised minute: one with `first_minute <= opening.ready.minute` and `opening.ready.minute <= last_minute`. If it's `condensation`, expect a wet panel.
 

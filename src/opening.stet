@@ -87,8 +87,12 @@ pub spec fn has_true_reason(
 }
 
 fn is_within(room: Climate, limits: Limits) -> Bool {
-  limits.min_celsius <= room.celsius <= limits.max_celsius
-    and limits.min_humidity_percent <= room.humidity_percent <= limits.max_humidity_percent
+  is_between(room.celsius, limits.min_celsius, limits.max_celsius)
+    and is_between(room.humidity_percent, limits.min_humidity_percent, limits.max_humidity_percent)
+}
+
+fn is_between(value: F64, low: F64, high: F64) -> Bool {
+  low <= value + climate_slack and value <= high + climate_slack
 }
 
 // Even with no margin, the panel has to be clear by this much. The formula's dew point can be
