@@ -1,10 +1,11 @@
 // Follows dew on the panel through whole journeys.
 
 import ../crate { Forecast }
+import ../src/air { Climate }
 import ../src/breaches { Breach }
 import ../src/demo { climate, limits, packed_in }
 import ../src/journey { Leg, Reading }
-import ../src/packing { Packing }
+import ../src/packing { Length, Packing, Panel }
 import ../src/samples { stay }
 
 // The crate is opened for minutes 1201 to 1215, straight from the apron.
@@ -45,4 +46,21 @@ test "dew that's only on the walls is no breach" {
   expect found.readings.any(reading => reading.water.condensed > 0)
   expect not found.readings.any(is_wet)
   expect wettings(found) == []
+}
+
+fn miniature(width_mm: Length, height_mm: Length) -> Panel {
+  Panel { ..samples.panel, width_mm, height_mm, thickness_mm: 5.0 }
+}
+
+test "a dry miniature has no dew on it in a day of frost" {
+  (panel, celsius) = each(
+    (miniature(30.0, 40.0), -40.0),
+    (miniature(10.0, 10.0), -15.0),
+    (miniature(100.0, 100.0), -60.0),
+  )
+
+  frost = stay(24, Climate { ..packed_in, celsius, humidity_percent: 75.0 })
+  found = crate.forecast(Packing { ..demo.packing(), panel }, packed_in, [frost], limits)
+  expect wettings(found).size == 0
+  expect not found.readings.any(is_wet)
 }
