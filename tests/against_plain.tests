@@ -4,6 +4,7 @@
 import random { Rng }
 import ../crate
 import ../src/air { Climate }
+import ../src/demo
 import ../src/journey { Leg, Reading }
 import ../src/packing { Case, Layer, Material, Pack, Packing, Panel, Seal }
 import ../src/plain { Crate }
@@ -134,6 +135,58 @@ test "a forecast's readings are those of a plain model" (seed: u64) {
       model.step(leg)
       minute += 1
       expect_same(readings[minute], model)
+    }
+  }
+}
+
+// Returns a small oak panel, in a wrap or a box that has from a milliliter of air to a liter.
+fn any_miniature(edit rng: Rng) -> Packing {
+  panel = Panel {
+    ..samples.panel,
+    width_mm: scaled(edit rng, 10.0, 100.0),
+    height_mm: scaled(edit rng, 10.0, 100.0),
+    thickness_mm: between(edit rng, 2.0, 6.0),
+  }
+
+  gap_mm = scaled(edit rng, 1.0, 20.0)
+  var case = demo.wrap(panel.block(), gap_mm, max(gap_mm, 4.0))
+  if rng.below(2) == 0 { case.layers = [demo.plywood(between(edit rng, 1.0, 6.0))] }
+  Packing { cases: [case], panel }
+}
+
+fn any_frost(edit rng: Rng) -> Climate {
+  Climate { ..any_climate(edit rng), celsius: between(edit rng, -70.0, 0.0) }
+}
+
+// The plain model keeps its water in floats, so it has no stray nanograms.
+test "however little vapor there is, a panel is in breach if it's wet, and not if it's dry" (
+  seed: u64,
+) {
+  var rng = random.new(seed)
+  (packing, packed_in) = (any_miniature(edit rng), any_frost(edit rng))
+  legs = List.filled_by(3, index => Leg {
+    minutes: u32(1 + rng.below(40)),
+    climate: any_frost(edit rng),
+    is_open: index == 1 and rng.below(3) == 0,
+  })
+
+  found = crate.forecast(packing, packed_in, legs, samples.limits)
+  wettings = found.breaches.filter(breach => breach.kind == :condensation)
+  var model = Crate(packing, packed_in), minute = 0
+  for leg in legs {
+    for _ in 0..leg.minutes {
+      model.step(leg)
+      minute += 1
+      reading = found.readings[minute]
+      is_wet = reading.water.condensed_on_panel > 0
+      is_in_breach = wettings.any(breach => breach.first_minute <= minute <= breach.last_minute)
+
+      // Rounding can move a nanogram a minute, so either answer will do near the edge.
+      if 1e12 * model.dew_on_panel() > F64(minute) + 2.0 { expect is_wet and is_in_breach }
+      air = samples.climate(model.inner_air().celsius, model.humidity_percent())
+      if model.dew_on_panel() == 0.0 and reading.coldest_celsius > crate.dew_point(air) + 1.0 {
+        expect not is_wet and not is_in_breach
+      }
     }
   }
 }
