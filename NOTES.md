@@ -27,7 +27,7 @@
 - Temperature limits apply to every part of the panel. Humidity limits and both swings apply to the air around it.
 - Below freezing, the frost point stands in for the dew point, since it's the warmer of the two.
 - Water condenses only above saturation over liquid water, even below freezing. So frost can be a breach while `condensed` is 0, and a frosted wall leaves the air damper than ice would.
-- One nanogram of dew on the panel is a breach, and rounding can leave one or two on a very small, cold panel, such as 10 mm square at -15 °C or 100 mm at -60 °C.
+- One nanogram of dew on the panel is a breach. Water counts as dew only where the vapor is saturated, so a nanogram that rounding leaves on a dry face isn't dew, though it's still in the total.
 - Air changes carry vapor, but neither heat nor pressure. A seal with no liters per hour holds its pressure, however many air changes it has.
 - Even with no margin, the panel has to be more than 0.05 °C above the dew point before opening is advised, which allows for the formula's error. Rule 1 is about the model's panel, so a lender's margin has to cover the model's own error.
 - A breach earlier in the journey doesn't delay the opening, and nor does the panel's shape or the humidity in the crate.

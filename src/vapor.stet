@@ -23,8 +23,11 @@ fn Saturation.nanograms_per_pascal(self) -> F64 { @nanograms / @pascals }
 // Returns the relative humidity, from 0 to 1, of a cell that holds this much water.
 pub fn Saturation.humidity(self, held: Int) -> F64 { min(F64(held) / @nanograms, 1.0) }
 
-// Returns how much of a cell's water is dew or frost.
-pub fn Saturation.condensed(self, held: Int) -> Nanograms { max(held - whole(@nanograms), 0) }
+// Returns how much of a cell's water is dew or frost. Its vapor pressure says whether there's any,
+// since a small, cold cell holds less vapor than the nanogram that rounding can leave in it.
+pub fn Saturation.condensed(self, held: Int, vapor_pascals: F64) -> Nanograms {
+  if vapor_pascals <= @pascals { 0 } else { max(held - whole(@nanograms), 0) }
+}
 
 // The ledger's Ints hold 9,000 tonnes. This leaves room for what a crate takes up in the cold.
 const max_absorbed_nanograms = 100_000.0 * nanograms_per_kg
@@ -125,14 +128,15 @@ fn inlets_of(mesh: Mesh, saturations: [Saturation], route: Route?) -> List<Inlet
   }
 }
 
-// Moves the vapor for one step. It trades with the outside air only if there's a route.
+// Moves the vapor for one step, and returns each cell's vapor pressure, which isn't rounded to
+// whole nanograms. It trades with the outside air only if there's a route.
 pub fn diffuse(
   mesh: Mesh,
   saturations: [Saturation],
   outside: Climate,
   route: Route?,
   edit water: Ledger,
-) {
+) -> List<F64> {
   claim water.follows(old water, route)
   claim if fails { route is not none }
 
@@ -166,4 +170,6 @@ pub fn diffuse(
       water.admit(way, inlet.cell, min(inlet.inflow(outside_pascals, pascals), 0))
     }
   }
+
+  pascals
 }

@@ -18,6 +18,8 @@ type Weather {
   mesh: Mesh,
   celsius: List<F64>,
   saturations: List<Saturation>,
+  // It's a little above saturation in a cell that's wet.
+  vapor_pascals: List<F64>,
   lungs: Lungs,
   water: Ledger,
   as_packed: List<Nanograms>,
@@ -32,13 +34,17 @@ fn Weather.new(take mesh: Mesh, packed_in: Climate) -> Weather {
 
   celsius = List.filled(mesh.cells.size, F64(packed_in.celsius))
   saturations = saturations_at(mesh, celsius)
+  percents = mesh.cells.map(cell => cell.conditioned_percent else packed_in.humidity_percent)
   held: List<Nanograms> = List.filled_by(mesh.cells.size, at => {
-    percent = mesh.cells[at].conditioned_percent else packed_in.humidity_percent
-    vapor.whole(saturations[at].nanograms * percent / 100.0)
+    vapor.whole(saturations[at].nanograms * percents[at] / 100.0)
   })
 
   Weather {
     lungs: Lungs(mesh, packed_in),
+    vapor_pascals: List.filled_by(
+      percents.size,
+      at => saturations[at].pascals * percents[at] / 100.0,
+    ),
     mesh,
     celsius,
     saturations,
@@ -73,7 +79,7 @@ fn Weather.step(edit self, leg: Leg) {
     @lungs.breathe(@mesh, @celsius, @saturations, leg.climate, way, edit @water)
   }
 
-  vapor.diffuse(@mesh, @saturations, leg.climate, way, edit @water)
+  @vapor_pascals = vapor.diffuse(@mesh, @saturations, leg.climate, way, edit @water)
   @temperature_swing.record(@celsius[@mesh.inner_air()])
   @humidity_swing.record(100.0 * @humidity(@mesh.inner_air()))
 }
@@ -140,7 +146,7 @@ fn Weather.count_water(self) -> Water {
   proof parts_fit(self, @mesh.cells.size)
   var condensed = 0, condensed_on_panel = 0
   for at, saturation in @saturations {
-    dew = saturation.condensed(@water.held[at])
+    dew = saturation.condensed(@water.held[at], @vapor_pascals[at])
     condensed += dew
     if @mesh.cells[at].part is :panel | :panel_face { condensed_on_panel += dew }
   }
