@@ -5,7 +5,7 @@ import ../src/air { Climate }
 import ../src/breaches { Breach }
 import ../src/demo { climate, limits, packed_in }
 import ../src/journey { Leg, Reading }
-import ../src/packing { Length, Packing, Panel }
+import ../src/packing { Case, Length, Pack, Packing, Panel }
 import ../src/samples { stay }
 
 // The crate is opened for minutes 1201 to 1215, straight from the apron.
@@ -63,4 +63,19 @@ test "a dry miniature has no dew on it in a day of frost" {
   found = crate.forecast(Packing { ..demo.packing(), panel }, packed_in, [frost], limits)
   expect wettings(found).size == 0
   expect not found.readings.any(is_wet)
+}
+
+// At -70 °C, a milliliter of air can hold only five nanograms.
+test "nor is it in breach for a stray nanogram in the air of a tiny box" {
+  box = Case {
+    width_mm: 12.3,
+    height_mm: 12.3,
+    depth_mm: 10.0,
+    layers: [demo.plywood(6.0)],
+    packs: [Pack { ..samples.gel(45.0), dry_grams: 2.0 }],
+  }
+
+  packing = Packing { cases: [box], panel: miniature(10.0, 10.0) }
+  found = crate.forecast(packing, packed_in, [stay(24, climate(-70.0, 30.0))], limits)
+  expect wettings(found).size == 0
 }
