@@ -34,5 +34,5 @@
 - A forecast's breaches are reported to the end of the last leg, as if the crate stayed shut for all of it. A tour's are those of the tour as planned, openings and all.
 - A seal's liters are liters of the outside air, even for an inner case.
 - An open leg opens every case, and puts the panel in the room's air. It's opened regardless, with no advice. A forecast's last leg can't be open, but a tour's can.
-- Each case needs a layer, and room for its contents and a milliliter of air. With only a few milliliters, whole nanograms show as noise in the humidity.
+- Each case needs a layer, and room for its contents and a milliliter of air.
 - A crate that could absorb over 100 tonnes of water, or that's over 500,000 m³, is refused, since its nanograms might not fit in 64 bits. So is a journey on which over 1,000 tonnes would come in by leaks, or by opening.

@@ -165,6 +165,7 @@ These hold for every forecast that's returned, and tours have their own list bel
 - Heat through edges and corners is compared with three dimensions, as above. The model for the drawn crates is src/solid.tests.
 - Drawn crates with up to 25 mm of plywood and 100 mm of foam in a layer, shut and at a steady pressure, are compared with the same walls cut far finer, from -30 to 45 °C. The largest bow has to be within 10% or 0.05 mm, and the lowest and highest humidity within 1 point. About 1 crate in 20,000 is a little outside those, and harsher climates can cost a few points. The same bounds are tested in every climate for a layer that's entered as up to eight.
 - Whole forecasts are compared with a plain model, src/plain.tests, on short journeys in which every number of the packing and the climates is drawn from a realistic range. It's written separately, but assumes the same physics.
+- Drawn miniatures, down to 10 mm square and -70 °C, are compared with that model too. Its water isn't rounded. They must have dew and a breach where it has real dew, and neither where it's dry and 1 °C above the dew point.
 - Drawn tours, with and without longest rests, are compared with a slow planner, which asks `forecast` about a week at every stop.
 - Crates from anywhere in the allowed ranges are checked for impossible readings, including NaN.
 - The swings are compared with a plain search of the readings.

@@ -20,8 +20,8 @@ pub fn Saturation.new(cell: Cell, celsius: F64) -> Saturation {
 
 fn Saturation.nanograms_per_pascal(self) -> F64 { @nanograms / @pascals }
 
-// Returns the relative humidity, from 0 to 1, of a cell that holds this much water.
-pub fn Saturation.humidity(self, held: Int) -> F64 { min(F64(held) / @nanograms, 1.0) }
+// Returns the relative humidity, from 0 to 1, of a cell with this vapor pressure.
+pub fn Saturation.humidity(self, vapor_pascals: F64) -> F64 { min(vapor_pascals / @pascals, 1.0) }
 
 // Returns how much of a cell's water is dew or frost. Its vapor pressure says whether there's any,
 // since a small, cold cell holds less vapor than the nanogram that rounding can leave in it.

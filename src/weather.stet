@@ -103,7 +103,7 @@ pub spec fn celsius_at(
   }
 }
 
-fn Weather.humidity(self, cell: Size) -> F64 { @saturations[cell].humidity(@water.held[cell]) }
+fn Weather.humidity(self, cell: Size) -> F64 { @saturations[cell].humidity(@vapor_pascals[cell]) }
 
 // Returns the water that a part has in the first few cells.
 spec fn Weather.water_before(self, part: Part, end: Int) -> Int {

@@ -151,6 +151,10 @@ fn any_miniature(edit rng: Rng) -> Packing {
   gap_mm = scaled(edit rng, 1.0, 20.0)
   var case = demo.wrap(panel.block(), gap_mm, max(gap_mm, 4.0))
   if rng.below(2) == 0 { case.layers = [demo.plywood(between(edit rng, 1.0, 6.0))] }
+  if rng.below(2) == 0 {
+    case.packs = [Pack { ..any_pack(edit rng), dry_grams: scaled(edit rng, 1.0, 50.0) }]
+  }
+
   Packing { cases: [case], panel }
 }
 
