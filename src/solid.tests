@@ -4,7 +4,6 @@
 //
 // A crate is symmetric, so this is the eighth of it around one corner. Everything is in SI units.
 
-import arrays
 import math { pi }
 import ./packing { Block, Case, Material, Packing }
 
@@ -15,12 +14,11 @@ const film = 1.0 / 8.0
 // only half of the still air that's there.
 fn films_in(case: Case, contents: Block) -> [F64; 3] {
   space = case.inside()
-  spare = [
-    space.width - contents.width,
-    space.height - contents.height,
-    space.depth - contents.depth,
+  [
+    min((space.width - contents.width) / 4.0 / 0.025, film),
+    min((space.height - contents.height) / 4.0 / 0.025, film),
+    min((space.depth - contents.depth) / 4.0 / 0.025, film),
   ]
-  arrays.map(spare, meters => min(meters / 4.0 / 0.025, film))
 }
 
 data Path { a: Size, b: Size, watts_per_degree: F64 }
