@@ -22,7 +22,7 @@
 - In a forecast, the last leg is the rest, and a breach during it names it like any other. A rest that's given as two legs counts only the last.
 - A leg's climate is steady, and changes at once when the next leg starts. To show a gradual climb, use several legs.
 - A reading is taken at the end of its minute and belongs to the leg that the minute was spent in. The reading at packing belongs to the first leg.
-- Temperatures, humidities and pressures are rounded to 3 places, and the panel's shape to 5. Limits and the gap for opening are compared with the rounded values, which may pass them by 0.6 of the last place. So a value that's exactly on a limit is inside it, even a limit such as 65 °F.
+- Temperatures, humidities and pressures are rounded to 3 places, and the panel's shape to 5. Limits and the gap for opening are compared with the rounded values, which may pass them by 0.6 of the last place. So a value that's exactly on a limit is inside it, even a limit such as 65 °F. A room's own climate gets the same 0.0006, but isn't rounded first.
 - A reading that isn't a number is outside each limit that watches it, even one that's turned off. No input is known to give one.
 - Temperature limits apply to every part of the panel. Humidity limits and both swings apply to the air around it.
 - Below freezing, the frost point stands in for the dew point, since it's the warmer of the two.

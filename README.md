@@ -60,7 +60,7 @@ Opening is *acceptable* when the room is within the lender's temperature and hum
 
 **Dew on the panel doesn't delay the opening,** since in a tight case it may never dry, and a conservator should see it. So look for a breach that's still running at the advised minute: one with `first_minute <= opening.ready.minute` and `opening.ready.minute <= last_minute`. If it's `condensation`, expect a wet panel.
 
-A journey that can't be made, such as one whose panel doesn't fit, comes back as a `crate_Problem`. A number that's out of range stops the call, and `crate_stopped()` says why. Plain `crate_forecast` aborts the process on such a number, so use the `try` form for numbers that people enter. A year's journey takes about 2.5 seconds and 85 MB.
+A journey that can't be made, such as one whose panel doesn't fit, comes back as a `crate_Problem`. A number that's out of range stops the call, and `crate_stopped()` says why. Plain `crate_forecast` aborts the process on such a number, so use the `try` form for numbers that people enter. A year's journey takes about 3 seconds and 85 MB.
 
 ### A tour
     crate_try_plan_tour(&heap, &packing, &packed_in, itinerary, &limits, &result)
@@ -80,12 +80,12 @@ A stop may also give `longest_rest_minutes`, from 1 to 10,080 and no shorter tha
 | `stops` | For each stop in order, its `leg`, its `arrival_minute` and its `opening`. That's the opening minute and the rest's length, or else a reason, judged at the end of that week unless `needs_longer_rest` is true. `is_wet_at_opening` says that the panel has dew on it at the opening minute, which doesn't delay the opening. `cut_short_minutes` is how much rest was given up, which is 0 for a rest that wasn't cut and for a stop with no time. `first_unsafe_minute` warns against opening late. |
 | `readings`, `breaches` | As in a forecast, for the tour as planned. They number the legs as the itinerary does, so a stop is one leg. The first open reading is the one after the opening minute. |
 
-Refusals and ranges are a forecast's, except that a tour may end open. A year's tour with 24 stops takes about 3.5 seconds and 90 MB. Each stop takes 10 ms of that, however short it is.
+Refusals and ranges are a forecast's, except that a tour may end open. A year's tour with 24 stops takes about 5 seconds and 90 MB. Each stop takes 12 ms of that, however short it is.
 
 ## The model
 The panel is cut into 16 slices, and each layer into 8 or more. Where a layer absorbs water, its slices get thinner toward each face that vapor crosses, down to the depth that it reaches in a minute at -15 °C. So 25 mm of plywood has up to 24. Neighboring layers of the same material are cut as one, so splitting a layer changes nothing but rounding.
 
-Heat and vapor diffuse through them, air flows through each seal in proportion to the pressure across it, and water above saturation condenses, whether that's in the air, in a slice or on a face of a wall or the panel. The panel's width and bow follow from the water at each depth.
+Heat and vapor diffuse through the slices, air flows through each seal in proportion to the pressure across it, and water above saturation condenses, whether that's in the air, in a slice or on a face of a wall or the panel. The panel's width and bow follow from the water at each depth.
 
 Materials take up water in proportion to humidity, which fits wood from about 30% to 70% and understates swelling above that. Sunshine, latent heat, heat through fasteners and mounts, heat in leaking air, the panel's edges, and the restraint of a frame or cradle are left out. **It hasn't been compared with data from a real crate,** so check it against a logger before a loan depends on it.
 
@@ -149,7 +149,7 @@ These hold for every forecast that's returned, and tours have their own list bel
 - No stop opens the crate while any of the panel's 16 slices is below that room's dew point or within 0.04 °C of it, before rounding. That's at the opening minute, even of a rest that's cut short. That the panel stays above the dew point while the crate is open is only tested, in rooms of about 50% humidity. In saturated air it may not.
 - The rest that a stop needs is the fewest minutes, no fewer than its least, from which opening would stay acceptable until 10,080 minutes after arrival, for the crate as the earlier legs and rests left it.
 - A stop that opens the crate gets the rest that it needs, or its longest rest if that's shorter, and says that it was cut short by exactly the difference. After a cut rest, the lender's margin and gap may not be met.
-- Opening late is never below the dew point without a warning. If the crate is left shut, all 16 slices stay over 0.04 °C above it, before rounding, from the opening minute until just before the first unsafe minute. If there's none, they do until 10,080 minutes after arrival.
+- In the week after arrival, opening late is never below the dew point without a warning. If the crate is left shut, all 16 slices stay over 0.04 °C above it, before rounding, from the opening minute until just before the first unsafe minute. If there's none, they do until 10,080 minutes after arrival.
 - A first unsafe minute is the first in that week, after the opening minute, at which the shut panel's coldest, rounded as in a reading, isn't more than 0.05 °C above the dew point. Only a cut rest has one.
 - A stop with a longest rest lasts no longer than that rest and its own minutes together. One without is never cut short, and never says that it needs a longer rest.
 - A stop opens the crate except in two cases, and in both it's cut short by 0:

@@ -63,7 +63,7 @@ pub fn Seal.is_airtight(self) -> Bool {
 
 // A closed container, such as the crate itself, an inner case or a sealed wrapping.
 pub data Case {
-  // The size of the space inside the innermost layer.
+  // The size of the space inside the innermost layer. What it holds is taken to be centered there.
   width_mm: Length,
   height_mm: Length,
   depth_mm: Length,
