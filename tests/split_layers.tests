@@ -119,29 +119,45 @@ test "in any climate, a layer may be entered as up to eight equal ones" (seed: u
   expect_alike(packing, entered, any_legs(edit rng, -70.0, 70.0))
 }
 
-// No two of the parts are quite the same material, so each has to get slices of its own.
-fn compare_with_finer(seed: u64) {
-  var rng = random.new(seed)
-  packing = any_packing(edit rng)
-  var finer = copy packing
-  for edit case in finer.cases {
-    case.layers = case.layers.flat_map(layer => split(layer, 8))
-    for at, edit layer in case.layers { layer.material.density += 1e-6 * F64(at) }
-  }
-
-  expect_alike(packing, finer, any_legs(edit rng, -30.0, 45.0))
-}
-
-test "in an airport's weather, a wall that's cut far finer gives the same answers" (seed: u64) {
-  compare_with_finer(seed)
-}
-
-// A long search found this, when the slices were only thin enough for a warm wall.
-test "so does a wall in a hard frost" { compare_with_finer(783) }
-
 test "a wall whose parts add up exactly gets the very same forecast" {
   parts = each(2, 3, 8)
   entered = split(plywood(24.0), parts) + split(foam(96.0), parts) + split(plywood(6.0), parts)
   expect in_box(entered, on_apron(240))
     == in_box([plywood(24.0), foam(96.0), plywood(6.0)], on_apron(240))
+}
+
+// No two of the parts are quite the same material, so each has to get slices of its own.
+fn cut_finer(take packing: Packing) -> Packing {
+  for edit case in packing.cases {
+    case.layers = case.layers.flat_map(layer => split(layer, 8))
+    for at, edit layer in case.layers { layer.material.density += 1e-6 * F64(at) }
+  }
+
+  packing
+}
+
+test "in an airport's weather, a wall that's cut far finer gives the same answers" (seed: u64) {
+  var rng = random.new(seed)
+  packing = any_packing(edit rng)
+  expect_alike(packing, cut_finer(packing), any_legs(edit rng, -30.0, 45.0))
+}
+
+// A long search found this, when the slices were only thin enough for a warm wall.
+test "thin plywood in a hard frost gives the same answers when it's cut far finer" {
+  box = Case {
+    width_mm: 500.0,
+    height_mm: 1081.4,
+    depth_mm: 30.2,
+    layers: [plywood(6.16)],
+    seal: demo.outer_seal,
+  }
+
+  panel = Panel { ..samples.panel, width_mm: 423.6, height_mm: 891.3, thickness_mm: 14.05 }
+  packing = Packing { cases: [box], panel }
+  frost = Climate { ..packed_in, celsius: -26.6, humidity_percent: 21.2 }
+  thaw = Climate { ..packed_in, celsius: 33.3, humidity_percent: 68.6 }
+  expect_alike(packing, cut_finer(packing), [
+    Leg { minutes: 66, climate: frost, wind_m_per_s: 9.56 },
+    Leg { minutes: 142, climate: thaw, wind_m_per_s: 11.56 },
+  ])
 }

@@ -98,7 +98,7 @@ test "a tour is planned as it would be by a forecast at every stop" (seed: u64) 
   compare(edit rng, legs)
 }
 
-test "so is a tour with longest rests, for a crate that sets out cold" (seed: u64) {
+test "a cold crate's longest rests are planned as by a forecast at every stop" (seed: u64) {
   set_time_limit(120s)
   var rng = random.new(seed)
   frost = climate(between(edit rng, -30.0, 5.0), 70.0)

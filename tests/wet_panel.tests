@@ -66,7 +66,7 @@ test "a dry miniature has no dew on it in a day of frost" {
 }
 
 // At -70 °C, a milliliter of air can hold only five nanograms.
-test "nor is it in breach for a stray nanogram in the air of a tiny box" {
+test "a stray nanogram in the air of a tiny box is no condensation breach" {
   box = Case {
     width_mm: 12.3,
     height_mm: 12.3,
