@@ -2,14 +2,14 @@ import ./src/journey { Minutes, WindSpeed }
 import ./src/mesh { Part }
 import ./src/murphy_koop { gathers_water }
 import ./src/packing { Block, Layer, Length, Material, Pack }
-import ./src/samples { apron, climate, gallery, limits, opened, stay }
+import ./src/samples { climate, indoors, opened, outdoors, sample_limits, stay }
 
 test "a journey that can't be made is refused" {
   var packing = samples.double_crate()
-  expect forecast(packing, gallery, [], limits) fails :no_legs
-  expect forecast(packing, gallery, [opened(1, gallery)], limits) fails :last_leg_open
+  expect forecast(packing, indoors, [], sample_limits) fails :no_legs
+  expect forecast(packing, indoors, [opened(1, indoors)], sample_limits) fails :last_leg_open
   packing.panel.width_mm = 601.0
-  expect forecast(packing, gallery, [stay(1, gallery)], limits) fails :overfull(1)
+  expect forecast(packing, indoors, [stay(1, indoors)], sample_limits) fails :overfull(1)
 }
 
 test "a crate with too much water to count is refused" {
@@ -17,8 +17,8 @@ test "a crate with too much water to count is refused" {
   edit case = packing.cases[0]
   (case.width_mm, case.height_mm, case.depth_mm) = (20_000.0, 20_000.0, 20_000.0)
   case.layers[0].thickness_mm = 1000.0
-  expect forecast(packing, gallery, [stay(1, gallery)], limits) fails :too_large
-  expect plan_tour(packing, gallery, [:ordinary(stay(1, gallery))], limits) fails :too_large
+  expect forecast(packing, indoors, [stay(1, indoors)], sample_limits) fails :too_large
+  expect plan_tour(packing, indoors, [:ordinary(stay(1, indoors))], sample_limits) fails :too_large
 }
 
 // Returns a crate in which only its wall, its packs or its panel absorbs, by this many tonnes.
@@ -47,12 +47,12 @@ fn absorbing(part: Part, tonnes: F64) -> Packing {
 
 test "the limit is 100 tonnes of water, whichever part would absorb it" {
   part = each(Part.wall, :pack, :panel)
-  legs = [Leg { minutes: 2, climate: apron }]
-  expect forecast(absorbing(part, 100.1), gallery, legs, limits) fails :too_large
+  legs = [Leg { minutes: 2, climate: outdoors }]
+  expect forecast(absorbing(part, 100.1), indoors, legs, sample_limits) fails :too_large
 
   // What's accepted can be counted even at its wettest.
   damp = climate(-70.0, 100.0)
-  expect forecast(absorbing(part, 99.9), damp, legs, limits).readings.size == 3
+  expect forecast(absorbing(part, 99.9), damp, legs, sample_limits).readings.size == 3
 }
 
 fn in_meters_of_foam(meters: Size) -> Packing {
@@ -66,8 +66,8 @@ fn in_meters_of_foam(meters: Size) -> Packing {
 }
 
 test "a crate that absorbs little, but has too much vapor to count, is refused" {
-  (steam, legs) = (climate(70.0, 100.0), [Leg { minutes: 1, climate: gallery }])
-  expect forecast(in_meters_of_foam(200), steam, legs, limits) fails :too_large
+  (steam, legs) = (climate(70.0, 100.0), [Leg { minutes: 1, climate: indoors }])
+  expect forecast(in_meters_of_foam(200), steam, legs, sample_limits) fails :too_large
 }
 
 test "however thick its walls, a crate is forecast unless its vapor could weigh 100 tonnes" (
@@ -80,9 +80,9 @@ test "however thick its walls, a crate is forecast unless its vapor could weigh 
 
   // The dampest air has 0.2 kg of vapor in a cubic meter.
   if 0.2 * packing.cases[0].outside().volume() > 100_000.0 {
-    expect forecast(packing, packed_in, legs, limits) fails :too_large
+    expect forecast(packing, packed_in, legs, sample_limits) fails :too_large
   } else {
-    expect forecast(packing, packed_in, legs, limits).readings.size == 3
+    expect forecast(packing, packed_in, legs, sample_limits).readings.size == 3
   }
 }
 
@@ -99,15 +99,15 @@ test "a journey that takes in too much water to count is refused" {
 
   (frozen, steam) = (climate(-70.0, 100.0), climate(70.0, 92.0))
   legs = [Leg { minutes: u32(each(2, 20)), climate: steam, is_open: true }, stay(1, frozen)]
-  expect forecast(packing, frozen, legs, limits) fails :flooded
+  expect forecast(packing, frozen, legs, sample_limits) fails :flooded
 }
 
 fn breaches_of(kind: BreachKind, packing: Packing, legs: [Leg]) -> List<Breach> {
-  forecast(packing, gallery, legs, limits).breaches.filter(breach => breach.kind == kind)
+  forecast(packing, indoors, legs, sample_limits).breaches.filter(breach => breach.kind == kind)
 }
 
-test "a chill that starts on the apron and ends indoors names both legs" {
-  legs = [stay(1, gallery), stay(4, apron), stay(48, gallery), stay(1, gallery)]
+test "a chill that starts outdoors and ends indoors names both legs" {
+  legs = [stay(1, indoors), stay(4, outdoors), stay(48, indoors), stay(1, indoors)]
   chills = breaches_of(:too_cold, samples.insulated_crate(), legs)
   expect chills.map(breach => (breach.first_leg, breach.last_leg)) == [(1, 2)]
 }
@@ -119,7 +119,7 @@ test "a chill that arrives late names the leg that it arrived in" {
 }
 
 test "opening a cold crate is reported as condensation" {
-  legs = [stay(24, apron), opened(6, gallery), stay(1, gallery)]
+  legs = [stay(24, outdoors), opened(6, indoors), stay(1, indoors)]
   wettings = breaches_of(:condensation, samples.insulated_crate(), legs)
   expect wettings.map(breach => (breach.first_minute, breach.last_leg)) == [(24 * 60 + 1, 1)]
 }
@@ -131,16 +131,16 @@ test "dew that a cold lining gathers at customs is shut in, and swells the panel
     Layer { material: samples.foil, thickness_mm: 0.1 },
   ]
 
-  customs = Leg { minutes: 20, climate: gallery, is_open: true }
-  legs = [stay(24, apron), customs, stay(24, gallery)]
-  found = forecast(packing, gallery, legs, Limits { ..limits, max_swelling_percent: 0.05 })
+  customs = Leg { minutes: 20, climate: indoors, is_open: true }
+  legs = [stay(24, outdoors), customs, stay(24, indoors)]
+  found = forecast(packing, indoors, legs, Limits { ..sample_limits, max_swelling_percent: 0.05 })
   expect found.readings[24 * 60 + 20].water.condensed > 5_000_000_000
   expect found.breaches.any(breach => breach.kind == :swelling and breach.first_leg == 2)
 }
 
 test "a crate that sits exactly on its limits is inside them" {
   exact = Limits {
-    ..limits,
+    ..sample_limits,
     min_celsius: 20.0,
     max_celsius: 20.0,
     min_humidity_percent: 50.0,
@@ -151,8 +151,8 @@ test "a crate that sits exactly on its limits is inside them" {
     max_bow_mm: 0.0,
   }
 
-  legs = [stay(12, gallery), opened(1, gallery), stay(1, gallery)]
-  expect forecast(samples.double_crate(), gallery, legs, exact).breaches == []
+  legs = [stay(12, indoors), opened(1, indoors), stay(1, indoors)]
+  expect forecast(samples.double_crate(), indoors, legs, exact).breaches == []
 }
 
 fn fahrenheit(degrees: F64) -> F64 { (degrees - 32.0) / 1.8 }
@@ -160,7 +160,7 @@ fn fahrenheit(degrees: F64) -> F64 { (degrees - 32.0) / 1.8 }
 test "limits that were converted from Fahrenheit can be met exactly too" {
   (store, room) = (climate(fahrenheit(65.0), 50.0), climate(fahrenheit(70.0), 50.0))
   lender = Limits {
-    ..limits,
+    ..sample_limits,
     min_celsius: store.celsius,
     max_celsius: room.celsius,
     max_hourly_swing_degrees: 5.0 / 1.8,
@@ -173,9 +173,9 @@ test "limits that were converted from Fahrenheit can be met exactly too" {
   expect found.opening is :ready(_)
 }
 
-fn rest_minutes(packing: Packing, hours_outside: u16, lender: Limits = limits) -> u32 {
-  legs = [stay(hours_outside, apron), stay(72, gallery)]
-  :ready(time) = forecast(packing, gallery, legs, lender).opening else panic("three days will do")
+fn rest_minutes(packing: Packing, hours_outside: u16, lender: Limits = sample_limits) -> u32 {
+  legs = [stay(hours_outside, outdoors), stay(72, indoors)]
+  :ready(time) = forecast(packing, indoors, legs, lender).opening else panic("three days will do")
   u32(time.rest_minutes)
 }
 
@@ -188,29 +188,38 @@ test "a longer chill and a thicker crate each call for a longer rest" {
 
 test "opening when advised wets nothing, and with no margin, opening sooner does" {
   packing = each(samples.insulated_crate(), samples.double_crate())
-  bare = Limits { ..limits, dew_margin_degrees: 0.0, max_opening_gap_degrees: F64.infinity() }
+  bare = Limits {
+    ..sample_limits,
+    dew_margin_degrees: 0.0,
+    max_opening_gap_degrees: F64.infinity(),
+  }
+
   early = each(u32(0), u32(30))
-  rest = Leg { minutes: rest_minutes(packing, 12, bare) - early, climate: gallery }
-  legs = [stay(12, apron), rest, opened(6, gallery), stay(1, gallery)]
+  rest = Leg { minutes: rest_minutes(packing, 12, bare) - early, climate: indoors }
+  legs = [stay(12, outdoors), rest, opened(6, indoors), stay(1, indoors)]
   wettings = breaches_of(:condensation, packing, legs).filter(breach => breach.last_leg >= 2)
   expect wettings.is_empty() == (early == 0)
 }
 
 test "with no margin, the panel is above the dew point of more exact formulas too" {
-  bare = Limits { ..limits, dew_margin_degrees: 0.0, max_opening_gap_degrees: F64.infinity() }
+  bare = Limits {
+    ..sample_limits,
+    dew_margin_degrees: 0.0,
+    max_opening_gap_degrees: F64.infinity(),
+  }
 
   // After this long, a minute of the rest falls between the two formulas' dew points.
-  legs = [Leg { minutes: 620, climate: apron }, stay(10, gallery)]
-  found = forecast(samples.insulated_crate(), gallery, legs, bare)
+  legs = [Leg { minutes: 620, climate: outdoors }, stay(10, indoors)]
+  found = forecast(samples.insulated_crate(), indoors, legs, bare)
   :ready(time) = found.opening else panic("ten hours will do")
-  expect not gathers_water(found.readings[time.minute].coldest_celsius, gallery)
+  expect not gathers_water(found.readings[time.minute].coldest_celsius, indoors)
 }
 
 test "a sudden change counts as a swing for an hour, or for a day" {
   shed = climate(24.0, 54.0)
-  lender = Limits { ..limits, max_daily_swing_percent: 3.0 }
-  legs = [stay(1, gallery), opened(48, shed), stay(1, shed)]
-  found = forecast(samples.foil_bag(), gallery, legs, lender).breaches
+  lender = Limits { ..sample_limits, max_daily_swing_percent: 3.0 }
+  legs = [stay(1, indoors), opened(48, shed), stay(1, shed)]
+  found = forecast(samples.foil_bag(), indoors, legs, lender).breaches
   expect found
       .filter(breach => breach.kind != :bowing)
       .map(breach => (breach.kind, breach.first_minute, breach.last_minute))
@@ -240,21 +249,21 @@ fn most_kilograms_per_minute(packing: Packing) -> F64 {
 }
 
 type ShortStay = Minutes where it <= 20
-data Stop { minutes: ShortStay, climate: Climate, wind_m_per_s: WindSpeed, is_open: Bool }
+data ShortLeg { minutes: ShortStay, climate: Climate, wind_m_per_s: WindSpeed, is_open: Bool }
 
 test "any crate stays within what nature allows" (
   drawn: Packing,
   packed_in: Climate,
-  stops: List<Stop>,
+  short_legs: List<ShortLeg>,
 ) {
   packing = made_to_fit(drawn) else return
   if not vapor.is_countable(Mesh(packing)) { return }
 
-  var legs = stops.map(stop => Leg {
-    minutes: stop.minutes,
-    climate: stop.climate,
-    wind_m_per_s: stop.wind_m_per_s,
-    is_open: stop.is_open,
+  var legs = short_legs.map(leg => Leg {
+    minutes: leg.minutes,
+    climate: leg.climate,
+    wind_m_per_s: leg.wind_m_per_s,
+    is_open: leg.is_open,
   })
 
   legs.push(Leg { minutes: 5, climate: packed_in })
@@ -263,7 +272,7 @@ test "any crate stays within what nature allows" (
     (low, high) = (min(low, leg.climate.celsius), max(high, leg.climate.celsius))
   }
 
-  readings = (forecast(packing, packed_in, legs, limits).readings) catch :flooded { [] }
+  readings = (forecast(packing, packed_in, legs, sample_limits).readings) catch :flooded { [] }
   could_flood = most_kilograms_per_minute(packing) * F64(legs.sum(leg => Int(leg.minutes))) > 1e6
   expect could_flood or not readings.is_empty()
   for reading in readings {

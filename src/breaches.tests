@@ -1,5 +1,5 @@
 import ./journey { Water }
-import ./samples { calm_reading, limits }
+import ./samples { calm_reading, sample_limits }
 
 // Returns a reading for each humidity, with two minutes to a leg.
 fn with_humidities(humidities: [F64]) -> List<Reading> {
@@ -19,11 +19,11 @@ test "a breach has its minutes, its legs and its worst moment" {
     worst_excess: 9.0,
   }
 
-  expect find(with_humidities([50.0, 56.0, 64.0, 64.0, 57.0, 55.0]), limits) == [breach]
+  expect find(with_humidities([50.0, 56.0, 64.0, 64.0, 57.0, 55.0]), sample_limits) == [breach]
 }
 
 test "breaches come once each, in order, and may touch both ends of the journey" {
-  found = find(with_humidities([60.0, 40.0, 45.0, 40.0, 60.0]), limits)
+  found = find(with_humidities([60.0, 40.0, 45.0, 40.0, 60.0]), sample_limits)
   expect found.map(breach => (breach.kind, breach.first_minute, breach.last_minute))
     == [(:too_damp, 0, 0), (:too_dry, 1, 1), (:too_dry, 3, 3), (:too_damp, 4, 4)]
 }
@@ -44,7 +44,8 @@ test "each limit is watched, and in both directions" {
     :condensation => reading.dew_point_celsius = 21.0
   }
 
-  expect find([reading], limits).map(breach => (breach.kind, breach.worst_excess)) == [(kind, 1.0)]
+  expect find([reading], sample_limits).map(breach => (breach.kind, breach.worst_excess))
+    == [(kind, 1.0)]
 }
 
 // Each minute is given as the air's dew point and the nanograms of dew on a panel that's at 20 °C.
@@ -55,7 +56,7 @@ fn wettings(minutes: [(F64, Int)]) -> List<(Size, Size, Size, F64)> {
     water: Water { ..calm_reading.water, condensed: 9, condensed_on_panel },
   })
 
-  find(readings, limits).map(breach => {
+  find(readings, sample_limits).map(breach => {
     (breach.first_minute, breach.last_minute, breach.worst_minute, breach.worst_excess)
   })
 }
@@ -79,7 +80,7 @@ test "a value on any limit is inside it once it's rounded, and two places past i
     under = (if is_past { low } else { value }).round_to(3)
     over = (if is_past { high } else { value }).round_to(3)
     shape = (each(1.0, -1.0) * if is_past { value + 0.00002 } else { value }).round_to(5)
-    var reading = calm_reading, lender = Limits { ..limits, min_humidity_percent: 0.0 }
+    var reading = calm_reading, lender = Limits { ..sample_limits, min_humidity_percent: 0.0 }
     match kind {
       :too_cold => (reading.coldest_celsius, lender.min_celsius) = (under, value)
       :too_warm => (reading.warmest_celsius, lender.max_celsius) = (over, value)
@@ -105,7 +106,7 @@ fn kinds_of(reading: Reading, lender: Limits) -> List<BreachKind> {
 
 test "a NaN is outside each limit that watches it, even one that's turned off" {
   (nan, calm) = (F64.nan(), calm_reading)
-  lender = Limits { ..limits, max_bow_mm: F64.infinity() }
+  lender = Limits { ..sample_limits, max_bow_mm: F64.infinity() }
   expect kinds_of(Reading { ..calm, coldest_celsius: nan }, lender) == [:too_cold, :condensation]
   expect kinds_of(Reading { ..calm, warmest_celsius: nan }, lender) == [:too_warm]
   expect kinds_of(Reading { ..calm, humidity_percent: nan }, lender) == [:too_dry, :too_damp]
@@ -120,4 +121,4 @@ test "a NaN is outside each limit that watches it, even one that's turned off" {
 
 test "a NaN's excess doesn't pass for 0" { expect wettings([(F64.nan(), 1)])[0].3.is_nan() }
 
-test "no readings have no breaches" { expect find([], limits).is_empty() }
+test "no readings have no breaches" { expect find([], sample_limits).is_empty() }

@@ -13,7 +13,7 @@ pub fn plywood(thickness_mm: Thickness) -> Layer {
 pub fn foam(thickness_mm: Thickness) -> Layer { Layer { material: samples.foam, thickness_mm } }
 
 pub const limits = Limits {
-  ..samples.limits,
+  ..samples.sample_limits,
   min_celsius: 15.0,
   max_celsius: 25.0,
   max_swelling_percent: 0.05,

@@ -1,4 +1,4 @@
-// Materials and crates that the tests share.
+// Materials, crates and climates that the tests share.
 
 import ./air { Celsius, Climate, Percent }
 import ./breaches { Limits }
@@ -79,14 +79,14 @@ pub fn climate(celsius: Celsius, humidity_percent: Percent) -> Climate {
   Climate { celsius, humidity_percent, pressure_hpa: 1000.0 }
 }
 
-pub const gallery = climate(20.0, 50.0)
-pub const apron = climate(-10.0, 80.0)
+pub const indoors = climate(20.0, 50.0)
+pub const outdoors = climate(-10.0, 80.0)
 
 pub fn opened(hours: u16, climate: Climate) -> Leg { Leg { ..stay(hours, climate), is_open: true } }
 
 pub fn stay(hours: u16, climate: Climate) -> Leg { Leg { minutes: 60 * u32(hours), climate } }
 
-pub const limits = Limits {
+pub const sample_limits = Limits {
   min_celsius: 16.0,
   max_celsius: 24.0,
   min_humidity_percent: 45.0,
@@ -99,7 +99,7 @@ pub const limits = Limits {
   max_opening_gap_degrees: 2.0,
 }
 
-// A crate that's at rest in the gallery.
+// A crate that's at rest indoors.
 pub const calm_reading = Reading {
   leg: 0,
   air_celsius: 20.0,

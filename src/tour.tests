@@ -1,7 +1,5 @@
-import ./demo { climate, limits, packed_in }
-import ./samples { apron, stay }
-
-const gallery = climate(21.0, 50.0)
+import ./demo { climate, gallery, limits, packed_in }
+import ./samples { outdoors, stay }
 
 fn scheduled(itinerary: [TourLeg]) -> Schedule {
   schedule(Mesh(samples.foil_bag()), packed_in, itinerary, limits)
@@ -25,8 +23,8 @@ test "a rest of no minutes has no leg" {
 }
 
 test "a stop with no time stands shut for its minutes, without even its least rest" {
-  plan = scheduled([:stop(Stop { minutes: 5, climate: apron, least_rest_minutes: 600 })])
-  expect plan.legs == [Leg { minutes: 5, climate: apron }]
+  plan = scheduled([:stop(Stop { minutes: 5, climate: outdoors, least_rest_minutes: 600 })])
+  expect plan.legs == [Leg { minutes: 5, climate: outdoors }]
   expect plan.stops == [StopAdvice { leg: 0, arrival_minute: 0, opening: :room_outside_limits }]
 }
 

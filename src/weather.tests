@@ -2,15 +2,15 @@
 
 import math { pi }
 import ./packing { AirMeters, Layer, Material, Pack, Packing, Seal, VaporResistance }
-import ./samples { apron, climate, gallery, opened, stay }
+import ./samples { climate, indoors, opened, outdoors, stay }
 
 fn last_reading(packing: Packing, legs: [Leg]) -> Reading {
-  travel(Mesh(packing), gallery, legs).last() else panic("there's always a reading")
+  travel(Mesh(packing), indoors, legs).last() else panic("there's always a reading")
 }
 
 test "there's a reading for packing and for each minute, marked with its leg" {
-  legs = [Leg { minutes: 2, climate: apron }, Leg { minutes: 1, climate: gallery }]
-  expect travel(Mesh(samples.foil_bag()), gallery, legs).map(reading => reading.leg) == [0, 0, 0, 1]
+  legs = [Leg { minutes: 2, climate: outdoors }, Leg { minutes: 1, climate: indoors }]
+  expect travel(Mesh(samples.foil_bag()), indoors, legs).map(reading => reading.leg) == [0, 0, 0, 1]
 }
 
 test "a crate starts in the climate that it was packed in, and stays there" {
@@ -48,7 +48,8 @@ test "a metal panel behind weightless insulation cools by Newton's law" {
   time_constant = resistance * 0.0035 * 2700.0 * 900.0
   hours = each(1, 2, 6)
   expected = -10.0 + 30.0 * (-3600.0 * F64(hours) / time_constant).exp()
-  expect (last_reading(packing, [stay(u16(hours), apron)]).coldest_celsius - expected).abs() < 0.15
+  expect (last_reading(packing, [stay(u16(hours), outdoors)]).coldest_celsius - expected).abs()
+    < 0.15
 }
 
 test "the middle of a thick panel cools by Fourier's series" {
@@ -61,7 +62,7 @@ test "the middle of a thick panel cools by Fourier's series" {
   // The films on the panel and on both sides of the bag act like more wood on each face.
   depth = 0.09 + 2.0 * 0.005 * (1.0 + 2.0 * 0.7 / 1.24) / 8.0
   left = 4.0 / pi * (-pi * pi * diffusivity * 72.0 * 3600.0 / (depth * depth)).exp()
-  middle = last_reading(packing, [stay(72, apron)]).warmest_celsius
+  middle = last_reading(packing, [stay(72, outdoors)]).warmest_celsius
   expect (middle - (-10.0 + 30.0 * left)).abs() < 0.1
 }
 
@@ -86,7 +87,7 @@ test "each m/s of wind adds 4 W/(m²·K) to the outer film, as in ISO 6946" {
   var packing = samples.foil_bag()
   (packing.panel.wood, packing.panel.thickness_mm) = (samples.foil, 50.0)
   wind = each(0.0, 1.0, 10.0)
-  reading = last_reading(packing, [Leg { ..stay(3, apron), wind_m_per_s: wind }])
+  reading = last_reading(packing, [Leg { ..stay(3, outdoors), wind_m_per_s: wind }])
 
   resistance = 1.0 / ((8.0 + 4.0 * wind) * 1.24) + 1.0 / (8.0 * 1.24) + 1.0 / (8.0 * 0.7)
   time_constant = resistance * 0.0175 * 2700.0 * 900.0
@@ -95,8 +96,8 @@ test "each m/s of wind adds 4 W/(m²·K) to the outer film, as in ISO 6946" {
 }
 
 test "insulation slows the cold, and wind hastens it" {
-  calm = [stay(2, apron)]
-  windy = [Leg { ..stay(2, apron), wind_m_per_s: 10.0 }]
+  calm = [stay(2, outdoors)]
+  windy = [Leg { ..stay(2, outdoors), wind_m_per_s: 10.0 }]
   crated = last_reading(samples.insulated_crate(), calm).coldest_celsius
   expect last_reading(samples.foil_bag(), calm).coldest_celsius < crated
   expect last_reading(samples.insulated_crate(), windy).coldest_celsius < crated
@@ -104,7 +105,7 @@ test "insulation slows the cold, and wind hastens it" {
 }
 
 test "the panel goes on cooling after the crate has come indoors" {
-  readings = travel(Mesh(samples.double_crate()), gallery, [stay(3, apron), stay(6, gallery)])
+  readings = travel(Mesh(samples.double_crate()), indoors, [stay(3, outdoors), stay(6, indoors)])
   expect (readings.find_min_by(reading => reading.coldest_celsius) else 0) > 4 * 60
 }
 
@@ -128,7 +129,7 @@ test "air that's cooled past its dew point sheds dew, and takes it back when it 
   expect cold.humidity_percent == 100.0
   expect (F64(cold.water.condensed) / 1e9 - 0.048 * (8.65 - 4.85)).abs() < 0.002
 
-  warm = last_reading(bag_of_air(), [stay(24, climate(0.0, 0.0)), stay(24, gallery)])
+  warm = last_reading(bag_of_air(), [stay(24, climate(0.0, 0.0)), stay(24, indoors)])
   expect warm.water.condensed == 0 and (warm.humidity_percent - 50.0).abs() < 0.05
 }
 
@@ -140,7 +141,7 @@ test "air around wood gets drier as it cools" {
 }
 
 test "a cold wall draws water out of a warm panel" {
-  readings = travel(Mesh(samples.foil_bag()), gallery, [Leg { minutes: 10, climate: apron }])
+  readings = travel(Mesh(samples.foil_bag()), indoors, [Leg { minutes: 10, climate: outdoors }])
   expect readings[10].water.in_panel < readings[0].water.in_panel
   expect readings[10].water.condensed > 0
   expect readings[10].water.total == readings[0].water.total
@@ -151,8 +152,8 @@ test "two packs meet halfway, at the pace of their half time" {
   packing.cases[0].packs = [samples.gel(30.0), samples.gel(70.0)]
   minutes = each(240, 600)
   for edit pack in packing.cases[0].packs { pack.half_time_minutes = F64(minutes) }
-  var weather = Weather(Mesh(packing), gallery)
-  for _ in 0..minutes { weather.step(stay(4, gallery)) }
+  var weather = Weather(Mesh(packing), indoors)
+  for _ in 0..minutes { weather.step(stay(4, indoors)) }
 
   dry = weather.mesh.cells.find_where(cell => cell.part == :pack) else panic("there are packs")
   expect (weather.humidity(dry) - 0.4).abs() < 0.001
@@ -163,7 +164,7 @@ test "a dry pack and a panel share their water by how much each absorbs" {
   var packing = samples.foil_bag()
   packing.panel.thickness_mm = 1.0
   packing.cases[0].packs = [samples.gel(30.0)]
-  readings = travel(Mesh(packing), gallery, [stay(48, gallery)])
+  readings = travel(Mesh(packing), indoors, [stay(48, indoors)])
 
   // These are the grams that each takes up for one point of humidity.
   (panel, air, pack) = (0.2275 * 1.8, 0.048 * 0.173, 4.0)
@@ -175,7 +176,7 @@ test "a dry pack and a panel share their water by how much each absorbs" {
 test "a pack steadies the humidity in a bag that cools" {
   var packing = bag_of_air()
   packing.cases[0].packs = [samples.gel(50.0)]
-  readings = travel(Mesh(packing), gallery, [stay(12, climate(10.0, 50.0))])
+  readings = travel(Mesh(packing), indoors, [stay(12, climate(10.0, 50.0))])
   expect readings.all(reading => (reading.humidity_percent - 50.0).abs() < 25.0)
   expect (readings[12 * 60].humidity_percent - 50.0).abs() < 0.2
 }
@@ -215,14 +216,14 @@ test "a leak reaches the panel only if every case around it leaks" {
   expect (reading.water.through_leaks > 0) == (outer_changes > 0.0)
 }
 
-const cabin = Climate { ..gallery, pressure_hpa: 750.0 }
+const cabin = Climate { ..indoors, pressure_hpa: 750.0 }
 
 test "a flight swaps a quarter of the air for the destination's" {
   // The gap between two bags holds a tiny part of the air that passes through it.
   var packing = each(bag_of_air(), bag_in_a_bag(0.1))
   packing.panel.thickness_mm = 0.1
   for edit case in packing.cases { case.seal = Seal { liters_per_hour_per_hpa: 100.0 } }
-  readings = travel(Mesh(packing), gallery, [stay(1, cabin), stay(1, climate(20.0, 90.0))])
+  readings = travel(Mesh(packing), indoors, [stay(1, cabin), stay(1, climate(20.0, 90.0))])
 
   expect readings[60].pressure_hpa == 750.0 and readings[120].pressure_hpa == 1000.0
   expect (readings[60].humidity_percent - 37.5).abs() < 0.05
@@ -356,7 +357,7 @@ test "every cold face gathers dew at the pace of its film of air, whatever it's 
 }
 
 test "a painted panel bows in dry air, and flattens as its front catches up" {
-  readings = travel(Mesh(drafty_bag()), gallery, [stay(20 * 24, climate(20.0, 30.0))])
+  readings = travel(Mesh(drafty_bag()), indoors, [stay(20 * 24, climate(20.0, 30.0))])
   (early, late) = (readings[24 * 60].shape, readings[20 * 24 * 60].shape)
   expect early.back_percent < early.swelling_percent < early.front_percent < 0.0
   expect early.bow_mm > 5.0 * late.bow_mm > 0.0
@@ -365,8 +366,8 @@ test "a painted panel bows in dry air, and flattens as its front catches up" {
 
 test "opening lets the room's air in, and closing shuts it in" {
   shed = Climate { celsius: 25.0, humidity_percent: 70.0, pressure_hpa: 900.0 }
-  legs = [stay(1, shed), opened(1, shed), stay(1, gallery)]
-  readings = travel(Mesh(samples.double_crate()), gallery, legs)
+  legs = [stay(1, shed), opened(1, shed), stay(1, indoors)]
+  readings = travel(Mesh(samples.double_crate()), indoors, legs)
   (before, during, after) = (readings[60], readings[61], readings[180])
 
   expect before.air_celsius < 21.0 and before.water.through_opening == 0
@@ -389,7 +390,7 @@ test "opening lets the room's air into every case" {
 
 test "each swing is the range of the air's own readings, over the last hour or day" {
   shed = climate(30.0, 80.0)
-  legs = [stay(5, apron), stay(9, shed), opened(1, climate(15.0, 20.0)), stay(30, gallery)]
+  legs = [stay(5, outdoors), stay(9, shed), opened(1, climate(15.0, 20.0)), stay(30, indoors)]
   readings = travel(Mesh(samples.double_crate()), climate(18.0, 45.0), legs)
   for minute, reading in readings {
     hour = readings[max(minute - 60, 0)..minute + 1].map(earlier => earlier.air_celsius)

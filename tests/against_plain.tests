@@ -127,7 +127,7 @@ test "a forecast's readings are those of a plain model" (seed: u64) {
     is_open: index < 3 and rng.below(4) == 0,
   })
 
-  readings = crate.forecast(packing, packed_in, legs, samples.limits).readings
+  readings = crate.forecast(packing, packed_in, legs, samples.sample_limits).readings
   var model = Crate(packing, packed_in), minute = 0
   expect_same(readings[0], model)
   for leg in legs {
@@ -174,7 +174,7 @@ test "however little vapor there is, a panel is in breach if it's wet, and not i
     is_open: index == 1 and rng.below(3) == 0,
   })
 
-  found = crate.forecast(packing, packed_in, legs, samples.limits)
+  found = crate.forecast(packing, packed_in, legs, samples.sample_limits)
   wettings = found.breaches.filter(breach => breach.kind == :condensation)
   var model = Crate(packing, packed_in), minute = 0
   for leg in legs {
