@@ -127,7 +127,7 @@ test "opening a cold crate is reported as condensation" {
 test "dew that a cold lining gathers at customs is shut in, and swells the panel" {
   var packing = samples.insulated_crate()
   packing.cases[0].layers += [
-    Layer { material: samples.plywood, thickness_mm: 9.0 },
+    samples.plywood_layer(9.0),
     Layer { material: samples.foil, thickness_mm: 0.1 },
   ]
 

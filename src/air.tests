@@ -1,8 +1,5 @@
 import ./murphy_koop { gathers_water }
-
-fn at_sea_level(celsius: Celsius, humidity_percent: Percent) -> Climate {
-  Climate { celsius, humidity_percent, pressure_hpa: 1013.0 }
-}
+import ./samples { at_sea_level }
 
 test "saturation agrees with the steam tables to half a percent" {
   (celsius, pascals) = each((-20.0, 125.5), (0.0, 611.2), (20.0, 2339.0), (40.0, 7385.0))

@@ -1,16 +1,10 @@
 // What hosts/c/courier.c gives the library, since the owner's cases are set in its terms.
 
-import ./air { Celsius, Climate, Percent }
+import ./air { Climate }
 import ./breaches { Limits }
 import ./journey { Leg, Minutes }
-import ./packing { Block, Case, Layer, Material, Pack, Packing, Seal, Thickness }
-import ./samples { stay }
-
-pub fn plywood(thickness_mm: Thickness) -> Layer {
-  Layer { material: Material { ..samples.plywood, buffering: 1.6 }, thickness_mm }
-}
-
-pub fn foam(thickness_mm: Thickness) -> Layer { Layer { material: samples.foam, thickness_mm } }
+import ./packing { Block, Case, Layer, Pack, Packing, Seal }
+import ./samples { foam_layer, plywood_layer, stay }
 
 pub const limits = Limits {
   ..samples.sample_limits,
@@ -18,10 +12,6 @@ pub const limits = Limits {
   max_celsius: 25.0,
   max_swelling_percent: 0.05,
   max_bow_mm: 0.5,
-}
-
-pub fn climate(celsius: Celsius, humidity_percent: Percent) -> Climate {
-  Climate { celsius, humidity_percent, pressure_hpa: 1013.0 }
 }
 
 pub const outer_seal = Seal { air_changes_per_day: 2.0, liters_per_hour_per_hpa: 20.0 }
@@ -32,12 +22,12 @@ pub fn packing() -> Packing {
     width_mm: 660.0,
     height_mm: 860.0,
     depth_mm: 160.0,
-    layers: [plywood(12.0), foam(100.0)],
+    layers: [plywood_layer(12.0), foam_layer(100.0)],
     seal: outer_seal,
   }
 
   inner = Case {
-    ..samples.case_of([plywood(9.0)]),
+    ..samples.case_of([plywood_layer(9.0)]),
     seal: inner_seal,
     packs: [Pack { ..samples.gel(50.0), dry_grams: 500.0 }],
   }
@@ -51,7 +41,11 @@ pub fn foil_lined() -> Packing {
     width_mm: 560.0,
     height_mm: 760.0,
     depth_mm: 60.0,
-    layers: [plywood(12.0), foam(50.0), Layer { material: samples.foil, thickness_mm: 0.02 }],
+    layers: [
+      plywood_layer(12.0),
+      foam_layer(50.0),
+      Layer { material: samples.foil, thickness_mm: 0.02 },
+    ],
     seal: Seal { air_changes_per_day: 0.1, liters_per_hour_per_hpa: 2.0 },
   }
 
@@ -60,21 +54,13 @@ pub fn foil_lined() -> Packing {
   packing
 }
 
-const polythene = Material {
-  ..samples.foam,
-  density: 930.0,
-  conductivity: 0.35,
-  specific_heat: 2000.0,
-  vapor_resistance: 1e5,
-}
-
 // Returns a wrap that leaves this much air at each edge of its contents, and at each face.
 pub fn wrap(contents: Block, edge_mm: F64, face_mm: F64) -> Case {
   Case {
     width_mm: 1000.0 * contents.width + 2.0 * edge_mm,
     height_mm: 1000.0 * contents.height + 2.0 * edge_mm,
     depth_mm: 1000.0 * contents.depth + 2.0 * face_mm,
-    layers: [Layer { material: polythene, thickness_mm: 0.05 }],
+    layers: [Layer { material: samples.polythene, thickness_mm: 0.05 }],
     seal: inner_seal,
   }
 }

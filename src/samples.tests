@@ -1,9 +1,10 @@
-// Materials, crates and climates that the tests share.
+// Materials, crates and climates that the tests share. The materials and the panel are the demo's
+// too, and ./demo has the rest of its loan, under names that aren't used here.
 
 import ./air { Celsius, Climate, Percent }
 import ./breaches { Limits }
 import ./journey { Leg, Reading, Water }
-import ./packing { Case, Layer, Material, Pack, Packing, Panel }
+import ./packing { Case, Layer, Material, Pack, Packing, Panel, Seal, Thickness }
 import ./swelling { Shape }
 
 pub const oak = Material {
@@ -21,6 +22,7 @@ pub const plywood = Material {
   conductivity: 0.13,
   specific_heat: 1600.0,
   vapor_resistance: 150.0,
+  buffering: 1.6,
 }
 
 pub const foam = Material {
@@ -39,6 +41,18 @@ pub const foil = Material {
   specific_heat: 900.0,
   vapor_resistance: 1e9,
 }
+
+pub const polythene = Material {
+  ..foam,
+  density: 930.0,
+  conductivity: 0.35,
+  specific_heat: 2000.0,
+  vapor_resistance: 1e5,
+}
+
+pub fn plywood_layer(thickness_mm: Thickness) -> Layer { Layer { material: plywood, thickness_mm } }
+
+pub fn foam_layer(thickness_mm: Thickness) -> Layer { Layer { material: foam, thickness_mm } }
 
 pub const panel = Panel {
   width_mm: 500.0,
@@ -59,24 +73,28 @@ pub fn case_of(take layers: List<Layer>) -> Case {
   Case { width_mm: 600.0, height_mm: 800.0, depth_mm: 100.0, layers }
 }
 
-pub fn foil_bag() -> Packing {
-  Packing { cases: [case_of([Layer { material: foil, thickness_mm: 0.01 }])], panel }
+// The panel in one such case, with no packs.
+pub fn box_of(take layers: List<Layer>, seal: Seal = Seal {}) -> Packing {
+  Packing { cases: [Case { ..case_of(layers), seal }], panel }
 }
 
-pub fn insulated_crate() -> Packing {
-  shell = Layer { material: plywood, thickness_mm: 12.0 }
-  Packing { cases: [case_of([shell, Layer { material: foam, thickness_mm: 100.0 }])], panel }
-}
+pub fn foil_bag() -> Packing { box_of([Layer { material: foil, thickness_mm: 0.01 }]) }
+
+pub fn insulated_crate() -> Packing { box_of([plywood_layer(12.0), foam_layer(100.0)]) }
 
 // A plywood case inside an insulated crate.
 pub fn double_crate() -> Packing {
   var outer = insulated_crate().cases[0]
   (outer.width_mm, outer.height_mm, outer.depth_mm) = (660.0, 860.0, 160.0)
-  Packing { cases: [outer, case_of([Layer { material: plywood, thickness_mm: 9.0 }])], panel }
+  Packing { cases: [outer, case_of([plywood_layer(9.0)])], panel }
 }
 
 pub fn climate(celsius: Celsius, humidity_percent: Percent) -> Climate {
   Climate { celsius, humidity_percent, pressure_hpa: 1000.0 }
+}
+
+pub fn at_sea_level(celsius: Celsius, humidity_percent: Percent) -> Climate {
+  Climate { celsius, humidity_percent, pressure_hpa: 1013.0 }
 }
 
 pub const indoors = climate(20.0, 50.0)

@@ -1,5 +1,5 @@
-import ./demo { climate, gallery, limits, packed_in }
-import ./samples { outdoors, stay }
+import ./demo { gallery, limits, packed_in }
+import ./samples { at_sea_level, outdoors, stay }
 
 fn scheduled(itinerary: [TourLeg]) -> Schedule {
   schedule(Mesh(samples.foil_bag()), packed_in, itinerary, limits)
@@ -29,7 +29,7 @@ test "a stop with no time stands shut for its minutes, without even its least re
 }
 
 test "a stop finds the crate as the stop before left it, and not as it would be in a week" {
-  (cool, warm) = (climate(15.0, 50.0), climate(25.0, 50.0))
+  (cool, warm) = (at_sea_level(15.0, 50.0), at_sea_level(25.0, 50.0))
   stops = [cool, cool, warm].map(room => TourLeg.stop(Stop { minutes: 1, climate: room }))
   rests = scheduled(stops).stops.map(stop => {
     :ready(time) = stop.opening else panic("a bag settles within hours")
@@ -37,7 +37,7 @@ test "a stop finds the crate as the stop before left it, and not as it would be 
   })
 
   // The panel is still near 17 °C when it comes to the warm room.
-  from_17 = schedule(Mesh(samples.foil_bag()), climate(17.0, 50.0), stops[2..], limits)
+  from_17 = schedule(Mesh(samples.foil_bag()), at_sea_level(17.0, 50.0), stops[2..], limits)
   expect rests[0] > 0 and rests[1] == 0
   expect from_17.stops[0].opening is :ready(time) and (time.rest_minutes - rests[2]).abs() <= 2
 }

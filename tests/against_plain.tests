@@ -8,7 +8,7 @@ import ../src/demo
 import ../src/journey { Leg, Reading }
 import ../src/packing { Case, Layer, Material, Pack, Packing, Panel, Seal }
 import ../src/plain { Crate }
-import ../src/samples
+import ../src/samples { plywood_layer }
 
 fn between(edit rng: Rng, low: F64, high: F64) -> F64 { low + (high - low) * rng.float() }
 
@@ -150,7 +150,7 @@ fn any_miniature(edit rng: Rng) -> Packing {
 
   gap_mm = scaled(edit rng, 1.0, 20.0)
   var case = demo.wrap(panel.block(), gap_mm, max(gap_mm, 4.0))
-  if rng.below(2) == 0 { case.layers = [demo.plywood(between(edit rng, 1.0, 6.0))] }
+  if rng.below(2) == 0 { case.layers = [plywood_layer(between(edit rng, 1.0, 6.0))] }
   if rng.below(2) == 0 {
     case.packs = [Pack { ..any_pack(edit rng), dry_grams: scaled(edit rng, 1.0, 50.0) }]
   }

@@ -2,10 +2,10 @@
 
 import random
 import ../crate
-import ../src/demo { climate, gallery, limits, on_apron, packed_in }
+import ../src/demo { gallery, limits, on_apron, packed_in }
 import ../src/journey { Leg }
 import ../src/packing { Case, Packing }
-import ../src/samples { stay }
+import ../src/samples { at_sea_level, plywood_layer, stay }
 import ../src/tour { Stop, StopAdvice, TourLeg }
 
 // Returns the owner's box of 12 mm plywood, with the panel in this many wraps.
@@ -16,7 +16,7 @@ fn wrapped(wraps: Size, edge_mm: F64, face_mm: F64) -> Packing {
     contents = cases[0].outside()
   }
 
-  cases.insert(0, Case { ..samples.case_of([demo.plywood(12.0)]), seal: demo.outer_seal })
+  cases.insert(0, Case { ..samples.case_of([plywood_layer(12.0)]), seal: demo.outer_seal })
   Packing { cases, panel: samples.panel }
 }
 
@@ -43,8 +43,8 @@ test "wraps are poor insulation" {
 // Returns how long a change in a still room takes, on average, to reach the panel.
 fn lag_seconds(packing: Packing, long_enough: F64) -> F64 {
   minutes = u32((long_enough / 60.0).to_int() else panic("a lag is a number"))
-  legs = [Leg { minutes, climate: climate(20.0, 0.0) }]
-  readings = crate.forecast(packing, climate(0.0, 0.0), legs, limits).readings
+  legs = [Leg { minutes, climate: at_sea_level(20.0, 0.0) }]
+  readings = crate.forecast(packing, at_sea_level(0.0, 0.0), legs, limits).readings
   60.0 * readings[1..].sum(reading => 1.0 - reading.coldest_celsius / 20.0)
 }
 

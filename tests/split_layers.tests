@@ -4,10 +4,10 @@ import random { Rng }
 import ../crate { Forecast }
 import ../src/air { Celsius, Climate }
 import ../src/breaches { Breach, BreachKind }
-import ../src/demo { foam, gallery, limits, on_apron, packed_in, plywood }
+import ../src/demo { gallery, limits, on_apron, packed_in }
 import ../src/journey { Leg }
 import ../src/packing { Case, Layer, Packing, Panel, Seal }
-import ../src/samples { stay }
+import ../src/samples { box_of, foam_layer, plywood_layer, stay }
 
 fn split(layer: Layer, parts: Size) -> List<Layer> {
   List.filled(parts, Layer { ..layer, thickness_mm: layer.thickness_mm / F64(parts) })
@@ -15,8 +15,7 @@ fn split(layer: Layer, parts: Size) -> List<Layer> {
 
 // Follows an airtight box through one leg, and ten hours in the gallery.
 fn in_box(take layers: List<Layer>, leg: Leg) -> Forecast {
-  packing = Packing { cases: [samples.case_of(layers)], panel: samples.panel }
-  crate.forecast(packing, packed_in, [leg, stay(10, gallery)], limits)
+  crate.forecast(box_of(layers), packed_in, [leg, stay(10, gallery)], limits)
 }
 
 fn hour_at(celsius: Celsius) -> Leg {
@@ -40,7 +39,7 @@ fn breaches_of(kind: BreachKind, found: Forecast) -> List<Breach> {
 }
 
 test "a chill in thick plywood bows the panel" {
-  layers = split(plywood(25.0), each(1, 3, 8))
+  layers = split(plywood_layer(25.0), each(1, 3, 8))
   found = in_box(layers, hour_at(10.0))
   expect 0.58 <= largest_bow(found) <= 0.7
   expect breaches_of(:bowing, found).map(breach => (breach.first_leg, breach.last_leg)) == [(0, 1)]
@@ -48,7 +47,7 @@ test "a chill in thick plywood bows the panel" {
 }
 
 test "plywood steadies the humidity in a chill" {
-  layers = split(plywood(18.0), each(1, 3))
+  layers = split(plywood_layer(18.0), each(1, 3))
   found = in_box(layers, Leg { ..hour_at(5.0), wind_m_per_s: 3.0 })
   expect breaches_of(:humidity_swing, found) == []
   expect 39.8 <= lowest_humidity(in_box(layers, on_apron(240))) <= 40.8
@@ -74,7 +73,7 @@ fn any_packing(edit rng: Rng) -> Packing {
       depth_mm: 1000.0 * contents.depth + between(edit rng, 7.0, 200.0),
       layers: List.filled_by(1 + rng.below(3), at => {
         share = between(edit rng, 0.04, 1.0)
-        if at % 2 == first { plywood(25.0 * share) } else { foam(100.0 * share) }
+        if at % 2 == first { plywood_layer(25.0 * share) } else { foam_layer(100.0 * share) }
       }),
       seal: [Seal {}, demo.outer_seal][rng.below(2)],
     }
@@ -121,9 +120,11 @@ test "in any climate, a layer may be entered as up to eight equal ones" (seed: u
 
 test "a wall whose parts add up exactly gets the very same forecast" {
   parts = each(2, 3, 8)
-  entered = split(plywood(24.0), parts) + split(foam(96.0), parts) + split(plywood(6.0), parts)
+  entered = split(plywood_layer(24.0), parts)
+    + split(foam_layer(96.0), parts)
+    + split(plywood_layer(6.0), parts)
   expect in_box(entered, on_apron(240))
-    == in_box([plywood(24.0), foam(96.0), plywood(6.0)], on_apron(240))
+    == in_box([plywood_layer(24.0), foam_layer(96.0), plywood_layer(6.0)], on_apron(240))
 }
 
 // No two of the parts are quite the same material, so each has to get slices of its own.
@@ -148,7 +149,7 @@ test "thin plywood in a hard frost gives the same answers when it's cut far fine
     width_mm: 500.0,
     height_mm: 1081.4,
     depth_mm: 30.2,
-    layers: [plywood(6.16)],
+    layers: [plywood_layer(6.16)],
     seal: demo.outer_seal,
   }
 

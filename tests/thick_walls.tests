@@ -3,18 +3,14 @@
 import random { Rng }
 import ../crate { Forecast }
 import ../src/breaches { Limits }
-import ../src/demo { climate, foam, limits, plywood }
+import ../src/demo { limits }
 import ../src/journey { Leg }
 import ../src/packing { Block, Case, Layer, Packing, Panel }
-import ../src/samples { stay }
+import ../src/samples { at_sea_level, box_of, foam_layer, plywood_layer, stay }
 import ../src/solid
 
-fn usual_panel_in(take layers: List<Layer>) -> Packing {
-  Packing { cases: [samples.case_of(layers)], panel: samples.panel }
-}
-
-const thick_wall: List<Layer> = [plywood(12.0), foam(100.0)]
-const sample = usual_panel_in(thick_wall)
+const thick_wall: List<Layer> = [plywood_layer(12.0), foam_layer(100.0)]
+const sample = box_of(thick_wall)
 
 const small = Packing {
   cases: [Case { width_mm: 220.0, height_mm: 300.0, depth_mm: 40.0, layers: thick_wall }],
@@ -27,8 +23,13 @@ const large = Packing {
 }
 
 fn after_apron(packing: Packing, hours: u16, lender: Limits = limits) -> Forecast {
-  apron = Leg { ..stay(hours, climate(-15.0, 75.0)), wind_m_per_s: 6.0 }
-  crate.forecast(packing, climate(20.0, 50.0), [apron, stay(36, climate(21.0, 50.0))], lender)
+  apron = Leg { ..stay(hours, at_sea_level(-15.0, 75.0)), wind_m_per_s: 6.0 }
+  crate.forecast(
+    packing,
+    at_sea_level(20.0, 50.0),
+    [apron, stay(36, at_sea_level(21.0, 50.0))],
+    lender,
+  )
 }
 
 fn rest_minutes(found: Forecast) -> F64 {
@@ -42,8 +43,8 @@ test "a rest is at most 2% shorter than in three dimensions, or 10% longer" {
     (sample, 4, 610.0),
     (sample, 24, 673.0),
     (small, 24, 911.0),
-    (usual_panel_in([plywood(12.0)]), 24, 146.0),
-    (usual_panel_in([plywood(12.0), foam(50.0)]), 24, 376.0),
+    (box_of([plywood_layer(12.0)]), 24, 146.0),
+    (box_of([plywood_layer(12.0), foam_layer(50.0)]), 24, 376.0),
     (large, 24, 1547.0),
   )
 
@@ -65,9 +66,9 @@ fn between(edit rng: Rng, low: F64, high: F64) -> F64 { low + (high - low) * rng
 
 // Returns a case of plywood and foam, which may have a wooden lining.
 fn any_case(edit rng: Rng, contents: Block) -> Case {
-  var layers: List<Layer> = [plywood(between(edit rng, 6.0, 20.0))]
-  layers.push(foam(between(edit rng, 1.0, 100.0)))
-  if rng.below(3) == 0 { layers.push(plywood(between(edit rng, 3.0, 10.0))) }
+  var layers: List<Layer> = [plywood_layer(between(edit rng, 6.0, 20.0))]
+  layers.push(foam_layer(between(edit rng, 1.0, 100.0)))
+  if rng.below(3) == 0 { layers.push(plywood_layer(between(edit rng, 3.0, 10.0))) }
   Case {
     width_mm: 1000.0 * contents.width + between(edit rng, 10.0, 100.0),
     height_mm: 1000.0 * contents.height + between(edit rng, 10.0, 100.0),
@@ -93,8 +94,8 @@ fn any_packing(edit rng: Rng) -> Packing {
 // Returns how long a change in a still room takes, on average, to reach the panel's slowest part.
 fn forecast_lag_minutes(packing: Packing, long_enough: F64) -> F64 {
   minutes = u32(long_enough.to_int() else panic("a lag is a number"))
-  legs = [Leg { minutes, climate: climate(20.0, 50.0) }]
-  readings = crate.forecast(packing, climate(0.0, 50.0), legs, limits).readings
+  legs = [Leg { minutes, climate: at_sea_level(20.0, 50.0) }]
+  readings = crate.forecast(packing, at_sea_level(0.0, 50.0), legs, limits).readings
   readings[1..].sum(reading => 1.0 - reading.coldest_celsius / 20.0)
 }
 

@@ -3,11 +3,11 @@
 import ../crate { TourPlan, plan_tour }
 import ../src/air { Climate }
 import ../src/breaches { BreachKind, Limits }
-import ../src/demo { climate, gallery, limits, packed_in }
+import ../src/demo { gallery, limits, packed_in }
 import ../src/journey { Leg, Minutes }
 import ../src/opening { OpeningTime }
 import ../src/packing { Packing }
-import ../src/samples
+import ../src/samples { at_sea_level, box_of, plywood_layer }
 import ../src/tour { LeastRest, LongestRest, Stop, StopAdvice, TourLeg }
 
 const truck = TourLeg.ordinary(demo.journey(4)[0])
@@ -17,7 +17,7 @@ const van = TourLeg.ordinary(demo.journey(4)[3])
 const customs_hall = Climate { celsius: 18.0, humidity_percent: 52.0, pressure_hpa: 1020.0 }
 
 const summer =
-  TourLeg.ordinary(Leg { minutes: 240, climate: climate(40.0, 60.0), wind_m_per_s: 3.0 })
+  TourLeg.ordinary(Leg { minutes: 240, climate: at_sea_level(40.0, 60.0), wind_m_per_s: 3.0 })
 
 fn stop(
   minutes: Minutes,
@@ -80,8 +80,8 @@ test "a least rest that's longer than the crate needs is kept" {
 }
 
 test "a short stop waits for the cold that's on its way in" {
-  cold = Leg { minutes: 60, climate: climate(-25.0, 70.0), wind_m_per_s: 8.0 }
-  plan = planned([:ordinary(cold), stop(5, climate(20.0, 50.0))])
+  cold = Leg { minutes: 60, climate: at_sea_level(-25.0, 70.0), wind_m_per_s: 8.0 }
+  plan = planned([:ordinary(cold), stop(5, at_sea_level(20.0, 50.0))])
   expect plan.stops == [opens(1, 60, 757)]
   expect periods(plan).filter(period => period.0 == :too_cold) == [(:too_cold, 153, 301, 1, 1)]
 }
@@ -123,7 +123,7 @@ test "a crate that needs no rest is open from the first minute" {
 }
 
 test "a room that's outside the limits gets no opening, and the tour goes on" {
-  shed = stop(15, climate(25.0, 80.0), 600)
+  shed = stop(15, at_sea_level(25.0, 80.0), 600)
   plan = planned([truck, flight, apron, shed, van, stop(60, gallery)])
   refused = StopAdvice { leg: 3, arrival_minute: 960, opening: :room_outside_limits }
   expect plan.stops == [refused, opens(5, 1095, 2142)]
@@ -138,7 +138,7 @@ test "a margin that the room can't give is near the dew point" {
 }
 
 test "a crate that needs more than a week is unsettled" {
-  packing = Packing { cases: [samples.case_of([demo.plywood(1000.0)])], panel: samples.panel }
+  packing = box_of([plywood_layer(1000.0)])
   plan = plan_tour(packing, Climate { ..packed_in, celsius: 16.0 }, [stop(60, gallery)], limits)
   expect plan.stops == [StopAdvice { leg: 0, arrival_minute: 0, opening: :unsettled }]
   expect last_minute(plan) == 60
@@ -146,7 +146,7 @@ test "a crate that needs more than a week is unsettled" {
 
 test "a panel that's still wet is opened on time, with a warning" {
   long_apron = TourLeg.ordinary(demo.journey(8)[2])
-  customs = TourLeg.ordinary(Leg { minutes: 15, climate: climate(25.0, 80.0), is_open: true })
+  customs = TourLeg.ordinary(Leg { minutes: 15, climate: at_sea_level(25.0, 80.0), is_open: true })
   itinerary = [truck, flight, long_apron, customs, van, stop(60, gallery)]
   plan = plan_tour(demo.foil_lined(), packed_in, itinerary, limits)
   expect plan.stops == [StopAdvice { ..opens(5, 1335, 1538), is_wet_at_opening: true }]
@@ -214,13 +214,13 @@ test "a longest rest may be the same as the least" {
 }
 
 test "a room that's outside the limits keeps its reason, despite a longest rest" {
-  plan = planned([summer, stop(15, climate(28.0, 40.0), longest: 60)])
+  plan = planned([summer, stop(15, at_sea_level(28.0, 40.0), longest: 60)])
   expect plan.stops == [StopAdvice { leg: 1, arrival_minute: 240, opening: :room_outside_limits }]
   expect last_minute(plan) == 255 and open_minutes(plan) == []
 }
 
 test "a crate that needs more than a week is still unsettled, despite a longest rest" {
-  packing = Packing { cases: [samples.case_of([demo.plywood(1000.0)])], panel: samples.panel }
+  packing = box_of([plywood_layer(1000.0)])
   cool = Climate { ..packed_in, celsius: 16.0 }
   plan = plan_tour(packing, cool, [stop(60, gallery, longest: 120)], limits)
   expect plan.stops == [StopAdvice { leg: 0, arrival_minute: 0, opening: :unsettled }]
@@ -235,7 +235,7 @@ test "a margin that the room can't give isn't blamed on the longest rest" {
 
 test "a cut rest warns of a panel that's wet as it ends" {
   long_apron = TourLeg.ordinary(demo.journey(8)[2])
-  customs = TourLeg.ordinary(Leg { minutes: 15, climate: climate(25.0, 80.0), is_open: true })
+  customs = TourLeg.ordinary(Leg { minutes: 15, climate: at_sea_level(25.0, 80.0), is_open: true })
   itinerary = [truck, flight, long_apron, customs, van, stop(60, gallery, longest: 120)]
   plan = plan_tour(demo.foil_lined(), packed_in, itinerary, limits)
   advice = StopAdvice { ..opens(5, 1335, 1455, cut_short: 83), is_wet_at_opening: true }
@@ -262,7 +262,8 @@ test "a cut rest gives up the lender's dew margin, and the panel stays dry" {
 }
 
 test "with cold on its way in, a cut rest is judged at the minute that it ends" {
-  cold = TourLeg.ordinary(Leg { minutes: 180, climate: climate(-25.0, 70.0), wind_m_per_s: 8.0 })
+  cold =
+    TourLeg.ordinary(Leg { minutes: 180, climate: at_sea_level(-25.0, 70.0), wind_m_per_s: 8.0 })
   expect planned([cold, stop(300, packed_in, longest: 120)]).stops == [kept_shut(1, 180)]
 
   plan = planned([cold, stop(300, packed_in, longest: 5)])

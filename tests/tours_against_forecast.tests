@@ -4,12 +4,12 @@ import random { Rng }
 import ../crate
 import ../src/air { Climate }
 import ../src/breaches { Breach, Limits }
-import ../src/demo { climate, packed_in }
+import ../src/demo { packed_in }
 import ../src/journey { Leg, Reading }
 import ../src/murphy_koop { gathers_water }
 import ../src/opening { Opening, OpeningTime }
 import ../src/packing { Layer, Pack, Packing, Seal }
-import ../src/samples
+import ../src/samples { at_sea_level, plywood_layer }
 import ../src/tour { Stop, StopAdvice, TourLeg }
 
 data SlowPlan { legs: List<Leg> = [], numbers: List<Size> = [], stops: List<StopAdvice> = [] }
@@ -67,7 +67,7 @@ fn between(edit rng: Rng, low: F64, high: F64) -> F64 { low + (high - low) * rng
 fn any_leg(edit rng: Rng, has_longest_rests: Bool) -> TourLeg {
   minutes = u32(1 + rng.below(120))
   if rng.below(2) == 0 {
-    room = climate(between(edit rng, 14.0, 26.0), between(edit rng, 44.0, 56.0))
+    room = at_sea_level(between(edit rng, 14.0, 26.0), between(edit rng, 44.0, 56.0))
     least_rest_minutes = u32([0, 0, 1, rng.below(300)][rng.below(4)])
     longest = if has_longest_rests {
       [0, 1, 1 + rng.below(30), 1 + rng.below(300)][rng.below(4)]
@@ -101,7 +101,7 @@ test "a tour is planned as it would be by a forecast at every stop" (seed: u64) 
 test "a cold crate's longest rests are planned as by a forecast at every stop" (seed: u64) {
   set_time_limit(120s)
   var rng = random.new(seed)
-  frost = climate(between(edit rng, -30.0, 5.0), 70.0)
+  frost = at_sea_level(between(edit rng, -30.0, 5.0), 70.0)
   cold = TourLeg.ordinary(Leg { minutes: u32(1 + rng.below(240)), climate: frost })
   legs = List.filled_by(1 + rng.below(4), _ => any_leg(edit rng, has_longest_rests: true))
   compare(edit rng, [cold] + legs)
@@ -110,7 +110,7 @@ test "a cold crate's longest rests are planned as by a forecast at every stop" (
 // Draws a crate and its limits, and plans the itinerary both ways.
 fn compare(edit rng: Rng, itinerary: [TourLeg]) {
   var packing = demo.foil_lined()
-  packing.cases[0].layers = [demo.plywood(between(edit rng, 1.0, 60.0))]
+  packing.cases[0].layers = [plywood_layer(between(edit rng, 1.0, 60.0))]
   limits = Limits {
     ..demo.limits,
     dew_margin_degrees: [0.0, 3.0, 10.5][rng.below(3)],
@@ -156,7 +156,7 @@ test "a crate isn't refused for a flood in a week that it never spends" {
   // Frozen gel that's this heavy goes on gathering dew from the air that leaks in.
   pack = Pack { dry_grams: 1e6, buffering: 30.0, conditioned_percent: 0.0, half_time_minutes: 0.1 }
   case.packs = List.filled(10, pack)
-  (frozen, steam) = (climate(-70.0, 100.0), climate(70.0, 100.0))
+  (frozen, steam) = (at_sea_level(-70.0, 100.0), at_sea_level(70.0, 100.0))
   week = Leg { minutes: 10_080, climate: steam }
   anywhere = Limits { ..demo.limits, max_celsius: 70.0, max_humidity_percent: 100.0 }
   expect crate.forecast(packing, frozen, [week], anywhere) fails :flooded

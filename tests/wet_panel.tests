@@ -3,15 +3,15 @@
 import ../crate { Forecast }
 import ../src/air { Climate }
 import ../src/breaches { Breach }
-import ../src/demo { climate, limits, packed_in }
+import ../src/demo { limits, packed_in }
 import ../src/journey { Leg, Reading }
 import ../src/packing { Case, Length, Pack, Packing, Panel }
-import ../src/samples { stay }
+import ../src/samples { at_sea_level, plywood_layer, stay }
 
 // The crate is opened for minutes 1201 to 1215, straight from the apron.
 fn through_customs(packing: Packing) -> Forecast {
   var legs = demo.journey(8)
-  legs.insert(3, Leg { minutes: 15, climate: climate(25.0, 80.0), is_open: true })
+  legs.insert(3, Leg { minutes: 15, climate: at_sea_level(25.0, 80.0), is_open: true })
   crate.forecast(packing, packed_in, legs, limits)
 }
 
@@ -41,7 +41,10 @@ test "a panel that can't dry is in breach to the end, and can still be opened" {
 }
 
 test "dew that's only on the walls is no breach" {
-  legs = [Leg { ..stay(1, climate(-25.0, 70.0)), wind_m_per_s: 8.0 }, stay(36, climate(20.0, 50.0))]
+  legs = [
+    Leg { ..stay(1, at_sea_level(-25.0, 70.0)), wind_m_per_s: 8.0 },
+    stay(36, at_sea_level(20.0, 50.0)),
+  ]
   found = crate.forecast(demo.packing(), packed_in, legs, limits)
   expect found.readings.any(reading => reading.water.condensed > 0)
   expect not found.readings.any(is_wet)
@@ -71,11 +74,11 @@ test "a stray nanogram in the air of a tiny box is no condensation breach" {
     width_mm: 12.3,
     height_mm: 12.3,
     depth_mm: 10.0,
-    layers: [demo.plywood(6.0)],
+    layers: [plywood_layer(6.0)],
     packs: [Pack { ..samples.gel(45.0), dry_grams: 2.0 }],
   }
 
   packing = Packing { cases: [box], panel: miniature(10.0, 10.0) }
-  found = crate.forecast(packing, packed_in, [stay(24, climate(-70.0, 30.0))], limits)
+  found = crate.forecast(packing, packed_in, [stay(24, at_sea_level(-70.0, 30.0))], limits)
   expect wettings(found).size == 0
 }
