@@ -4,7 +4,7 @@ import ./air { Climate }
 import ./breaches { Limits }
 import ./journey { Leg, Minutes }
 import ./packing { Block, Case, Layer, Pack, Packing, Seal }
-import ./samples { foam_layer, plywood_layer, stay }
+import ./samples { at_sea_level, foam_layer, plywood_layer, stay }
 
 pub const limits = Limits {
   ..samples.sample_limits,
@@ -69,16 +69,25 @@ pub const packed_in = Climate { celsius: 20.0, humidity_percent: 50.0, pressure_
 
 pub const gallery = Climate { celsius: 21.0, humidity_percent: 50.0, pressure_hpa: 1020.0 }
 
-pub fn on_apron(minutes: Minutes) -> Leg { Leg { ..journey(1)[2], minutes } }
+pub const customs_hall = Climate { celsius: 18.0, humidity_percent: 52.0, pressure_hpa: 1020.0 }
 
-// Returns the truck, the flight, the apron, the van and the gallery.
-pub fn journey(hours_on_apron: u16) -> List<Leg> {
-  apron = Climate { celsius: -15.0, humidity_percent: 75.0, pressure_hpa: 1020.0 }
-  [
-    stay(4, Climate { celsius: 19.0, humidity_percent: 40.0, pressure_hpa: 1010.0 }),
-    stay(8, Climate { celsius: 15.0, humidity_percent: 10.0, pressure_hpa: 760.0 }),
-    Leg { ..stay(hours_on_apron, apron), wind_m_per_s: 6.0 },
-    stay(2, Climate { celsius: 18.0, humidity_percent: 30.0, pressure_hpa: 1020.0 }),
-    stay(36, gallery),
-  ]
+pub const truck = stay(4, Climate { celsius: 19.0, humidity_percent: 40.0, pressure_hpa: 1010.0 })
+pub const flight = stay(8, Climate { celsius: 15.0, humidity_percent: 10.0, pressure_hpa: 760.0 })
+pub const apron = on_apron(4 * 60)
+pub const van = stay(2, Climate { celsius: 18.0, humidity_percent: 30.0, pressure_hpa: 1020.0 })
+pub const summer_apron = Leg { ..stay(4, at_sea_level(40.0, 60.0)), wind_m_per_s: 3.0 }
+
+pub fn on_apron(minutes: Minutes) -> Leg {
+  winter = Climate { celsius: -15.0, humidity_percent: 75.0, pressure_hpa: 1020.0 }
+  Leg { minutes, climate: winter, wind_m_per_s: 6.0 }
+}
+
+// The journey that the demo forecasts.
+pub fn journey() -> List<Leg> { [truck, flight, apron, van, stay(36, gallery)] }
+
+// A trip to the gallery's door on which customs opens the crate straight from the apron, for
+// minutes 1201 to 1215, and so wets the panel.
+pub fn wetted_at_customs() -> List<Leg> {
+  inspection = Leg { minutes: 15, climate: at_sea_level(25.0, 80.0), is_open: true }
+  [truck, flight, on_apron(8 * 60), inspection, van]
 }

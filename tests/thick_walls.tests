@@ -3,7 +3,7 @@
 import random { Rng }
 import ../crate { Forecast }
 import ../src/breaches { Limits }
-import ../src/demo { limits }
+import ../src/demo { gallery, limits, on_apron, packed_in }
 import ../src/journey { Leg }
 import ../src/packing { Block, Case, Layer, Packing, Panel }
 import ../src/samples { at_sea_level, box_of, foam_layer, plywood_layer, stay }
@@ -23,13 +23,7 @@ const large = Packing {
 }
 
 fn after_apron(packing: Packing, hours: u16, lender: Limits = limits) -> Forecast {
-  apron = Leg { ..stay(hours, at_sea_level(-15.0, 75.0)), wind_m_per_s: 6.0 }
-  crate.forecast(
-    packing,
-    at_sea_level(20.0, 50.0),
-    [apron, stay(36, at_sea_level(21.0, 50.0))],
-    lender,
-  )
+  crate.forecast(packing, packed_in, [on_apron(60 * u32(hours)), stay(36, gallery)], lender)
 }
 
 fn rest_minutes(found: Forecast) -> F64 {

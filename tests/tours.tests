@@ -3,21 +3,16 @@
 import ../crate { TourPlan, plan_tour }
 import ../src/air { Climate }
 import ../src/breaches { BreachKind, Limits }
-import ../src/demo { gallery, limits, packed_in }
+import ../src/demo {
+  apron, customs_hall, flight, gallery, limits, on_apron, packed_in, summer_apron, truck, van,
+}
 import ../src/journey { Leg, Minutes }
 import ../src/opening { OpeningTime }
 import ../src/packing { Packing }
 import ../src/samples { at_sea_level, box_of, plywood_layer }
 import ../src/tour { LeastRest, LongestRest, Stop, StopAdvice, TourLeg }
 
-const truck = TourLeg.ordinary(demo.journey(4)[0])
-const flight = TourLeg.ordinary(demo.journey(4)[1])
-const apron = TourLeg.ordinary(demo.journey(4)[2])
-const van = TourLeg.ordinary(demo.journey(4)[3])
-const customs_hall = Climate { celsius: 18.0, humidity_percent: 52.0, pressure_hpa: 1020.0 }
-
-const summer =
-  TourLeg.ordinary(Leg { minutes: 240, climate: at_sea_level(40.0, 60.0), wind_m_per_s: 3.0 })
+fn ordinary(legs: [Leg]) -> List<TourLeg> { legs.map(leg => TourLeg.ordinary(leg)) }
 
 fn stop(
   minutes: Minutes,
@@ -58,7 +53,7 @@ fn open_minutes(plan: TourPlan) -> List<Int> {
 }
 
 fn to_gallery(least_rest_minutes: LeastRest) -> List<TourLeg> {
-  [truck, flight, apron, van, stop(60, gallery, least_rest_minutes)]
+  ordinary([truck, flight, apron, van]) + [stop(60, gallery, least_rest_minutes)]
 }
 
 test "one stop rests for as long as the demo is told to" {
@@ -66,7 +61,7 @@ test "one stop rests for as long as the demo is told to" {
   expect plan.stops == [opens(4, 1080, 2145)] and last_minute(plan) == 2205
   expect open_minutes(plan) == List.filled_by(60, at => 2146 + at)
   expect plan.breaches[..3]
-    == crate.forecast(demo.packing(), packed_in, demo.journey(4), limits).breaches
+    == crate.forecast(demo.packing(), packed_in, demo.journey(), limits).breaches
 
   expect periods(plan)[3..] == [(:bowing, 2149, 2192, 4, 4)]
   expect planned(to_gallery(600)) == plan
@@ -87,15 +82,14 @@ test "a short stop waits for the cold that's on its way in" {
 }
 
 test "a tour has a rest at customs, at the gallery and at home" {
-  customs = stop(30, customs_hall)
   plan = planned([
-    truck,
-    flight,
-    apron,
-    customs,
-    van,
+    :ordinary(truck),
+    :ordinary(flight),
+    :ordinary(apron),
+    stop(30, customs_hall),
+    :ordinary(van),
     stop(2880, gallery, 1440),
-    summer,
+    :ordinary(summer_apron),
     stop(60, packed_in),
   ])
 
@@ -124,7 +118,7 @@ test "a crate that needs no rest is open from the first minute" {
 
 test "a room that's outside the limits gets no opening, and the tour goes on" {
   shed = stop(15, at_sea_level(25.0, 80.0), 600)
-  plan = planned([truck, flight, apron, shed, van, stop(60, gallery)])
+  plan = planned(ordinary([truck, flight, apron]) + [shed, :ordinary(van), stop(60, gallery)])
   refused = StopAdvice { leg: 3, arrival_minute: 960, opening: :room_outside_limits }
   expect plan.stops == [refused, opens(5, 1095, 2142)]
   expect open_minutes(plan).first() == 2143
@@ -145,9 +139,7 @@ test "a crate that needs more than a week is unsettled" {
 }
 
 test "a panel that's still wet is opened on time, with a warning" {
-  long_apron = TourLeg.ordinary(demo.journey(8)[2])
-  customs = TourLeg.ordinary(Leg { minutes: 15, climate: at_sea_level(25.0, 80.0), is_open: true })
-  itinerary = [truck, flight, long_apron, customs, van, stop(60, gallery)]
+  itinerary = ordinary(demo.wetted_at_customs()) + [stop(60, gallery)]
   plan = plan_tour(demo.foil_lined(), packed_in, itinerary, limits)
   expect plan.stops == [StopAdvice { ..opens(5, 1335, 1538), is_wet_at_opening: true }]
   expect periods(plan).filter(period => period.0 == :condensation)
@@ -155,14 +147,14 @@ test "a panel that's still wet is opened on time, with a warning" {
 }
 
 test "a tour with no stops is a forecast, but may end open" {
-  var legs = demo.journey(4)
+  var legs = demo.journey()
   found = crate.forecast(demo.packing(), packed_in, legs, limits)
-  expect planned(legs.map(leg => TourLeg.ordinary(leg)))
+  expect planned(ordinary(legs))
     == TourPlan { readings: found.readings, breaches: found.breaches, stops: [] }
 
   legs[4].is_open = true
   expect crate.forecast(demo.packing(), packed_in, legs, limits) fails :last_leg_open
-  expect open_minutes(planned(legs.map(leg => TourLeg.ordinary(leg)))).first() == 1081
+  expect open_minutes(planned(ordinary(legs))).first() == 1081
 }
 
 test "a tour with no legs, or whose panel doesn't fit, is refused" {
@@ -173,7 +165,7 @@ test "a tour with no legs, or whose panel doesn't fit, is refused" {
 }
 
 fn to_customs(longest: LongestRest) -> List<TourLeg> {
-  [truck, flight, apron, stop(30, customs_hall, longest: longest)]
+  ordinary([truck, flight, apron]) + [stop(30, customs_hall, longest: longest)]
 }
 
 test "a rest at customs is cut to ten hours" {
@@ -197,7 +189,8 @@ test "a longest rest that's just long enough changes nothing" {
 
 test "later stops find the crate as a cut rest left it" {
   home = stop(60, packed_in, longest: 240)
-  plan = planned(to_customs(600) + [van, stop(2880, gallery), summer, home])
+  plan =
+    planned(to_customs(600) + [:ordinary(van), stop(2880, gallery), :ordinary(summer_apron), home])
   expect plan.stops == [
     opens(3, 960, 1560, cut_short: 469),
     opens(5, 1710, 2059),
@@ -209,12 +202,12 @@ test "later stops find the crate as a cut rest left it" {
 
 test "a longest rest may be the same as the least" {
   (rest, minute, cut_short): (LeastRest, Size, Size) = each((1440, 2520, 0), (720, 1800, 345))
-  plan = planned([truck, flight, apron, van, stop(60, gallery, rest, rest)])
+  plan = planned(ordinary([truck, flight, apron, van]) + [stop(60, gallery, rest, rest)])
   expect plan.stops == [opens(4, 1080, minute, cut_short)]
 }
 
 test "a room that's outside the limits keeps its reason, despite a longest rest" {
-  plan = planned([summer, stop(15, at_sea_level(28.0, 40.0), longest: 60)])
+  plan = planned([:ordinary(summer_apron), stop(15, at_sea_level(28.0, 40.0), longest: 60)])
   expect plan.stops == [StopAdvice { leg: 1, arrival_minute: 240, opening: :room_outside_limits }]
   expect last_minute(plan) == 255 and open_minutes(plan) == []
 }
@@ -234,9 +227,7 @@ test "a margin that the room can't give isn't blamed on the longest rest" {
 }
 
 test "a cut rest warns of a panel that's wet as it ends" {
-  long_apron = TourLeg.ordinary(demo.journey(8)[2])
-  customs = TourLeg.ordinary(Leg { minutes: 15, climate: at_sea_level(25.0, 80.0), is_open: true })
-  itinerary = [truck, flight, long_apron, customs, van, stop(60, gallery, longest: 120)]
+  itinerary = ordinary(demo.wetted_at_customs()) + [stop(60, gallery, longest: 120)]
   plan = plan_tour(demo.foil_lined(), packed_in, itinerary, limits)
   advice = StopAdvice { ..opens(5, 1335, 1455, cut_short: 83), is_wet_at_opening: true }
   expect plan.stops == [advice] and last_minute(plan) == 1515
@@ -249,9 +240,9 @@ fn kept_shut(leg: Size, arrival_minute: Size) -> StopAdvice {
 // The hall's dew point is 8.0 °C. The panel reaches that after 277 minutes, and is 0.05 °C above it
 // after 280.
 test "a rest isn't cut to open below the dew point, and the tour goes on" {
-  plan = planned(to_customs(each(1, 120, 277, 279)) + [van, stop(60, gallery)])
-  standing = TourLeg.ordinary(Leg { minutes: 30, climate: customs_hall })
-  by_hand = planned([truck, flight, apron, standing, van, stop(60, gallery)])
+  plan = planned(to_customs(each(1, 120, 277, 279)) + [:ordinary(van), stop(60, gallery)])
+  standing = Leg { minutes: 30, climate: customs_hall }
+  by_hand = planned(ordinary([truck, flight, apron, standing, van]) + [stop(60, gallery)])
   expect plan == TourPlan { ..by_hand, stops: [kept_shut(3, 960), by_hand.stops[0]] }
 }
 
@@ -273,8 +264,7 @@ test "with cold on its way in, a cut rest is judged at the minute that it ends" 
 
 // The crate arrives at minute 870, with the cold still on its way in.
 fn straight_from_apron(longest: LongestRest) -> StopAdvice {
-  wait = TourLeg.ordinary(demo.on_apron(150))
-  planned([truck, flight, wait, stop(60, gallery, longest: longest)]).stops[0]
+  planned(ordinary([truck, flight, on_apron(150)]) + [stop(60, gallery, longest: longest)]).stops[0]
 }
 
 test "a cut rest that's safe for only minutes says when it stops being so" {

@@ -3,16 +3,13 @@
 import ../crate { Forecast }
 import ../src/air { Climate }
 import ../src/breaches { Breach }
-import ../src/demo { limits, packed_in }
+import ../src/demo { gallery, limits, packed_in }
 import ../src/journey { Leg, Reading }
 import ../src/packing { Case, Length, Pack, Packing, Panel }
 import ../src/samples { at_sea_level, plywood_layer, stay }
 
-// The crate is opened for minutes 1201 to 1215, straight from the apron.
 fn through_customs(packing: Packing) -> Forecast {
-  var legs = demo.journey(8)
-  legs.insert(3, Leg { minutes: 15, climate: at_sea_level(25.0, 80.0), is_open: true })
-  crate.forecast(packing, packed_in, legs, limits)
+  crate.forecast(packing, packed_in, demo.wetted_at_customs() + [stay(36, gallery)], limits)
 }
 
 fn is_wet(reading: Reading) -> Bool { reading.water.condensed_on_panel > 0 }
