@@ -1,4 +1,5 @@
 import ./src/journey { Minutes, WindSpeed }
+import ./src/measure { breaches_of, rest_minutes }
 import ./src/mesh { Part }
 import ./src/murphy_koop { gathers_water }
 import ./src/packing { Block, Layer, Length, Material, Pack }
@@ -102,25 +103,25 @@ test "a journey that takes in too much water to count is refused" {
   expect forecast(packing, frozen, legs, sample_limits) fails :flooded
 }
 
-fn breaches_of(kind: BreachKind, packing: Packing, legs: [Leg]) -> List<Breach> {
-  forecast(packing, indoors, legs, sample_limits).breaches.filter(breach => breach.kind == kind)
+fn from_indoors(packing: Packing, legs: [Leg], lender: Limits = sample_limits) -> Forecast {
+  forecast(packing, indoors, legs, lender)
 }
 
 test "a chill that starts outdoors and ends indoors names both legs" {
   legs = [stay(1, indoors), stay(4, outdoors), stay(48, indoors), stay(1, indoors)]
-  chills = breaches_of(:too_cold, samples.insulated_crate(), legs)
+  chills = breaches_of(:too_cold, from_indoors(samples.insulated_crate(), legs))
   expect chills.map(breach => (breach.first_leg, breach.last_leg)) == [(1, 2)]
 }
 
 test "a chill that arrives late names the leg that it arrived in" {
   legs = [stay(1, climate(-30.0, 80.0)), stay(72, climate(18.0, 50.0))]
-  chills = breaches_of(:too_cold, samples.double_crate(), legs)
+  chills = breaches_of(:too_cold, from_indoors(samples.double_crate(), legs))
   expect chills.map(breach => (breach.first_leg, breach.last_leg)) == [(1, 1)]
 }
 
 test "opening a cold crate is reported as condensation" {
   legs = [stay(24, outdoors), opened(6, indoors), stay(1, indoors)]
-  wettings = breaches_of(:condensation, samples.insulated_crate(), legs)
+  wettings = breaches_of(:condensation, from_indoors(samples.insulated_crate(), legs))
   expect wettings.map(breach => (breach.first_minute, breach.last_leg)) == [(24 * 60 + 1, 1)]
 }
 
@@ -173,17 +174,15 @@ test "limits that were converted from Fahrenheit can be met exactly too" {
   expect found.opening is :ready(_)
 }
 
-fn rest_minutes(packing: Packing, hours_outside: u16, lender: Limits = sample_limits) -> u32 {
-  legs = [stay(hours_outside, outdoors), stay(72, indoors)]
-  :ready(time) = forecast(packing, indoors, legs, lender).opening else panic("three days will do")
-  u32(time.rest_minutes)
+fn after_chill(packing: Packing, hours_outside: u16, lender: Limits = sample_limits) -> Forecast {
+  from_indoors(packing, [stay(hours_outside, outdoors), stay(72, indoors)], lender)
 }
 
 test "a longer chill and a thicker crate each call for a longer rest" {
-  usual = rest_minutes(samples.insulated_crate(), 4)
-  expect rest_minutes(samples.insulated_crate(), 8) > usual
-  expect rest_minutes(samples.double_crate(), 4) > usual
-  expect rest_minutes(samples.foil_bag(), 4) < usual
+  usual = rest_minutes(after_chill(samples.insulated_crate(), 4))
+  expect rest_minutes(after_chill(samples.insulated_crate(), 8)) > usual
+  expect rest_minutes(after_chill(samples.double_crate(), 4)) > usual
+  expect rest_minutes(after_chill(samples.foil_bag(), 4)) < usual
 }
 
 test "opening when advised wets nothing, and with no margin, opening sooner does" {
@@ -195,10 +194,14 @@ test "opening when advised wets nothing, and with no margin, opening sooner does
   }
 
   early = each(u32(0), u32(30))
-  rest = Leg { minutes: rest_minutes(packing, 12, bare) - early, climate: indoors }
+  rest = Leg {
+    minutes: u32(rest_minutes(after_chill(packing, 12, bare))) - early,
+    climate: indoors,
+  }
+
   legs = [stay(12, outdoors), rest, opened(6, indoors), stay(1, indoors)]
-  wettings = breaches_of(:condensation, packing, legs).filter(breach => breach.last_leg >= 2)
-  expect wettings.is_empty() == (early == 0)
+  wettings = breaches_of(:condensation, from_indoors(packing, legs))
+  expect wettings.all(breach => breach.last_leg < 2) == (early == 0)
 }
 
 test "with no margin, the panel is above the dew point of more exact formulas too" {

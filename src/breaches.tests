@@ -49,7 +49,8 @@ test "each limit is watched, and in both directions" {
 }
 
 // Each minute is given as the air's dew point and the nanograms of dew on a panel that's at 20 °C.
-fn wettings(minutes: [(F64, Int)]) -> List<(Size, Size, Size, F64)> {
+// Returns each breach's first, last and worst minutes, and its excess.
+fn dew_periods(minutes: [(F64, Int)]) -> List<(Size, Size, Size, F64)> {
   readings = minutes.map(((dew_point_celsius, condensed_on_panel)) => Reading {
     ..calm_reading,
     dew_point_celsius,
@@ -62,11 +63,11 @@ fn wettings(minutes: [(F64, Int)]) -> List<(Size, Size, Size, F64)> {
 }
 
 test "condensation lasts while the panel is either wet or below the dew point" {
-  expect wettings([(20.0, 0), (21.0, 0), (22.0, 9), (19.0, 1), (19.0, 0)]) == [(1, 3, 2, 2.0)]
+  expect dew_periods([(20.0, 0), (21.0, 0), (22.0, 9), (19.0, 1), (19.0, 0)]) == [(1, 3, 2, 2.0)]
 }
 
 test "a panel that's only wet has no excess, so its first minute is its worst" {
-  expect wettings([(9.0, 0), (15.0, 1), (19.0, 9), (20.0, 9)]) == [(1, 3, 1, 0.0)]
+  expect dew_periods([(9.0, 0), (15.0, 1), (19.0, 9), (20.0, 9)]) == [(1, 3, 1, 0.0)]
 }
 
 type Fraction = F64 where 0.0 <= it <= 1.0
@@ -119,6 +120,6 @@ test "a NaN is outside each limit that watches it, even one that's turned off" {
   expect kinds_of(warped, lender) == [:swelling, :bowing]
 }
 
-test "a NaN's excess doesn't pass for 0" { expect wettings([(F64.nan(), 1)])[0].3.is_nan() }
+test "a NaN's excess doesn't pass for 0" { expect dew_periods([(F64.nan(), 1)])[0].3.is_nan() }
 
 test "no readings have no breaches" { expect find([], sample_limits).is_empty() }

@@ -161,7 +161,7 @@ fn Solid.lags(self) -> List<F64> {
 }
 
 // Returns how long a change in a still room takes, on average, to reach the panel.
-pub fn lag_minutes(packing: Packing) -> F64 {
+pub fn solved_lag_minutes(packing: Packing) -> F64 {
   var solid = Solid {}, around = Air { lump: 0, films: [film; 3] }
   for index, case in packing.cases {
     contents = packing.cases.get(index + 1)?.outside() else packing.panel.block()

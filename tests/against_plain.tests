@@ -6,6 +6,7 @@ import ../crate
 import ../src/air { Climate }
 import ../src/demo
 import ../src/journey { Leg, Reading }
+import ../src/measure { breaches_of }
 import ../src/packing { Case, Layer, Material, Pack, Packing, Panel, Seal }
 import ../src/plain { Crate }
 import ../src/samples { plywood_layer }
@@ -175,7 +176,7 @@ test "however little vapor there is, a panel is in breach if it's wet, and not i
   })
 
   found = crate.forecast(packing, packed_in, legs, samples.sample_limits)
-  wettings = found.breaches.filter(breach => breach.kind == :condensation)
+  wettings = breaches_of(:condensation, found)
   var model = Crate(packing, packed_in), minute = 0
   for leg in legs {
     for _ in 0..leg.minutes {

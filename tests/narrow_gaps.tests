@@ -4,6 +4,7 @@ import random
 import ../crate
 import ../src/demo { gallery, limits, on_apron, packed_in }
 import ../src/journey { Leg }
+import ../src/measure { coldest_celsius, lag_minutes }
 import ../src/packing { Case, Packing }
 import ../src/samples { at_sea_level, plywood_layer, stay }
 import ../src/tour { Stop, StopAdvice, TourLeg }
@@ -36,16 +37,8 @@ test "wraps are poor insulation" {
     (wrapped(3, 0.15, 0.15), -0.5, 1.0),
   )
 
-  readings = crate.forecast(packing, packed_in, [on_apron(30), stay(10, gallery)], limits).readings
-  expect low <= (readings.map(reading => reading.coldest_celsius).min() else F64.nan()) <= high
-}
-
-// Returns how long a change in a still room takes, on average, to reach the panel.
-fn lag_seconds(packing: Packing, long_enough: F64) -> F64 {
-  minutes = u32((long_enough / 60.0).to_int() else panic("a lag is a number"))
-  legs = [Leg { minutes, climate: at_sea_level(20.0, 0.0) }]
-  readings = crate.forecast(packing, at_sea_level(0.0, 0.0), legs, limits).readings
-  60.0 * readings[1..].sum(reading => 1.0 - reading.coldest_celsius / 20.0)
+  found = crate.forecast(packing, packed_in, [on_apron(30), stay(10, gallery)], limits)
+  expect low <= coldest_celsius(found) <= high
 }
 
 // The panel is metal and the wraps are a micron thick, so only the air holds back heat.
@@ -66,14 +59,14 @@ test "any gap holds back heat as its still air does, or as two films if that's l
     area = contents.area()
   }
 
-  seconds = 0.0035 * 2700.0 * 900.0 * (degrees_per_watt + 1.0 / (8.0 * area))
-  expect (lag_seconds(Packing { cases, panel }, 8.0 * seconds) / seconds).is_near(1.0, 0.01)
+  minutes = 0.0035 * 2700.0 * 900.0 * (degrees_per_watt + 1.0 / (8.0 * area)) / 60.0
+  expect (lag_minutes(Packing { cases, panel }, 8.0 * minutes) / minutes).is_near(1.0, 0.01)
 }
 
 test "wraps that touch the panel's faces, and each other's, hold back next to no heat" {
   packing = wrapped(each(1, 3), 1.0, 0.0)
-  bare = lag_seconds(wrapped(0, 0.0, 0.0), 40_000.0)
-  expect (lag_seconds(packing, 40_000.0) / bare).is_near(1.0, 0.03)
+  bare = lag_minutes(wrapped(0, 0.0, 0.0), 666.0)
+  expect (lag_minutes(packing, 666.0) / bare).is_near(1.0, 0.03)
 }
 
 test "once the crate is open, a wrap makes no difference to the panel's temperature" {

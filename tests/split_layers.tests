@@ -6,6 +6,7 @@ import ../src/air { Celsius, Climate }
 import ../src/breaches { Breach, BreachKind }
 import ../src/demo { gallery, limits, on_apron, packed_in }
 import ../src/journey { Leg }
+import ../src/measure { breaches_of }
 import ../src/packing { Case, Layer, Packing, Panel, Seal }
 import ../src/samples { box_of, foam_layer, plywood_layer, stay }
 
@@ -32,10 +33,6 @@ fn lowest_humidity(found: Forecast) -> F64 {
 
 fn highest_humidity(found: Forecast) -> F64 {
   found.readings.map(reading => reading.humidity_percent).max() else F64.nan()
-}
-
-fn breaches_of(kind: BreachKind, found: Forecast) -> List<Breach> {
-  found.breaches.filter(breach => breach.kind == kind)
 }
 
 test "a chill in thick plywood bows the panel" {

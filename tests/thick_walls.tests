@@ -5,6 +5,7 @@ import ../crate { Forecast }
 import ../src/breaches { Limits }
 import ../src/demo { gallery, limits, on_apron, packed_in }
 import ../src/journey { Leg }
+import ../src/measure { coldest_celsius, lag_minutes, rest_minutes }
 import ../src/packing { Block, Case, Layer, Packing, Panel }
 import ../src/samples { at_sea_level, box_of, foam_layer, plywood_layer, stay }
 import ../src/solid
@@ -26,11 +27,6 @@ fn after_apron(packing: Packing, hours: u16, lender: Limits = limits) -> Forecas
   crate.forecast(packing, packed_in, [on_apron(60 * u32(hours)), stay(36, gallery)], lender)
 }
 
-fn rest_minutes(found: Forecast) -> F64 {
-  :ready(time) = found.opening else panic("36 hours will do")
-  F64(time.rest_minutes)
-}
-
 // The figures in these three tests are the owner's, from a solution in three dimensions.
 test "a rest is at most 2% shorter than in three dimensions, or 10% longer" {
   (packing, hours, minutes) = each(
@@ -42,18 +38,17 @@ test "a rest is at most 2% shorter than in three dimensions, or 10% longer" {
     (large, 24, 1547.0),
   )
 
-  expect 0.98 * minutes <= rest_minutes(after_apron(packing, u16(hours))) <= 1.1 * minutes
+  expect 0.98 * minutes <= F64(rest_minutes(after_apron(packing, u16(hours)))) <= 1.1 * minutes
 }
 
 test "with no margin and no gap, a rest is no shorter than in three dimensions" {
   (packing, minutes) = each((sample, 325.0), (small, 427.0))
   bare = Limits { ..limits, dew_margin_degrees: 0.0, max_opening_gap_degrees: F64.infinity() }
-  expect minutes <= rest_minutes(after_apron(packing, 24, bare)) <= 1.1 * minutes
+  expect minutes <= F64(rest_minutes(after_apron(packing, 24, bare))) <= 1.1 * minutes
 }
 
 test "four hours on the apron chill the panel as they do in three dimensions" {
-  coldest = after_apron(sample, 4).readings.map(reading => reading.coldest_celsius).min()
-  expect (coldest else F64.nan()).is_near(-3.3, 1.0)
+  expect coldest_celsius(after_apron(sample, 4)).is_near(-3.3, 1.0)
 }
 
 fn between(edit rng: Rng, low: F64, high: F64) -> F64 { low + (high - low) * rng.float() }
@@ -85,19 +80,11 @@ fn any_packing(edit rng: Rng) -> Packing {
   Packing { cases, panel }
 }
 
-// Returns how long a change in a still room takes, on average, to reach the panel's slowest part.
-fn forecast_lag_minutes(packing: Packing, long_enough: F64) -> F64 {
-  minutes = u32(long_enough.to_int() else panic("a lag is a number"))
-  legs = [Leg { minutes, climate: at_sea_level(20.0, 50.0) }]
-  readings = crate.forecast(packing, at_sea_level(0.0, 50.0), legs, limits).readings
-  readings[1..].sum(reading => 1.0 - reading.coldest_celsius / 20.0)
-}
-
 // These crates go beyond the owner's, and so do the bounds. The smallest panel nears one of them in
 // thick plywood, and the other in thick foam.
 test "in any crate, the panel lags the room as it does in three dimensions" (seed: u64) {
   var rng = random.new(seed)
   packing = any_packing(edit rng)
-  minutes = solid.lag_minutes(packing)
-  expect 0.96 * minutes <= forecast_lag_minutes(packing, 6.0 * minutes) <= 1.15 * minutes
+  minutes = solid.solved_lag_minutes(packing)
+  expect 0.96 * minutes <= lag_minutes(packing, 6.0 * minutes) <= 1.15 * minutes
 }

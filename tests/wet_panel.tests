@@ -5,6 +5,7 @@ import ../src/air { Climate }
 import ../src/breaches { Breach }
 import ../src/demo { gallery, limits, packed_in }
 import ../src/journey { Leg, Reading }
+import ../src/measure { breaches_of }
 import ../src/packing { Case, Length, Pack, Packing, Panel }
 import ../src/samples { at_sea_level, plywood_layer, stay }
 
@@ -14,13 +15,9 @@ fn through_customs(packing: Packing) -> Forecast {
 
 fn is_wet(reading: Reading) -> Bool { reading.water.condensed_on_panel > 0 }
 
-fn wettings(found: Forecast) -> List<Breach> {
-  found.breaches.filter(breach => breach.kind == :condensation)
-}
-
 test "a panel that's wetted at customs is in breach until it's dry" {
   found = through_customs(demo.packing())
-  [breach] = wettings(found) else panic("there's one breach")
+  [breach] = breaches_of(:condensation, found) else panic("there's one breach")
   expect (breach.first_minute, breach.first_leg) == (1201, 3)
   expect breach.last_minute > 1215 + 30
   expect found.readings.find_last_where(is_wet) == breach.last_minute
@@ -29,7 +26,7 @@ test "a panel that's wetted at customs is in breach until it's dry" {
 
 test "a panel that can't dry is in breach to the end, and can still be opened" {
   found = through_customs(demo.foil_lined())
-  expect wettings(found).any(breach => {
+  expect breaches_of(:condensation, found).any(breach => {
     breach.first_minute <= 1201 and breach.last_minute == 3495 and breach.last_leg == 5
   })
 
@@ -45,7 +42,7 @@ test "dew that's only on the walls is no breach" {
   found = crate.forecast(demo.packing(), packed_in, legs, limits)
   expect found.readings.any(reading => reading.water.condensed > 0)
   expect not found.readings.any(is_wet)
-  expect wettings(found) == []
+  expect breaches_of(:condensation, found) == []
 }
 
 fn miniature(width_mm: Length, height_mm: Length) -> Panel {
@@ -61,7 +58,7 @@ test "a dry miniature has no dew on it in a day of frost" {
 
   frost = stay(24, Climate { ..packed_in, celsius, humidity_percent: 75.0 })
   found = crate.forecast(Packing { ..demo.packing(), panel }, packed_in, [frost], limits)
-  expect wettings(found).size == 0
+  expect breaches_of(:condensation, found).size == 0
   expect not found.readings.any(is_wet)
 }
 
@@ -77,5 +74,5 @@ test "a stray nanogram in the air of a tiny box is no condensation breach" {
 
   packing = Packing { cases: [box], panel: miniature(10.0, 10.0) }
   found = crate.forecast(packing, packed_in, [stay(24, at_sea_level(-70.0, 30.0))], limits)
-  expect wettings(found).size == 0
+  expect breaches_of(:condensation, found).size == 0
 }
