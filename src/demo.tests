@@ -56,13 +56,9 @@ pub fn foil_lined() -> Packing {
 
 // Returns a wrap that leaves this much air at each edge of its contents, and at each face.
 pub fn wrap(contents: Block, edge_mm: F64, face_mm: F64) -> Case {
-  Case {
-    width_mm: 1000.0 * contents.width + 2.0 * edge_mm,
-    height_mm: 1000.0 * contents.height + 2.0 * edge_mm,
-    depth_mm: 1000.0 * contents.depth + 2.0 * face_mm,
-    layers: [Layer { material: samples.polythene, thickness_mm: 0.05 }],
-    seal: inner_seal,
-  }
+  film = Layer { material: samples.polythene, thickness_mm: 0.05 }
+  spare_mm = [2.0 * edge_mm, 2.0 * edge_mm, 2.0 * face_mm]
+  Case { ..samples.case_around(contents, spare_mm, [film]), seal: inner_seal }
 }
 
 pub const packed_in = Climate { celsius: 20.0, humidity_percent: 50.0, pressure_hpa: 1010.0 }

@@ -4,7 +4,7 @@
 import ./air { Celsius, Climate, Percent }
 import ./breaches { Limits }
 import ./journey { Leg, Reading, Water }
-import ./packing { Case, Layer, Material, Pack, Packing, Panel, Seal, Thickness }
+import ./packing { Block, Case, Layer, Material, Pack, Packing, Panel, Seal, Thickness }
 import ./swelling { Shape }
 
 pub const oak = Material {
@@ -87,6 +87,28 @@ pub fn double_crate() -> Packing {
   var outer = insulated_crate().cases[0]
   (outer.width_mm, outer.height_mm, outer.depth_mm) = (660.0, 860.0, 160.0)
   Packing { cases: [outer, case_of([plywood_layer(9.0)])], panel }
+}
+
+// Returns a case that's this many millimeters wider, higher and deeper inside than its contents,
+// but no shallower than the 10 mm that a case has to be.
+pub fn case_around(contents: Block, spare_mm: [F64; 3], take layers: List<Layer>) -> Case {
+  Case {
+    width_mm: 1000.0 * contents.width + spare_mm[0],
+    height_mm: 1000.0 * contents.height + spare_mm[1],
+    depth_mm: max(1000.0 * contents.depth + spare_mm[2], 10.0),
+    layers,
+  }
+}
+
+// Makes one case after another, each for the size of what it has to hold. Returns them from the
+// outside in.
+pub fn nest(innermost: Block, count: Size, case_for: fn(Block) -> Case) -> List<Case> {
+  var cases = List<Case>()
+  for _ in 0..count {
+    cases.insert(0, case_for(cases.first()?.outside() else innermost))
+  }
+
+  cases
 }
 
 pub fn climate(celsius: Celsius, humidity_percent: Percent) -> Climate {

@@ -5,16 +5,12 @@ import random { Rng }
 import ../crate
 import ../src/air { Climate }
 import ../src/demo
+import ../src/draw { between, scaled }
 import ../src/journey { Leg, Reading }
 import ../src/measure { breaches_of }
-import ../src/packing { Case, Layer, Material, Pack, Packing, Panel, Seal }
+import ../src/packing { Block, Case, Layer, Material, Pack, Packing, Panel, Seal }
 import ../src/plain { Crate }
-import ../src/samples { plywood_layer }
-
-fn between(edit rng: Rng, low: F64, high: F64) -> F64 { low + (high - low) * rng.float() }
-
-// Draws evenly across the orders of magnitude.
-fn scaled(edit rng: Rng, low: F64, high: F64) -> F64 { low * (high / low).pow(rng.float()) }
+import ../src/samples { case_around, nest, plywood_layer }
 
 fn any_material(edit rng: Rng) -> Material {
   Material {
@@ -40,6 +36,27 @@ fn any_leak(edit rng: Rng, low: F64, high: F64) -> F64 {
   if rng.below(4) == 0 { 0.0 } else { scaled(edit rng, low, high) }
 }
 
+fn any_case(edit rng: Rng, contents: Block) -> Case {
+  spare_mm = [
+    scaled(edit rng, 2.0, 100.0),
+    scaled(edit rng, 2.0, 100.0),
+    scaled(edit rng, 2.0, 100.0),
+  ]
+  layers = List.filled_by(1 + rng.below(2), _ => Layer {
+    material: any_material(edit rng),
+    thickness_mm: scaled(edit rng, 0.5, 30.0),
+  })
+
+  Case {
+    ..case_around(contents, spare_mm, layers),
+    seal: Seal {
+      air_changes_per_day: any_leak(edit rng, 1.0, 1000.0),
+      liters_per_hour_per_hpa: any_leak(edit rng, 0.01, 100.0),
+    },
+    packs: List.filled_by(rng.below(3), _ => any_pack(edit rng)),
+  }
+}
+
 fn any_packing(edit rng: Rng) -> Packing {
   panel = Panel {
     width_mm: between(edit rng, 200.0, 900.0),
@@ -51,27 +68,7 @@ fn any_packing(edit rng: Rng) -> Packing {
     backing_air_meters: scaled(edit rng, 0.001, 1.0),
   }
 
-  var cases = List<Case>(), contents = panel.block()
-  for _ in 0..=rng.below(3) {
-    case = Case {
-      width_mm: 1000.0 * contents.width + scaled(edit rng, 2.0, 100.0),
-      height_mm: 1000.0 * contents.height + scaled(edit rng, 2.0, 100.0),
-      depth_mm: max(1000.0 * contents.depth + scaled(edit rng, 2.0, 100.0), 10.0),
-      layers: List.filled_by(1 + rng.below(2), _ => Layer {
-        material: any_material(edit rng),
-        thickness_mm: scaled(edit rng, 0.5, 30.0),
-      }),
-      seal: Seal {
-        air_changes_per_day: any_leak(edit rng, 1.0, 1000.0),
-        liters_per_hour_per_hpa: any_leak(edit rng, 0.01, 100.0),
-      },
-      packs: List.filled_by(rng.below(3), _ => any_pack(edit rng)),
-    }
-
-    contents = case.outside()
-    cases.insert(0, case)
-  }
-
+  cases = nest(panel.block(), 1 + rng.below(3), contents => any_case(edit rng, contents))
   Packing { cases, panel }
 }
 

@@ -3,22 +3,18 @@
 import random
 import ../crate
 import ../src/demo { gallery, limits, on_apron, packed_in }
+import ../src/draw { scaled }
 import ../src/journey { Leg }
 import ../src/measure { coldest_celsius, lag_minutes }
 import ../src/packing { Case, Packing }
-import ../src/samples { at_sea_level, plywood_layer, stay }
+import ../src/samples { at_sea_level, box_of, nest, plywood_layer, stay }
 import ../src/tour { Stop, StopAdvice, TourLeg }
 
 // Returns the owner's box of 12 mm plywood, with the panel in this many wraps.
 fn wrapped(wraps: Size, edge_mm: F64, face_mm: F64) -> Packing {
-  var cases = List<Case>(), contents = samples.panel.block()
-  for _ in 0..wraps {
-    cases.insert(0, demo.wrap(contents, edge_mm, face_mm))
-    contents = cases[0].outside()
-  }
-
-  cases.insert(0, Case { ..samples.case_of([plywood_layer(12.0)]), seal: demo.outer_seal })
-  Packing { cases, panel: samples.panel }
+  var packing = box_of([plywood_layer(12.0)], demo.outer_seal)
+  packing.cases += nest(samples.panel.block(), wraps, held => demo.wrap(held, edge_mm, face_mm))
+  packing
 }
 
 test "a chilled panel stays shut, whether or not it's wrapped" {
@@ -45,19 +41,18 @@ test "wraps are poor insulation" {
 test "any gap holds back heat as its still air does, or as two films if that's less" (seed: u64) {
   var rng = random.new(seed), panel = samples.panel
   (panel.wood, panel.thickness_mm) = (samples.foil, 10.0)
-  var cases = List<Case>(), contents = panel.block(), area = 2.0 * 0.5 * 0.7, degrees_per_watt = 0.0
-  for _ in 0..=rng.below(4) {
-    gap_mm = 0.002 * (10_000.0).pow(rng.float())
+  var area = 2.0 * 0.5 * 0.7, degrees_per_watt = 0.0
+  cases = nest(panel.block(), 1 + rng.below(4), contents => {
+    gap_mm = scaled(edit rng, 0.002, 20.0)
     var wrap = demo.wrap(contents, gap_mm, gap_mm)
     wrap.layers[0].thickness_mm = 0.001
-    cases.insert(0, wrap)
-    contents = wrap.outside()
 
     // Half of the gap has the area of what's inside it, and half has the wrap's.
     resistance = min(gap_mm / 1000.0 / 0.025, 2.0 / 8.0)
-    degrees_per_watt += resistance / 2.0 * (1.0 / area + 1.0 / contents.area())
-    area = contents.area()
-  }
+    degrees_per_watt += resistance / 2.0 * (1.0 / area + 1.0 / wrap.outside().area())
+    area = wrap.outside().area()
+    wrap
+  })
 
   minutes = 0.0035 * 2700.0 * 900.0 * (degrees_per_watt + 1.0 / (8.0 * area)) / 60.0
   expect (lag_minutes(Packing { cases, panel }, 8.0 * minutes) / minutes).is_near(1.0, 0.01)

@@ -5,10 +5,11 @@ import ../crate { Forecast }
 import ../src/air { Celsius, Climate }
 import ../src/breaches { Breach, BreachKind }
 import ../src/demo { gallery, limits, on_apron, packed_in }
+import ../src/draw { between }
 import ../src/journey { Leg }
 import ../src/measure { breaches_of }
-import ../src/packing { Case, Layer, Packing, Panel, Seal }
-import ../src/samples { box_of, foam_layer, plywood_layer, stay }
+import ../src/packing { Block, Case, Layer, Packing, Panel, Seal }
+import ../src/samples { box_of, case_around, foam_layer, nest, plywood_layer, stay }
 
 fn split(layer: Layer, parts: Size) -> List<Layer> {
   List.filled(parts, Layer { ..layer, thickness_mm: layer.thickness_mm / F64(parts) })
@@ -50,10 +51,23 @@ test "plywood steadies the humidity in a chill" {
   expect 39.8 <= lowest_humidity(in_box(layers, on_apron(240))) <= 40.8
 }
 
-fn between(edit rng: Rng, low: F64, high: F64) -> F64 { low + (high - low) * rng.float() }
+// Returns a case whose wall has plywood and foam by turns.
+fn any_layered_case(edit rng: Rng, contents: Block) -> Case {
+  first = rng.below(2)
+  spare_mm = [
+    between(edit rng, 2.0, 200.0),
+    between(edit rng, 2.0, 200.0),
+    between(edit rng, 7.0, 200.0),
+  ]
+  layers = List.filled_by(1 + rng.below(3), at => {
+    share = between(edit rng, 0.04, 1.0)
+    if at % 2 == first { plywood_layer(25.0 * share) } else { foam_layer(100.0 * share) }
+  })
 
-// Returns one or two cases, whose walls have plywood and foam by turns.
-fn any_packing(edit rng: Rng) -> Packing {
+  Case { ..case_around(contents, spare_mm, layers), seal: [Seal {}, demo.outer_seal][rng.below(2)] }
+}
+
+fn any_layered_crate(edit rng: Rng) -> Packing {
   panel = Panel {
     ..samples.panel,
     width_mm: between(edit rng, 100.0, 1500.0),
@@ -61,29 +75,12 @@ fn any_packing(edit rng: Rng) -> Packing {
     thickness_mm: between(edit rng, 3.0, 30.0),
   }
 
-  var cases = List<Case>(), contents = panel.block()
-  for _ in 0..=rng.below(2) {
-    first = rng.below(2)
-    case = Case {
-      width_mm: 1000.0 * contents.width + between(edit rng, 2.0, 200.0),
-      height_mm: 1000.0 * contents.height + between(edit rng, 2.0, 200.0),
-      depth_mm: 1000.0 * contents.depth + between(edit rng, 7.0, 200.0),
-      layers: List.filled_by(1 + rng.below(3), at => {
-        share = between(edit rng, 0.04, 1.0)
-        if at % 2 == first { plywood_layer(25.0 * share) } else { foam_layer(100.0 * share) }
-      }),
-      seal: [Seal {}, demo.outer_seal][rng.below(2)],
-    }
-
-    contents = case.outside()
-    cases.insert(0, case)
-  }
-
+  cases = nest(panel.block(), 1 + rng.below(2), contents => any_layered_case(edit rng, contents))
   Packing { cases, panel }
 }
 
-// Returns shut legs at a steady pressure.
-fn any_legs(edit rng: Rng, coldest: Celsius, warmest: Celsius) -> List<Leg> {
+// The pressure is steady.
+fn any_shut_legs(edit rng: Rng, coldest: Celsius, warmest: Celsius) -> List<Leg> {
   List.filled_by(2, _ => Leg {
     minutes: u32(1 + rng.below(180)),
     climate: Climate {
@@ -106,13 +103,13 @@ fn expect_alike(packing: Packing, other: Packing, legs: [Leg]) {
 
 test "in any climate, a layer may be entered as up to eight equal ones" (seed: u64) {
   var rng = random.new(seed)
-  packing = any_packing(edit rng)
+  packing = any_layered_crate(edit rng)
   var entered = copy packing
   for edit case in entered.cases {
     case.layers = case.layers.flat_map(layer => split(layer, 1 + rng.below(8)))
   }
 
-  expect_alike(packing, entered, any_legs(edit rng, -70.0, 70.0))
+  expect_alike(packing, entered, any_shut_legs(edit rng, -70.0, 70.0))
 }
 
 test "a wall whose parts add up exactly gets the very same forecast" {
@@ -136,8 +133,8 @@ fn cut_finer(take packing: Packing) -> Packing {
 
 test "in an airport's weather, a wall that's cut far finer gives the same answers" (seed: u64) {
   var rng = random.new(seed)
-  packing = any_packing(edit rng)
-  expect_alike(packing, cut_finer(packing), any_legs(edit rng, -30.0, 45.0))
+  packing = any_layered_crate(edit rng)
+  expect_alike(packing, cut_finer(packing), any_shut_legs(edit rng, -30.0, 45.0))
 }
 
 // A long search found this, when the slices were only thin enough for a warm wall.

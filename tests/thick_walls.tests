@@ -4,10 +4,11 @@ import random { Rng }
 import ../crate { Forecast }
 import ../src/breaches { Limits }
 import ../src/demo { gallery, limits, on_apron, packed_in }
+import ../src/draw { between, scaled }
 import ../src/journey { Leg }
 import ../src/measure { coldest_celsius, lag_minutes, rest_minutes }
 import ../src/packing { Block, Case, Layer, Packing, Panel }
-import ../src/samples { at_sea_level, box_of, foam_layer, plywood_layer, stay }
+import ../src/samples { at_sea_level, box_of, case_around, foam_layer, nest, plywood_layer, stay }
 import ../src/solid
 
 const thick_wall: List<Layer> = [plywood_layer(12.0), foam_layer(100.0)]
@@ -51,32 +52,29 @@ test "four hours on the apron chill the panel as they do in three dimensions" {
   expect coldest_celsius(after_apron(sample, 4)).is_near(-3.3, 1.0)
 }
 
-fn between(edit rng: Rng, low: F64, high: F64) -> F64 { low + (high - low) * rng.float() }
-
 // Returns a case of plywood and foam, which may have a wooden lining.
-fn any_case(edit rng: Rng, contents: Block) -> Case {
+fn any_insulated_case(edit rng: Rng, contents: Block) -> Case {
   var layers: List<Layer> = [plywood_layer(between(edit rng, 6.0, 20.0))]
   layers.push(foam_layer(between(edit rng, 1.0, 100.0)))
   if rng.below(3) == 0 { layers.push(plywood_layer(between(edit rng, 3.0, 10.0))) }
-  Case {
-    width_mm: 1000.0 * contents.width + between(edit rng, 10.0, 100.0),
-    height_mm: 1000.0 * contents.height + between(edit rng, 10.0, 100.0),
-    depth_mm: 1000.0 * contents.depth + between(edit rng, 10.0, 200.0),
-    layers,
-  }
+  spare_mm = [
+    between(edit rng, 10.0, 100.0),
+    between(edit rng, 10.0, 100.0),
+    between(edit rng, 10.0, 200.0),
+  ]
+  case_around(contents, spare_mm, layers)
 }
 
-fn any_packing(edit rng: Rng) -> Packing {
+fn any_insulated_crate(edit rng: Rng) -> Packing {
   panel = Panel {
     ..samples.panel,
-    width_mm: 200.0 * (7.5).pow(rng.float()),
-    height_mm: 200.0 * (7.5).pow(rng.float()),
+    width_mm: scaled(edit rng, 200.0, 1500.0),
+    height_mm: scaled(edit rng, 200.0, 1500.0),
     thickness_mm: between(edit rng, 5.0, 20.0),
   }
 
-  var cases: List<Case> = [any_case(edit rng, panel.block())]
-  if rng.below(3) == 0 { cases.insert(0, any_case(edit rng, cases[0].outside())) }
-
+  count = if rng.below(3) == 0 { 2 } else { 1 }
+  cases = nest(panel.block(), count, contents => any_insulated_case(edit rng, contents))
   Packing { cases, panel }
 }
 
@@ -84,7 +82,7 @@ fn any_packing(edit rng: Rng) -> Packing {
 // thick plywood, and the other in thick foam.
 test "in any crate, the panel lags the room as it does in three dimensions" (seed: u64) {
   var rng = random.new(seed)
-  packing = any_packing(edit rng)
+  packing = any_insulated_crate(edit rng)
   minutes = solid.solved_lag_minutes(packing)
   expect 0.96 * minutes <= lag_minutes(packing, 6.0 * minutes) <= 1.15 * minutes
 }

@@ -5,6 +5,7 @@ import ../crate
 import ../src/air { Climate }
 import ../src/breaches { Breach, Limits }
 import ../src/demo { packed_in }
+import ../src/draw { between }
 import ../src/journey { Leg, Reading }
 import ../src/murphy_koop { gathers_water }
 import ../src/opening { Opening, OpeningTime }
@@ -62,9 +63,7 @@ fn plan_slowly(packing: Packing, itinerary: [TourLeg], limits: Limits) -> SlowPl
   plan
 }
 
-fn between(edit rng: Rng, low: F64, high: F64) -> F64 { low + (high - low) * rng.float() }
-
-fn any_leg(edit rng: Rng, has_longest_rests: Bool) -> TourLeg {
+fn any_tour_leg(edit rng: Rng, has_longest_rests: Bool) -> TourLeg {
   minutes = u32(1 + rng.below(120))
   if rng.below(2) == 0 {
     room = at_sea_level(between(edit rng, 14.0, 26.0), between(edit rng, 44.0, 56.0))
@@ -94,7 +93,7 @@ fn any_leg(edit rng: Rng, has_longest_rests: Bool) -> TourLeg {
 test "a tour is planned as it would be by a forecast at every stop" (seed: u64) {
   set_time_limit(120s)
   var rng = random.new(seed)
-  legs = List.filled_by(1 + rng.below(5), _ => any_leg(edit rng, has_longest_rests: false))
+  legs = List.filled_by(1 + rng.below(5), _ => any_tour_leg(edit rng, has_longest_rests: false))
   compare(edit rng, legs)
 }
 
@@ -103,7 +102,7 @@ test "a cold crate's longest rests are planned as by a forecast at every stop" (
   var rng = random.new(seed)
   frost = at_sea_level(between(edit rng, -30.0, 5.0), 70.0)
   cold = TourLeg.ordinary(Leg { minutes: u32(1 + rng.below(240)), climate: frost })
-  legs = List.filled_by(1 + rng.below(4), _ => any_leg(edit rng, has_longest_rests: true))
+  legs = List.filled_by(1 + rng.below(4), _ => any_tour_leg(edit rng, has_longest_rests: true))
   compare(edit rng, [cold] + legs)
 }
 
