@@ -6,8 +6,8 @@ import ../src/demo { gallery, limits, on_apron, packed_in }
 import ../src/draw { scaled }
 import ../src/journey { Leg }
 import ../src/measure { coldest_celsius, lag_minutes }
-import ../src/packing { Case, Packing }
-import ../src/samples { at_sea_level, box_of, nest, plywood_layer, stay }
+import ../src/packing { Packing }
+import ../src/samples { box_of, nest, plywood_layer, stay }
 import ../src/tour { Stop, StopAdvice, TourLeg }
 
 // Returns the owner's box of 12 mm plywood, with the panel in this many wraps.

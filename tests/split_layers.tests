@@ -3,7 +3,6 @@
 import random { Rng }
 import ../crate { Forecast }
 import ../src/air { Celsius, Climate }
-import ../src/breaches { Breach, BreachKind }
 import ../src/demo { gallery, limits, on_apron, packed_in }
 import ../src/draw { between }
 import ../src/journey { Leg }

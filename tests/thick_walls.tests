@@ -5,10 +5,9 @@ import ../crate { Forecast }
 import ../src/breaches { Limits }
 import ../src/demo { gallery, limits, on_apron, packed_in }
 import ../src/draw { between, scaled }
-import ../src/journey { Leg }
 import ../src/measure { coldest_celsius, lag_minutes, rest_minutes }
 import ../src/packing { Block, Case, Layer, Packing, Panel }
-import ../src/samples { at_sea_level, box_of, case_around, foam_layer, nest, plywood_layer, stay }
+import ../src/samples { box_of, case_around, foam_layer, nest, plywood_layer, stay }
 import ../src/solid
 
 const thick_wall: List<Layer> = [plywood_layer(12.0), foam_layer(100.0)]

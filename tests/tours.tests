@@ -2,58 +2,17 @@
 
 import ../crate { TourPlan, plan_tour }
 import ../src/air { Climate }
-import ../src/breaches { BreachKind, Limits }
+import ../src/breaches { Limits }
 import ../src/demo {
   apron, customs_hall, flight, gallery, limits, on_apron, packed_in, summer_apron, truck, van,
 }
-import ../src/journey { Leg, Minutes }
-import ../src/opening { OpeningTime }
-import ../src/packing { Packing }
+import ../src/journey { Leg }
+import ../src/packing
 import ../src/samples { at_sea_level, box_of, plywood_layer }
-import ../src/tour { LeastRest, LongestRest, Stop, StopAdvice, TourLeg }
-
-fn ordinary(legs: [Leg]) -> List<TourLeg> { legs.map(leg => TourLeg.ordinary(leg)) }
-
-fn stop(
-  minutes: Minutes,
-  room: Climate,
-  least: LeastRest = 0,
-  longest: LongestRest = 0,
-) -> TourLeg {
-  :stop(Stop { minutes, climate: room, least_rest_minutes: least, longest_rest_minutes: longest })
-}
-
-fn planned(itinerary: [TourLeg]) -> TourPlan {
-  plan_tour(demo.packing(), packed_in, itinerary, limits)
-}
-
-fn opens(leg: Size, arrival_minute: Size, minute: Size, cut_short: Size = 0) -> StopAdvice {
-  time = OpeningTime { minute, rest_minutes: minute - arrival_minute }
-  StopAdvice { leg, arrival_minute, opening: :ready(time), cut_short_minutes: cut_short }
-}
-
-// Returns each breach's kind, its first and last minutes, and its first and last legs.
-fn periods(plan: TourPlan) -> List<(BreachKind, Int, Int, Int, Int)> {
-  plan.breaches.map(breach => {
-    (breach.kind, breach.first_minute, breach.last_minute, breach.first_leg, breach.last_leg)
-  })
-}
-
-fn last_minute(plan: TourPlan) -> Int { plan.readings.size - 1 }
-
-// Returns the minutes in which water goes through the opening.
-fn open_minutes(plan: TourPlan) -> List<Int> {
-  var minutes = List<Int>()
-  for minute in 1..plan.readings.size {
-    (before, after) = (plan.readings[minute - 1].water, plan.readings[minute].water)
-    if after.through_opening != before.through_opening { minutes.push(minute) }
-  }
-
-  minutes
-}
-
-fn to_gallery(least_rest_minutes: LeastRest) -> List<TourLeg> {
-  ordinary([truck, flight, apron, van]) + [stop(60, gallery, least_rest_minutes)]
+import ../src/tour { LeastRest, LongestRest, StopAdvice, TourLeg }
+import ../src/touring {
+  kept_shut, last_minute, open_minutes, opens, ordinary, periods, planned, stop_for, to_customs,
+  to_gallery,
 }
 
 test "one stop rests for as long as the demo is told to" {
@@ -76,7 +35,7 @@ test "a least rest that's longer than the crate needs is kept" {
 
 test "a short stop waits for the cold that's on its way in" {
   cold = Leg { minutes: 60, climate: at_sea_level(-25.0, 70.0), wind_m_per_s: 8.0 }
-  plan = planned([:ordinary(cold), stop(5, at_sea_level(20.0, 50.0))])
+  plan = planned([:ordinary(cold), stop_for(5, at_sea_level(20.0, 50.0))])
   expect plan.stops == [opens(1, 60, 757)]
   expect periods(plan).filter(period => period.0 == :too_cold) == [(:too_cold, 153, 301, 1, 1)]
 }
@@ -86,11 +45,11 @@ test "a tour has a rest at customs, at the gallery and at home" {
     :ordinary(truck),
     :ordinary(flight),
     :ordinary(apron),
-    stop(30, customs_hall),
+    stop_for(30, customs_hall),
     :ordinary(van),
-    stop(2880, gallery, 1440),
+    stop_for(2880, gallery, 1440),
     :ordinary(summer_apron),
-    stop(60, packed_in),
+    stop_for(60, packed_in),
   ])
 
   expect plan.stops == [opens(3, 960, 2029), opens(5, 2179, 3619), opens(7, 6739, 7565)]
@@ -109,7 +68,7 @@ test "a crate that needs no rest is open from the first minute" {
   store = Climate { ..packed_in, humidity_percent: 35.0 }
   room = Climate { celsius: 21.0, humidity_percent: 55.0, pressure_hpa: 1010.0 }
   lender = Limits { ..limits, min_humidity_percent: 35.0 }
-  plan = plan_tour(demo.packing(), store, [stop(1440, room)], lender)
+  plan = plan_tour(demo.packing(), store, [stop_for(1440, room)], lender)
   expect plan.stops == [opens(0, 0, 0)]
   expect plan.readings.size == 1441 and plan.readings.all(reading => reading.leg == 0)
   expect periods(plan)
@@ -117,8 +76,8 @@ test "a crate that needs no rest is open from the first minute" {
 }
 
 test "a room that's outside the limits gets no opening, and the tour goes on" {
-  shed = stop(15, at_sea_level(25.0, 80.0), 600)
-  plan = planned(ordinary([truck, flight, apron]) + [shed, :ordinary(van), stop(60, gallery)])
+  shed = stop_for(15, at_sea_level(25.0, 80.0), 600)
+  plan = planned(ordinary([truck, flight, apron]) + [shed, :ordinary(van), stop_for(60, gallery)])
   refused = StopAdvice { leg: 3, arrival_minute: 960, opening: :room_outside_limits }
   expect plan.stops == [refused, opens(5, 1095, 2142)]
   expect open_minutes(plan).first() == 2143
@@ -133,13 +92,13 @@ test "a margin that the room can't give is near the dew point" {
 
 test "a crate that needs more than a week is unsettled" {
   packing = box_of([plywood_layer(1000.0)])
-  plan = plan_tour(packing, Climate { ..packed_in, celsius: 16.0 }, [stop(60, gallery)], limits)
+  plan = plan_tour(packing, Climate { ..packed_in, celsius: 16.0 }, [stop_for(60, gallery)], limits)
   expect plan.stops == [StopAdvice { leg: 0, arrival_minute: 0, opening: :unsettled }]
   expect last_minute(plan) == 60
 }
 
 test "a panel that's still wet is opened on time, with a warning" {
-  itinerary = ordinary(demo.wetted_at_customs()) + [stop(60, gallery)]
+  itinerary = ordinary(demo.wetted_at_customs()) + [stop_for(60, gallery)]
   plan = plan_tour(demo.foil_lined(), packed_in, itinerary, limits)
   expect plan.stops == [StopAdvice { ..opens(5, 1335, 1538), is_wet_at_opening: true }]
   expect periods(plan).filter(period => period.0 == :condensation)
@@ -164,10 +123,6 @@ test "a tour with no legs, or whose panel doesn't fit, is refused" {
   expect plan_tour(packing, packed_in, to_gallery(0), limits) fails :overfull(1)
 }
 
-fn to_customs(longest: LongestRest) -> List<TourLeg> {
-  ordinary([truck, flight, apron]) + [stop(30, customs_hall, longest: longest)]
-}
-
 test "a rest at customs is cut to ten hours" {
   plan = planned(to_customs(600))
   expect plan.stops == [opens(3, 960, 1560, cut_short: 469)] and last_minute(plan) == 1590
@@ -188,9 +143,10 @@ test "a longest rest that's just long enough changes nothing" {
 }
 
 test "later stops find the crate as a cut rest left it" {
-  home = stop(60, packed_in, longest: 240)
-  plan =
-    planned(to_customs(600) + [:ordinary(van), stop(2880, gallery), :ordinary(summer_apron), home])
+  home = stop_for(60, packed_in, longest: 240)
+  plan = planned(
+    to_customs(600) + [:ordinary(van), stop_for(2880, gallery), :ordinary(summer_apron), home]
+  )
   expect plan.stops == [
     opens(3, 960, 1560, cut_short: 469),
     opens(5, 1710, 2059),
@@ -202,12 +158,12 @@ test "later stops find the crate as a cut rest left it" {
 
 test "a longest rest may be the same as the least" {
   (rest, minute, cut_short): (LeastRest, Size, Size) = each((1440, 2520, 0), (720, 1800, 345))
-  plan = planned(ordinary([truck, flight, apron, van]) + [stop(60, gallery, rest, rest)])
+  plan = planned(ordinary([truck, flight, apron, van]) + [stop_for(60, gallery, rest, rest)])
   expect plan.stops == [opens(4, 1080, minute, cut_short)]
 }
 
 test "a room that's outside the limits keeps its reason, despite a longest rest" {
-  plan = planned([:ordinary(summer_apron), stop(15, at_sea_level(28.0, 40.0), longest: 60)])
+  plan = planned([:ordinary(summer_apron), stop_for(15, at_sea_level(28.0, 40.0), longest: 60)])
   expect plan.stops == [StopAdvice { leg: 1, arrival_minute: 240, opening: :room_outside_limits }]
   expect last_minute(plan) == 255 and open_minutes(plan) == []
 }
@@ -215,7 +171,7 @@ test "a room that's outside the limits keeps its reason, despite a longest rest"
 test "a crate that needs more than a week is still unsettled, despite a longest rest" {
   packing = box_of([plywood_layer(1000.0)])
   cool = Climate { ..packed_in, celsius: 16.0 }
-  plan = plan_tour(packing, cool, [stop(60, gallery, longest: 120)], limits)
+  plan = plan_tour(packing, cool, [stop_for(60, gallery, longest: 120)], limits)
   expect plan.stops == [StopAdvice { leg: 0, arrival_minute: 0, opening: :unsettled }]
   expect last_minute(plan) == 60
 }
@@ -227,22 +183,18 @@ test "a margin that the room can't give isn't blamed on the longest rest" {
 }
 
 test "a cut rest warns of a panel that's wet as it ends" {
-  itinerary = ordinary(demo.wetted_at_customs()) + [stop(60, gallery, longest: 120)]
+  itinerary = ordinary(demo.wetted_at_customs()) + [stop_for(60, gallery, longest: 120)]
   plan = plan_tour(demo.foil_lined(), packed_in, itinerary, limits)
   advice = StopAdvice { ..opens(5, 1335, 1455, cut_short: 83), is_wet_at_opening: true }
   expect plan.stops == [advice] and last_minute(plan) == 1515
 }
 
-fn kept_shut(leg: Size, arrival_minute: Size) -> StopAdvice {
-  StopAdvice { leg, arrival_minute, opening: :near_dew_point, needs_longer_rest: true }
-}
-
 // The hall's dew point is 8.0 °C. The panel reaches that after 277 minutes, and is 0.05 °C above it
 // after 280.
 test "a rest isn't cut to open below the dew point, and the tour goes on" {
-  plan = planned(to_customs(each(1, 120, 277, 279)) + [:ordinary(van), stop(60, gallery)])
+  plan = planned(to_customs(each(1, 120, 277, 279)) + [:ordinary(van), stop_for(60, gallery)])
   standing = Leg { minutes: 30, climate: customs_hall }
-  by_hand = planned(ordinary([truck, flight, apron, standing, van]) + [stop(60, gallery)])
+  by_hand = planned(ordinary([truck, flight, apron, standing, van]) + [stop_for(60, gallery)])
   expect plan == TourPlan { ..by_hand, stops: [kept_shut(3, 960), by_hand.stops[0]] }
 }
 
@@ -255,16 +207,18 @@ test "a cut rest gives up the lender's dew margin, and the panel stays dry" {
 test "with cold on its way in, a cut rest is judged at the minute that it ends" {
   cold =
     TourLeg.ordinary(Leg { minutes: 180, climate: at_sea_level(-25.0, 70.0), wind_m_per_s: 8.0 })
-  expect planned([cold, stop(300, packed_in, longest: 120)]).stops == [kept_shut(1, 180)]
+  expect planned([cold, stop_for(300, packed_in, longest: 120)]).stops == [kept_shut(1, 180)]
 
-  plan = planned([cold, stop(300, packed_in, longest: 5)])
+  plan = planned([cold, stop_for(300, packed_in, longest: 5)])
   expect plan.stops[0].opening == opens(1, 180, 185).opening
   expect plan.readings.all(reading => reading.coldest_celsius > packed_in.dew_point())
 }
 
 // The crate arrives at minute 870, with the cold still on its way in.
 fn straight_from_apron(longest: LongestRest) -> StopAdvice {
-  planned(ordinary([truck, flight, on_apron(150)]) + [stop(60, gallery, longest: longest)]).stops[0]
+  planned(
+    ordinary([truck, flight, on_apron(150)]) + [stop_for(60, gallery, longest: longest)]
+  ).stops[0]
 }
 
 test "a cut rest that's safe for only minutes says when it stops being so" {

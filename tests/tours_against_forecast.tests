@@ -8,8 +8,8 @@ import ../src/demo { packed_in }
 import ../src/draw { between }
 import ../src/journey { Leg, Reading }
 import ../src/murphy_koop { gathers_water }
-import ../src/opening { Opening, OpeningTime }
-import ../src/packing { Layer, Pack, Packing, Seal }
+import ../src/opening { OpeningTime }
+import ../src/packing { Pack, Packing, Seal }
 import ../src/samples { at_sea_level, plywood_layer }
 import ../src/tour { Stop, StopAdvice, TourLeg }
 

@@ -2,7 +2,6 @@
 
 import ../crate { Forecast }
 import ../src/air { Climate }
-import ../src/breaches { Breach }
 import ../src/demo { gallery, limits, packed_in }
 import ../src/journey { Leg, Reading }
 import ../src/measure { breaches_of }
