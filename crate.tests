@@ -1,9 +1,11 @@
+import ./src/demo
 import ./src/journey { Minutes, WindSpeed }
 import ./src/measure { breaches_of, rest_minutes }
 import ./src/mesh { Part }
 import ./src/murphy_koop { gathers_water }
 import ./src/packing { Block, Layer, Length, Material, Pack }
 import ./src/samples { climate, indoors, opened, outdoors, sample_limits, stay }
+import ./src/touring
 
 test "a journey that can't be made is refused" {
   var packing = samples.double_crate()
@@ -11,6 +13,13 @@ test "a journey that can't be made is refused" {
   expect forecast(packing, indoors, [opened(1, indoors)], sample_limits) fails :last_leg_open
   packing.panel.width_mm = 601.0
   expect forecast(packing, indoors, [stay(1, indoors)], sample_limits) fails :overfull(1)
+}
+
+test "a tour with no legs, or whose panel doesn't fit, is refused" {
+  var packing = demo.packing()
+  expect plan_tour(packing, demo.packed_in, [], demo.limits) fails :no_legs
+  packing.panel.width_mm = 601.0
+  expect plan_tour(packing, demo.packed_in, touring.to_gallery(0), demo.limits) fails :overfull(1)
 }
 
 test "a crate with too much water to count is refused" {

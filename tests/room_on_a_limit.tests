@@ -1,4 +1,4 @@
-// The owner's cases for a room that's on a limit but for a float's last bit.
+// A room that's on a limit, but for a float's last bit, is within it.
 
 import ../crate
 import ../src/air { Climate }

@@ -1,7 +1,8 @@
-// Compares drawn tours with a slow planner, which asks `forecast` about a week at every stop.
+// A tour's plan is a real journey. Drawn tours are compared with a slow planner, which asks
+// `forecast` about a week at every stop.
 
 import random { Rng }
-import ../crate
+import ../crate { TourPlan }
 import ../src/air { Climate }
 import ../src/breaches { Breach, Limits }
 import ../src/demo { packed_in }
@@ -12,6 +13,18 @@ import ../src/opening { OpeningTime }
 import ../src/packing { Pack, Packing, Seal }
 import ../src/samples { at_sea_level, plywood_layer }
 import ../src/tour { Stop, StopAdvice, TourLeg }
+import ../src/touring { open_minutes, ordinary, planned }
+
+test "a tour with no stops is a forecast, but may end open" {
+  var legs = demo.journey()
+  found = crate.forecast(demo.packing(), packed_in, legs, demo.limits)
+  expect planned(ordinary(legs))
+    == TourPlan { readings: found.readings, breaches: found.breaches, stops: [] }
+
+  legs[4].is_open = true
+  expect crate.forecast(demo.packing(), packed_in, legs, demo.limits) fails :last_leg_open
+  expect open_minutes(planned(ordinary(legs))).first() == 1081
+}
 
 data SlowPlan { legs: List<Leg> = [], numbers: List<Size> = [], stops: List<StopAdvice> = [] }
 

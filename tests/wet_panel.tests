@@ -1,12 +1,14 @@
-// Follows dew on the panel through whole journeys.
+// A wet panel is in breach, and a stop that opens on one warns of it. A dry panel gets neither.
 
-import ../crate { Forecast }
+import ../crate { Forecast, plan_tour }
 import ../src/air { Climate }
 import ../src/demo { gallery, limits, packed_in }
 import ../src/journey { Leg, Reading }
 import ../src/measure { breaches_of }
 import ../src/packing { Case, Length, Pack, Packing, Panel }
 import ../src/samples { at_sea_level, plywood_layer, stay }
+import ../src/tour { StopAdvice }
+import ../src/touring { last_minute, opens, ordinary, periods, stop_for }
 
 fn through_customs(packing: Packing) -> Forecast {
   crate.forecast(packing, packed_in, demo.wetted_at_customs() + [stay(36, gallery)], limits)
@@ -31,6 +33,21 @@ test "a panel that can't dry is in breach to the end, and can still be opened" {
 
   expect found.readings[3495].water.condensed_on_panel > 10_000_000_000
   expect found.opening is :ready(_)
+}
+
+test "a panel that's still wet is opened on time, with a warning" {
+  itinerary = ordinary(demo.wetted_at_customs()) + [stop_for(60, gallery)]
+  plan = plan_tour(demo.foil_lined(), packed_in, itinerary, limits)
+  expect plan.stops == [StopAdvice { ..opens(5, 1335, 1538), is_wet_at_opening: true }]
+  expect periods(plan).filter(period => period.0 == :condensation)
+    == [(:condensation, 1201, 1565, 3, 5)]
+}
+
+test "a cut rest warns of a panel that's wet as it ends" {
+  itinerary = ordinary(demo.wetted_at_customs()) + [stop_for(60, gallery, longest: 120)]
+  plan = plan_tour(demo.foil_lined(), packed_in, itinerary, limits)
+  advice = StopAdvice { ..opens(5, 1335, 1455, cut_short: 83), is_wet_at_opening: true }
+  expect plan.stops == [advice] and last_minute(plan) == 1515
 }
 
 test "dew that's only on the walls is no breach" {
