@@ -6,6 +6,7 @@
 #include <time.h>
 
 #include "crate.h"
+#include "demo.h"
 
 #define EXPECT(condition)                                     \
   do {                                                        \
@@ -15,21 +16,21 @@
     }                                                         \
   } while (0)
 
-enum { HOUR = 60, DAY = 24 * HOUR };
+enum { DAY = 24 * HOUR };
 
-static const crate_Climate gallery = {.celsius = 20, .humidity_percent = 50, .pressure_hpa = 1013};
-static const crate_Climate apron = {.celsius = -10, .humidity_percent = 80, .pressure_hpa = 1000};
+// The forecasts have a crate, climates and limits of their own. The tours use the demo's.
+static const crate_Climate indoors = {.celsius = 20, .humidity_percent = 50, .pressure_hpa = 1013};
+static const crate_Climate outdoors = {
+  .celsius = -10, .humidity_percent = 80, .pressure_hpa = 1000,
+};
 static const crate_Climate hold = {.celsius = 12, .humidity_percent = 15, .pressure_hpa = 760};
 
 static const crate_Material wood = {
   .density = 600, .conductivity = 0.15, .specific_heat = 1600,
   .vapor_resistance = 60, .buffering = 1.8, .humidity_drift = 0.35,
 };
-static const crate_Material foam = {
-  .density = 30, .conductivity = 0.035, .specific_heat = 1400, .vapor_resistance = 60,
-};
 
-static const crate_Limits limits = {
+static const crate_Limits sample_limits = {
   .min_celsius = 16, .max_celsius = 24,
   .min_humidity_percent = 0, .max_humidity_percent = 100,
   .max_hourly_swing_degrees = INFINITY, .max_daily_swing_percent = INFINITY,
@@ -42,10 +43,7 @@ static crate_TryStatus travel(crate_Heap *heap, double panel_width_mm, const cra
                               size_t leg_count, crate_ForecastOrProblem *result) {
   crate_Layer layers[] = {
     {.material = wood, .thickness_mm = 12},
-    {.material = foam, .thickness_mm = 100},
-  };
-  crate_Pack gel = {
-    .dry_grams = 500, .buffering = 4, .conditioned_percent = 50, .half_time_minutes = 240,
+    {.material = FOAM, .thickness_mm = 100},
   };
   crate_Case crate = {
     .width_mm = 600, .height_mm = 800, .depth_mm = 100,
@@ -61,7 +59,7 @@ static crate_TryStatus travel(crate_Heap *heap, double panel_width_mm, const cra
     },
   };
   crate_LegSlice journey = {.data = legs, .size = leg_count};
-  return crate_try_forecast(heap, &packing, &gallery, journey, &limits, result);
+  return crate_try_forecast(heap, &packing, &indoors, journey, &sample_limits, result);
 }
 
 static void expect_water_balances(crate_ReadingList readings) {
@@ -71,13 +69,13 @@ static void expect_water_balances(crate_ReadingList readings) {
   }
 }
 
-static void test_dew_point(void) { EXPECT(fabs(crate_dew_point(&gallery) - 9.3) < 0.05); }
+static void test_dew_point(void) { EXPECT(fabs(crate_dew_point(&indoors) - 9.3) < 0.05); }
 
 static void test_cold_apron(void) {
   crate_Leg legs[] = {
-    {.minutes = HOUR, .climate = gallery},
-    {.minutes = 6 * HOUR, .climate = apron},
-    {.minutes = 2 * DAY, .climate = gallery},
+    {.minutes = HOUR, .climate = indoors},
+    {.minutes = 6 * HOUR, .climate = outdoors},
+    {.minutes = 2 * DAY, .climate = indoors},
   };
   crate_Heap heap = {0};
   crate_ForecastOrProblem result;
@@ -101,9 +99,9 @@ static void test_cold_apron(void) {
 
 static void test_wet_panel(void) {
   crate_Leg legs[] = {
-    {.minutes = DAY, .climate = apron},
-    {.minutes = 10, .climate = gallery, .is_open = true},
-    {.minutes = 2 * DAY, .climate = gallery},
+    {.minutes = DAY, .climate = outdoors},
+    {.minutes = 10, .climate = indoors, .is_open = true},
+    {.minutes = 2 * DAY, .climate = indoors},
   };
   crate_Heap heap = {0};
   crate_ForecastOrProblem result;
@@ -130,7 +128,7 @@ static void test_zeroed_advice_is_not_ready(void) {
 }
 
 static void test_problems(void) {
-  crate_Leg rest = {.minutes = HOUR, .climate = gallery};
+  crate_Leg rest = {.minutes = HOUR, .climate = indoors};
   crate_Heap heap = {0};
   crate_ForecastOrProblem result;
   EXPECT(travel(&heap, 500, NULL, 0, &result) == crate_RETURNED);
@@ -143,7 +141,7 @@ static void test_problems(void) {
   crate_free_heap(&heap);
 }
 
-static void expect_stop(double panel_width_mm, crate_Leg leg, const char *reason) {
+static void expect_stopped_forecast(double panel_width_mm, crate_Leg leg, const char *reason) {
   crate_Heap heap = {.limit = 64 << 20};
   crate_ForecastOrProblem result;
   EXPECT(travel(&heap, panel_width_mm, &leg, 1, &result) != crate_RETURNED);
@@ -151,32 +149,30 @@ static void expect_stop(double panel_width_mm, crate_Leg leg, const char *reason
   crate_free_heap(&heap);
 }
 
-static void test_bad_values_stop_only_the_call(void) {
+static void test_bad_values_stop_a_forecast(void) {
   crate_Climate in_kelvins = {.celsius = 293, .humidity_percent = 50, .pressure_hpa = 1013};
-  expect_stop(NAN, (crate_Leg){.minutes = 1, .climate = gallery}, "valid Length");
-  expect_stop(500, (crate_Leg){.minutes = 0, .climate = gallery}, "valid Minutes");
-  expect_stop(500, (crate_Leg){.minutes = 1, .climate = in_kelvins}, "valid Celsius");
-  expect_stop(500, (crate_Leg){.minutes = UINT32_MAX, .climate = gallery}, "Memory");
+  expect_stopped_forecast(NAN, (crate_Leg){.minutes = 1, .climate = indoors}, "valid Length");
+  expect_stopped_forecast(500, (crate_Leg){.minutes = 0, .climate = indoors}, "valid Minutes");
+  expect_stopped_forecast(500, (crate_Leg){.minutes = 1, .climate = in_kelvins}, "valid Celsius");
+  expect_stopped_forecast(500, (crate_Leg){.minutes = UINT32_MAX, .climate = indoors}, "Memory");
 }
 
 // Sets each number in turn to NaN, and to a value past each end of its range.
 static void test_every_number_is_checked(void) {
   crate_Layer layer = {.material = wood, .thickness_mm = 12};
-  crate_Pack gel = {
-    .dry_grams = 500, .buffering = 4, .conditioned_percent = 50, .half_time_minutes = 240,
-  };
+  crate_Pack pack = gel;
   crate_Case box = {
     .width_mm = 600, .height_mm = 800, .depth_mm = 100,
-    .layers = {.data = &layer, .size = 1}, .packs = {.data = &gel, .size = 1},
+    .layers = {.data = &layer, .size = 1}, .packs = {.data = &pack, .size = 1},
   };
   crate_Packing packing = {
     .cases = {.data = &box, .size = 1},
     .panel = {.width_mm = 500, .height_mm = 700, .thickness_mm = 10, .wood = wood},
   };
-  crate_Climate packed_in = gallery;
-  crate_Leg leg = {.minutes = 1, .climate = gallery};
+  crate_Climate store = indoors;
+  crate_Leg leg = {.minutes = 1, .climate = indoors};
   crate_LegSlice journey = {.data = &leg, .size = 1};
-  crate_Limits lender = limits;
+  crate_Limits lender = sample_limits;
   lender.min_humidity_percent = 45;
   lender.max_humidity_percent = 55;
 
@@ -187,15 +183,15 @@ static void test_every_number_is_checked(void) {
     {&material->specific_heat, 99, 10001}, {&material->vapor_resistance, 0, 2e9},
     {&material->buffering, -1, 31}, {&material->humidity_drift, -1, 2},
     {&layer.thickness_mm, 0, 1001},
-    {&gel.dry_grams, 0, 2e6}, {&gel.buffering, -1, 31},
-    {&gel.conditioned_percent, -1, 101}, {&gel.half_time_minutes, 0, 2e6},
+    {&pack.dry_grams, 0, 2e6}, {&pack.buffering, -1, 31},
+    {&pack.conditioned_percent, -1, 101}, {&pack.half_time_minutes, 0, 2e6},
     {&box.width_mm, 9, 20001}, {&box.height_mm, 9, 20001}, {&box.depth_mm, 9, 20001},
     {&box.seal.air_changes_per_day, -1, 2e6}, {&box.seal.liters_per_hour_per_hpa, -1, 2e6},
     {&panel->width_mm, 9, 20001}, {&panel->height_mm, 9, 20001}, {&panel->thickness_mm, 0, 1001},
     {&panel->wood.density, 0, 25001}, {&panel->swelling_ratio, -1, 2},
     {&panel->paint_air_meters, -1, 2e6}, {&panel->backing_air_meters, -1, 2e6},
-    {&packed_in.celsius, -71, 71}, {&packed_in.humidity_percent, -1, 101},
-    {&packed_in.pressure_hpa, 99, 1201},
+    {&store.celsius, -71, 71}, {&store.humidity_percent, -1, 101},
+    {&store.pressure_hpa, 99, 1201},
     {&leg.climate.humidity_percent, -1, 101}, {&leg.wind_m_per_s, -1, 101},
     // A minimum can't be above its maximum.
     {&lender.min_celsius, -71, 25}, {&lender.max_celsius, 15, 71},
@@ -213,7 +209,7 @@ static void test_every_number_is_checked(void) {
       *inputs[at].number = values[tried];
       crate_Heap heap = {0};
       crate_ForecastOrProblem result;
-      if (crate_try_forecast(&heap, &packing, &packed_in, journey, &lender, &result) == crate_RETURNED) {
+      if (crate_try_forecast(&heap, &packing, &store, journey, &lender, &result) == crate_RETURNED) {
         EXPECT(tried == 3 && result.kind == crate_ForecastOrProblem_ok);
       } else {
         EXPECT(tried < 3 && strstr(crate_stopped(), "valid"));
@@ -224,14 +220,14 @@ static void test_every_number_is_checked(void) {
 }
 
 // This is far longer than any real journey: a flight, an apron and an inspection every day.
-static void test_a_year_on_tour(void) {
+static void test_a_year_in_one_forecast(void) {
   enum { DAYS = 365, LEGS_PER_DAY = 4 };
   static crate_Leg legs[DAYS][LEGS_PER_DAY];
   for (int day = 0; day < DAYS; day++) {
     legs[day][0] = (crate_Leg){.minutes = 4 * HOUR, .climate = hold};
-    legs[day][1] = (crate_Leg){.minutes = 2 * HOUR, .climate = apron, .wind_m_per_s = 8};
-    legs[day][2] = (crate_Leg){.minutes = 10, .climate = gallery, .is_open = true};
-    legs[day][3] = (crate_Leg){.minutes = 18 * HOUR - 10, .climate = gallery};
+    legs[day][1] = (crate_Leg){.minutes = 2 * HOUR, .climate = outdoors, .wind_m_per_s = 8};
+    legs[day][2] = (crate_Leg){.minutes = 10, .climate = indoors, .is_open = true};
+    legs[day][3] = (crate_Leg){.minutes = 18 * HOUR - 10, .climate = indoors};
   }
 
   crate_Heap heap = {.limit = 100 << 20};
@@ -251,49 +247,17 @@ static void test_a_year_on_tour(void) {
 // Plans a tour for the demo's crate, with the demo's limits.
 static crate_TryStatus plan(crate_Heap *heap, const crate_TourLeg *legs, size_t leg_count,
                             crate_TourPlanOrProblem *result) {
-  crate_Material oak = {
-    .density = 650, .conductivity = 0.17, .specific_heat = 1700,
-    .vapor_resistance = 50, .buffering = 1.8, .humidity_drift = 0.35,
-  };
-  crate_Material plywood = {
-    .density = 550, .conductivity = 0.13, .specific_heat = 1600,
-    .vapor_resistance = 150, .buffering = 1.6, .humidity_drift = 0.35,
-  };
-  crate_Layer shell[] = {
-    {.material = plywood, .thickness_mm = 12},
-    {.material = foam, .thickness_mm = 100},
-  };
-  crate_Layer lining = {.material = plywood, .thickness_mm = 9};
-  crate_Pack gel = {
-    .dry_grams = 500, .buffering = 4, .conditioned_percent = 50, .half_time_minutes = 240,
-  };
-  crate_Case cases[] = {
-    {.width_mm = 660, .height_mm = 860, .depth_mm = 160, .layers = {.data = shell, .size = 2},
-     .seal = {.air_changes_per_day = 2, .liters_per_hour_per_hpa = 20}},
-    {.width_mm = 600, .height_mm = 800, .depth_mm = 100, .layers = {.data = &lining, .size = 1},
-     .seal = {.air_changes_per_day = 0.5, .liters_per_hour_per_hpa = 2},
-     .packs = {.data = &gel, .size = 1}},
-  };
-  crate_Packing packing = {
-    .cases = {.data = cases, .size = 2},
-    .panel = {.width_mm = 500, .height_mm = 700, .thickness_mm = 10,
-              .wood = oak, .swelling_ratio = 0.2, .paint_air_meters = 2},
-  };
-  crate_Climate packed_in = {.celsius = 20, .humidity_percent = 50, .pressure_hpa = 1010};
-  crate_Limits lender = {
-    .min_celsius = 15, .max_celsius = 25,
-    .min_humidity_percent = 45, .max_humidity_percent = 55,
-    .max_hourly_swing_degrees = 3, .max_daily_swing_percent = 5,
-    .max_swelling_percent = 0.05, .max_bow_mm = 0.5,
-    .dew_margin_degrees = 3, .max_opening_gap_degrees = 2,
-  };
   crate_TourLegSlice itinerary = {.data = legs, .size = leg_count};
-  return crate_try_plan_tour(heap, &packing, &packed_in, itinerary, &lender, result);
+  return crate_try_plan_tour(heap, &demo_packing, &packed_in, itinerary, &limits, result);
 }
 
-static crate_TourLeg shut(uint32_t minutes, crate_Climate climate, double wind_m_per_s) {
-  crate_Leg leg = {.minutes = minutes, .climate = climate, .wind_m_per_s = wind_m_per_s};
+static crate_TourLeg ordinary(crate_Leg leg) {
   return (crate_TourLeg){.kind = crate_TourLeg_ordinary, .ordinary = leg};
+}
+
+static crate_Leg lasting(uint32_t minutes, crate_Leg leg) {
+  leg.minutes = minutes;
+  return leg;
 }
 
 static crate_TourLeg stop(uint32_t minutes, crate_Climate climate, uint32_t least_rest) {
@@ -310,7 +274,7 @@ static crate_Climate air(double celsius, double percent, double hpa) {
   return (crate_Climate){.celsius = celsius, .humidity_percent = percent, .pressure_hpa = hpa};
 }
 
-static void expect_tour_stops(crate_TourLeg leg, const char *reason) {
+static void expect_stopped_tour(crate_TourLeg leg, const char *reason) {
   crate_TourLeg legs[] = {leg, stop(HOUR, gallery, 0)};
   crate_Heap heap = {.limit = 64 << 20};
   crate_TourPlanOrProblem result;
@@ -320,31 +284,32 @@ static void expect_tour_stops(crate_TourLeg leg, const char *reason) {
 }
 
 static void test_bad_values_stop_a_tour(void) {
-  expect_tour_stops(stop(0, gallery, 0), "valid Minutes");
-  expect_tour_stops(stop(HOUR, gallery, 10081), "valid LeastRest");
-  expect_tour_stops(stop(HOUR, gallery, (uint32_t)-1), "valid LeastRest");
-  expect_tour_stops(with_longest_rest(stop(HOUR, gallery, 0), 10081), "valid LongestRest");
-  expect_tour_stops(with_longest_rest(stop(HOUR, gallery, 0), (uint32_t)-1), "valid LongestRest");
-  expect_tour_stops(with_longest_rest(stop(HOUR, gallery, 721), 720), "valid Stop");
-  expect_tour_stops(stop(HOUR, air(NAN, 50, 1013), 0), "valid Celsius");
-  expect_tour_stops(stop(HOUR, air(20, 101, 1013), 0), "valid Percent");
-  expect_tour_stops(stop(HOUR, air(20, 50, 99), 0), "valid Hectopascals");
-  expect_tour_stops(shut(HOUR, gallery, -1), "valid WindSpeed");
-  expect_tour_stops((crate_TourLeg){0}, "valid");
+  crate_Leg negative_wind = {.minutes = HOUR, .climate = gallery, .wind_m_per_s = -1};
+  expect_stopped_tour(stop(0, gallery, 0), "valid Minutes");
+  expect_stopped_tour(stop(HOUR, gallery, 10081), "valid LeastRest");
+  expect_stopped_tour(stop(HOUR, gallery, (uint32_t)-1), "valid LeastRest");
+  expect_stopped_tour(with_longest_rest(stop(HOUR, gallery, 0), 10081), "valid LongestRest");
+  expect_stopped_tour(with_longest_rest(stop(HOUR, gallery, 0), (uint32_t)-1), "valid LongestRest");
+  expect_stopped_tour(with_longest_rest(stop(HOUR, gallery, 721), 720), "valid Stop");
+  expect_stopped_tour(stop(HOUR, air(NAN, 50, 1013), 0), "valid Celsius");
+  expect_stopped_tour(stop(HOUR, air(20, 101, 1013), 0), "valid Percent");
+  expect_stopped_tour(stop(HOUR, air(20, 50, 99), 0), "valid Hectopascals");
+  expect_stopped_tour(ordinary(negative_wind), "valid WindSpeed");
+  expect_stopped_tour((crate_TourLeg){0}, "valid");
 
   // These have to stop at once, as a forecast does, and not after an hour of planning.
-  expect_tour_stops(stop(UINT32_MAX, gallery, 0), "Memory");
-  expect_tour_stops(shut(UINT32_MAX, gallery, 0), "Memory");
+  expect_stopped_tour(stop(UINT32_MAX, gallery, 0), "Memory");
+  expect_stopped_tour(ordinary(lasting(UINT32_MAX, truck)), "Memory");
 }
 
 // Returns the advice for an hour in the demo's gallery, after the demo's journey.
 static crate_StopAdvice advice_in_gallery(uint32_t least_rest, uint32_t longest_rest) {
   crate_TourLeg legs[] = {
-    shut(4 * HOUR, air(19, 40, 1010), 0),
-    shut(8 * HOUR, air(15, 10, 760), 0),
-    shut(4 * HOUR, air(-15, 75, 1020), 6),
-    shut(2 * HOUR, air(18, 30, 1020), 0),
-    with_longest_rest(stop(HOUR, air(21, 50, 1020), least_rest), longest_rest),
+    ordinary(truck),
+    ordinary(flight),
+    ordinary(apron),
+    ordinary(van),
+    with_longest_rest(stop(HOUR, gallery, least_rest), longest_rest),
   };
   crate_Heap heap = {0};
   crate_TourPlanOrProblem result;
@@ -373,10 +338,10 @@ static void test_first_unsafe_minute(void) {
   EXPECT(!advice_in_gallery(DAY, 0).first_unsafe_minute.is_some);
 
   crate_TourLeg legs[] = {
-    shut(4 * HOUR, air(19, 40, 1010), 0),
-    shut(8 * HOUR, air(15, 10, 760), 0),
-    shut(150, air(-15, 75, 1020), 6),
-    with_longest_rest(stop(HOUR, air(21, 50, 1020), 0), 30),
+    ordinary(truck),
+    ordinary(flight),
+    ordinary(lasting(150, apron)),
+    with_longest_rest(stop(HOUR, gallery, 0), 30),
   };
   crate_Heap heap = {0};
   crate_TourPlanOrProblem result;
@@ -392,11 +357,11 @@ static void test_a_year_with_24_stops(void) {
   enum { VENUES = 24, LEGS_PER_VENUE = 5 };
   crate_TourLeg legs[VENUES * LEGS_PER_VENUE], *next = legs;
   for (int venue = 0; venue < VENUES; venue++) {
-    *next++ = shut(4 * HOUR, air(19, 40, 1010), 0);
-    *next++ = shut(8 * HOUR, air(15, 10, 760), 0);
-    *next++ = shut(4 * HOUR, air(-15, 75, 1020), 6);
-    *next++ = shut(2 * HOUR, air(18, 30, 1020), 0);
-    *next++ = stop(20000, air(21, 50, 1020), DAY);
+    *next++ = ordinary(truck);
+    *next++ = ordinary(flight);
+    *next++ = ordinary(apron);
+    *next++ = ordinary(van);
+    *next++ = stop(20000, gallery, DAY);
   }
 
   crate_Heap heap = {.limit = 100 << 20};
@@ -424,9 +389,9 @@ int main(void) {
   test_wet_panel();
   test_zeroed_advice_is_not_ready();
   test_problems();
-  test_bad_values_stop_only_the_call();
+  test_bad_values_stop_a_forecast();
   test_every_number_is_checked();
-  test_a_year_on_tour();
+  test_a_year_in_one_forecast();
   test_bad_values_stop_a_tour();
   test_longest_rest();
   test_first_unsafe_minute();
