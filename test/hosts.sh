@@ -17,6 +17,20 @@ dist/courier > dist/report.txt
 grep -Fx 'too cold from 13:40 to 26:44, by up to 10.1, during: apron van gallery' dist/report.txt
 grep -Fx 'Rest the crate for 17:45 before opening it.' dist/report.txt
 dist/courier 24 | grep -Fx 'Rest the crate for 23:10 before opening it.'
+dist/courier 1.5 | tail -n 1 | grep -Fx 'Rest the crate for 13:54 before opening it.'
+
+expect_usage() {
+  status=0
+  dist/courier "$@" > dist/report.txt 2> dist/errors.txt || status=$?
+  echo 'Usage: courier [HOURS_ON_THE_APRON | tour]' | diff - dist/errors.txt
+  diff /dev/null dist/report.txt
+  test "$status" -eq 2
+}
+
+expect_usage 0
+expect_usage x
+expect_usage 4 4
+expect_usage tour 4
 
 dist/courier tour > dist/tour.txt
 diff - dist/tour.txt << 'END'

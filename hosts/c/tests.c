@@ -157,6 +157,32 @@ static void test_bad_values_stop_a_forecast(void) {
   expect_stopped_forecast(500, (crate_Leg){.minutes = UINT32_MAX, .climate = indoors}, "Memory");
 }
 
+static crate_TryStatus wait_on_apron(crate_Heap *heap, uint32_t minutes,
+                                     crate_ForecastOrProblem *result) {
+  crate_Leg legs[] = {truck, flight, apron, van, {.minutes = 36 * HOUR, .climate = gallery}};
+  legs[2].minutes = minutes;
+  crate_LegSlice journey = {.data = legs, .size = COUNT(legs)};
+  return crate_try_forecast(heap, &demo_packing, &packed_in, journey, &limits, result);
+}
+
+static void test_a_stopped_call_loses_only_its_own_heap(void) {
+  crate_Heap first = {0}, second = {0}, third = {0};
+  crate_ForecastOrProblem before, lost, after;
+  EXPECT(wait_on_apron(&first, 4 * HOUR, &before) == crate_RETURNED);
+  EXPECT(wait_on_apron(&second, 0, &lost) != crate_RETURNED);
+  EXPECT(strstr(crate_stopped(), "valid Minutes"));
+  EXPECT(wait_on_apron(&second, 4 * HOUR, &lost) == crate_HEAP_LOST);
+  EXPECT(wait_on_apron(&third, 4 * HOUR, &after) == crate_RETURNED);
+
+  EXPECT(before.kind == crate_ForecastOrProblem_ok && after.kind == crate_ForecastOrProblem_ok);
+  crate_ReadingList kept = before.ok.readings, fresh = after.ok.readings;
+  EXPECT(kept.size == 54 * HOUR + 1 && fresh.size == kept.size && fresh.data != kept.data);
+  EXPECT(memcmp(kept.data, fresh.data, kept.size * sizeof *kept.data) == 0);
+  crate_free_heap(&first);
+  crate_free_heap(&second);
+  crate_free_heap(&third);
+}
+
 // Sets each number in turn to NaN, and to a value past each end of its range.
 static void test_every_number_is_checked(void) {
   crate_Layer layer = {.material = wood, .thickness_mm = 12};
@@ -390,6 +416,7 @@ int main(void) {
   test_zeroed_advice_is_not_ready();
   test_problems();
   test_bad_values_stop_a_forecast();
+  test_a_stopped_call_loses_only_its_own_heap();
   test_every_number_is_checked();
   test_a_year_in_one_forecast();
   test_bad_values_stop_a_tour();
