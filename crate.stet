@@ -9,7 +9,8 @@ import ./src/ledger { Flooded }
 import ./src/mesh { Mesh }
 import ./src/opening { Opening, is_earliest }
 import ./src/packing { Packing }
-import ./src/tour { StopAdvice, TourLeg, written_out }
+import ./src/stop { StopAdvice }
+import ./src/tour { TourLeg, written_out }
 import ./src/vapor
 import ./src/weather
 

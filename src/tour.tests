@@ -1,4 +1,5 @@
 import ./demo { gallery, limits, packed_in }
+import ./opening { OpeningTime }
 import ./samples { at_sea_level, outdoors, stay }
 
 fn scheduled(itinerary: [TourLeg]) -> Schedule {

@@ -6,7 +6,8 @@ import ./breaches { BreachKind }
 import ./demo { apron, customs_hall, flight, gallery, limits, packed_in, truck, van }
 import ./journey { Leg, Minutes }
 import ./opening { OpeningTime }
-import ./tour { LeastRest, LongestRest, Stop, StopAdvice, TourLeg }
+import ./stop { LeastRest, LongestRest, Stop, StopAdvice }
+import ./tour { TourLeg }
 
 pub fn ordinary(legs: [Leg]) -> List<TourLeg> { legs.map(leg => TourLeg.ordinary(leg)) }
 

@@ -6,7 +6,8 @@ import ../src/demo { apron, customs_hall, flight, gallery, limits, on_apron, pac
 import ../src/journey { Leg, Minutes }
 import ../src/measure { rest_minutes }
 import ../src/samples { at_sea_level }
-import ../src/tour { LongestRest, StopAdvice, TourLeg }
+import ../src/stop { LongestRest, StopAdvice }
+import ../src/tour { TourLeg }
 import ../src/touring { kept_shut, last_minute, opens, ordinary, planned, stop_for, to_customs }
 
 test "a forecast looks no further than its last leg, but a stop looks a week ahead" {

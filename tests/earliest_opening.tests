@@ -8,7 +8,7 @@ import ../src/demo {
 }
 import ../src/journey { Leg }
 import ../src/samples { at_sea_level }
-import ../src/tour { LeastRest }
+import ../src/stop { LeastRest }
 import ../src/touring { last_minute, open_minutes, opens, periods, planned, stop_for, to_gallery }
 
 test "a stop in the gallery gets the rest that the demo's forecast advises" {

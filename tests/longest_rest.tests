@@ -1,7 +1,7 @@
 // A rest is cut to the stop's longest, and the advice says by how much.
 
 import ../src/demo { apron, flight, gallery, packed_in, summer_apron, truck, van }
-import ../src/tour { LeastRest }
+import ../src/stop { LeastRest }
 import ../src/touring {
   last_minute, open_minutes, opens, ordinary, periods, planned, stop_for, to_customs,
 }

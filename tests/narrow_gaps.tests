@@ -8,7 +8,8 @@ import ../src/journey { Leg }
 import ../src/measure { coldest_celsius, lag_minutes }
 import ../src/packing { Packing }
 import ../src/samples { box_of, nest, plywood_layer, stay }
-import ../src/tour { Stop, StopAdvice, TourLeg }
+import ../src/stop { Stop, StopAdvice }
+import ../src/tour { TourLeg }
 
 // Returns the owner's box of 12 mm plywood, with the panel in this many wraps.
 fn wrapped(wraps: Size, edge_mm: F64, face_mm: F64) -> Packing {

@@ -5,7 +5,7 @@ import ../src/air { Climate }
 import ../src/breaches { Limits }
 import ../src/demo { apron, flight, gallery, limits, packed_in, summer_apron, truck, van }
 import ../src/samples { at_sea_level, box_of, plywood_layer }
-import ../src/tour { StopAdvice }
+import ../src/stop { StopAdvice }
 import ../src/touring {
   last_minute, open_minutes, opens, ordinary, planned, stop_for, to_customs, to_gallery,
 }

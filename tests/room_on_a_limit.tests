@@ -6,7 +6,7 @@ import ../src/breaches { Limits }
 import ../src/demo { limits, packed_in }
 import ../src/opening { Opening, OpeningTime }
 import ../src/samples { stay }
-import ../src/tour { Stop }
+import ../src/stop { Stop }
 
 // Returns a forecast's advice for ten hours in a room, and that of a stop there.
 fn advice_in(room: Climate, store: Climate = packed_in, lender: Limits = limits) -> [Opening; 2] {

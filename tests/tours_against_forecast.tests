@@ -12,7 +12,8 @@ import ../src/murphy_koop { gathers_water }
 import ../src/opening { OpeningTime }
 import ../src/packing { Pack, Packing, Seal }
 import ../src/samples { at_sea_level, plywood_layer }
-import ../src/tour { Stop, StopAdvice, TourLeg }
+import ../src/stop { Stop, StopAdvice }
+import ../src/tour { TourLeg }
 import ../src/touring { open_minutes, ordinary, planned }
 
 test "a tour with no stops is a forecast, but may end open" {

@@ -7,7 +7,7 @@ import ../src/journey { Leg, Reading }
 import ../src/measure { breaches_of }
 import ../src/packing { Case, Length, Pack, Packing, Panel }
 import ../src/samples { at_sea_level, plywood_layer, stay }
-import ../src/tour { StopAdvice }
+import ../src/stop { StopAdvice }
 import ../src/touring { last_minute, opens, ordinary, periods, stop_for }
 
 fn through_customs(packing: Packing) -> Forecast {

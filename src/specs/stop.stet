@@ -1,10 +1,10 @@
 // What the claims on a stop's advice mean. None of this runs, and it's kept apart from the code
 // that it checks.
 
-part of tour
+part of stop
 
 // Returns the panel's extremes if the crate came with these temperatures, and was left shut.
-spec fn Stop.panel_after(self, minutes: Int, mesh: Mesh, celsius: [F64]) -> Extremes {
+pub spec fn Stop.panel_after(self, minutes: Int, mesh: Mesh, celsius: [F64]) -> Extremes {
   extremes_of(mesh, after_minutes(mesh, celsius, Exposure { celsius: @climate.celsius }, minutes))
 }
 
@@ -20,14 +20,20 @@ spec fn Stop.needs(self, rest: Int, mesh: Mesh, celsius: [F64], limits: Limits) 
 }
 
 // Says that the panel is more than 0.05 °C above the room's dew point.
-spec fn Stop.is_clear_of_dew(self, panel: Extremes) -> Bool {
+pub spec fn Stop.is_clear_of_dew(self, panel: Extremes) -> Bool {
   panel.coldest_celsius > published_dew_point(@climate) + 0.05
 }
 
 // Says that the rest is the one that the crate needs, less the minutes that it's said to be cut
 // short by, and that it's only cut to the longest rest. Or else the longest rest would open it too
 // near the dew point, or no rest would do, for the given reason.
-spec fn Stop.is_best(self, advice: StopAdvice, mesh: Mesh, celsius: [F64], limits: Limits) -> Bool {
+pub spec fn Stop.is_best(
+  self,
+  advice: StopAdvice,
+  mesh: Mesh,
+  celsius: [F64],
+  limits: Limits,
+) -> Bool {
   opaque
 
   (longest, cut) = (@longest_rest_minutes, advice.cut_short_minutes)
@@ -53,7 +59,7 @@ spec fn Stop.is_best(self, advice: StopAdvice, mesh: Mesh, celsius: [F64], limit
 
 // Says that when the rest ends, each slice of the panel is above the room's dew point, even if
 // that's 0.04 °C above the formula's.
-spec fn Stop.opens_dry(self, advice: Opening, mesh: Mesh, celsius: [F64]) -> Bool {
+pub spec fn Stop.opens_dry(self, advice: Opening, mesh: Mesh, celsius: [F64]) -> Bool {
   opaque
 
   if advice is :ready(time) {
@@ -73,7 +79,7 @@ spec fn StopAdvice.safe_for(self) -> Int {
 
 // Says that the unsafe minute is the first of the week, after the opening minute, at which the shut
 // panel isn't clear of the dew point, and that only a cut rest has one.
-spec fn Stop.warns_truly(self, advice: StopAdvice, mesh: Mesh, celsius: [F64]) -> Bool {
+pub spec fn Stop.warns_truly(self, advice: StopAdvice, mesh: Mesh, celsius: [F64]) -> Bool {
   opaque
 
   :ready(time) = advice.opening else return advice.first_unsafe_minute is none
@@ -89,7 +95,7 @@ spec fn Stop.warns_truly(self, advice: StopAdvice, mesh: Mesh, celsius: [F64]) -
 
 // Says that however late the crate is opened, in the week and before any warning, each slice of the
 // panel is above the room's dew point, even if that's 0.04 °C above the formula's.
-spec fn Stop.opens_dry_when_late(self, advice: StopAdvice, mesh: Mesh, celsius: [F64]) -> Bool {
+pub spec fn Stop.opens_dry_when_late(self, advice: StopAdvice, mesh: Mesh, celsius: [F64]) -> Bool {
   opaque
 
   :ready(time) = advice.opening else return true
@@ -100,7 +106,7 @@ spec fn Stop.opens_dry_when_late(self, advice: StopAdvice, mesh: Mesh, celsius: 
 }
 
 // Returns a stop as the shipper would write it out for `forecast`.
-spec fn Stop.written_out(self, advice: Opening) -> [Leg] {
+pub spec fn Stop.written_out(self, advice: Opening) -> [Leg] {
   claim 1 <= result.size <= 2
 
   if advice is :ready(time) {
