@@ -104,7 +104,7 @@ pub fn has_least_margin(panel: Extremes, dew_point: F64) -> Bool {
   panel.coldest_celsius > dew_point + min_dew_margin
 }
 
-fn is_clear_of_dew(panel: Extremes, dew_point: F64, limits: Limits) -> Bool {
+fn has_lenders_margin(panel: Extremes, dew_point: F64, limits: Limits) -> Bool {
   claim if result { panel.coldest_celsius > dew_point }
 
   has_least_margin(panel, dew_point)
@@ -140,12 +140,15 @@ pub fn advise(
 
   dew_point = room.dew_point()
   var minute = readings.size - 1
-  if not is_clear_of_dew(readings[minute].extremes(), dew_point, limits) { return :near_dew_point }
+  if not has_lenders_margin(readings[minute].extremes(), dew_point, limits) {
+    return :near_dew_point
+  }
+
   if not is_settled(readings[minute].extremes(), room, limits) { return :unsettled }
 
   while minute > arrival {
     earlier = readings[minute - 1].extremes()
-    if not is_clear_of_dew(earlier, dew_point, limits) or not is_settled(earlier, room, limits) {
+    if not has_lenders_margin(earlier, dew_point, limits) or not is_settled(earlier, room, limits) {
       break
     }
 

@@ -20,7 +20,7 @@ spec fn Stop.needs(self, rest: Int, mesh: Mesh, celsius: [F64], limits: Limits) 
 }
 
 // Says that the panel is more than 0.05 °C above the room's dew point.
-pub spec fn Stop.is_clear_of_dew(self, panel: Extremes) -> Bool {
+pub spec fn Stop.has_least_margin(self, panel: Extremes) -> Bool {
   panel.coldest_celsius > published_dew_point(@climate) + 0.05
 }
 
@@ -44,13 +44,13 @@ pub spec fn Stop.is_best(
       and time.minute == advice.arrival_minute + rest
       and (longest == 0 or rest <= longest)
       and (cut == 0 or 0 < longest == rest)
-      and @is_clear_of_dew(@panel_after(rest, mesh, celsius))
+      and @has_least_margin(@panel_after(rest, mesh, celsius))
       and not advice.needs_longer_rest
   } else if advice.needs_longer_rest {
     advice.opening is :near_dew_point
       and is_acceptable(after_week, @climate, limits)
       and longest > 0
-      and not @is_clear_of_dew(@panel_after(longest, mesh, celsius))
+      and not @has_least_margin(@panel_after(longest, mesh, celsius))
       and cut == 0
   } else {
     has_true_reason(advice.opening, after_week, @climate, limits) and cut == 0
@@ -78,18 +78,18 @@ spec fn StopAdvice.safe_for(self) -> Int {
 }
 
 // Says that the unsafe minute is the first of the week, after the opening minute, at which the shut
-// panel isn't clear of the dew point, and that only a cut rest has one.
+// panel lacks the least margin, and that only a cut rest has one.
 pub spec fn Stop.warns_truly(self, advice: StopAdvice, mesh: Mesh, celsius: [F64]) -> Bool {
   opaque
 
   :ready(time) = advice.opening else return advice.first_unsafe_minute is none
   (every later in time.rest_minutes..advice.safe_for() {
-    @is_clear_of_dew(@panel_after(later, mesh, celsius))
+    @has_least_margin(@panel_after(later, mesh, celsius))
   })
     and if advice.first_unsafe_minute is not none {
       advice.cut_short_minutes > 0
         and time.rest_minutes < advice.safe_for() <= 10_080
-        and not @is_clear_of_dew(@panel_after(advice.safe_for(), mesh, celsius))
+        and not @has_least_margin(@panel_after(advice.safe_for(), mesh, celsius))
     }
 }
 

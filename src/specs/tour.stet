@@ -141,7 +141,7 @@ pub spec fn is_water_kept(
 
 // Says that by the tour's own readings, a stop's opening is acceptable, and that a minute sooner
 // would be unacceptable or would cut the least rest short. Or else the rest is said to be cut, is
-// the longest rest, and ends clear of the dew point.
+// the longest rest, and ends with the least margin.
 pub spec fn opens_on_time(
   advice: StopAdvice,
   readings: [Reading],
@@ -153,7 +153,7 @@ pub spec fn opens_on_time(
     and time.minute < readings.size
     and if advice.cut_short_minutes > 0 {
       0 < stop.longest_rest_minutes == time.rest_minutes
-        and stop.is_clear_of_dew(readings[time.minute].extremes())
+        and stop.has_least_margin(readings[time.minute].extremes())
     } else {
       is_acceptable(readings[time.minute].extremes(), stop.climate, limits)
         and (time.rest_minutes == stop.least_rest_minutes
