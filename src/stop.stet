@@ -65,7 +65,7 @@ pub fn Stop.advise(
 ) -> StopAdvice {
   proved require ends_with_panel(mesh.cells) and celsius.size == mesh.cells.size
   claim result.leg == leg and result.arrival_minute == arrival
-  claim @is_best(result, mesh, celsius, limits) and @opens_dry(result.opening, mesh, celsius)
+  claim @is_best(result, mesh, celsius, limits)
   claim @warns_truly(result, mesh, celsius) and @opens_dry_when_late(result, mesh, celsius)
   claim if result.opening is :ready(time) { time.rest_minutes <= 10_080 }
 

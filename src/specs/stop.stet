@@ -57,19 +57,6 @@ pub spec fn Stop.is_best(
   }
 }
 
-// Says that when the rest ends, each slice of the panel is above the room's dew point, even if
-// that's 0.04 °C above the formula's.
-pub spec fn Stop.opens_dry(self, advice: Opening, mesh: Mesh, celsius: [F64]) -> Bool {
-  opaque
-
-  if advice is :ready(time) {
-    rested = after_minutes(mesh, celsius, Exposure { celsius: @climate.celsius }, time.rest_minutes)
-    weather.is_panel_above(published_dew_point(@climate) + 0.04, mesh, rested)
-  } else {
-    true
-  }
-}
-
 // Returns how long after arrival the advice first says that it's unsafe to open, or else a minute
 // more than the week.
 spec fn StopAdvice.safe_for(self) -> Int {
@@ -93,8 +80,8 @@ pub spec fn Stop.warns_truly(self, advice: StopAdvice, mesh: Mesh, celsius: [F64
     }
 }
 
-// Says that however late the crate is opened, in the week and before any warning, each slice of the
-// panel is above the room's dew point, even if that's 0.04 °C above the formula's.
+// Says that whether the crate is opened on time or late, in the week and before any warning, each
+// slice of the panel is above the room's dew point, even if that's 0.04 °C above the formula's.
 pub spec fn Stop.opens_dry_when_late(self, advice: StopAdvice, mesh: Mesh, celsius: [F64]) -> Bool {
   opaque
 

@@ -53,7 +53,6 @@ pub spec fn is_advised(
         and advice.arrival_minute == arrival_at(itinerary, stops, advice.leg)
         and itinerary[advice.leg] is :stop(stop)
         and stop.is_best(advice, mesh, celsius, limits)
-        and stop.opens_dry(advice.opening, mesh, celsius)
         and stop.warns_truly(advice, mesh, celsius)
         and stop.opens_dry_when_late(advice, mesh, celsius)
     }
