@@ -3,7 +3,7 @@
 // A rest depends only on the panel's temperatures, so only heat is followed here. Looking ahead
 // then can't move any water, or flood the crate in a minute that it never spends.
 
-part specs/stop
+part specs/stop, proofs/stop
 
 import ./air { Climate, published_dew_point }
 import ./breaches { Limits }
@@ -66,51 +66,48 @@ pub fn Stop.advise(
   proved require ends_with_panel(mesh.cells) and celsius.size == mesh.cells.size
   claim result.leg == leg and result.arrival_minute == arrival
   claim @is_best(result, mesh, celsius, limits)
-  claim @warns_truly(result, mesh, celsius) and @opens_dry_when_late(result, mesh, celsius)
+  claim @warns_truly(result, mesh, celsius)
+  claim @opens_dry_when_late(result, mesh, celsius) by {
+    dry_until_warned(self, result, mesh, celsius)
+  }
+
   claim if result.opening is :ready(time) { time.rest_minutes <= 10_080 }
 
+  // The outlook's minutes count from the arrival.
   outlook = heat.outlook(mesh, celsius, Exposure { celsius: @climate.celsius }, look_ahead_minutes)
   uncut = opening.advise(outlook, @least_rest_minutes, @climate, limits)
   advice = StopAdvice { leg, arrival_minute: arrival, opening: uncut }
-  :ready(time) = uncut else return advice
-
-  // The outlook's minutes count from the arrival.
-  needed = time.minute
-  rest = if @longest_rest_minutes == 0 { needed } else { min(needed, @longest_rest_minutes) }
+  :ready(needed) = uncut else return advice
 
   // A cut rest may give up the lender's margin and gap, but never opens below the dew point.
+  rest = @cut_to_longest(needed.minute)
   dew_point = @climate.dew_point()
   if not opening.has_least_margin(outlook[rest], dew_point) {
     return StopAdvice { ..advice, opening: :near_dew_point, needs_longer_rest: true }
   }
 
-  // Cold may still be on its way in when it ends.
-  var unsafe = rest + 1
-  while unsafe < outlook.size and opening.has_least_margin(outlook[unsafe], dew_point) {
-    unsafe += 1
-  }
-
-  spec outside = Exposure { celsius: @climate.celsius }
-  prove every later in rest..unsafe {
-    weather.is_panel_above(
-      published_dew_point(@climate) + 0.04,
-      mesh,
-      after_minutes(mesh, celsius, outside, later),
-    )
-  } by {
-    rested = after_minutes(mesh, celsius, outside, later)
-    prove has_extremes(outlook[later], mesh, rested) by { unfold extremes_of(mesh, rested) }
-    weather.slices_are_clear(published_dew_point(@climate), outlook[later], mesh, rested)
-  }
-
   StopAdvice {
     ..advice,
     opening: :ready(OpeningTime { minute: arrival + rest, rest_minutes: rest }),
-    cut_short_minutes: needed - rest,
-    first_unsafe_minute: if unsafe < outlook.size { arrival + unsafe } else { none },
+    cut_short_minutes: needed.minute - rest,
+    first_unsafe_minute: first_unsafe_after(rest, outlook, dew_point).map(later => arrival + later),
   }
 }
 
+fn Stop.cut_to_longest(self, rest: Size) -> Size {
+  if @longest_rest_minutes == 0 { rest } else { min(rest, @longest_rest_minutes) }
+}
+
+// Cold may still be on its way in when a cut rest ends.
+fn first_unsafe_after(rest: Size, outlook: [Extremes], dew_point: F64) -> Size? {
+  for later in rest + 1..outlook.size {
+    if not opening.has_least_margin(outlook[later], dew_point) { return later }
+  }
+
+  none
+}
+
+// Returns the ordinary legs that the stop comes to, if this advice is followed.
 pub fn Stop.legs(self, advice: Opening) -> List<Leg> {
   proved require if advice is :ready(time) { time.rest_minutes <= 10_080 }
   claim identical(result, @written_out(advice))
