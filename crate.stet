@@ -318,43 +318,16 @@ export fn plan_tour(
 
   mesh = checked_mesh(packing)
   tour.check_memory(itinerary)
-  plan = tour.schedule(mesh, packed_in, itinerary, limits)
-  var readings = weather.travel(mesh, packed_in, plan.legs) catch Flooded(_) { fail :flooded }
+  schedule = tour.schedule(mesh, packed_in, itinerary, limits)
+  var readings = weather.travel(mesh, packed_in, schedule.legs) catch Flooded(_) { fail :flooded }
   spec real = readings
-  plan.renumber(edit readings)
-
-  stops = plan.stops.map(stop => StopAdvice {
-    ..stop,
-    is_wet_at_opening: stop.opening is :ready(time)
-      and readings[time.minute].water.condensed_on_panel > 0,
-  })
-
-  proof tour.wetness_is_ignored(plan, stops, itinerary, mesh, packed_in, limits)
-  proof tour.renumbering_is_right(
-    readings,
-    real,
-    plan.sources,
-    itinerary,
-    stops,
-    packing.cases[0].seal,
-    mesh,
-    packed_in,
-    limits,
-  )
-
-  prove every nth, advice in stops {
-    tour.opens_on_time(advice, real, itinerary, limits)
-      and tour.opens_above_dew(advice, itinerary, plan.legs, mesh, packed_in)
-      and tour.keeps_longest_rest(advice, itinerary, stops)
-  } by {
-    tour.rest_is_as_foreseen(nth, real, itinerary, stops, mesh, packed_in, limits)
-  }
-
+  schedule.renumber(edit readings)
+  stops = schedule.advice(readings)
   found = breaches.find(readings, limits)
-  prove every breach in found { tour.names_its_legs(breach, itinerary, stops) } by {
-    tour.legs_between(breach, itinerary, stops)
-  }
 
+  proof tour.plan_is_right(
+    schedule, real, readings, stops, found, itinerary, mesh, packed_in, limits,
+  )
   TourPlan { readings, breaches: found, stops }
 }
 

@@ -54,7 +54,8 @@ pub data StopAdvice {
   first_unsafe_minute: Size? = none,
 }
 
-// `celsius` has each cell's temperature as the crate arrives.
+// `celsius` has each cell's temperature as the crate arrives. Heat can't tell whether the panel is
+// wet, so `is_wet_at_opening` is left false, for `Schedule.advice` to set.
 pub fn Stop.advise(
   self,
   leg: Size,

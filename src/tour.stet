@@ -3,7 +3,7 @@
 part specs/tour, proofs/tour
 
 import ./air { Climate, published_dew_point }
-import ./breaches { Breach, Limits }
+import ./breaches { Breach, Limits, is_true_breach }
 import ./heat { Exposure, after_legs, after_minutes }
 import ./journey { Leg, Reading, is_during, start_of }
 import ./mesh { Mesh, ends_with_panel }
@@ -25,11 +25,14 @@ fn TourLeg.given_minutes(self) -> Int {
   }
 }
 
-pub data Schedule {
-  legs: List<Leg> = [],
+// A tour whose rests have been chosen, but that hasn't been traveled yet.
+pub type Schedule {
+  pub readonly legs: List<Leg> = [],
   // For each of those, the index of the itinerary's leg that it's a part of.
   sources: List<Size> = [],
-  stops: List<StopAdvice> = [],
+  // The advice at each stop, as far as heat decides it. None of it says that the panel is wet, so
+  // other modules get it only from `advice`.
+  rests: List<StopAdvice> = [],
 }
 
 // Stops the call if memory can't hold a reading for each minute that the tour is sure to have. A
@@ -41,29 +44,29 @@ pub fn check_memory(itinerary: [TourLeg]) {
 
 pub fn schedule(mesh: Mesh, packed_in: Climate, itinerary: [TourLeg], limits: Limits) -> Schedule {
   proved require ends_with_panel(mesh.cells)
-  claim is_advised(itinerary, result.stops, itinerary.size, mesh, packed_in, limits)
-  claim identical(result.legs, written_out(itinerary, result.stops, itinerary.size))
-  claim are_sources(result.sources, itinerary, result.stops, itinerary.size)
+  claim is_advised(itinerary, result.rests, itinerary.size, mesh, packed_in, limits)
+  claim identical(result.legs, written_out(itinerary, result.rests, itinerary.size))
+  claim are_sources(result.sources, itinerary, result.rests, itinerary.size)
 
   var plan = Schedule {}, minute = 0
   var celsius = List.filled(mesh.cells.size, F64(packed_in.celsius))
   for index, tour_leg in itinerary {
-    invariant identical(plan.legs, written_out(itinerary, plan.stops, index))
+    invariant identical(plan.legs, written_out(itinerary, plan.rests, index))
     invariant minute == plan.legs.sum(leg => Int(leg.minutes))
     invariant identical(celsius, after_legs(mesh, heat.as_packed(mesh, packed_in), plan.legs))
-    invariant is_advised(itinerary, plan.stops, index, mesh, packed_in, limits)
+    invariant is_advised(itinerary, plan.rests, index, mesh, packed_in, limits)
 
-    spec earlier = plan.stops
+    spec earlier = plan.rests
     legs: List<Leg> = match tour_leg {
       :ordinary(leg) => [leg]
       :stop(stop) => {
         advice = stop.advise(index, minute, mesh, celsius, limits)
-        plan.stops.push(advice)
+        plan.rests.push(advice)
         stop.legs(advice.opening)
       }
     }
 
-    proof same_so_far(itinerary, earlier, plan.stops, index)
+    proof same_so_far(itinerary, earlier, plan.rests, index)
     proof heat.legs_add_up(mesh, heat.as_packed(mesh, packed_in), plan.legs, legs)
     celsius = heat.follow(mesh, celsius, legs)
     minute += legs.sum(leg => Int(leg.minutes))
@@ -82,4 +85,13 @@ pub fn Schedule.renumber(self, edit readings: List<Reading>) {
   }
 
   for edit reading in readings { reading.leg = @sources[reading.leg] }
+}
+
+// Returns the advice at each stop, with a warning where the readings show a wet panel as it opens.
+pub fn Schedule.advice(self, readings: [Reading]) -> List<StopAdvice> {
+  @rests.map(rest => StopAdvice {
+    ..rest,
+    is_wet_at_opening: rest.opening is :ready(time)
+      and readings[time.minute].water.condensed_on_panel > 0,
+  })
 }

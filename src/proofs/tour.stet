@@ -90,7 +90,7 @@ proof fn is_in_source(
 }
 
 // What's true of a journey's readings is true of the tour's, once they're numbered by its legs.
-pub proof fn renumbering_is_right(
+proof fn renumbering_is_right(
   readings: [Reading],
   real: [Reading],
   sources: [Size],
@@ -125,7 +125,7 @@ pub proof fn renumbering_is_right(
 }
 
 // A period overlaps the legs of its two ends, those between them, and no others.
-pub proof fn legs_between(breach: Breach, itinerary: [TourLeg], stops: [StopAdvice]) {
+proof fn legs_between(breach: Breach, itinerary: [TourLeg], stops: [StopAdvice]) {
   spec first = breach.first_minute
   spec last = breach.last_minute
 
@@ -152,7 +152,7 @@ pub proof fn legs_between(breach: Breach, itinerary: [TourLeg], stops: [StopAdvi
 }
 
 // Noting which panels are wet changes nothing else.
-pub proof fn wetness_is_ignored(
+proof fn wetness_is_ignored(
   plan: Schedule,
   stops: [StopAdvice],
   itinerary: [TourLeg],
@@ -160,23 +160,21 @@ pub proof fn wetness_is_ignored(
   packed_in: Climate,
   limits: Limits,
 ) {
-  require is_advised(itinerary, plan.stops, itinerary.size, mesh, packed_in, limits)
-  require are_sources(plan.sources, itinerary, plan.stops, itinerary.size)
-  require identical(plan.legs, written_out(itinerary, plan.stops, itinerary.size))
-  require stops.size == plan.stops.size and every nth, advice in stops {
-    advice == StopAdvice { ..plan.stops[nth], is_wet_at_opening: advice.is_wet_at_opening }
-  }
+  require is_advised(itinerary, plan.rests, itinerary.size, mesh, packed_in, limits)
+  require are_sources(plan.sources, itinerary, plan.rests, itinerary.size)
+  require identical(plan.legs, written_out(itinerary, plan.rests, itinerary.size))
+  require is_same_but_for_wetness(stops, plan.rests)
 
   claim is_advised(itinerary, stops, itinerary.size, mesh, packed_in, limits)
   claim are_sources(plan.sources, itinerary, stops, itinerary.size)
   claim identical(plan.legs, written_out(itinerary, stops, itinerary.size))
 
   // The openings are the same, so the tour is written out the same way.
-  same_so_far(itinerary, plan.stops, stops, itinerary.size)
+  same_so_far(itinerary, plan.rests, stops, itinerary.size)
 }
 
 // What was foreseen for a rest is what the readings then show.
-pub proof fn rest_is_as_foreseen(
+proof fn rest_is_as_foreseen(
   nth: Int,
   real: [Reading],
   itinerary: [TourLeg],
@@ -219,5 +217,65 @@ pub proof fn rest_is_as_foreseen(
     if rest > 0 {
       weather.at_reading(mesh, packed_in, legs, first, rest - 1, real[time.minute - 1].leg)
     }
+  }
+}
+
+// Puts those together, for a schedule that was traveled to get `real`, and the readings, advice and
+// breaches that were made from that.
+pub proof fn plan_is_right(
+  plan: Schedule,
+  real: [Reading],
+  readings: [Reading],
+  stops: [StopAdvice],
+  breaches: [Breach],
+  itinerary: [TourLeg],
+  mesh: Mesh,
+  packed_in: Climate,
+  limits: Limits,
+) {
+  require not mesh.spaces.is_empty()
+
+  spec outer_seal = mesh.spaces[0].seal
+
+  require is_advised(itinerary, plan.rests, itinerary.size, mesh, packed_in, limits)
+  require are_sources(plan.sources, itinerary, plan.rests, itinerary.size)
+  require identical(plan.legs, written_out(itinerary, plan.rests, itinerary.size))
+
+  require real.size == 1 + start_of(plan.legs, plan.legs.size)
+  require weather.follows_the_panel(real, mesh, packed_in, plan.legs)
+  require weather.is_water_kept(real, plan.legs, outer_seal)
+
+  require is_same_but_for_legs(readings, real) and every minute, reading in real {
+    is_during(plan.legs, reading.leg, minute) and readings[minute].leg == plan.sources[reading.leg]
+  }
+
+  require is_same_but_for_wetness(stops, plan.rests)
+  require every breach in breaches { is_true_breach(breach, readings, limits) }
+
+  claim is_advised(itinerary, stops, itinerary.size, mesh, packed_in, limits)
+  claim identical(plan.legs, written_out(itinerary, stops, itinerary.size))
+  claim is_numbered(readings, itinerary, stops)
+  claim is_water_kept(readings, itinerary, stops, outer_seal)
+  claim every breach in breaches { names_its_legs(breach, itinerary, stops) }
+  claim every advice in stops {
+    opens_on_time(advice, real, itinerary, limits)
+      and opens_above_dew(advice, itinerary, plan.legs, mesh, packed_in)
+      and keeps_longest_rest(advice, itinerary, stops)
+  }
+
+  wetness_is_ignored(plan, stops, itinerary, mesh, packed_in, limits)
+  renumbering_is_right(
+    readings, real, plan.sources, itinerary, stops, outer_seal, mesh, packed_in, limits,
+  )
+  prove every breach in breaches { names_its_legs(breach, itinerary, stops) } by {
+    legs_between(breach, itinerary, stops)
+  }
+
+  prove every nth, advice in stops {
+    opens_on_time(advice, real, itinerary, limits)
+      and opens_above_dew(advice, itinerary, plan.legs, mesh, packed_in)
+      and keeps_longest_rest(advice, itinerary, stops)
+  } by {
+    rest_is_as_foreseen(nth, real, itinerary, stops, mesh, packed_in, limits)
   }
 }

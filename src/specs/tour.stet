@@ -107,6 +107,12 @@ pub spec fn is_same_but_for_legs(readings: [Reading], real: [Reading]) -> Bool {
   }
 }
 
+spec fn is_same_but_for_wetness(stops: [StopAdvice], rests: [StopAdvice]) -> Bool {
+  stops.size == rests.size and every nth, advice in stops {
+    advice == StopAdvice { ..rests[nth], is_wet_at_opening: advice.is_wet_at_opening }
+  }
+}
+
 // Says that a minute of this leg is spent open, which at a stop is only after the advised minute.
 spec fn is_open_at(itinerary: [TourLeg], stops: [StopAdvice], index: Int, minute: Int) -> Bool {
   require 0 <= index < itinerary.size
