@@ -18,6 +18,12 @@ pub data Climate {
 // In J/(kg·K).
 pub const vapor_gas_constant = 461.5
 
+// The heat that crosses still air, in W/(m·K).
+pub const conductivity = 0.025
+
+// The vapor that crosses still air, in kg/(m·s·Pa).
+pub const permeability = 2e-10
+
 pub fn kelvins(celsius: F64) -> F64 { celsius + 273.15 }
 
 // The constants of the Magnus formula, as Alduchov and Eskridge fitted them in 1996.

@@ -4,9 +4,9 @@
 // An amount of air is measured as pressure times volume over temperature, in Pa·m³/K.
 
 import ./air { Climate }
-import ./ledger { Ledger, Route }
-import ./mesh { Mesh, Space, nanograms_per_kg, step_seconds }
-import ./network { Links, Node }
+import ./ledger { Ledger, Route, nanograms_per_kg }
+import ./mesh { Mesh, Space }
+import ./network { Links, Node, step_seconds }
 import ./vapor { Saturation }
 
 // The air in each case, from the outside in.

@@ -3,6 +3,8 @@
 
 pub type Nanograms = Int where it >= 0
 
+pub const nanograms_per_kg = 1e12
+
 // The only ways in or out of a crate.
 pub type Route = leak | opening
 

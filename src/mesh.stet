@@ -4,15 +4,11 @@
 // air, which is their hub. The panel's slices come just before the innermost air, from the paint to
 // the back. Wherever a slice meets a case's air, there's a face between them.
 
-import math { pi }
 import ./air
-import ./network { Links }
-import ./packing { Case, Material, Pack, Packing, Panel, Seal }
-
-pub const step_seconds = 60.0
-
-const least_slices_per_layer = 8
-const slices_per_panel = 16
+import ./ledger { nanograms_per_kg }
+import ./network { Links, step_seconds }
+import ./packing { Pack, Packing, Panel, Seal }
+import ./slices { Slice, absorbed_nanograms, slice_panel, slice_wall, slices_per_panel }
 
 // The heat that a surface trades with still air, by convection and radiation, in W/(m²·K).
 const still_air_watts = 8.0
@@ -20,16 +16,8 @@ const still_air_watts = 8.0
 // What each m/s of wind adds to that, as in ISO 6946.
 const wind_watts = 4.0
 
-// The heat that crosses still air, in W/(m·K).
-const air_conductivity = 0.025
-
-// The vapor that crosses still air, in kg/(m·s·Pa).
-const air_permeability = 2e-10
-
 // The air that clings to a surface holds vapor back as well as this many meters of still air.
 const film_meters = 0.01
-
-pub const nanograms_per_kg = 1e12
 
 pub type Part = wall | wall_face | pack | panel | panel_face | air
 
@@ -64,94 +52,6 @@ pub data Mesh {
   panel_slices: List<Slice>,
 }
 
-// A sheet of one material that's thin enough to have one temperature. Its sizes are in meters.
-pub data Slice {
-  material: Material,
-  thickness: F64,
-  area: F64,
-  // The part of that area which carries heat and vapor through it.
-  conducting_area: F64,
-}
-
-pub fn Slice.kilograms(self) -> F64 { @material.density * @thickness * @area }
-
-// Returns how far through a layer the cut before a slice is, from 0 to 1. The slices are thinnest
-// at the faces, where changes arrive.
-fn cut_at(slice: Int, slices: Int) -> F64 { (1.0 - (pi * F64(slice) / F64(slices)).cos()) / 2.0 }
-
-// Vapor moves slowly in the cold, so the slices are made thin enough for a winter's apron.
-const apron_celsius = -15.0
-
-// Returns about how many meters a change of humidity gets into a material in one step. That's
-// infinite if it absorbs nothing.
-fn vapor_reach(material: Material) -> F64 {
-  passes = nanograms_per_kg * air_permeability / material.vapor_resistance
-  absorbs = absorbed_nanograms(material.density, material.buffering)
-  (step_seconds * passes * air.saturation_pascals(apron_celsius) / absorbs).sqrt()
-}
-
-// A slice may be thicker than vapor's reach by this many times its depth under the face.
-const slice_growth = 1.5
-
-// Returns the thickness of each slice from one face of a layer to its middle.
-//
-// A few are enough for heat. But wood trades water with the air through a skin that's far thinner,
-// so the slices near the face are halved until they can follow that.
-fn cut_to_middle(layer_meters: F64, reach: F64) -> List<F64> {
-  var slices = List.filled_by(least_slices_per_layer / 2, at => {
-    (cut_at(at + 1, least_slices_per_layer) - cut_at(at, least_slices_per_layer)) * layer_meters
-  })
-
-  var at = 0, depth = 0.0
-  while at < slices.size {
-    if slices[at] > reach + slice_growth * depth {
-      slices[at] /= 2.0
-      slices.insert(at, slices[at])
-    } else {
-      depth += slices[at]
-      at += 1
-    }
-  }
-
-  slices
-}
-
-fn slice_wall(packing: Packing, index: Size) -> List<Slice> {
-  case = packing.cases[index]
-  var slices = List<Slice>(), wall_left = case.wall_meters()
-
-  // Neighbors of one material are one layer, so it doesn't matter how they were entered.
-  for parts in case.layers.chunks_by(layer => layer.material) {
-    (material, meters) = (parts[0].material, parts.sum(layer => layer.thickness_mm) / 1000.0)
-    reach = vapor_reach(material)
-
-    // No vapor crosses the crate's outermost face.
-    outer_reach = if index == 0 and slices.is_empty() { F64.infinity() } else { reach }
-    for thickness in cut_to_middle(meters, outer_reach) + cut_to_middle(meters, reach).reversed() {
-      area = case.inside().padded(wall_left - thickness / 2.0).area()
-
-      // What a slice has beyond the area of the case's inside is its edges and corners. Heat has to
-      // turn there, so they carry about half as much as a flat wall would.
-      conducting_area = (case.inside().area() + area) / 2.0
-      slices.push(Slice { material, thickness, area, conducting_area })
-      wall_left -= thickness
-    }
-  }
-
-  slices
-}
-
-fn slice_panel(panel: Panel) -> List<Slice> {
-  block = panel.block()
-  area = block.width * block.height
-  List.filled_by(slices_per_panel, at => Slice {
-    material: panel.wood,
-    thickness: (cut_at(at + 1, slices_per_panel) - cut_at(at, slices_per_panel)) * block.depth,
-    area,
-    conducting_area: area,
-  })
-}
-
 // What lies between the middles of two cells.
 // Its resistance to vapor is the thickness of still air that would match it, divided by its area.
 type Barrier { degrees_per_watt: F64, air_per_area: F64 }
@@ -166,14 +66,14 @@ fn Barrier.then(self, other: Barrier) -> Barrier {
 fn Barrier.heat_conductance(self) -> F64 { step_seconds / @degrees_per_watt }
 
 fn Barrier.vapor_conductance(self) -> F64 {
-  step_seconds * nanograms_per_kg * air_permeability / @air_per_area
+  step_seconds * nanograms_per_kg * air.permeability / @air_per_area
 }
 
-fn Slice.half(self) -> Barrier {
-  length_per_area = @thickness / 2.0 / @conducting_area
+fn half_of(slice: Slice) -> Barrier {
+  length_per_area = slice.thickness / 2.0 / slice.conducting_area
   Barrier {
-    degrees_per_watt: length_per_area / @material.conductivity,
-    air_per_area: length_per_area * @material.vapor_resistance,
+    degrees_per_watt: length_per_area / slice.material.conductivity,
+    air_per_area: length_per_area * slice.material.vapor_resistance,
   }
 }
 
@@ -188,7 +88,7 @@ const touching_meters = 1e-9
 // Returns the share of its two films that there's room for on each side of something centered.
 fn film_share(space_meters: F64, contents_meters: F64) -> F64 {
   gap = max((space_meters - contents_meters) / 2.0, touching_meters)
-  min(gap / air_conductivity / (2.0 / still_air_watts), 1.0)
+  min(gap / air.conductivity / (2.0 / still_air_watts), 1.0)
 }
 
 // Returns the share of a film's resistance to heat that each face has in a shut case's air. It's
@@ -206,8 +106,9 @@ fn film_share_in(packing: Packing, index: Size) -> F64 {
 }
 
 // A coating is too thin to hold back heat.
-fn Slice.to_face(self, coating_air_meters: F64 = 0.0) -> Barrier {
-  @half().then(Barrier { degrees_per_watt: 0.0, air_per_area: coating_air_meters / @area })
+fn to_face(slice: Slice, coating_air_meters: F64 = 0.0) -> Barrier {
+  half_of(slice)
+    .then(Barrier { degrees_per_watt: 0.0, air_per_area: coating_air_meters / slice.area })
 }
 
 // While the crate is shut, only this share of the barrier holds back heat.
@@ -223,18 +124,14 @@ fn Cell.link_to_hub(edit self, barrier: Barrier, share: F64) {
   @vapor.to_hub = barrier.vapor_conductance()
 }
 
-fn absorbed_nanograms(kilograms: F64, buffering: F64) -> F64 {
-  kilograms * buffering * 100.0 / 1000.0 * nanograms_per_kg
-}
-
-fn Slice.cell(self, part: Part, hub: Size) -> Cell {
+fn slice_cell(slice: Slice, part: Part, hub: Size) -> Cell {
   Cell {
     part,
     hub,
-    joules_per_degree: @kilograms() * @material.specific_heat,
-    absorbs_nanograms: absorbed_nanograms(@kilograms(), @material.buffering),
-    humidity_drift: @material.humidity_drift,
-    volume: @thickness * @area,
+    joules_per_degree: slice.kilograms() * slice.material.specific_heat,
+    absorbs_nanograms: absorbed_nanograms(slice.kilograms(), slice.material.buffering),
+    humidity_drift: slice.material.humidity_drift,
+    volume: slice.thickness * slice.area,
   }
 }
 
@@ -242,13 +139,13 @@ fn Slice.cell(self, part: Part, hub: Size) -> Cell {
 const face_meters = 1e-6
 
 // Returns the cell in which dew settles on a slice, even if vapor can't get into it.
-fn Slice.face(self, part: Part, hub: Size) -> Cell {
-  Cell { part, hub, joules_per_degree: 0.0, volume: face_meters * @area }
+fn face_cell(slice: Slice, part: Part, hub: Size) -> Cell {
+  Cell { part, hub, joules_per_degree: 0.0, volume: face_meters * slice.area }
 }
 
-fn Slice.face_to_hub(self, part: Part, hub: Size, share: F64) -> Cell {
-  var face = @face(part, hub)
-  face.link_to_hub(film(@area), share)
+fn face_to_hub(slice: Slice, part: Part, hub: Size, share: F64) -> Cell {
+  var face = face_cell(slice, part, hub)
+  face.link_to_hub(film(slice.area), share)
   face
 }
 
@@ -258,11 +155,11 @@ fn stack(slices: [Slice], part: Part, hub: Size, coating_air_meters: F64 = 0.0) 
 
   List.filled_by(slices.size, at => {
     slice = slices[at]
-    var cell = slice.cell(part, hub)
+    var cell = slice_cell(slice, part, hub)
     if slices.get(at + 1) is some(next) {
-      cell.link_to_next(slice.half().then(next.half()))
+      cell.link_to_next(half_of(slice).then(half_of(next)))
     } else {
-      cell.link_to_next(slice.to_face(coating_air_meters))
+      cell.link_to_next(to_face(slice, coating_air_meters))
     }
 
     cell
@@ -274,10 +171,10 @@ fn panel_cells(panel: Panel, hub: Size, share: F64) -> List<Cell> {
     and every at, cell in result { (cell.part == :panel) == (1 <= at <= slices_per_panel) }
 
   slices = slice_panel(panel)
-  var cells: List<Cell> = [slices[0].face_to_hub(:panel_face, hub, share)]
-  cells[0].link_to_next(slices[0].to_face(panel.paint_air_meters))
+  var cells: List<Cell> = [face_to_hub(slices[0], :panel_face, hub, share)]
+  cells[0].link_to_next(to_face(slices[0], panel.paint_air_meters))
   cells += stack(slices, :panel, hub, panel.backing_air_meters)
-  cells.push(slices[slices_per_panel - 1].face_to_hub(:panel_face, hub, share))
+  cells.push(face_to_hub(slices[slices_per_panel - 1], :panel_face, hub, share))
   cells
 }
 
@@ -340,14 +237,14 @@ pub fn Mesh.new(packing: Packing) -> Mesh {
     if spaces.last() is some(outer) {
       cells[outer.cell].hub = hub
       cells[outer.cell].link_to_next(film(wall[0].area), film_share_in(packing, index - 1))
-      var face = wall[0].face(:wall_face, hub)
-      face.link_to_next(wall[0].to_face())
+      var face = face_cell(wall[0], :wall_face, hub)
+      face.link_to_next(to_face(wall[0]))
       cells.push(face)
     }
 
     share = film_share_in(packing, index)
     cells += stack(wall, :wall, hub)
-    cells.push(wall[wall.size - 1].face_to_hub(:wall_face, hub, share))
+    cells.push(face_to_hub(wall[wall.size - 1], :wall_face, hub, share))
     cells += case.packs.map(pack => pack_cell(pack, hub))
     if holds_panel { cells += panel_cells(packing.panel, hub, share) }
     cells.push(air_cell(packing.air_volume(index), hub))
@@ -366,7 +263,7 @@ pub fn Mesh.new(packing: Packing) -> Mesh {
 // Returns the conductance for heat between the outside air and the first cell.
 pub fn Mesh.skin_conductance(self, wind_m_per_s: F64) -> F64 {
   watts_per_degree = (still_air_watts + wind_watts * wind_m_per_s) * @skin.area
-  step_seconds / (@skin.half().degrees_per_watt + 1.0 / watts_per_degree)
+  step_seconds / (half_of(@skin).degrees_per_watt + 1.0 / watts_per_degree)
 }
 
 // An open case's air is renewed so fast that it's the room's air, whatever is in it. This is its

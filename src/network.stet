@@ -3,6 +3,8 @@
 // The step is implicit (backward Euler), so it stays stable although a pocket of air settles in
 // seconds and a panel takes weeks.
 
+pub const step_seconds = 60.0
+
 // The conductances from a node to later ones, as the amount that flows in one step for each unit of
 // difference in level.
 pub data Links { to_next: F64 = 0.0, to_hub: F64 = 0.0 }

@@ -1,8 +1,9 @@
 // Works out a panel's shape from the water at each depth in it. The panel is free to move, and its
 // paint doesn't restrain it.
 
-import ./mesh { Slice, nanograms_per_kg }
+import ./ledger { nanograms_per_kg }
 import ./packing { Panel }
+import ./slices { Slice }
 
 // How the panel has changed since it was packed. Shrinking is negative.
 pub data Shape {

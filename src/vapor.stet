@@ -1,9 +1,9 @@
 // Moves water vapor through the cells, from high vapor pressure to low.
 
 import ./air { Climate }
-import ./ledger { Ledger, Nanograms, Route }
-import ./mesh { Cell, Mesh, nanograms_per_kg, step_seconds }
-import ./network { Node }
+import ./ledger { Ledger, Nanograms, Route, nanograms_per_kg }
+import ./mesh { Cell, Mesh }
+import ./network { Node, step_seconds }
 
 // The most that a cell can hold at its temperature before water condenses in it. Below that, what
 // it holds is in proportion to its vapor pressure.
