@@ -1,29 +1,21 @@
-// Cuts a packed crate into cells, and works out what each holds and conducts.
+// Makes a packed crate into a row of cells, and links them.
 //
 // The cells run from the outside in. Each case has the slices of its wall, its packs and then its
 // air, which is their hub. The panel's slices come just before the innermost air, from the paint to
 // the back. Wherever a slice meets a case's air, there's a face between them.
 
 import ./air
-import ./ledger { nanograms_per_kg }
+import ./barriers { Conductance, Gap, whole_film }
 import ./network { Links, step_seconds }
 import ./packing { Pack, Packing, Panel, Seal }
 import ./slices { Slice, absorbed_nanograms, slice_panel, slice_wall, slices_per_panel }
-
-// The heat that a surface trades with still air, by convection and radiation, in W/(m²·K).
-const still_air_watts = 8.0
-
-// What each m/s of wind adds to that, as in ISO 6946.
-const wind_watts = 4.0
-
-// The air that clings to a surface holds vapor back as well as this many meters of still air.
-const film_meters = 0.01
 
 pub type Part = wall | wall_face | pack | panel | panel_face | air
 
 pub data Cell {
   part: Part,
-  hub: Size,
+  // The index of the next air after it, or its own if it's the last. `join_hubs` sets it.
+  hub: Size = 0,
   joules_per_degree: F64,
   // The water that the cell's material holds at 20 °C and 100% humidity.
   absorbs_nanograms: F64 = 0.0,
@@ -52,82 +44,21 @@ pub data Mesh {
   panel_slices: List<Slice>,
 }
 
-// What lies between the middles of two cells.
-// Its resistance to vapor is the thickness of still air that would match it, divided by its area.
-type Barrier { degrees_per_watt: F64, air_per_area: F64 }
-
-fn Barrier.then(self, other: Barrier) -> Barrier {
-  Barrier {
-    degrees_per_watt: @degrees_per_watt + other.degrees_per_watt,
-    air_per_area: @air_per_area + other.air_per_area,
-  }
+fn Cell.link_to_next(edit self, conductance: Conductance) {
+  @heat.to_next = conductance.heat
+  @heat_when_open.to_next = conductance.heat_when_open
+  @vapor.to_next = conductance.vapor
 }
 
-fn Barrier.heat_conductance(self) -> F64 { step_seconds / @degrees_per_watt }
-
-fn Barrier.vapor_conductance(self) -> F64 {
-  step_seconds * nanograms_per_kg * air.permeability / @air_per_area
+fn Cell.link_to_hub(edit self, conductance: Conductance) {
+  @heat.to_hub = conductance.heat
+  @heat_when_open.to_hub = conductance.heat_when_open
+  @vapor.to_hub = conductance.vapor
 }
 
-fn half_of(slice: Slice) -> Barrier {
-  length_per_area = slice.thickness / 2.0 / slice.conducting_area
-  Barrier {
-    degrees_per_watt: length_per_area / slice.material.conductivity,
-    air_per_area: length_per_area * slice.material.vapor_resistance,
-  }
-}
-
-// Returns the barrier of the still air that clings to a surface.
-fn film(area: F64) -> Barrier {
-  Barrier { degrees_per_watt: 1.0 / (still_air_watts * area), air_per_area: film_meters / area }
-}
-
-// Surfaces that touch are taken to be this far apart, since a conductance has to be finite.
-const touching_meters = 1e-9
-
-// Returns the share of its two films that there's room for on each side of something centered.
-fn film_share(space_meters: F64, contents_meters: F64) -> F64 {
-  gap = max((space_meters - contents_meters) / 2.0, touching_meters)
-  min(gap / air.conductivity / (2.0 / still_air_watts), 1.0)
-}
-
-// Returns the share of a film's resistance to heat that each face has in a shut case's air. It's
-// the mean by area over the sides of what the case holds, leaving out a panel's edges.
-fn film_share_in(packing: Packing, index: Size) -> F64 {
-  (space, contents) = (packing.cases[index].inside(), packing.contents(index))
-  at_faces = film_share(space.depth, contents.depth)
-  if index == packing.cases.size - 1 { return at_faces }
-
-  at_sides = film_share(space.width, contents.width)
-  at_ends = film_share(space.height, contents.height)
-  faces = contents.width * contents.height
-  (sides, ends) = (contents.height * contents.depth, contents.width * contents.depth)
-  (at_faces * faces + at_sides * sides + at_ends * ends) / (faces + sides + ends)
-}
-
-// A coating is too thin to hold back heat.
-fn to_face(slice: Slice, coating_air_meters: F64 = 0.0) -> Barrier {
-  half_of(slice)
-    .then(Barrier { degrees_per_watt: 0.0, air_per_area: coating_air_meters / slice.area })
-}
-
-// While the crate is shut, only this share of the barrier holds back heat.
-fn Cell.link_to_next(edit self, barrier: Barrier, share: F64 = 1.0) {
-  @heat.to_next = barrier.heat_conductance() / share
-  @heat_when_open.to_next = barrier.heat_conductance()
-  @vapor.to_next = barrier.vapor_conductance()
-}
-
-fn Cell.link_to_hub(edit self, barrier: Barrier, share: F64) {
-  @heat.to_hub = barrier.heat_conductance() / share
-  @heat_when_open.to_hub = barrier.heat_conductance()
-  @vapor.to_hub = barrier.vapor_conductance()
-}
-
-fn slice_cell(slice: Slice, part: Part, hub: Size) -> Cell {
+fn slice_cell(slice: Slice, part: Part) -> Cell {
   Cell {
     part,
-    hub,
     joules_per_degree: slice.kilograms() * slice.material.specific_heat,
     absorbs_nanograms: absorbed_nanograms(slice.kilograms(), slice.material.buffering),
     humidity_drift: slice.material.humidity_drift,
@@ -135,46 +66,46 @@ fn slice_cell(slice: Slice, part: Part, hub: Size) -> Cell {
   }
 }
 
-// A face holds a micron of air, so that a nanogram that's left by rounding doesn't count as dew.
+// A face is given a micron of air, so that it has a vapor pressure and a saturation as any other
+// cell does. Whether its water is dew is for `Saturation.condensed` to say.
 const face_meters = 1e-6
 
 // Returns the cell in which dew settles on a slice, even if vapor can't get into it.
-fn face_cell(slice: Slice, part: Part, hub: Size) -> Cell {
-  Cell { part, hub, joules_per_degree: 0.0, volume: face_meters * slice.area }
+fn face_cell(slice: Slice, part: Part) -> Cell {
+  Cell { part, joules_per_degree: 0.0, volume: face_meters * slice.area }
 }
 
-fn face_to_hub(slice: Slice, part: Part, hub: Size, share: F64) -> Cell {
-  var face = face_cell(slice, part, hub)
-  face.link_to_hub(film(slice.area), share)
+fn face_to_hub(slice: Slice, part: Part, gap: Gap) -> Cell {
+  var face = face_cell(slice, part)
+  face.link_to_hub(gap.film(slice.area))
   face
 }
 
 // Returns a cell for each slice, linked in a row that leads through a coating to a face.
-fn stack(slices: [Slice], part: Part, hub: Size, coating_air_meters: F64 = 0.0) -> List<Cell> {
+fn stack(slices: [Slice], part: Part, coating_air_meters: F64 = 0.0) -> List<Cell> {
   claim result.size == slices.size and every cell in result { cell.part == part }
 
   List.filled_by(slices.size, at => {
     slice = slices[at]
-    var cell = slice_cell(slice, part, hub)
+    var cell = slice_cell(slice, part)
     if slices.get(at + 1) is some(next) {
-      cell.link_to_next(half_of(slice).then(half_of(next)))
+      cell.link_to_next(barriers.between(slice, next))
     } else {
-      cell.link_to_next(to_face(slice, coating_air_meters))
+      cell.link_to_next(barriers.to_face(slice, coating_air_meters))
     }
 
     cell
   })
 }
 
-fn panel_cells(panel: Panel, hub: Size, share: F64) -> List<Cell> {
-  claim result.size == slices_per_panel + 2
-    and every at, cell in result { (cell.part == :panel) == (1 <= at <= slices_per_panel) }
+fn panel_cells(panel: Panel, slices: [Slice], gap: Gap) -> List<Cell> {
+  claim result.size == slices.size + 2
+    and every at, cell in result { (cell.part == :panel) == (1 <= at <= slices.size) }
 
-  slices = slice_panel(panel)
-  var cells: List<Cell> = [face_to_hub(slices[0], :panel_face, hub, share)]
-  cells[0].link_to_next(to_face(slices[0], panel.paint_air_meters))
-  cells += stack(slices, :panel, hub, panel.backing_air_meters)
-  cells.push(face_to_hub(slices[slices_per_panel - 1], :panel_face, hub, share))
+  var cells: List<Cell> = [face_to_hub(slices[0], :panel_face, gap)]
+  cells[0].link_to_next(barriers.to_face(slices[0], panel.paint_air_meters))
+  cells += stack(slices, :panel, panel.backing_air_meters)
+  cells.push(face_to_hub(slices[slices.size - 1], :panel_face, gap))
   cells
 }
 
@@ -182,15 +113,14 @@ fn panel_cells(panel: Panel, hub: Size, share: F64) -> List<Cell> {
 const gel_density = 750.0
 const gel_specific_heat = 1000.0
 
-fn pack_cell(pack: Pack, hub: Size) -> Cell {
+fn pack_cell(pack: Pack) -> Cell {
   kilograms = pack.dry_grams / 1000.0
   volume = kilograms / gel_density
   absorbs_nanograms = absorbed_nanograms(kilograms, pack.buffering)
   share_per_step = (2.0).ln() * step_seconds / (pack.half_time_minutes * 60.0)
-  heat = Links { to_hub: film(6.0 * volume.cbrt().powi(2)).heat_conductance() }
+  heat = Links { to_hub: whole_film(6.0 * volume.cbrt().powi(2)).heat }
   Cell {
     part: :pack,
-    hub,
     joules_per_degree: kilograms * gel_specific_heat,
     absorbs_nanograms,
     conditioned_percent: F64(pack.conditioned_percent),
@@ -203,8 +133,35 @@ fn pack_cell(pack: Pack, hub: Size) -> Cell {
 
 const air_joules_per_degree_m3 = 1200.0
 
-fn air_cell(volume: F64, at: Size) -> Cell {
-  Cell { part: :air, hub: at, joules_per_degree: air_joules_per_degree_m3 * volume, volume }
+fn air_cell(volume: F64) -> Cell {
+  Cell { part: :air, joules_per_degree: air_joules_per_degree_m3 * volume, volume }
+}
+
+// Returns the cells of a case's wall, its inner face and its packs.
+fn case_cells(wall: [Slice], packs: [Pack], gap: Gap) -> List<Cell> {
+  claim every cell in result { cell.part != :panel }
+
+  var cells = stack(wall, :wall)
+  cells.push(face_to_hub(wall[wall.size - 1], :wall_face, gap))
+  cells + packs.map(pack => pack_cell(pack))
+}
+
+// Returns a case's air, and the outer face of the case that it holds, which begins with this slice.
+fn cells_between_cases(air_volume: F64, gap: Gap, inner: Slice) -> List<Cell> {
+  var around = air_cell(air_volume), face = face_cell(inner, :wall_face)
+  around.link_to_next(gap.film(inner.area))
+  face.link_to_next(barriers.to_face(inner))
+  [around, face]
+}
+
+fn join_hubs(edit cells: List<Cell>) {
+  claim every at, cell in cells { cell.part == (old cells)[at].part }
+
+  var hub = cells.size - 1
+  for at in reverse 0..cells.size {
+    cells[at].hub = hub
+    if cells[at].part == :air { hub = at }
+  }
 }
 
 // Says that only a face and the air come after the panel's cells, so that `panel_part` has them
@@ -220,6 +177,8 @@ pub fn Mesh.new(packing: Packing) -> Mesh {
   claim identical(result.spaces[0].seal, packing.cases[0].seal)
   claim ends_with_panel(result.cells)
 
+  walls = List.filled_by(packing.cases.size, index => slice_wall(packing, index))
+  panel_slices = slice_panel(packing.panel)
   var cells = List<Cell>(), spaces = List<Space>()
   for index, case in packing.cases {
     invariant if index < packing.cases.size {
@@ -228,53 +187,36 @@ pub fn Mesh.new(packing: Packing) -> Mesh {
       ends_with_panel(cells)
     }
 
-    wall = slice_wall(packing, index)
-    holds_panel = index == packing.cases.size - 1
-    wall_faces = if index == 0 { 1 } else { 2 }
-    panel_size = if holds_panel { slices_per_panel + 2 } else { 0 }
-    hub = cells.size + wall.size + wall_faces + case.packs.size + panel_size
-
-    if spaces.last() is some(outer) {
-      cells[outer.cell].hub = hub
-      cells[outer.cell].link_to_next(film(wall[0].area), film_share_in(packing, index - 1))
-      var face = face_cell(wall[0], :wall_face, hub)
-      face.link_to_next(to_face(wall[0]))
-      cells.push(face)
+    gap = Gap(packing, index)
+    cells += case_cells(walls[index], case.packs, gap)
+    if walls.get(index + 1) is some(inner) {
+      spaces.push(Space { cell: cells.size, seal: case.seal })
+      cells += cells_between_cases(packing.air_volume(index), gap, inner[0])
+    } else {
+      cells += panel_cells(packing.panel, panel_slices, gap)
+      spaces.push(Space { cell: cells.size, seal: case.seal })
+      cells.push(air_cell(packing.air_volume(index)))
     }
-
-    share = film_share_in(packing, index)
-    cells += stack(wall, :wall, hub)
-    cells.push(face_to_hub(wall[wall.size - 1], :wall_face, hub, share))
-    cells += case.packs.map(pack => pack_cell(pack, hub))
-    if holds_panel { cells += panel_cells(packing.panel, hub, share) }
-    cells.push(air_cell(packing.air_volume(index), hub))
-    spaces.push(Space { cell: hub, seal: case.seal })
   }
 
-  Mesh {
-    cells,
-    spaces,
-    skin: slice_wall(packing, 0)[0],
-    panel: packing.panel,
-    panel_slices: slice_panel(packing.panel),
-  }
+  join_hubs(edit cells)
+  Mesh { cells, spaces, skin: walls[0][0], panel: packing.panel, panel_slices }
 }
 
 // Returns the conductance for heat between the outside air and the first cell.
 pub fn Mesh.skin_conductance(self, wind_m_per_s: F64) -> F64 {
-  watts_per_degree = (still_air_watts + wind_watts * wind_m_per_s) * @skin.area
-  step_seconds / (half_of(@skin).degrees_per_watt + 1.0 / watts_per_degree)
+  barriers.heat_from_outside(@skin, wind_m_per_s)
 }
 
 // An open case's air is renewed so fast that it's the room's air, whatever is in it. This is its
 // conductance to the room for each square meter of the crate, as a multiple of a film's.
 const open_films = 1e5
 
-pub fn Mesh.open_heat_conductance(self) -> F64 { open_films * film(@skin.area).heat_conductance() }
-
-pub fn Mesh.open_vapor_conductance(self) -> F64 {
-  open_films * film(@skin.area).vapor_conductance()
+pub fn Mesh.open_heat_conductance(self) -> F64 {
+  open_films * whole_film(@skin.area).heat_when_open
 }
+
+pub fn Mesh.open_vapor_conductance(self) -> F64 { open_films * whole_film(@skin.area).vapor }
 
 // Returns the cell of the air around the panel.
 pub fn Mesh.inner_air(self) -> Size { @cells.size - 1 }
