@@ -160,32 +160,34 @@ fn judge(kind: BreachKind, reading: Reading, limits: Limits) -> Verdict {
   claim result.is_broken == is_outside(kind, reading, limits)
   claim identical(result.excess, excess_of(kind, reading, limits))
 
-  // `lower` should be no more than `upper`, but for some slack.
-  (lower, upper): (F64, F64) = match kind {
-    :too_cold => (limits.min_celsius, reading.coldest_celsius)
-    :too_warm => (reading.warmest_celsius, limits.max_celsius)
-    :too_dry => (limits.min_humidity_percent, reading.humidity_percent)
-    :too_damp => (reading.humidity_percent, limits.max_humidity_percent)
-    :temperature_swing => (reading.hourly_swing_degrees, limits.max_hourly_swing_degrees)
-    :humidity_swing => (reading.daily_swing_percent, limits.max_daily_swing_percent)
-    :swelling => (reading.shape.swelling_percent.abs(), limits.max_swelling_percent)
-    :bowing => (reading.shape.bow_mm.abs(), limits.max_bow_mm)
-    :condensation => (reading.dew_point_celsius, reading.coldest_celsius)
+  match kind {
+    :too_cold => at_most(limits.min_celsius, reading.coldest_celsius)
+    :too_warm => at_most(reading.warmest_celsius, limits.max_celsius)
+    :too_dry => at_most(limits.min_humidity_percent, reading.humidity_percent)
+    :too_damp => at_most(reading.humidity_percent, limits.max_humidity_percent)
+    :temperature_swing => at_most(reading.hourly_swing_degrees, limits.max_hourly_swing_degrees)
+    :humidity_swing => at_most(reading.daily_swing_percent, limits.max_daily_swing_percent)
+    :swelling =>
+      at_most(reading.shape.swelling_percent.abs(), limits.max_swelling_percent, shape_slack)
+    :bowing => at_most(reading.shape.bow_mm.abs(), limits.max_bow_mm, shape_slack)
+    :condensation => judge_dew(reading)
   }
+}
 
-  slack = match kind {
-    :swelling | :bowing => shape_slack
-    :condensation => 0.0  // Both of its numbers are rounded alike.
-    else => climate_slack
-  }
-
+// Judges a limit by which `lower` should be no more than `upper`, but for some slack.
+fn at_most(lower: F64, upper: F64, slack: F64 = climate_slack) -> Verdict {
   // This isn't `lower > upper`, which would let a NaN through.
-  is_past = not (lower <= upper + slack)
-  if kind == :condensation {
-    is_wet = reading.water.condensed_on_panel > 0
-    Verdict { is_broken: is_past or is_wet, excess: max(lower - upper, 0.0) }
-  } else {
-    Verdict { is_broken: is_past, excess: lower - upper }
+  Verdict { is_broken: not (lower <= upper + slack), excess: lower - upper }
+}
+
+// The panel has to be dry, and no colder than the dew point. That needs no slack, since both
+// temperatures are rounded alike.
+fn judge_dew(reading: Reading) -> Verdict {
+  is_dry = reading.water.condensed_on_panel <= 0
+  is_warm_enough = reading.coldest_celsius >= reading.dew_point_celsius
+  Verdict {
+    is_broken: not (is_dry and is_warm_enough),
+    excess: max(reading.dew_point_celsius - reading.coldest_celsius, 0.0),
   }
 }
 
