@@ -105,6 +105,12 @@ pub spec fn celsius_at(
 
 fn Weather.humidity(self, cell: Size) -> F64 { @saturations[cell].humidity(@vapor_pascals[cell]) }
 
+// This goes by the humidity, which stops at saturation. A wet cell's `vapor_pascals` is a little
+// above that, and would give it a dew point that's warmer than the cell itself.
+fn Weather.dew_point(self, cell: Size) -> F64 {
+  air.dew_point(@humidity(cell) * @saturations[cell].pascals)
+}
+
 // Returns the water that a part has in the first few cells.
 spec fn Weather.water_before(self, part: Part, end: Int) -> Int {
   claim result >= 0
@@ -178,14 +184,12 @@ fn Weather.reading(self, leg: Size) -> Reading {
   claim identical(result.extremes(), extremes_of(@mesh, @celsius))
 
   panel = heat.extremes(@mesh, @celsius)
-  humidity = @humidity(@mesh.inner_air())
-  vapor_pascals = humidity * @saturations[@mesh.inner_air()].pascals
   Reading {
     leg,
     air_celsius: @celsius[@mesh.inner_air()].round_to(climate_places),
-    humidity_percent: (100.0 * humidity).round_to(climate_places),
+    humidity_percent: (100.0 * @humidity(@mesh.inner_air())).round_to(climate_places),
     pressure_hpa: (@lungs.inner_pascals(@mesh, @celsius) / 100.0).round_to(climate_places),
-    dew_point_celsius: air.dew_point(vapor_pascals).round_to(climate_places),
+    dew_point_celsius: @dew_point(@mesh.inner_air()).round_to(climate_places),
     hourly_swing_degrees: @temperature_swing.gap().round_to(climate_places),
     daily_swing_percent: @humidity_swing.gap().round_to(climate_places),
     coldest_celsius: panel.coldest_celsius,
