@@ -7,7 +7,7 @@ part specs/stop, proofs/stop
 
 import ./air { Climate, published_dew_point }
 import ./breaches { Limits }
-import ./heat { Exposure, after_minutes, extremes_of, has_extremes }
+import ./heat { Exposure, after_minutes, extremes_of }
 import ./journey { Extremes, Leg, Minutes }
 import ./mesh { Mesh, ends_with_panel }
 import ./opening { Opening, OpeningTime, has_true_reason, is_acceptable }

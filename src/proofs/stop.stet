@@ -17,9 +17,7 @@ proof fn dry_until_warned(stop: Stop, advice: StopAdvice, mesh: Mesh, celsius: [
       weather.is_panel_above(dew_point + 0.04, mesh, after_minutes(mesh, celsius, outside, later))
     } by {
       rested = after_minutes(mesh, celsius, outside, later)
-      panel = extremes_of(mesh, rested)
-      prove has_extremes(panel, mesh, rested) by { unfold extremes_of(mesh, rested) }
-      weather.slices_are_clear(dew_point, panel, mesh, rested)
+      weather.slices_are_clear(dew_point, extremes_of(mesh, rested), mesh, rested)
     }
   }
 }
