@@ -3,16 +3,12 @@
 ## Rules that must always hold
 1. I'm never told to open the crate while any part of the panel is colder than the room's dew point. A forecast's time holds until its last leg ends, and it looks no further. A stop's holds for a week from arrival, or else the stop gives me its first unsafe minute.
 2. I'm not kept waiting: my time is the earliest that's acceptable, and at a stop the earliest that my least rest allows. Only my longest rest makes it any earlier. No rest is longer than that, and I'm told whenever one was cut short.
-3. Water is counted in whole units, and enters or leaves only through leaks or opening. No amount of it is less than none, and the panel's dew is never more than the crate's.
+3. Water is counted in whole units, and enters or leaves only through leaks or opening. No part of the crate holds less than none, and the panel's dew is from none to all of the crate's.
 4. Every minute at which the crate is outside the lender's limits, or the panel is wet or below the dew point of the air around it, is in a breach of that kind. No other minute is.
 5. Every breach names exactly the legs during which it occurred. In a tour those are the legs of my itinerary, where a stop is one leg.
 6. A tour's plan is a real journey. Written out as ordinary shut and open legs, it gets the same readings and breaches from `forecast`, but for the legs' numbers. So looking ahead leaves no reading, water, swing, breach or refusal.
 
 ## Other rules
-- The crate's outermost face is vapor-tight, though vapor that has leaked in moves through every layer. For a bare crate, count the seepage in the outer seal's air changes.
-- Air changes carry vapor, but neither heat nor pressure. A seal with no liters per hour holds its pressure, however many air changes it has.
-- A leg's climate is steady, and changes at once when the next leg starts. To show a gradual climb, use several legs.
-- A breach earlier in the journey doesn't delay the opening, and nor does the panel's shape or the humidity in the crate.
 - A rest counts from the start of its stop, or of a forecast's last leg, even if the leg before was in the same room.
 - Standing shut at a stop with no time isn't a rest, so it may be shorter than the least rest or longer than the longest.
 - A forecast's breaches run to the end of its last leg, as if the crate stayed shut for all of it, and name that leg like any other.

@@ -1,7 +1,27 @@
 # Weather Inside the Crate
-A library for C that steps heat and moisture through a painting's packing, a minute at a time. It shows the wooden panel's delayed swelling, the periods outside the lender's limits, and how long the crate has to rest before it's opened, whether that's once or at every stop of a tour.
+This library tells an art courier how long a painting's crate has to rest before it's opened, for example after hours on a cold airport apron. A shipper's C program gives it the packing, the journey and the lender's limits. The library follows heat and moisture through the packing a minute at a time. It returns the periods outside those limits, the swelling and bow of the wooden panel, and the earliest acceptable time to open the crate, whether that's once or at every stop of a tour.
+
+## Read this before you rely on it
+**The model hasn't been compared with a real crate.** Check it against a data logger before a loan depends on it. Set the lender's dew margin wide enough to cover the model's error, since the least margin of 0.05 °C only allows for the dew point's formula.
+
+### When you enter a crate and its journey
+- **The outermost wall passes no vapor, so a bare wooden crate looks safer than it is.** After 30 days at 15% humidity, a box of 12 mm plywood seems to be at 48.7% inside, with no breach. With vapor crossing its wood, it's at 30.8%, and has been in breach since the fourth day. To enter such a crate, put it inside one more case, as [the example](#an-example) does. Make that case 1 mm larger each way than the crate's outside, with a wall of 0.001 mm of polythene and 1,000,000 air changes a day. If the crate's own seal has liters, give that case 1,000,000 of those too, or the crate can't breathe. The added case also holds back a little heat.
+- **A seal with no liters never breathes.** However many air changes it has, it keeps its pressure through a flight, and draws in no damp air as it lands. So give a real seal its `liters_per_hour_per_hpa`.
+- **Air changes carry no heat.** A drafty crate is forecast to stay just as warm as an airtight one.
+- **A change of pressure in one step can make breaches that a gradual one doesn't.** A leg's climate is steady, and changes at once when the next leg starts. So enter a climb or a landing as several short legs. One flight in tests/seals.tests has three breaches as it stands, and none when each change is spread over 25 legs of a minute.
+
+### When you call it
+- **A stopped call loses its heap and every earlier result in it, so give each call its own `crate_Heap`.** A number that's out of range stops a call, and any later call with that heap gives `crate_HEAP_LOST`. Use the `crate_try_` functions for numbers that people enter, since the plain ones end the process instead.
+- **Use `plan_tour` to learn when to open the crate,** even at a single stop. A forecast looks no further than its last leg, so a short one can say "open now" while the cold is still on its way in. In one test, a last leg of 5 minutes gets no rest where a stop gets 715 minutes.
+
+### When you read its advice
+- **The advice takes no account of the humidity in the crate, or of the panel's shape.** Nor does an earlier breach delay it. A crate that has dried out may be ready to open at once, and its panel may then bow in the room's air. A tour shows that as a breach, so read the breaches as well.
+- **Dew on the panel doesn't delay the opening,** since in a tight case it may never dry, and a conservator should see it. A stop warns of it by `is_wet_at_opening`. In a forecast, look for a `condensation` breach that includes the advised minute.
+- **A rest that's cut short gives up the lender's gap and dew margin, and may be safe for only minutes.** It never ends below the model's dew point, but it may leave nothing to cover the model's error. If the stop has a `first_unsafe_minute`, open the crate before then.
 
 ## Try it
+These commands build the library and its demo, [hosts/c/courier.c](hosts/c/courier.c), and run it.
+
     stet release crate.stet --lib c -o out
     cc -O2 -iquote out hosts/c/courier.c out/crate_rt.c out/crate_try.c out/libcrate.a -pthread -lm -o out/courier
     out/courier 4
@@ -35,88 +55,130 @@ If opening late would be unsafe, the line warns of that too. After 150 minutes o
     gallery: arrives at 14:30, rests for 0:30, cut short by 16:50, opens at 15:00. Warning: unsafe to open from 15:12, when the panel would be near or below the dew point.
 
 ## Call it
-Start from [hosts/c/courier.c](hosts/c/courier.c), which makes both calls. out/crate.h gives each field's meaning, unit and range.
+The header, out/crate.h, gives each field's meaning, unit and range. [NOTES.md](NOTES.md) has the finer rules, such as how readings are rounded.
 
-- **Use `plan_tour` to learn when to open the crate,** at one stop or at many. It chooses each rest, so there's no length to guess, and its readings include the openings.
-- **Use `forecast` for a journey whose times are all fixed,** and that ends shut. Its advice looks no further than the end of the last leg, so a last leg of 5 minutes can say "open now" while the cold is still on its way in. It's also the one to use for a rest of over a week.
+### An example
+This whole program finds the rest for a bare plywood crate that has spent an hour at -15 °C.
 
-### A forecast
+```c
+#include <stdio.h>
+#include "crate.h"
+
+int main(void) {
+  crate_Material oak = {.density = 650, .conductivity = 0.17, .specific_heat = 1700,
+                        .vapor_resistance = 50, .buffering = 1.8, .humidity_drift = 0.35};
+  crate_Material plywood = {.density = 550, .conductivity = 0.13, .specific_heat = 1600,
+                            .vapor_resistance = 150, .buffering = 1.6, .humidity_drift = 0.35};
+  crate_Material polythene = {.density = 930, .conductivity = 0.35, .specific_heat = 2000,
+                              .vapor_resistance = 100000};
+  crate_Layer film = {.material = polythene, .thickness_mm = 0.001};
+  crate_Layer wall = {.material = plywood, .thickness_mm = 12};
+
+  // The cases go from the outside in. The first isn't real, and only lets vapor reach the wood.
+  crate_Case cases[] = {
+    {.width_mm = 625, .height_mm = 825, .depth_mm = 125, .layers = {.data = &film, .size = 1},
+     .seal = {.air_changes_per_day = 1000000}},
+    {.width_mm = 600, .height_mm = 800, .depth_mm = 100, .layers = {.data = &wall, .size = 1},
+     .seal = {.air_changes_per_day = 2}},
+  };
+  crate_Packing packing = {
+    .cases = {.data = cases, .size = 2},
+    .panel = {.width_mm = 500, .height_mm = 700, .thickness_mm = 10,
+              .wood = oak, .swelling_ratio = 0.2, .paint_air_meters = 2},
+  };
+  crate_Limits limits = {
+    .min_celsius = 15, .max_celsius = 25, .min_humidity_percent = 45, .max_humidity_percent = 55,
+    .max_hourly_swing_degrees = 3, .max_daily_swing_percent = 5,
+    .max_swelling_percent = 0.05, .max_bow_mm = 0.5,
+    .dew_margin_degrees = 3, .max_opening_gap_degrees = 2,
+  };
+
+  // The crate is packed indoors, waits outside for an hour, and comes back to be open for an hour.
+  crate_Climate room = {.celsius = 20, .humidity_percent = 50, .pressure_hpa = 1010};
+  crate_Climate winter = {.celsius = -15, .humidity_percent = 75, .pressure_hpa = 1010};
+  crate_TourLeg legs[] = {
+    {.kind = crate_TourLeg_ordinary, .ordinary = {.minutes = 60, .climate = winter}},
+    {.kind = crate_TourLeg_stop, .stop = {.minutes = 60, .climate = room}},
+  };
+  crate_TourLegSlice itinerary = {.data = legs, .size = 2};
+
+  crate_Heap heap = {0};  // Each call needs its own.
+  crate_TourPlanOrProblem result;
+  if (crate_try_plan_tour(&heap, &packing, &room, itinerary, &limits, &result) != crate_RETURNED) {
+    printf("The call stopped: %s\n", crate_stopped());
+  } else if (result.kind == crate_TourPlanOrProblem_failed) {
+    printf("The tour was refused, with crate_Problem %d.\n", result.failed.kind);
+  } else {
+    crate_StopAdvice advice = result.ok.stops.data[0];
+    printf("There are %zu breaches.\n", result.ok.breaches.size);
+    if (advice.opening.kind == crate_Opening_ready) {
+      printf("Rest the crate for %d minutes.\n", (int)advice.opening.ready.rest_minutes);
+    } else {
+      puts("Don't open the crate here.");
+    }
+    if (advice.is_wet_at_opening) puts("The panel will be wet.");
+  }
+  crate_free_heap(&heap);  // This frees the result too.
+}
+```
+
+Save it as out/example.c. Once the library is built as above, these commands run it:
+
+    cc -O2 out/example.c out/crate_rt.c out/crate_try.c out/libcrate.a -pthread -lm -o out/example
+    out/example
+
+It prints:
+
+```text
+There are 6 breaches.
+Rest the crate for 140 minutes.
+```
+
+### What both calls take and return
+    crate_try_plan_tour(&heap, &packing, &packed_in, itinerary, &limits, &result)
     crate_try_forecast(&heap, &packing, &packed_in, journey, &limits, &result)
 
-| You give | |
-|-|-|
-| `packing` | The panel, and the cases around it from the outside in. Each case has layers, a seal and any packs. |
-| `packed_in` | The climate in which the crate had settled when it was shut. |
-| `journey` | Legs, each with its minutes and climate. A leg may be open, as for customs. **The last leg is the rest in the room where the crate will be opened.** |
-| `limits` | The lender's temperature, humidity, swings, swelling and bow, and the conditions for opening. `INFINITY` turns off a limit on swings or shape. |
+- `packing` is the panel, and the cases around it from the outside in. Each case has layers, a seal and any packs.
+- `packed_in` is the climate in which the crate had settled when it was shut.
+- Each leg has its minutes and its climate. A leg may be open, as for customs, and is then opened regardless, with no advice.
+- `limits` has the lender's temperature, humidity, swings, swelling and bow, and the conditions for opening. `INFINITY` turns off a limit on swings or shape.
 
-| You get | |
-|-|-|
-| `readings` | One for each minute, to chart: the air around the panel, the panel's temperature and shape, and the water in nanograms. `condensed_on_panel` is the part of the dew or frost that's on the panel's faces or in its wood. |
-| `breaches` | Each period outside a limit, with its worst moment and the indexes of its legs. A panel that has dew on it, or is below the dew point of the air around it, is always in a `condensation` breach. Its excess is the degrees below that dew point, or 0 if it's only wet. Dew that's only on walls or packs is no breach. |
-| `opening` | The earliest time to open, or why there's none. It holds until the last leg ends, so make that leg as long as the crate could be left. |
+The result has `readings` and `breaches`. There's a reading for each minute, with the air around the panel, the panel's temperature and shape, and the water in nanograms. Its `condensed_on_panel` is the part of the dew or frost that's on the panel's faces or in its wood.
 
-Opening is *acceptable* when the room is within the lender's temperature and humidity, or past them by no more than 0.0006, and all of the panel is above the room's dew point by the lender's margin, which is at least 0.05 °C, and within their gap of its temperature. That least margin only allows for the dew point's formula, so **a lender's margin must cover the model's error,** which is described below.
+A breach is a period outside one limit, with its worst moment and the indexes of its legs. A panel that has dew on it, or is below the dew point of the air around it, is always in a `condensation` breach. That breach's excess is the degrees below the dew point, or 0 if the panel is only wet. Dew that's only on walls or packs is no breach.
 
-**Dew on the panel doesn't delay the opening,** since in a tight case it may never dry, and a conservator should see it. So look for a breach that's still running at the advised minute: one with `first_minute <= opening.ready.minute` and `opening.ready.minute <= last_minute`. If it's `condensation`, expect a wet panel.
+Opening is *acceptable* when all three of these hold:
+- The room is within the lender's temperature and humidity, or past them by no more than 0.0006.
+- All of the panel is above the room's dew point by the lender's margin, and in any case by more than 0.05 °C.
+- All of the panel is within the lender's gap of the room's temperature.
 
-A journey that can't be made, such as one whose panel doesn't fit, comes back as a `crate_Problem`. A number that's out of range stops the call, and `crate_stopped()` says why. Plain `crate_forecast` aborts the process on such a number, so use the `try` form for numbers that people enter. A year's journey takes about 3 seconds and 85 MB.
+A journey that can't be made comes back as a `crate_Problem`. That happens if it has no legs, if something doesn't fit in its case, or if there's too much water to count: the crate could absorb over 100 tonnes or is over 500,000 m³, or over 1,000 tonnes would come in by leaks, or by opening. A number that's out of range stops the call instead, and `crate_stopped()` says why.
 
 ### A tour
-    crate_try_plan_tour(&heap, &packing, &packed_in, itinerary, &limits, &result)
+Each leg of the `itinerary` is `ordinary` or a `stop`, in any order, and a tour may end open. A stop gives a room's `climate`, and the `minutes` for which the crate is to be open. The room's air is still. The crate rests there shut, is open for those minutes, and goes straight on.
 
-The packing, its climate and the limits are the same. Each leg of the `itinerary` is `ordinary` or a `stop`, in any order. An ordinary leg that's open is opened regardless, with no advice.
+The rest is the fewest minutes after which opening is acceptable, and would stay so if the crate were left shut until 10,080 minutes (a week) after it arrived. It's no shorter than the stop's `least_rest_minutes`, which is from 0 to 10,080. If there's no such rest, the stop gets no time. The crate then has no rest, stands shut for the stop's minutes, and goes on.
 
-A stop gives a room's `climate`, the `minutes` for which the crate is to be open, and `least_rest_minutes`, from 0 to 10,080. The room's air is still. The crate rests there shut, is open for those minutes, and goes straight on. Its rest is the fewest minutes, no fewer than the least, after which opening is acceptable and would stay so if it were left shut until 10,080 minutes (a week) after it arrived. If there's no such rest, it has none and isn't opened. It stands shut for the stop's minutes, and the tour goes on.
+A stop may also give `longest_rest_minutes`, from 1 to 10,080 and no shorter than its least rest. If that's left out, or 0, it has none. A rest that would be longer is cut to it, and later legs find the crate as that shorter rest left it. A cut rest isn't a breach in itself, and a stop that would get no time anyway keeps its reason.
 
-A stop may also give `longest_rest_minutes`, from 1 to 10,080 and no shorter than its least rest. Left out, or 0, it has none. A rest that would be longer is cut to it, and later legs find the crate as that shorter rest left it. A cut rest isn't a breach in itself, and a stop that would get no time anyway keeps its reason.
+If the longest rest would end with any of the panel below the room's dew point, or within 0.05 °C of it, the stop gets no time. At the demo's customs, that's any longest rest under 280 minutes. To see what opening it regardless would do, write the stop as a shut leg and an open one.
 
-- **A cut rest gives up the lender's gap and dew margin,** so it may leave nothing to cover the model's error. The opening minute's reading has the panel's temperature.
-- **It may be safe for only minutes,** since cold can still be on its way in. If so, `first_unsafe_minute.is_some` is true, and its `value` is the first minute, counted from packing, at which the panel would be no more than 0.05 °C above the dew point if the crate were left shut. It looks until 10,080 minutes after arrival, and changes no rest. Uncut rests and stops with no time have none.
-- **It never opens the crate below the dew point.** If the longest rest would end with any of the panel below the room's dew point, or within 0.05 °C of it, the stop gets no time. Its reason is `near_dew_point`, and `needs_longer_rest` is true. At the demo's customs, that's any longest rest under 280 minutes. To see what opening it regardless would do, write the stop as a shut leg and an open one.
+The result's `stops` has the advice for each stop, in order:
+- `leg` and `arrival_minute` say which stop it is, and when the crate gets there.
+- `opening` has the opening minute and the rest's length, or else the reason why there's no time. A reason is judged at the end of that week, unless `needs_longer_rest` is true.
+- `needs_longer_rest` says that only the longest rest keeps the crate shut. The reason is then `near_dew_point`.
+- `cut_short_minutes` is how much rest was given up. It's 0 for a rest that wasn't cut, and for a stop with no time.
+- `first_unsafe_minute`, if its `is_some` is true, has in its `value` the first minute after a cut rest at which the panel would be no more than 0.05 °C above the dew point if the crate were left shut. It's counted from packing, looks to the end of that week, and changes no rest. Uncut rests and stops with no time have none.
+- `is_wet_at_opening` says that the panel has dew on it at the opening minute.
 
-| You get | |
-|-|-|
-| `stops` | For each stop in order, its `leg`, its `arrival_minute` and its `opening`. That's the opening minute and the rest's length, or else a reason, judged at the end of that week unless `needs_longer_rest` is true. `is_wet_at_opening` says that the panel has dew on it at the opening minute, which doesn't delay the opening. `cut_short_minutes` is how much rest was given up, which is 0 for a rest that wasn't cut and for a stop with no time. `first_unsafe_minute` warns against opening late. |
-| `readings`, `breaches` | As in a forecast, for the tour as planned. They number the legs as the itinerary does, so a stop is one leg. The first open reading is the one after the opening minute. |
+The readings and breaches are those of the tour as planned, openings and all. They number the legs as the itinerary does, so a stop is one leg. The opening minute's reading has the panel's temperature as the rest ends, and the first open reading is the one after it.
 
-Refusals and ranges are a forecast's, except that a tour may end open. A year's tour with 24 stops takes about 5 seconds and 90 MB. Each stop takes 12 ms of that, however short it is.
+A year's tour with 24 stops takes about 5 seconds and 90 MB. Each stop takes 12 ms of that, however short it is.
 
-## The model
-The panel is cut into 16 slices, and each layer into 8 or more. Where a layer absorbs water, its slices get thinner toward each face that vapor crosses, down to the depth that it reaches in a minute at -15 °C. So 25 mm of plywood has up to 24. Neighboring layers of the same material are cut as one, so splitting a layer changes nothing but rounding.
+### A forecast
+Use `forecast` for a journey whose times are all fixed, or for a rest of over a week. Its last leg is the rest in the room where the crate will be opened, so that leg can't be open.
 
-Heat and vapor diffuse through the slices, air flows through each seal in proportion to the pressure across it, and water above saturation condenses, whether that's in the air, in a slice or on a face of a wall or the panel. The panel's width and bow follow from the water at each depth.
-
-Materials take up water in proportion to humidity, which fits wood from about 30% to 70% and understates swelling above that. Sunshine, latent heat, heat through fasteners and mounts, heat in leaking air, the panel's edges, and the restraint of a frame or cradle are left out. **It hasn't been compared with data from a real crate,** so check it against a logger before a loan depends on it.
-
-### Narrow gaps
-Each surface has a film of air that passes 8 W/(m²·K). In a shut case, the contents are taken as centered, and a gap holds back heat as its two films do or as that thickness of still air does, at 0.025 W/(m·K), whichever is less. So a gap under 6.25 mm insulates less than a wide one. Open crates, packs and vapor have whole films, whatever the gap.
-
-Where the gap differs from side to side, **a case has one resistance: the mean over the sides of what it holds, by their areas.** For the panel, only the front and back count, since its edges are left out.
-
-That rule's limit is that each wall has one temperature at each depth. So a side that's tight, or touching, makes no cold spot, and passes less heat than it should while the wide sides pass more. A panel that lies against one wall is chilled faster on that face than it's forecast to be.
-
-### Edges and corners
-A wall's edges and corners conduct half as well as its flat sides: at each depth, heat and vapor cross the mean of the area there and the area of the case's inside. That rule was checked against heat solved in three dimensions, with the same films, one air in each case and the panel at one temperature.
-
-These crates are airtight, with 12 mm of plywood outside any foam, and the demo's materials and limits. They're packed at 20 °C, stand at -15 °C in a wind of 6 m/s, and rest at 21 °C and 50%. Sizes are in mm.
-
-| Oak panel | Inside of case | Foam | Hours outside | Rest in minutes | In three dimensions |
-|-|-|-:|-:|-:|-:|
-| 500 × 700 × 10 | 600 × 800 × 100 | 0 | 24 | 146 | 146 |
-| the same | the same | 50 | 24 | 378 | 376 |
-| the same | the same | 100 | 4 | 628 | 610 |
-| the same | the same | 100 | 24 | 698 | 673 |
-| the same, with no margin or gap | the same | 100 | 24 | 339 | 325 |
-| 200 × 280 × 20 | 220 × 300 × 40 | 100 | 24 | 956 | 911 |
-| the same, with no margin or gap | the same | 100 | 24 | 454 | 427 |
-| 1200 × 1500 × 20 | 1250 × 1550 × 80 | 100 | 24 | 1564 | 1547 |
-
-So those rests are 0 to 6.3% long. After the 4 hours, the panel's coldest is -2.6 °C, against -3.3.
-
-The tests also draw single and double crates, with panels of 200 to 1500 mm a side, 6 to 20 mm of plywood, up to 100 mm of foam and sometimes a wooden lining. The mean time that a change takes to reach the panel is typically 2% long, and has to be from 4% short to 15% long. It's shortest for a small, thin panel in thick plywood with no foam, so give such a crate a dew margin.
-
-**Beyond those crates the rule is a guess,** as it is for vapor in all of them.
+The result's `opening` is the earliest time from which opening stays acceptable, or else the reason why there's none. It holds only until the last leg ends, so make that leg as long as the crate could be left. A year's journey takes about 3 seconds and 85 MB.
 
 ## What's proved
 These hold for every forecast that's returned, and tours have their own list below. They're about the model, whose physics is only tested. So is working out a reading's humidity, dew point, swings, shape and dew, on which the breaches and the warning of a wet panel rely.
@@ -162,15 +224,60 @@ These hold for every forecast that's returned, and tours have their own list bel
 
 ## What's only tested
 - Cooling, wind, narrow gaps, vapor diffusion, coatings, leaks, breathing, packs, opening, dew and bowing are compared with textbook solutions.
-- Heat through edges and corners is compared with three dimensions, as above. The model for the drawn crates is src/solid.tests.
+- Heat through edges and corners is compared with three dimensions, as [described below](#edges-and-corners). The model for the drawn crates is src/solid.tests.
 - Drawn crates with up to 25 mm of plywood and 100 mm of foam in a layer, shut and at a steady pressure, are compared with the same walls cut far finer, from -30 to 45 °C. The largest bow has to be within 10% or 0.05 mm, and the lowest and highest humidity within 1 point. About 1 crate in 20,000 is a little outside those, and harsher climates can cost a few points. The same bounds are tested in every climate for a layer that's entered as up to eight.
 - Whole forecasts are compared with a plain model, src/plain.tests, on short journeys in which every number of the packing and the climates is drawn from a realistic range. It's written separately, but assumes the same physics.
 - Drawn miniatures, down to 10 mm square and -70 °C, are compared with that model too. Its water isn't rounded. They must have dew and a breach where it has real dew, and neither where it's dry and 1 °C above the dew point.
 - Drawn tours, with and without longest rests, are compared with a slow planner, which asks `forecast` about a week at every stop.
 - Crates from anywhere in the allowed ranges are checked for impossible readings, including NaN.
+- The warnings above about a bare crate, seals, steps of pressure and a short last leg are each tested on one crate.
 - The swings are compared with a plain search of the readings.
 - Against Murphy and Koop's formulas, the dew point is at most 0.04 °C too low or 0.2 °C too high, at each whole degree and each whole percent from 1. The advice is judged by them too, in generated rooms. A `dew_margin_degrees` of 0 allows for that error, but not for the model's own.
-- The C tests are in hosts/c/tests.c, and include a year's journey, a year's tour with 24 stops, and bad values for each kind of input. test/hosts.sh runs them and the demo.
+- The C tests are in hosts/c/tests.c, and include a year's journey, a year's tour with 24 stops, and bad values for each kind of input. test/hosts.sh runs them, the demo and the example above.
 
 ## What's checked as it runs
 Input ranges are checked on every call. So are indexes, overflow, that no cell of the crate holds less than no water, and that the room's dew point is from -274 to 71 °C, wherever the compiler hasn't ruled them out. A check that fails stops the call, and it isn't proved that none does.
+
+## The model
+The panel is cut into 16 slices, and each layer into 8 or more. Where a layer absorbs water, its slices get thinner toward each face that vapor crosses, down to the depth that it reaches in a minute at -15 °C. So 25 mm of plywood has up to 24. Neighboring layers of the same material are cut as one, so splitting a layer changes nothing but rounding.
+
+Heat and vapor diffuse through the slices, though no vapor crosses the outermost face. Air flows through each seal in proportion to the pressure across it, and water above saturation condenses, whether that's in the air, in a slice or on a face of a wall or the panel. The panel's width and bow follow from the water at each depth.
+
+Materials take up water in proportion to humidity, which fits wood from about 30% to 70% and understates swelling above that. Sunshine, latent heat, heat through fasteners and mounts, heat in leaking air, the panel's edges, and the restraint of a frame or cradle are left out.
+
+### Narrow gaps
+Each surface has a film of air that passes 8 W/(m²·K). In a shut case, the contents are taken as centered, and a gap holds back heat as its two films do or as that thickness of still air does, at 0.025 W/(m·K), whichever is less. So a gap under 6.25 mm insulates less than a wide one. Open crates, packs and vapor have whole films, whatever the gap.
+
+Where the gap differs from side to side, **a case has one resistance: the mean over the sides of what it holds, by their areas.** For the panel, only the front and back count, since its edges are left out.
+
+That rule's limit is that each wall has one temperature at each depth. So a side that's tight, or touching, makes no cold spot, and passes less heat than it should while the wide sides pass more. A panel that lies against one wall is chilled faster on that face than it's forecast to be.
+
+### Edges and corners
+A wall's edges and corners conduct half as well as its flat sides: at each depth, heat and vapor cross the mean of the area there and the area of the case's inside. That rule was checked against heat solved in three dimensions, with the same films, one air in each case and the panel at one temperature.
+
+These crates are airtight, with 12 mm of plywood outside any foam, and the demo's materials and limits. They're packed at 20 °C, stand at -15 °C in a wind of 6 m/s, and rest at 21 °C and 50%. Sizes are in mm.
+
+| Oak panel | Inside of case | Foam | Hours outside | Rest in minutes | In three dimensions |
+|-|-|-:|-:|-:|-:|
+| 500 × 700 × 10 | 600 × 800 × 100 | 0 | 24 | 146 | 146 |
+| the same | the same | 50 | 24 | 378 | 376 |
+| the same | the same | 100 | 4 | 628 | 610 |
+| the same | the same | 100 | 24 | 698 | 673 |
+| the same, with no margin or gap | the same | 100 | 24 | 339 | 325 |
+| 200 × 280 × 20 | 220 × 300 × 40 | 100 | 24 | 956 | 911 |
+| the same, with no margin or gap | the same | 100 | 24 | 454 | 427 |
+| 1200 × 1500 × 20 | 1250 × 1550 × 80 | 100 | 24 | 1564 | 1547 |
+
+So those rests are 0 to 6.3% long. After the 4 hours, the panel's coldest is -2.6 °C, against -3.3.
+
+The tests also draw single and double crates, with panels of 200 to 1500 mm a side, 6 to 20 mm of plywood, up to 100 mm of foam and sometimes a wooden lining. The mean time that a change takes to reach the panel is typically 2% long, and has to be from 4% short to 15% long. It's shortest for a small, thin panel in thick plywood with no foam, so give such a crate a dew margin.
+
+**Beyond those crates the rule is a guess,** as it is for vapor in all of them.
+
+## Working on it
+`stet prove --thorough` proves the claims, and `stet test --thorough --scripts` runs every test.
+
+- crate.stet has the calls and their claims. src/ has the model, with the terms of a tour's claims in src/specs and the lemmas in src/proofs.
+- Each module's own tests are beside it. tests/ follows whole journeys, with a file for each rule.
+- The tests share src/samples.tests for materials and simple crates, src/demo.tests for the demo's loan, and draw.tests, measure.tests and touring.tests in the same folder.
+- src/plain.tests, src/solid.tests and src/murphy_koop.tests are the slow models. Like the spec functions, they're kept apart from the code that they check.

@@ -1,5 +1,6 @@
 #!/bin/sh
-# Builds the library for C, and runs the C tests and the demo. It runs in the package's folder.
+# Builds the library for C, and runs the C tests, the demo and README.md's example. It runs in the
+# package's folder.
 set -eu
 
 stet build --lib c crate.stet -o dist/c
@@ -59,6 +60,13 @@ customs: arrives at 16:00, stays shut: after its longest rest the panel would be
 customs: arrives at 14:30, rests for 0:30, cut short by 16:50, opens at 15:00. Warning: unsafe to open from 15:12, when the panel would be near or below the dew point.
 customs: arrives at 14:30, rests for 0:30, cut short by 16:50, opens at 15:00. Warning: the panel will be wet. Warning: unsafe to open from 15:12, when the panel would be near or below the dew point.
 END
+
+# README.md's example prints what README.md says that it does.
+readme_block() { sed -n "/^\`\`\`$1\$/,/^\`\`\`\$/p" README.md | sed '1d;$d'; }
+readme_block c > dist/example.c
+compile dist/example.c -o dist/example
+dist/example > dist/example.txt
+readme_block text | diff - dist/example.txt
 
 # A report that couldn't be written isn't a success.
 if dist/courier >&- 2> /dev/null; then
